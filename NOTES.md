@@ -1,0 +1,29 @@
+# Notes
+
+## Open questions about the spec
+
+- **What exactly is "outgrows the background level"?** We compare the mean of the absolute samples
+  in a short window with the mean in the long window just before it. That takes the samples to be
+  centered on zero, so a sensor's constant offset has to be removed first.
+- **Does a tremor count toward its own background?** We say no, and hold the background at the level
+  it had when the tremor began. Otherwise hours of steady tremor would be cataloged as a few seconds.
+  The price is that a lasting rise in the noise, as after a gap that was filled with zeros, is one
+  tremor that never ends. Setting a floor at the station's usual noise prevents that.
+- **Is the quiet spell part of the tremor?** We say no. A tremor's end is its last loud sample, and
+  its peak is never after that.
+- **Does the chunk that owns a tremor have to publish it?** We say no. The worker that sees the end
+  reports it, and the monitoring post files it under the chunk that has its first sample.
+
+## Rules that must always hold
+
+1. The catalog is what one pass over the samples would give, however the record was divided and
+   whatever failed on the way.
+2. No tremor is listed twice or in pieces, and its peak is its strongest sample.
+3. A tremor is given an end only after its whole quiet spell has been seen. Otherwise it's marked
+   unfinished.
+4. A finished tremor that has been published is never changed or withdrawn, even by a restart.
+5. Every tremor belongs to exactly one chunk, the one that has its first sample.
+6. The scan finishes, as long as some messages get through and some worker keeps running. If it
+   stops early, the catalog says so.
+
+## Other rules
