@@ -1,0 +1,83 @@
+// Finds tremors in any stretch of a record. All that it needs from the past is a margin of earlier
+// samples, and the tremor that was open when the stretch began.
+import ./record { Excerpt, Sample, Span, strength }
+
+// The upper limit keeps a window's total within 64 bits, and a comparison of two within 128.
+pub type Count = Int where 1 <= it <= 1_000_000_000
+
+// What counts as a tremor. Every node has the same rule.
+pub data Rule {
+  short: Count,    // The shaking is the mean strength of this many samples.
+  long: Count,     // The background is that of this many samples before those,
+  floor: Count,    // but no less than this.
+  trigger: Count,  // A tremor begins when the shaking is over this percentage of the background.
+  release: Count,  // It's loud while the shaking is over this percentage of that same background.
+  quiet: Count,    // It has ended after this many samples in a row that aren't loud.
+} where release <= trigger
+
+pub data Peak { at: Size, sample: Sample }
+
+pub data Tremor {
+  start: Size,
+  last_loud: Size,  // This is its end, once it has ended.
+  background: Int,  // The long window's total when it began.
+  peak: Peak,       // The first of the strongest samples from `start` to `last_loud`.
+  highest: Peak,    // The same with the lull since then, which counts if the tremor resumes.
+}
+
+// What a scan found in one span, given the tremor that was open on the way in.
+pub data Leg { span: Span, open_before: Tremor?, ended: List<Tremor>, open_after: Tremor? }
+
+// The first sample that's needed to scan from `at`.
+pub fn Rule.margin_start(self, at: Size) -> Size { max(at + 1 - @short - @long, 0) }
+
+// Compares the means of two windows from their totals, with no rounding.
+fn Rule.exceeds(self, shaking: Int, percent: Count, background: Int) -> Bool {
+  i128(shaking) * @long * 100 > i128(background) * @short * percent
+}
+
+// Returns the tremor that begins at this sample, if one does. None can until both windows are full.
+fn Rule.begin(self, excerpt: Excerpt, at: Size) -> Tremor? {
+  short_start = at + 1 - @short
+  if short_start < @long { return none }
+
+  background = max(excerpt.shaking(short_start - @long, short_start), @floor * @long)
+  if not @exceeds(excerpt.shaking(short_start, at + 1), @trigger, background) { return none }
+
+  peak = Peak { at, sample: excerpt.sample(at) }
+  Tremor { start: at, last_loud: at, background, peak, highest: peak }
+}
+
+// Returns an open tremor as it is after one more sample.
+fn Rule.follow(self, excerpt: Excerpt, at: Size, tremor: Tremor) -> Tremor {
+  sample = excerpt.sample(at)
+  is_higher = strength(sample) > strength(tremor.highest.sample)
+  highest = if is_higher { Peak { at, sample } } else { tremor.highest }
+
+  if @exceeds(excerpt.shaking(at + 1 - @short, at + 1), @release, tremor.background) {
+    Tremor { ..tremor, last_loud: at, peak: highest, highest }
+  } else {
+    Tremor { ..tremor, highest }
+  }
+}
+
+pub fn Rule.scan(self, excerpt: Excerpt, span: Span, open_before: Tremor?) -> Leg {
+  require excerpt.from <= @margin_start(span.from) and span.from <= span.to <= excerpt.to()
+
+  var open = open_before, ended = List<Tremor>()
+  for at in span.from..span.to {
+    open = if open is some(tremor) { @follow(excerpt, at, tremor) } else { @begin(excerpt, at) }
+    if open is some(tremor) and at - tremor.last_loud >= @quiet {
+      ended.push(tremor)
+      open = none
+    }
+  }
+
+  Leg { span, open_before, ended, open_after: open }
+}
+
+pub fn Rule.scan_whole(self, record: [Sample]) -> Leg {
+  var excerpt = Excerpt.empty_at(0)
+  excerpt.extend(record)
+  @scan(excerpt, Span { from: 0, to: record.size }, none)
+}

@@ -1,0 +1,68 @@
+import ./model { Event, as_events, random_case, tiny_rule }
+
+fn events(rule: Rule, record: [Sample]) -> List<Event> {
+  leg = rule.scan_whole(record)
+  as_events(leg.ended, leg.open_after)
+}
+
+test "a tremor ends at its last loud sample, once the quiet spell is over" {
+  expect events(tiny_rule, [2, -2, 7, -9, 4, 3, 3])
+    == [Event { start: 2, end: 4, peak_at: 3, peak: -9 }]
+  expect events(tiny_rule, [2, -2, 7, -9, 4, 3])
+    == [Event { start: 2, end: none, peak_at: 3, peak: -9 }]
+}
+
+test "shaking that only equals the trigger isn't a tremor" {
+  expect events(tiny_rule, [2, 2, 6, 0, 0]) == []
+}
+
+test "nothing begins until the windows are full" {
+  expect events(tiny_rule, []) == [] and events(tiny_rule, [0, 900]) == []
+}
+
+test "a short lull doesn't end a tremor, and the first of two equal peaks counts" {
+  expect events(tiny_rule, [1, 1, -8, 0, 8, 0, 0])
+    == [Event { start: 2, end: 4, peak_at: 2, peak: -8 }]
+}
+
+test "a steady tremor doesn't become its own background" {
+  expect events(tiny_rule, [1, 1, 9, 9, 9, 9, 9, 9, 1, 1])
+    == [Event { start: 2, end: 7, peak_at: 2, peak: 9 }]
+}
+
+test "the floor keeps noise after a gap from being a tremor" {
+  record: List<Sample> = [0, 0, 5, -5, 5, -5]
+  expect events(tiny_rule, record) == [Event { start: 2, end: none, peak_at: 2, peak: 5 }]
+  expect events(Rule { ..tiny_rule, floor: 5 }, record) == []
+}
+
+test "a spike in a lull is the peak only if the tremor resumes" {
+  rule = Rule { short: 2, long: 2, floor: 1, trigger: 400, release: 400, quiet: 4 }
+  expect events(rule, [1, 1, 4, 5, 0, 7, 0, 0]) == [Event { start: 3, end: 3, peak_at: 3, peak: 5 }]
+  expect events(rule, [1, 1, 4, 5, 0, 7, 2, 0, 0, 0, 0])
+    == [Event { start: 3, end: 6, peak_at: 5, peak: 7 }]
+}
+
+test "the extreme samples don't overflow" {
+  expect events(tiny_rule, [1, 1, 2_147_483_647, -2_147_483_648, 0, 0])
+    == [Event { start: 2, end: 3, peak_at: 3, peak: -2_147_483_648 }]
+}
+
+test "one pass agrees with the model" (rule: Rule, record: List<Sample>, seed: Int) {
+  expect events(rule, record) == model.events(rule, record)
+
+  (small_rule, crowded) = random_case(seed)
+  expect events(small_rule, crowded) == model.events(small_rule, crowded)
+}
+
+test "a scan can resume anywhere from its margin and the open tremor" (seed: Int) {
+  (rule, record) = random_case(seed)
+  expected = model.events(rule, record)
+  for cut in 0..=record.size {
+    first = rule.scan_whole(record[..cut])
+    var excerpt = Excerpt.empty_at(rule.margin_start(cut))
+    excerpt.extend(record[excerpt.from..])
+    second = rule.scan(excerpt, Span { from: cut, to: record.size }, first.open_after)
+    expect as_events(first.ended + second.ended, second.open_after) == expected
+  }
+}

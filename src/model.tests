@@ -1,0 +1,81 @@
+// A slow, plain account of what a tremor is, for tests to compare with. It looks ahead from each
+// start and carries no state, and it calls none of the program's code.
+import random
+import ./detector { Rule, Tremor }
+import ./record { Sample }
+
+// `end` is none if the record stops before the tremor's quiet spell is over.
+pub data Event { start: Int, end: Int?, peak_at: Int, peak: Int }
+
+fn total(samples: [Sample]) -> i128 { i128(samples.sum(sample => Int(sample).abs())) }
+
+fn is_over(rule: Rule, record: [Sample], at: Int, percent: Int, background: i128) -> Bool {
+  shaking = total(record[at + 1 - rule.short..at + 1])
+  shaking * rule.long * 100 > background * rule.short * percent
+}
+
+pub fn events(rule: Rule, record: [Sample]) -> List<Event> {
+  var found = List<Event>(), start = rule.short + rule.long - 1
+  while start < record.size {
+    before = record[..start + 1 - rule.short].last_items(rule.long)
+    background = max(total(before), i128(rule.floor * rule.long))
+    if not is_over(rule, record, start, rule.trigger, background) {
+      start += 1
+      continue
+    }
+
+    var end = start
+    for at in start..record.size {
+      if at > end + rule.quiet { break }
+      if is_over(rule, record, at, rule.release, background) { end = at }
+    }
+
+    offset = record[start..end + 1].find_min_by(sample => -Int(sample).abs()) else panic("empty")
+    found.push(Event {
+      start,
+      end: if end + rule.quiet < record.size { end } else { none },
+      peak_at: start + offset,
+      peak: record[start + offset],
+    })
+
+    start = end + rule.quiet + 1
+  }
+
+  found
+}
+
+fn event(tremor: Tremor, end: Int?) -> Event {
+  Event { start: tremor.start, end, peak_at: tremor.peak.at, peak: tremor.peak.sample }
+}
+
+// Puts the program's answer in the model's terms.
+pub fn as_events(ended: [Tremor], open: Tremor?) -> List<Event> {
+  var found = ended.map(tremor => event(tremor, tremor.last_loud))
+  if open is some(tremor) { found.push(event(tremor, none)) }
+  found
+}
+
+// With this rule, a tremor begins at a sample that's over three times the mean of the two before.
+pub const tiny_rule = Rule { short: 1, long: 2, floor: 1, trigger: 300, release: 150, quiet: 2 }
+
+// Returns a rule with small windows, and a record that's crowded with tremors under that rule.
+pub fn random_case(seed: Int) -> (Rule, List<Sample>) {
+  var rng = random.new(seed)
+  release = rng.between(100, 250)
+  rule = Rule {
+    short: rng.between(1, 4),
+    long: rng.between(1, 12),
+    floor: rng.between(1, 3),
+    trigger: release + rng.between(0, 150),
+    release,
+    quiet: rng.between(1, 8),
+  }
+
+  var record = List<Sample>()
+  for _ in 0..rng.below(16) {
+    height = if rng.chance(0.6) { rng.below(4) } else { rng.below(60) }
+    for _ in 0..rng.between(1, 40) { record.push(i32(rng.between(-height, height))) }
+  }
+
+  (rule, record)
+}
