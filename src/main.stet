@@ -3,8 +3,9 @@ import cli
 import io
 import system
 import ./formats
-import ./options { Command }
+import ./options { Command, Making }
 import ./record { Sample }
+import ./volcano { Volcano }
 
 type Failure = unreadable(Text) | not_a_sample(line_number: Int) | output_lost(Text)
 
@@ -25,12 +26,23 @@ fn print_lines(lines: [Text]) {
   }
 }
 
+fn print_made_up_record(making: Making) {
+  var source = Volcano(making.seed)
+  io.with_stdout(add => for _ in 0..making.samples { add("{source.next_sample()}\n") }) catch e {
+    fail Failure.output_lost("{e}")
+  }
+}
+
 // Returns the exit code.
 fn run(command: Command) -> u8 {
   match command {
     :single(file, detection) => {
       leg = detection.rule().scan_whole(read_record(file.path()))
       print_lines(formats.catalog_lines(leg.ended, leg.open_after))
+      0
+    }
+    :make(making) => {
+      print_made_up_record(making)
       0
     }
   }

@@ -38,6 +38,16 @@ test "bad input is refused, with no catalog" with scenarios {
   })
 }
 
+test "make prints a record that its seed decides, and that has tremors" with scenarios {
+  with_tool(() => {
+    made = run_command("make --samples 100000").stdout
+    expect made.lines().size == 100_000
+    expect made.starts_with(run_command("make --samples 50 --seed 1").stdout)
+    expect not made.starts_with(run_command("make --samples 50 --seed 2").stdout)
+    expect run_command("single -", input: made).stdout.contains("finished")
+  })
+}
+
 test "a reader that goes away ends the tool with 141" with scenarios {
   with_tool(() => {
     process = start_command("single record")

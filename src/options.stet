@@ -5,6 +5,7 @@ import ./detector { Count, Rule }
 // Catalogs the tremors in a ground-motion record, which has one integer sample on each line.
 pub type Command =
   | single(file: cli.FileOrDash, Detection)  // scan a record in one pass
+  | make(Making)                             // print a made-up record
 
 Command is cli.Cli
 
@@ -27,4 +28,9 @@ pub fn Detection.rule(self) -> Rule {
     release: @release,
     quiet: @quiet,
   }
+}
+
+pub data Making {
+  samples: Size = 1_000_000,  // how many samples to print
+  seed: Int = 1,              // the same seed gives the same record
 }
