@@ -1,4 +1,5 @@
 // The text that the command reads and writes.
+import ./catalog { Catalog }
 import ./detector { Tremor }
 import ./record { Sample }
 
@@ -16,10 +17,10 @@ fn unfinished_row(tremor: Tremor) -> Text {
 }
 
 // Returns the lines of a catalog in CSV.
-pub fn catalog_lines(ended: [Tremor], open: Tremor?) -> List<Text> {
+pub fn catalog_lines(catalog: Catalog) -> List<Text> {
   var lines: List<Text> = [header]
-  for tremor in ended { lines.push(finished_row(tremor)) }
-  if open is some(tremor) { lines.push(unfinished_row(tremor)) }
+  for tremor in catalog.ended { lines.push(finished_row(tremor)) }
+  if catalog.frontier.open is some(tremor) { lines.push(unfinished_row(tremor)) }
   lines
 }
 

@@ -2,6 +2,7 @@
 import cli
 import io
 import system
+import ./catalog { Catalog }
 import ./formats
 import ./options { Command, Making }
 import ./record { Sample }
@@ -37,8 +38,9 @@ fn print_made_up_record(making: Making) {
 fn run(command: Command) -> u8 {
   match command {
     :single(file, detection) => {
-      leg = detection.rule().scan_whole(read_record(file.path()))
-      print_lines(formats.catalog_lines(leg.ended, leg.open_after))
+      var whole = Catalog()
+      whole.consider(detection.rule().scan_whole(read_record(file.path())))
+      print_lines(formats.catalog_lines(whole))
       0
     }
     :make(making) => {

@@ -1,0 +1,15 @@
+// A record that's small enough to follow by hand.
+import ./detector { Leg, Tremor }
+import ./model { tiny_rule }
+import ./record { Excerpt, Sample, Span }
+
+// Under `tiny_rule`, it has a tremor from 3 to 5, which is known to have ended at 7, and one at 13.
+pub const tiny_record: List<Sample> = [1, 1, 1, 9, -12, 8, 1, 1, 1, 1, 1, 1, 1, 7, 1, 1]
+
+pub fn span(from: Size, to: Size) -> Span { Span { from, to } }
+
+pub fn tiny_leg(from: Size, to: Size, open_before: Tremor?) -> Leg {
+  var excerpt = Excerpt.empty_at(0)
+  excerpt.extend(tiny_record)
+  tiny_rule.scan(excerpt, span(from, to), open_before)
+}
