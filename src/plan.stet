@@ -1,0 +1,43 @@
+// How the record has been divided so far, and which worker has each chunk.
+import ./protocol { Assignment, WorkerId }
+import ./record { Span }
+
+// `revision` is that of the first orders that told the worker about the chunk.
+pub data Lease { worker: WorkerId, revision: Int }
+
+pub data Chunk { span: Span, lease: Lease }
+
+pub type Plan {
+  pub readonly chunks: List<Chunk>,
+  first_active: Size,  // The chunks before this one are wholly in the catalog.
+}
+
+pub fn Plan.new() -> Plan { Plan { chunks: [], first_active: 0 } }
+
+// The samples before this have been handed out.
+pub fn Plan.end(self) -> Size { @chunks.last()?.span.to else 0 }
+
+pub fn Plan.active(self) -> [Chunk] { @chunks[@first_active..] }
+
+pub fn Plan.add_chunk(edit self, to: Size, lease: Lease) {
+  require to > @end()
+
+  @chunks.push(Chunk { span: Span { from: @end(), to }, lease })
+}
+
+pub fn Plan.retire_before(edit self, frontier: Size) {
+  while @first_active < @chunks.size and @chunks[@first_active].span.to <= frontier {
+    @first_active += 1
+  }
+}
+
+pub fn Plan.assignments(self, worker: WorkerId) -> List<Assignment> {
+  var assignments = List<Assignment>()
+  active = @active()
+  for index, chunk in active {
+    if chunk.lease.worker != worker { continue }
+    assignments.push(Assignment { chunk: chunk.span, next: active.get(index + 1)?.lease.worker })
+  }
+
+  assignments
+}

@@ -1,0 +1,51 @@
+import ./detector { Leg }
+import ./fixtures { span, tiny_config, tiny_leg, tiny_record }
+import ./protocol { Assignment }
+import ./record { Span }
+
+fn Post.tell(edit self, worker: WorkerId, status: Status) -> Orders {
+  :orders(orders) = @receive(tiny_record, worker, :status(status)) else panic("no orders")
+  orders
+}
+
+// The status of an idle worker that has seen all of its orders.
+fn Post.idle(self, legs: List<Leg> = []) -> Status {
+  Status { revision: @revision, is_idle: true, legs }
+}
+
+// Asks for work, and returns all of the worker's chunks.
+fn Post.ask(edit self, worker: WorkerId) -> List<Span> {
+  @tell(worker, @idle()).assignments.map(assignment => assignment.chunk)
+}
+
+test "a fetch is answered from the record" {
+  var post = Post(tiny_config)
+  expect post.receive(tiny_record, 0, :fetch(span(3, 5)))
+    == :samples(Piece { from: 3, samples: [9, -12] })
+}
+
+test "chunks go out in order, and each worker learns who comes after it" {
+  var post = Post(Config { ..tiny_config, chunk_size: 6 })
+  expect post.ask(0) == [span(0, 6)] and post.ask(1) == [span(6, 12)]
+  expect post.tell(0, post.idle()).assignments
+    == [Assignment { chunk: span(0, 6), next: 1 }, Assignment { chunk: span(12, 16), next: none }]
+  expect post.ask(1) == [span(6, 12)]
+}
+
+test "a repeated request doesn't earn a second chunk" {
+  var post = Post(tiny_config)
+  request = post.idle()
+  first = post.tell(0, request)
+  second = post.tell(0, request)
+  expect second.assignments == first.assignments and second.revision > first.revision
+}
+
+test "workers can't run far ahead of the catalog" {
+  var post = Post(Config { ..tiny_config, workers: 1 })
+  for _ in 0..3 { _ = post.ask(0) }
+  expect post.ask(0) == [span(0, 4), span(4, 8)]
+
+  orders = post.tell(0, post.idle([tiny_leg(0, 4, none)]))
+  expect orders.frontier.at == 4 and orders.frontier.open?.start == 3
+  expect post.ask(0) == [span(4, 8), span(8, 12)]
+}

@@ -1,0 +1,39 @@
+// What the nodes say to each other. Any message may be lost, repeated or overtaken, so none is
+// acknowledged. Each node just keeps saying how things stand, until it hears that they've moved on.
+import ./catalog { Checkpoint }
+import ./detector { Count, Leg, Rule }
+import ./record { Sample, Span }
+
+pub type WorkerId = Size
+
+// What every node is told when it starts.
+pub data Config {
+  rule: Rule,
+  workers: Count,
+  chunk_size: Count,  // The post hands out this many samples at a time.
+  block_size: Count,  // A worker scans this many in one step.
+}
+
+// Some of the record.
+pub data Piece { from: Size, samples: List<Sample> }
+
+pub data Status {
+  revision: Int,    // The newest orders that the worker has seen since it started, or 0.
+  is_idle: Bool,    // It has scanned all that it can.
+  legs: List<Leg>,  // The ones it's sure of, and hasn't seen published.
+}
+
+// `next` is the worker that has the following chunk, and so needs the tremor that this leaves open.
+pub data Assignment { chunk: Span, next: WorkerId? }
+
+// These replace any orders with a lower revision.
+pub data Orders {
+  revision: Int,
+  frontier: Checkpoint,           // How far the catalog has come.
+  assignments: List<Assignment>,  // All of the worker's chunks that aren't yet published, in order.
+}
+
+pub type ToPost = fetch(Span) | status(Status)
+pub type ToWorker = samples(Piece) | orders(Orders) | handoff(Checkpoint)
+
+pub type Packet = to_post(sender: WorkerId, message: ToPost) | to_worker(WorkerId, ToWorker)
