@@ -1,7 +1,7 @@
 // A record that's small enough to follow by hand.
 import ./detector { Leg, Tremor }
 import ./model { tiny_rule }
-import ./protocol { Config }
+import ./protocol { Config, Piece }
 import ./record { Excerpt, Sample, Span }
 
 // Under `tiny_rule`, it has a tremor from 3 to 5, which is known to have ended at 7, and one at 13.
@@ -10,6 +10,10 @@ pub const tiny_record: List<Sample> = [1, 1, 1, 9, -12, 8, 1, 1, 1, 1, 1, 1, 1, 
 pub const tiny_config = Config { rule: tiny_rule, workers: 2, chunk_size: 4, block_size: 2 }
 
 pub fn span(from: Size, to: Size) -> Span { Span { from, to } }
+
+pub fn piece(wanted: Span) -> Piece {
+  Piece { from: wanted.from, samples: tiny_record[wanted.from..wanted.to] }
+}
 
 pub fn tiny_leg(from: Size, to: Size, open_before: Tremor?) -> Leg {
   var excerpt = Excerpt.empty_at(0)

@@ -1,0 +1,115 @@
+// One worker's progress on one chunk.
+//
+// A worker can't know whether a tremor is open at the start of its chunk until the earlier chunks
+// are done, and if it waited, only one worker would ever be busy. So it guesses that none is, and
+// scans ahead. When the truth arrives, it scans again only until it meets a block that it had
+// entered in the right state.
+import ./catalog { Checkpoint }
+import ./detector { Leg }
+import ./protocol { Assignment, Config, Piece, WorkerId }
+import ./record { Excerpt, Span }
+
+// A fetch brings more than one block, so that the scan needn't wait for each reply.
+const blocks_per_fetch = 4
+
+pub type Job {
+  pub readonly chunk: Span,
+  pub readonly next: WorkerId?,
+  excerpt: Excerpt,
+  known: Checkpoint?,                 // The latest state that isn't a guess.
+  pub readonly confirmed: List<Leg>,  // The unpublished legs that lead up to `known`.
+  guesses: Deque<Leg>,                // The legs that were scanned ahead of it.
+}
+
+pub fn Job.new(config: Config, assignment: Assignment) -> Job {
+  Job {
+    chunk: assignment.chunk,
+    next: assignment.next,
+    excerpt: Excerpt.empty_at(config.rule.margin_start(assignment.chunk.from)),
+    known: none,
+    confirmed: [],
+    guesses: Deque(),
+  }
+}
+
+pub fn Job.update(edit self, assignment: Assignment) { @next = assignment.next }
+
+// Where the next scan starts, and the state that it assumes there.
+fn Job.position(self) -> Checkpoint {
+  if @known is some(known) { return known }
+  if @guesses.last() is some(guess) { return Checkpoint.after(guess) }
+  Checkpoint { at: @chunk.from, open: none }
+}
+
+pub fn Job.has_work(self) -> Bool { @position().at < @chunk.to }
+
+// Returns what to tell the next worker, once it's certain.
+pub fn Job.handoff(self) -> Checkpoint? {
+  if @known?.at == @chunk.to { @known } else { none }
+}
+
+// Returns the samples to ask for. The first request includes the margin.
+pub fn Job.wanted(self, config: Config) -> Span? {
+  from = @excerpt.to()
+  if from >= @chunk.to { return none }
+
+  to = max(from, @position().at) + blocks_per_fetch * config.block_size
+  Span { from, to: min(to, @chunk.to) }
+}
+
+pub fn Job.add_samples(edit self, piece: Piece) {
+  if piece.from == @excerpt.to() < @chunk.to { @excerpt.extend(piece.samples) }
+}
+
+// A handoff can't skip any of the chunk, since the legs before it might never reach the post.
+pub fn Job.learn_handoff(edit self, handoff: Checkpoint) {
+  if handoff.at == @chunk.from and @known is none { @advance_to(handoff) }
+}
+
+// The post's frontier stands in for a handoff that was lost, and skips what's already published.
+pub fn Job.learn_frontier(edit self, config: Config, frontier: Checkpoint) {
+  @confirmed.retain(leg => leg.span.to > frontier.at)
+  if not @chunk.has(frontier.at) { return }
+  if @known is some(known) and known.at >= frontier.at { return }
+
+  margin_start = config.rule.margin_start(frontier.at)
+  if @excerpt.to() < margin_start { @excerpt = Excerpt.empty_at(margin_start) }
+  @advance_to(frontier)
+}
+
+// Takes a checkpoint as true, and confirms the guesses that follow from it.
+fn Job.advance_to(edit self, checkpoint: Checkpoint) {
+  var known = checkpoint
+  while @guesses.first() is some(guess) {
+    if known.leads_into(guess) {
+      known = Checkpoint.after(guess)
+      @confirmed.push(guess)
+    } else if guess.span.from >= known.at {
+      break
+    }
+
+    @guesses.pop_front()
+  }
+
+  @known = known
+}
+
+// Scans the next block, and returns false if there's none or its samples haven't arrived.
+pub fn Job.scan_block(edit self, config: Config) -> Bool {
+  start = @position()
+
+  // Blocks are counted from the record's start, so that one worker's legs fit another's.
+  block_end = (start.at / config.block_size + 1) * config.block_size
+  block = Span { from: start.at, to: min(block_end, @chunk.to) }
+  if not (block.from < block.to <= @excerpt.to()) { return false }
+
+  leg = config.rule.scan(@excerpt, block, start.open)
+  if @known is none {
+    @guesses.push_back(leg)
+  } else {
+    @confirmed.push(leg)
+    @advance_to(Checkpoint.after(leg))
+  }
+
+  true
+}
