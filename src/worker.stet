@@ -1,0 +1,103 @@
+// A worker's rules. Its machine calls `receive` for each message, `work` whenever it has time to
+// scan a block, and `poll` on every tick.
+import ./catalog { Checkpoint }
+import ./job { Job }
+import ./protocol { Config, Orders, Packet, Status, ToWorker, WorkerId }
+
+const status_interval = 4
+const fetch_timeout = 8
+
+type Request { from: Size, sent_at: Int }
+
+pub type Worker {
+  id: WorkerId,
+  config: Config,
+  revision: Int,
+  jobs: List<Job>,  // In the record's order, which is also the order of urgency.
+  last_fetch: Request?,
+  next_status_at: Int,
+}
+
+pub fn Worker.new(id: WorkerId, config: Config) -> Worker {
+  Worker { id, config, revision: 0, jobs: [], last_fetch: none, next_status_at: 0 }
+}
+
+pub fn Worker.receive(edit self, message: ToWorker) {
+  match message {
+    :samples(piece) => for edit job in @jobs { job.add_samples(piece) }
+    :handoff(handoff) => @learn_handoff(handoff)
+    :orders(orders) => if orders.revision > @revision { @obey(orders) }
+  }
+}
+
+fn Worker.learn_handoff(edit self, handoff: Checkpoint) {
+  for edit job in @jobs { job.learn_handoff(handoff) }
+}
+
+// Keeps the jobs that the orders still list, starts the new ones and drops the rest.
+fn Worker.obey(edit self, orders: Orders) {
+  var jobs = List<Job>()
+  for assignment in orders.assignments {
+    held = @jobs.find_where(job => job.chunk.from == assignment.chunk.from)
+    var job = if held is some(index) { @jobs.remove(index) } else { Job(@config, assignment) }
+    job.update(assignment)
+    job.learn_frontier(@config, orders.frontier)
+    jobs.push(job)
+  }
+
+  @jobs = jobs
+  @revision = orders.revision
+}
+
+fn Worker.current_job(self) -> edit Job? { @jobs.first_where(job => job.has_work()) }
+
+// Scans one block, and returns false if there's none to scan yet.
+pub fn Worker.work(edit self) -> Bool {
+  index = @jobs.find_where(job => job.has_work()) else return false
+  @jobs[index].scan_block(@config)
+}
+
+// Returns the messages that are due.
+pub fn Worker.poll(edit self, now: Int) -> List<Packet> {
+  var packets = List<Packet>()
+  if now >= @next_status_at {
+    @next_status_at = now + status_interval
+    packets = @pass_tremors_on()
+    packets.push(:to_post(@id, :status(@status())))
+  }
+
+  if @current_job()?.wanted(@config) is some(wanted) and not @is_waiting_for(wanted.from, now) {
+    @last_fetch = Request { from: wanted.from, sent_at: now }
+    packets.push(:to_post(@id, :fetch(wanted)))
+  }
+
+  packets
+}
+
+fn Worker.is_waiting_for(self, from: Size, now: Int) -> Bool {
+  @last_fetch is some(request) and request.from == from and now < request.sent_at + fetch_timeout
+}
+
+// Tells the holder of each following chunk which tremor is open at the boundary, or that none is.
+fn Worker.pass_tremors_on(edit self) -> List<Packet> {
+  var packets = List<Packet>()
+  for index in 0..@jobs.size {
+    handoff = @jobs[index].handoff() else continue
+    next = @jobs[index].next else continue
+    if next == @id {
+      @learn_handoff(handoff)
+    } else {
+      packets.push(:to_worker(next, :handoff(handoff)))
+    }
+  }
+
+  packets
+}
+
+fn Worker.status(self) -> Status {
+  Status {
+    revision: @revision,
+    is_idle: @current_job() is none,
+    legs: @jobs.flat_map(job => job.confirmed),
+  }
+}
