@@ -1,0 +1,26 @@
+import ./record { Span }
+
+// Sends 100 numbered packets, and returns the numbers that arrive, in order.
+fn arrivals(link: Link) -> List<Int> {
+  var network = Network(link, random.new(1)), numbers = List<Int>()
+  for number in 0..100 {
+    network.send(:to_post(number, :fetch(Span { from: 0, to: 0 })), number)
+  }
+
+  expect network.deliver(0) is none
+
+  while network.deliver(99 + link.max_delay) is some(:to_post(number, _)) { numbers.push(number) }
+  expect numbers.size == network.sent - network.lost + network.repeated
+  numbers
+}
+
+test "each kind of fault happens only when it's asked for" {
+  perfect = Link { loss: 0, duplication: 0, max_delay: 1 }
+  all = List.filled_by(100, number => Int(number))
+  expect arrivals(perfect) == all
+  expect arrivals(Link { ..perfect, loss: 100 }) == []
+  expect arrivals(Link { ..perfect, duplication: 100 }) == (all + all).sorted()
+
+  delayed = arrivals(Link { ..perfect, max_delay: 9 })
+  expect delayed != all and delayed.sorted() == all
+}

@@ -1,0 +1,91 @@
+import ./fixtures { tiny_config, tiny_record }
+import ./model { Event, as_events, random_case, tiny_rule }
+
+const calm = Conditions {
+  seed: 1,
+  link: Link { loss: 0, duplication: 0, max_delay: 1 },
+  deadline: none,
+  give_up: 100_000,
+}
+
+fn Simulation.events(self) -> List<Event> {
+  as_events(@post.catalog.ended, @post.catalog.frontier.open)
+}
+
+fn random_simulation(seed: Int) -> (Config, Simulation) {
+  (rule, record) = random_case(seed)
+  var rng = random.stream(seed, 7)
+  config = Config {
+    rule,
+    workers: rng.between(1, 6),
+    chunk_size: rng.between(1, if rng.chance(0.5) { 10 } else { 150 }),
+    block_size: rng.between(1, 12),
+  }
+
+  link = Link { loss: rng.below(60), duplication: rng.below(60), max_delay: rng.between(1, 30) }
+  (config, Simulation(record, config, Conditions { ..calm, seed, link }))
+}
+
+test "every division of a small record gives the same catalog" {
+  config = Config {
+    ..tiny_config,
+    workers: each(1..=4),
+    chunk_size: each(1..=17),
+    block_size: each(1, 2, 3, 5, 20),
+  }
+
+  var simulation = Simulation(tiny_record, config, calm)
+  expect simulation.run() == :complete
+  expect simulation.events() == [
+    Event { start: 3, end: 5, peak_at: 4, peak: -12 },
+    Event { start: 13, end: 13, peak_at: 13, peak: 7 },
+  ]
+}
+
+test "whatever fails, the catalog is always right so far, and gets finished" (seed: Int) {
+  (config, fresh) = random_simulation(seed)
+  var simulation = fresh, covered = 0, published = List<Event>()
+  while simulation.outcome() is none {
+    simulation.tick()
+    frontier = simulation.post.catalog.frontier.at
+    if frontier > covered {
+      covered = frontier
+      published = model.events(config.rule, simulation.record[..covered])
+    }
+
+    expect frontier == covered and simulation.events() == published
+  }
+
+  expect simulation.outcome() == :complete and covered == simulation.record.size
+}
+
+test "a tremor that crosses hundreds of chunks is cataloged whole" {
+  var record = List.filled(1000, i32(1))
+  for at in 10..990 {
+    record[at] = if at == 500 { -90 } else { 20 }
+  }
+
+  var simulation = Simulation(record, Config { ..tiny_config, workers: 5, chunk_size: 3 }, calm)
+  expect simulation.run() == :complete
+  expect simulation.events() == [Event { start: 10, end: 989, peak_at: 500, peak: -90 }]
+}
+
+test "four workers are over three times as quick as one" {
+  ticks = [1, 4].map(workers => {
+    config = Config { rule: tiny_rule, workers, chunk_size: 160, block_size: 2 }
+    var simulation = Simulation(List.filled(400, tiny_record).join([]), config, calm)
+    expect simulation.run() == :complete
+    simulation.now
+  })
+
+  expect ticks[0] > 3 * ticks[1]
+}
+
+test "a run stops at its deadline, or when nothing gets through" {
+  var hurried = Simulation(tiny_record, tiny_config, Conditions { ..calm, deadline: 3 })
+  expect hurried.run() == :out_of_time and hurried.now == 3
+
+  link = Link { ..calm.link, loss: 100 }
+  var cut_off = Simulation(tiny_record, tiny_config, Conditions { ..calm, link, give_up: 50 })
+  expect cut_off.run() == :stalled and cut_off.now == 50
+}
