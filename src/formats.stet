@@ -2,6 +2,7 @@
 import ./catalog { Catalog }
 import ./detector { Tremor }
 import ./record { Sample }
+import ./simulation { Outcome, Simulation }
 
 // A blank line isn't skipped, since a missing sample would shift every later time.
 pub fn parse_sample(line: [u8]) -> Sample? { Sample.of(try line.trim().to_int()) }
@@ -22,6 +23,28 @@ pub fn catalog_lines(catalog: Catalog) -> List<Text> {
   for tremor in catalog.ended { lines.push(finished_row(tremor)) }
   if catalog.frontier.open is some(tremor) { lines.push(unfinished_row(tremor)) }
   lines
+}
+
+// Returns the last line of a catalog that doesn't cover the whole record.
+pub fn shortfall_line(catalog: Catalog, record_size: Size) -> Text? {
+  if catalog.frontier.at == record_size { return none }
+  "# incomplete: this covers only the first {catalog.frontier.at} of {record_size} samples"
+}
+
+table verdict(outcome: Outcome) -> Str {
+  :complete    => "finished"
+  :out_of_time => "reached the deadline"
+  :stalled     => "gave up"
+}
+
+// Returns a few lines on how the run went.
+pub fn summary(simulation: Simulation, outcome: Outcome) -> Text {
+  network = simulation.network
+  """
+    {verdict(outcome)} at tick {simulation.now}
+    chunks: {simulation.post.plan.chunks.size}
+    messages: {network.sent} sent, {network.lost} lost, {network.repeated} repeated
+    """
 }
 
 test "a sample is one 32-bit integer" {

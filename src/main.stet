@@ -4,8 +4,9 @@ import io
 import system
 import ./catalog { Catalog }
 import ./formats
-import ./options { Command, Making }
+import ./options { Cluster, Command, Detection, Making }
 import ./record { Sample }
+import ./simulation { Simulation }
 import ./volcano { Volcano }
 
 type Failure = unreadable(Text) | not_a_sample(line_number: Int) | output_lost(Text)
@@ -35,8 +36,23 @@ fn print_made_up_record(making: Making) {
 }
 
 // Returns the exit code.
+fn scan(take samples: List<Sample>, detection: Detection, cluster: Cluster) -> u8 {
+  var simulation = Simulation(samples, cluster.config(detection.rule()), cluster.conditions())
+  outcome = simulation.run()
+
+  published = simulation.post.catalog
+  var lines = formats.catalog_lines(published)
+  if formats.shortfall_line(published, simulation.record.size) is some(line) { lines.push(line) }
+  print_lines(lines)
+  io.print_error(formats.summary(simulation, outcome))
+
+  if outcome is :complete { 0 } else { 1 }
+}
+
+// Returns the exit code.
 fn run(command: Command) -> u8 {
   match command {
+    :scan(file, detection, cluster) => scan(read_record(file.path()), detection, cluster)
     :single(file, detection) => {
       var whole = Catalog()
       whole.consider(detection.rule().scan_whole(read_record(file.path())))

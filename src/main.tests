@@ -27,6 +27,34 @@ test "single catalogs a file or standard input" with scenarios {
   })
 }
 
+test "scan prints the same catalog as single, and the same run for the same seed" with scenarios {
+  with_tool(() => {
+    command = "scan record {tiny_rule} --chunk 3 --block 2 --loss 40"
+    run = run_command(command)
+    expect run.exit_code == 0 and run.stdout == their_catalog
+    expect run.stderr.starts_with("finished at tick ")
+    expect run_command(command) == run and run_command("{command} --seed 2").stderr != run.stderr
+    expect run_command("scan -").stdout == run_command("single -").stdout
+  })
+}
+
+test "a scan that stops early says so in the catalog" with scenarios {
+  with_tool(() => {
+    run = run_command(
+      "scan record {tiny_rule} --chunk 4 --workers 1 --loss 0 --delay 1 --deadline 12"
+    )
+    expect run.exit_code == 1 and run.stderr.starts_with("reached the deadline at tick 12\n")
+    expect run.stdout.lines() == [
+      "start,end,peak_at,peak,status",
+      "2,,3,-9,unfinished",
+      "# incomplete: this covers only the first 4 of 11 samples",
+    ]
+
+    cut_off = run_command("scan record --loss 100 --give-up 50")
+    expect cut_off.exit_code == 1 and cut_off.stderr.starts_with("gave up at tick 50\n")
+  })
+}
+
 test "bad input is refused, with no catalog" with scenarios {
   with_tool(() => {
     expect run_command("single x") == refusal("\"x\": no such file or folder")

@@ -1,11 +1,15 @@
 // The command line. A comment beside a field is its line in `--help`.
 import cli
 import ./detector { Count, Rule }
+import ./network { Link, Percent }
+import ./protocol { Config }
+import ./simulation { Conditions }
 
 // Catalogs the tremors in a ground-motion record, which has one integer sample on each line.
 pub type Command =
-  | single(file: cli.FileOrDash, Detection)  // scan a record in one pass
-  | make(Making)                             // print a made-up record
+  | scan(file: cli.FileOrDash, Detection, Cluster)  // scan a record with simulated workers
+  | single(file: cli.FileOrDash, Detection)         // scan a record in one pass
+  | make(Making)                                    // print a made-up record
 
 Command is cli.Cli
 
@@ -27,6 +31,34 @@ pub fn Detection.rule(self) -> Rule {
     trigger: @trigger,
     release: @release,
     quiet: @quiet,
+  }
+}
+
+// The simulation visits every worker on every tick.
+type WorkerCount = Int where 1 <= it <= 1000
+
+pub data Cluster {
+  workers: WorkerCount = 4,  // how many workers
+  chunk: Count = 60_000,     // samples that are handed out at a time
+  block: Count = 1000,       // samples that a worker scans in one step
+  seed: Int = 1,             // the same seed gives the same faults
+  loss: Percent = 10,        // percentage of messages that are lost
+  duplicate: Percent = 5,    // percentage of the rest that arrive twice
+  delay: Count = 3,          // most ticks that a message takes
+  deadline: Size?,           // stop at this tick
+  give_up: Count = 100_000,  // stop if the catalog stands still for this many ticks
+}
+
+pub fn Cluster.config(self, rule: Rule) -> Config {
+  Config { rule, workers: @workers, chunk_size: @chunk, block_size: @block }
+}
+
+pub fn Cluster.conditions(self) -> Conditions {
+  Conditions {
+    seed: @seed,
+    link: Link { loss: @loss, duplication: @duplicate, max_delay: @delay },
+    deadline: @deadline,
+    give_up: @give_up,
   }
 }
 

@@ -8,6 +8,8 @@ rule='--short 1 --long 2 --quiet 2'
 
 "$PROGRAM" single record $rule > out
 diff expected out
+"$PROGRAM" scan - $rule --chunk 3 < record > out
+diff expected out
 
 # Lost output is an error.
 if [ -w /dev/full ]; then
