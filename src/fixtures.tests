@@ -7,7 +7,13 @@ import ./record { Excerpt, Sample, Span }
 // Under `tiny_rule`, it has a tremor from 3 to 5, which is known to have ended at 7, and one at 13.
 pub const tiny_record: List<Sample> = [1, 1, 1, 9, -12, 8, 1, 1, 1, 1, 1, 1, 1, 7, 1, 1]
 
-pub const tiny_config = Config { rule: tiny_rule, workers: 2, chunk_size: 4, block_size: 2 }
+pub const tiny_config = Config {
+  rule: tiny_rule,
+  workers: 2,
+  chunk_size: 4,
+  block_size: 2,
+  patience: 20,
+}
 
 pub fn span(from: Size, to: Size) -> Span { Span { from, to } }
 

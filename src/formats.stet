@@ -40,10 +40,12 @@ table verdict(outcome: Outcome) -> Str {
 // Returns a few lines on how the run went.
 pub fn summary(simulation: Simulation, outcome: Outcome) -> Text {
   network = simulation.network
+  post = simulation.post
   """
     {verdict(outcome)} at tick {simulation.now}
-    chunks: {simulation.post.plan.chunks.size}
+    chunks: {post.plan.chunks.size} in all, {post.splits} split off, {post.reassigned} reassigned
     messages: {network.sent} sent, {network.lost} lost, {network.repeated} repeated
+    restarts: {simulation.restarts()}
     """
 }
 

@@ -6,7 +6,7 @@
 // entered in the right state.
 import ./catalog { Checkpoint }
 import ./detector { Leg }
-import ./protocol { Assignment, Config, Piece, WorkerId }
+import ./protocol { Assignment, Config, Offer, Piece, WorkerId }
 import ./record { Excerpt, Span }
 
 // A fetch brings more than one block, so that the scan needn't wait for each reply.
@@ -15,6 +15,7 @@ const blocks_per_fetch = 4
 pub type Job {
   pub readonly chunk: Span,
   pub readonly next: WorkerId?,
+  ticks_spent: Int,
   excerpt: Excerpt,
   known: Checkpoint?,                 // The latest state that isn't a guess.
   pub readonly confirmed: List<Leg>,  // The unpublished legs that lead up to `known`.
@@ -26,13 +27,21 @@ pub fn Job.new(config: Config, assignment: Assignment) -> Job {
     chunk: assignment.chunk,
     next: assignment.next,
     excerpt: Excerpt.empty_at(config.rule.margin_start(assignment.chunk.from)),
+    ticks_spent: 0,
     known: none,
     confirmed: [],
     guesses: Deque(),
   }
 }
 
-pub fn Job.update(edit self, assignment: Assignment) { @next = assignment.next }
+// A split may have made the chunk shorter.
+pub fn Job.update(edit self, assignment: Assignment) {
+  @chunk = assignment.chunk
+  @next = assignment.next
+  while @guesses.last() is some(guess) and guess.span.from >= @chunk.to { @guesses.pop_back() }
+}
+
+pub fn Job.spend_tick(edit self) { @ticks_spent += 1 }
 
 // Where the next scan starts, and the state that it assumes there.
 fn Job.position(self) -> Checkpoint {
@@ -46,6 +55,17 @@ pub fn Job.has_work(self) -> Bool { @position().at < @chunk.to }
 // Returns what to tell the next worker, once it's certain.
 pub fn Job.handoff(self) -> Checkpoint? {
   if @known?.at == @chunk.to { @known } else { none }
+}
+
+// Once a chunk has been slow, this offers the later half of the blocks that are left.
+pub fn Job.offer(self, config: Config) -> Offer? {
+  if @ticks_spent < config.patience { return none }
+
+  first_block = @position().at / config.block_size
+  blocks_left = @chunk.to.ceil_div(config.block_size) - first_block
+  if blocks_left < 2 { return none }
+
+  Offer { chunk: @chunk, cut: (first_block + blocks_left / 2) * config.block_size }
 }
 
 // Returns the samples to ask for. The first request includes the margin.

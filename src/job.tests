@@ -62,3 +62,26 @@ test "only the post's frontier skips part of a chunk" {
   job.learn_frontier(tiny_config, truth_at(14))
   expect job.confirmed.map(leg => leg.span) == [span(14, 16)]
 }
+
+test "a slow job offers half of what's left, at the edge of a block" {
+  var job = job_for(5, 15)
+  for _ in 1..tiny_config.patience { job.spend_tick() }
+  expect job.offer(tiny_config) is none
+
+  job.spend_tick()
+  expect job.offer(tiny_config) == Offer { chunk: span(5, 15), cut: 10 }
+
+  job.learn_frontier(tiny_config, truth_at(12))
+  expect job.offer(tiny_config)?.cut == 14
+
+  job.learn_frontier(tiny_config, truth_at(14))
+  expect job.offer(tiny_config) is none
+}
+
+test "a job that has scanned past a split hands over at the new end" {
+  var job = job_for(8, 16)
+  _ = job.run()
+  job.update(Assignment { chunk: span(8, 14), next: 1 })
+  job.learn_handoff(truth_at(8))
+  expect job.handoff() == truth_at(14)
+}

@@ -41,7 +41,7 @@ test "scan prints the same catalog as single, and the same run for the same seed
 test "a scan that stops early says so in the catalog" with scenarios {
   with_tool(() => {
     run = run_command(
-      "scan record {tiny_rule} --chunk 4 --workers 1 --loss 0 --delay 1 --deadline 12"
+      "scan record {tiny_rule} --chunk 4 --workers 1 --slow 0 --loss 0 --delay 1 --deadline 12"
     )
     expect run.exit_code == 1 and run.stderr.starts_with("reached the deadline at tick 12\n")
     expect run.stdout.lines() == [
@@ -60,6 +60,8 @@ test "bad input is refused, with no catalog" with scenarios {
     expect run_command("single x") == refusal("\"x\": no such file or folder")
     expect run_command("single -", input: "1\n\n2\n") == refusal("line 2 isn't a 32-bit integer")
     expect run_command("single record --short 0").exit_code == 2
+    expect run_command("scan record --dead 5").stderr.contains("--dead is above --workers")
+    expect run_command("scan record --slow 5").stderr.contains("--slow is above --workers")
 
     backward = run_command("single record --release 301")
     expect backward.exit_code == 2 and backward.stderr.contains("--release is above --trigger")

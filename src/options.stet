@@ -1,6 +1,7 @@
 // The command line. A comment beside a field is its line in `--help`.
 import cli
 import ./detector { Count, Rule }
+import ./machine { CrashRate, Reliability }
 import ./network { Link, Percent }
 import ./protocol { Config }
 import ./simulation { Conditions }
@@ -41,22 +42,32 @@ pub data Cluster {
   workers: WorkerCount = 4,  // how many workers
   chunk: Count = 60_000,     // samples that are handed out at a time
   block: Count = 1000,       // samples that a worker scans in one step
+  patience: Count = 200,     // ticks before a worker offers to split its chunk
+  slow: Size = 1,            // how many workers are slow
+  slowdown: Count = 10,      // how many times slower they are
   seed: Int = 1,             // the same seed gives the same faults
   loss: Percent = 10,        // percentage of messages that are lost
   duplicate: Percent = 5,    // percentage of the rest that arrive twice
   delay: Count = 3,          // most ticks that a message takes
+  crashes: CrashRate = 10,   // how often each machine crashes in 10,000 ticks
+  downtime: Count = 150,     // most ticks that a restart takes
+  dead: Size = 0,            // how many workers stop for good
   deadline: Size?,           // stop at this tick
   give_up: Count = 100_000,  // stop if the catalog stands still for this many ticks
-}
+} where dead <= workers, "--dead is above --workers", slow <= workers, "--slow is above --workers"
 
 pub fn Cluster.config(self, rule: Rule) -> Config {
-  Config { rule, workers: @workers, chunk_size: @chunk, block_size: @block }
+  Config { rule, workers: @workers, chunk_size: @chunk, block_size: @block, patience: @patience }
 }
 
 pub fn Cluster.conditions(self) -> Conditions {
   Conditions {
     seed: @seed,
     link: Link { loss: @loss, duplication: @duplicate, max_delay: @delay },
+    reliability: Reliability { crash_rate: @crashes, max_downtime: @downtime },
+    dead_workers: @dead,
+    slow_workers: @slow,
+    slowdown: @slowdown,
     deadline: @deadline,
     give_up: @give_up,
   }

@@ -25,6 +25,20 @@ pub fn Plan.add_chunk(edit self, to: Size, lease: Lease) {
   @chunks.push(Chunk { span: Span { from: @end(), to }, lease })
 }
 
+// `index` counts from the first active chunk.
+pub fn Plan.reassign(edit self, index: Size, lease: Lease) {
+  @chunks[@first_active + index].lease = lease
+}
+
+// Makes the part of an active chunk from `cut` on into a new chunk.
+pub fn Plan.split(edit self, index: Size, cut: Size, lease: Lease) {
+  require index < @active().size and @active()[index].span.from < cut < @active()[index].span.to
+
+  place = @first_active + index
+  @chunks.insert(place + 1, Chunk { span: Span { from: cut, to: @chunks[place].span.to }, lease })
+  @chunks[place].span.to = cut
+}
+
 pub fn Plan.retire_before(edit self, frontier: Size) {
   while @first_active < @chunks.size and @chunks[@first_active].span.to <= frontier {
     @first_active += 1

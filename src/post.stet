@@ -1,24 +1,49 @@
 // The monitoring post's rules. It has the record, hands out chunks and keeps the catalog. It only
 // speaks when it's spoken to, so all the retrying is left to the workers.
+//
+// All of its state stands for what it saves before it replies, so a restart costs it only the
+// messages that arrive while it's down.
 import ./catalog { Catalog }
-import ./plan { Lease, Plan }
-import ./protocol { Config, Orders, Piece, Status, ToPost, ToWorker, WorkerId }
+import ./plan { Chunk, Lease, Plan }
+import ./protocol { Config, Offer, Orders, Piece, Status, ToPost, ToWorker, WorkerId }
 import ./record { Sample }
 
 // Workers hold a chunk's samples until it's published, so they mustn't run far ahead of the
 // catalog.
 const active_chunks_per_worker = 2
 
+// A worker that isn't heard for this many ticks may lose its chunks. If it's alive after all, two
+// workers may report the same legs, and the catalog takes whichever come first.
+const max_silence = 100
+
+// What the post remembers of a worker's last status.
+type Contact { heard_at: Int = 0, offer: Offer? = none }
+
 pub type Post {
   config: Config,
   pub readonly catalog: Catalog,
   pub readonly plan: Plan,
   revision: Int,  // That of the last orders that were sent.
+  uptime: Int,    // The post's only clock, so that its own outages aren't held against the workers.
+  contacts: List<Contact>,
+  pub readonly reassigned: Int,
+  pub readonly splits: Int,
 }
 
 pub fn Post.new(config: Config) -> Post {
-  Post { config, catalog: Catalog(), plan: Plan(), revision: 0 }
+  Post {
+    config,
+    catalog: Catalog(),
+    plan: Plan(),
+    revision: 0,
+    uptime: 0,
+    contacts: List.filled(config.workers, Contact {}),
+    reassigned: 0,
+    splits: 0,
+  }
 }
+
+pub fn Post.tick(edit self) { @uptime += 1 }
 
 // Returns the reply.
 pub fn Post.receive(edit self, record: [Sample], sender: WorkerId, message: ToPost) -> ToWorker {
@@ -29,11 +54,12 @@ pub fn Post.receive(edit self, record: [Sample], sender: WorkerId, message: ToPo
 }
 
 fn Post.answer_status(edit self, record_size: Size, worker: WorkerId, status: Status) -> Orders {
+  @contacts[worker] = Contact { heard_at: @uptime, offer: status.offer }
   for leg in status.legs { @catalog.consider(leg) }
   @plan.retire_before(@catalog.frontier.at)
 
   @revision += 1
-  if @needs_work(worker, status) {
+  if @is_stranded() or @needs_work(worker, status) {
     @find_work(record_size, Lease { worker, revision: @revision })
   }
 
@@ -51,9 +77,40 @@ fn Post.needs_work(self, worker: WorkerId, status: Status) -> Bool {
   })
 }
 
+fn Post.is_silent(self, worker: WorkerId) -> Bool {
+  @uptime - @contacts[worker].heard_at > max_silence
+}
+
+// The chunk that the catalog is waiting for goes even to a busy worker. Guesses are lost in a
+// restart, so a worker that keeps restarting might never become idle.
+fn Post.is_stranded(self) -> Bool {
+  @plan.active().first() is some(chunk) and @is_silent(chunk.lease.worker)
+}
+
+// Returns where the chunk's worker has offered to split it, unless the offer is out of date.
+fn Post.offered_cut(self, chunk: Chunk) -> Size? {
+  offer = try @contacts[chunk.lease.worker].offer
+  if offer.chunk == chunk.span and offer.cut > @catalog.frontier.at { offer.cut } else { none }
+}
+
+// Gives a worker an abandoned chunk, or else a new one, or else part of the earliest slow one.
 fn Post.find_work(edit self, record_size: Size, lease: Lease) {
+  if @plan.active().find_where(chunk => @is_silent(chunk.lease.worker)) is some(index) {
+    @plan.reassign(index, lease)
+    @reassigned += 1
+    return
+  }
+
   has_room = @plan.active().size < active_chunks_per_worker * @config.workers
   if has_room and @plan.end() < record_size {
     @plan.add_chunk(min(@plan.end() + @config.chunk_size, record_size), lease)
+    return
+  }
+
+  for index in 0..@plan.active().size {
+    cut = @offered_cut(@plan.active()[index]) else continue
+    @plan.split(index, cut, lease)
+    @splits += 1
+    return
   }
 }

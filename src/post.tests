@@ -10,7 +10,7 @@ fn Post.tell(edit self, worker: WorkerId, status: Status) -> Orders {
 
 // The status of an idle worker that has seen all of its orders.
 fn Post.idle(self, legs: List<Leg> = []) -> Status {
-  Status { revision: @revision, is_idle: true, legs }
+  Status { revision: @revision, is_idle: true, legs, offer: none }
 }
 
 // Asks for work, and returns all of the worker's chunks.
@@ -48,4 +48,55 @@ test "workers can't run far ahead of the catalog" {
   orders = post.tell(0, post.idle([tiny_leg(0, 4, none)]))
   expect orders.frontier.at == 4 and orders.frontier.open?.start == 3
   expect post.ask(0) == [span(4, 8), span(8, 12)]
+}
+
+test "a worker that restarts is told its chunks again" {
+  var post = Post(tiny_config)
+  _ = post.ask(0)
+  expect post.tell(0, Status { ..post.idle(), revision: 0 }).assignments.map(each => each.chunk)
+    == [span(0, 4)]
+}
+
+test "a silent worker's chunk goes to another, but its late report still counts, once" {
+  var post = Post(tiny_config)
+  _ = post.ask(0)
+  for _ in 0..max_silence { post.tick() }
+  expect post.ask(1) == [span(4, 8)]
+
+  post.tick()
+  expect post.ask(1) == [span(0, 4), span(4, 8)]
+
+  late = Status { ..post.idle([tiny_leg(0, 2, none)]), is_idle: false }
+  expect post.tell(0, late).assignments == [] and post.tell(1, late).frontier.at == 2
+}
+
+test "a busy worker takes over only the chunk that holds up the catalog" {
+  var post = Post(tiny_config)
+  for worker in [0, 0, 1] { _ = post.ask(worker) }
+  for _ in 0..=max_silence { post.tick() }
+
+  busy = Status { ..post.idle(), is_idle: false }
+  _ = post.tell(1, busy)
+  expect post.tell(1, busy).assignments.map(each => each.chunk) == [span(0, 4), span(8, 12)]
+}
+
+fn Post.offering(self, cut: Size, legs: List<Leg> = []) -> Status {
+  Status { ..@idle(legs), is_idle: false, offer: Offer { chunk: span(0, 16), cut } }
+}
+
+test "an offer is taken up by an idle worker, once" {
+  var post = Post(Config { ..tiny_config, workers: 3, chunk_size: 16 })
+  expect post.ask(0) == [span(0, 16)] and post.ask(1) == []
+
+  _ = post.tell(0, post.offering(8))
+  expect post.ask(1) == [span(8, 16)]
+  expect post.tell(0, post.offering(4)).assignments == [Assignment { chunk: span(0, 8), next: 1 }]
+  expect post.ask(2) == []
+}
+
+test "an offer that the catalog has overtaken is ignored" {
+  var post = Post(Config { ..tiny_config, chunk_size: 16 })
+  _ = post.ask(0)
+  _ = post.tell(0, post.offering(8, [tiny_leg(0, 8, none)]))
+  expect post.ask(1) == []
 }

@@ -12,15 +12,20 @@ pub data Config {
   workers: Count,
   chunk_size: Count,  // The post hands out this many samples at a time.
   block_size: Count,  // A worker scans this many in one step.
+  patience: Count,    // A worker offers to split a chunk that has taken it this many ticks.
 }
 
 // Some of the record.
 pub data Piece { from: Size, samples: List<Sample> }
 
+// An offer to give up the part of a chunk from `cut` on. The worker carries on until it's taken up.
+pub data Offer { chunk: Span, cut: Size }
+
 pub data Status {
   revision: Int,    // The newest orders that the worker has seen since it started, or 0.
   is_idle: Bool,    // It has scanned all that it can.
   legs: List<Leg>,  // The ones it's sure of, and hasn't seen published.
+  offer: Offer?,
 }
 
 // `next` is the worker that has the following chunk, and so needs the tremor that this leaves open.

@@ -2,6 +2,7 @@
 // fault, so a run can be repeated exactly.
 import random
 import ./detector { Count }
+import ./machine { Machine, Reliability }
 import ./network { Link, Network }
 import ./post { Post }
 import ./protocol { Config, Packet }
@@ -13,19 +14,26 @@ const ticks_per_block = 2
 pub data Conditions {
   seed: Int,
   link: Link,
-  deadline: Size?,  // The run stops at this tick,
-  give_up: Count,   // or when the catalog has stood still for this many.
+  reliability: Reliability,
+  dead_workers: Size,  // This many, counting from the first, stop for good early in the run.
+  slow_workers: Size,  // This many, counting from the last,
+  slowdown: Count,     // take this many times as long over a block.
+  deadline: Size?,     // The run stops at this tick,
+  give_up: Count,      // or when the catalog has stood still for this many.
 }
 
 pub type Outcome = complete | out_of_time | stalled
 
 pub type Simulation {
   pub readonly record: List<Sample>,
+  config: Config,
   conditions: Conditions,
   pub readonly now: Int,
   pub readonly network: Network,
   pub readonly post: Post,
+  post_machine: Machine,
   workers: List<Worker>,
+  machines: List<Machine>,  // One for each worker.
   last_progress_at: Int,
 }
 
@@ -36,13 +44,27 @@ pub fn Simulation.new(
 ) -> Simulation {
   Simulation {
     record,
+    config,
     conditions,
     now: 0,
     network: Network(conditions.link, random.stream(conditions.seed, 0)),
     post: Post(config),
+    post_machine: Machine(
+      conditions.reliability,
+      random.stream(conditions.seed, 1),
+      is_doomed: false,
+    ),
     workers: List.filled_by(config.workers, id => Worker(id, config)),
+    machines: List.filled_by(config.workers, id => {
+      rng = random.stream(conditions.seed, 2 + id)
+      Machine(conditions.reliability, rng, is_doomed: id < conditions.dead_workers)
+    }),
     last_progress_at: 0,
   }
+}
+
+pub fn Simulation.restarts(self) -> Int {
+  @post_machine.restarts + @machines.sum(machine => machine.restarts)
 }
 
 // Returns none while the run should go on.
@@ -61,17 +83,30 @@ pub fn Simulation.run(edit self) -> Outcome {
 
 pub fn Simulation.tick(edit self) {
   @now += 1
+  @crash_and_restart()
+  if @post_machine.is_running() { @post.tick() }
+
   published = @post.catalog.frontier.at
   while @network.deliver(@now) is some(packet) { @hand_over(packet) }
   if @post.catalog.frontier.at > published { @last_progress_at = @now }
 
-  for id in 0..@workers.size { @run_worker(id) }
+  for id in 0..@workers.size {
+    if @machines[id].is_running() { @run_worker(id) }
+  }
+}
+
+// A worker has no disk, so it comes back knowing nothing.
+fn Simulation.crash_and_restart(edit self) {
+  _ = @post_machine.tick(@now)
+  for id in 0..@machines.size {
+    if @machines[id].tick(@now) == :restarted { @workers[id] = Worker(id, @config) }
+  }
 }
 
 fn Simulation.hand_over(edit self, packet: Packet) {
   match packet {
-    :to_worker(id, message) => @workers[id].receive(message)
-    :to_post(sender, message) => {
+    :to_worker(id, message) => if @machines[id].is_running() { @workers[id].receive(message) }
+    :to_post(sender, message) => if @post_machine.is_running() {
       reply = @post.receive(@record, sender, message)
       @network.send(:to_worker(sender, reply), @now)
     }
@@ -79,6 +114,8 @@ fn Simulation.hand_over(edit self, packet: Packet) {
 }
 
 fn Simulation.run_worker(edit self, id: Size) {
-  if @now % ticks_per_block == 0 { _ = @workers[id].work() }
+  is_slow = @workers.size - id <= @conditions.slow_workers
+  pace = if is_slow { ticks_per_block * @conditions.slowdown } else { ticks_per_block }
+  if @now % pace == 0 { _ = @workers[id].work() }
   for packet in @workers[id].poll(@now) { @network.send(packet, @now) }
 }

@@ -4,6 +4,10 @@ import ./model { Event, as_events, random_case, tiny_rule }
 const calm = Conditions {
   seed: 1,
   link: Link { loss: 0, duplication: 0, max_delay: 1 },
+  reliability: Reliability { crash_rate: 0, max_downtime: 1 },
+  dead_workers: 0,
+  slow_workers: 0,
+  slowdown: 1,
   deadline: none,
   give_up: 100_000,
 }
@@ -20,10 +24,21 @@ fn random_simulation(seed: Int) -> (Config, Simulation) {
     workers: rng.between(1, 6),
     chunk_size: rng.between(1, if rng.chance(0.5) { 10 } else { 150 }),
     block_size: rng.between(1, 12),
+    patience: rng.between(1, 60),
   }
 
   link = Link { loss: rng.below(60), duplication: rng.below(60), max_delay: rng.between(1, 30) }
-  (config, Simulation(record, config, Conditions { ..calm, seed, link }))
+  conditions = Conditions {
+    ..calm,
+    seed,
+    link,
+    reliability: Reliability { crash_rate: rng.below(100), max_downtime: rng.between(1, 200) },
+    dead_workers: rng.below(config.workers),
+    slow_workers: rng.between(0, config.workers),
+    slowdown: rng.between(1, 12),
+  }
+
+  (config, Simulation(record, config, conditions))
 }
 
 test "every division of a small record gives the same catalog" {
@@ -72,13 +87,45 @@ test "a tremor that crosses hundreds of chunks is cataloged whole" {
 
 test "four workers are over three times as quick as one" {
   ticks = [1, 4].map(workers => {
-    config = Config { rule: tiny_rule, workers, chunk_size: 160, block_size: 2 }
+    config = Config { ..tiny_config, workers, chunk_size: 160 }
     var simulation = Simulation(List.filled(400, tiny_record).join([]), config, calm)
     expect simulation.run() == :complete
     simulation.now
   })
 
   expect ticks[0] > 3 * ticks[1]
+}
+
+test "splitting keeps a slow worker from holding up the rest" {
+  record = List.filled(100, tiny_record).join([])
+  ticks = [20, 1_000_000].map(patience => {
+    config = Config { ..tiny_config, workers: 4, chunk_size: 200, patience }
+    var simulation =
+      Simulation(record, config, Conditions { ..calm, slow_workers: 1, slowdown: 30 })
+    expect simulation.run() == :complete and (simulation.post.splits > 0) == (patience == 20)
+    expect simulation.events() == model.events(tiny_rule, record)
+    simulation.now
+  })
+
+  expect ticks[0] * 5 < ticks[1]
+}
+
+test "one chunk that outlasts many restarts is still finished" {
+  record = List.filled(100, tiny_record).join([])
+  config = Config { ..tiny_config, workers: 1, chunk_size: record.size }
+  reliability = Reliability { crash_rate: 300, max_downtime: 20 }
+  var simulation = Simulation(record, config, Conditions { ..calm, reliability })
+  expect simulation.run() == :complete and simulation.restarts() > 50
+  expect simulation.events() == model.events(tiny_rule, record)
+}
+
+test "the last worker takes over from the dead, even if the post keeps crashing" {
+  record = List.filled(100, tiny_record).join([])
+  config = Config { ..tiny_config, workers: 4, chunk_size: 400 }
+  reliability = Reliability { crash_rate: each(0, 1000), max_downtime: 2 }
+  var simulation = Simulation(record, config, Conditions { ..calm, reliability, dead_workers: 3 })
+  expect simulation.run() == :complete and simulation.post.reassigned > 0
+  expect simulation.events() == model.events(tiny_rule, record)
 }
 
 test "a run stops at its deadline, or when nothing gets through" {

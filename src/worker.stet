@@ -59,6 +59,8 @@ pub fn Worker.work(edit self) -> Bool {
 
 // Returns the messages that are due.
 pub fn Worker.poll(edit self, now: Int) -> List<Packet> {
+  if edit @current_job() is some(job) { job.spend_tick() }
+
   var packets = List<Packet>()
   if now >= @next_status_at {
     @next_status_at = now + status_interval
@@ -99,5 +101,6 @@ fn Worker.status(self) -> Status {
     revision: @revision,
     is_idle: @current_job() is none,
     legs: @jobs.flat_map(job => job.confirmed),
+    offer: @current_job()?.offer(@config),
   }
 }
