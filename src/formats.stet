@@ -1,6 +1,7 @@
 // The text that the command reads and writes.
 import ./catalog { Catalog }
 import ./detector { Tremor }
+import ./plan { Plan }
 import ./record { Sample }
 import ./simulation { Outcome, Simulation }
 
@@ -22,6 +23,22 @@ pub fn catalog_lines(catalog: Catalog) -> List<Text> {
   var lines: List<Text> = [header]
   for tremor in catalog.ended { lines.push(finished_row(tremor)) }
   if catalog.frontier.open is some(tremor) { lines.push(unfinished_row(tremor)) }
+  lines
+}
+
+fn with_owner(row: Str, tremor: Tremor, plan: Plan) -> Text {
+  chunk = plan.owner(tremor.start) else panic("only chunks that were handed out get scanned")
+  "{row},{chunk}"
+}
+
+// The same with a column for each tremor's chunk, which alone depends on how the work was divided.
+pub fn catalog_lines_with_owners(catalog: Catalog, plan: Plan) -> List<Text> {
+  var lines: List<Text> = ["{header},chunk"]
+  for tremor in catalog.ended { lines.push(with_owner(finished_row(tremor), tremor, plan)) }
+  if catalog.frontier.open is some(tremor) {
+    lines.push(with_owner(unfinished_row(tremor), tremor, plan))
+  }
+
   lines
 }
 

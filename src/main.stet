@@ -4,7 +4,7 @@ import io
 import system
 import ./catalog { Catalog }
 import ./formats
-import ./options { Cluster, Command, Detection, Making }
+import ./options { Cluster, Command, Detection, Making, Reporting }
 import ./record { Sample }
 import ./simulation { Simulation }
 import ./volcano { Volcano }
@@ -36,12 +36,22 @@ fn print_made_up_record(making: Making) {
 }
 
 // Returns the exit code.
-fn scan(take samples: List<Sample>, detection: Detection, cluster: Cluster) -> u8 {
+fn scan(
+  take samples: List<Sample>,
+  detection: Detection,
+  cluster: Cluster,
+  reporting: Reporting,
+) -> u8 {
   var simulation = Simulation(samples, cluster.config(detection.rule()), cluster.conditions())
   outcome = simulation.run()
 
   published = simulation.post.catalog
-  var lines = formats.catalog_lines(published)
+  var lines = if reporting.owners {
+    formats.catalog_lines_with_owners(published, simulation.post.plan)
+  } else {
+    formats.catalog_lines(published)
+  }
+
   if formats.shortfall_line(published, simulation.record.size) is some(line) { lines.push(line) }
   print_lines(lines)
   io.print_error(formats.summary(simulation, outcome))
@@ -52,7 +62,8 @@ fn scan(take samples: List<Sample>, detection: Detection, cluster: Cluster) -> u
 // Returns the exit code.
 fn run(command: Command) -> u8 {
   match command {
-    :scan(file, detection, cluster) => scan(read_record(file.path()), detection, cluster)
+    :scan(file, detection, cluster, reporting) =>
+      scan(read_record(file.path()), detection, cluster, reporting)
     :single(file, detection) => {
       var whole = Catalog()
       whole.consider(detection.rule().scan_whole(read_record(file.path())))

@@ -38,6 +38,17 @@ test "scan prints the same catalog as single, and the same run for the same seed
   })
 }
 
+test "a tremor belongs to the chunk where it starts, and not where it peaks or ends"
+    with scenarios {
+  with_tool(() => {
+    expect run_command("scan record {tiny_rule} --chunk 3 --owners").stdout.lines() == [
+      "start,end,peak_at,peak,status,chunk",
+      "2,4,3,-9,finished,0..3",
+      "9,,10,-30,unfinished,9..11",
+    ]
+  })
+}
+
 test "a scan that stops early says so in the catalog" with scenarios {
   with_tool(() => {
     run = run_command(

@@ -8,9 +8,10 @@ import ./simulation { Conditions }
 
 // Catalogs the tremors in a ground-motion record, which has one integer sample on each line.
 pub type Command =
-  | scan(file: cli.FileOrDash, Detection, Cluster)  // scan a record with simulated workers
-  | single(file: cli.FileOrDash, Detection)         // scan a record in one pass
-  | make(Making)                                    // print a made-up record
+  // scan a record with simulated workers
+  | scan(file: cli.FileOrDash, Detection, Cluster, Reporting)
+  | single(file: cli.FileOrDash, Detection)  // scan a record in one pass
+  | make(Making)                             // print a made-up record
 
 Command is cli.Cli
 
@@ -71,6 +72,10 @@ pub fn Cluster.conditions(self) -> Conditions {
     deadline: @deadline,
     give_up: @give_up,
   }
+}
+
+pub data Reporting {
+  owners: Bool,  // add a column for the chunk that each tremor belongs to
 }
 
 pub data Making {

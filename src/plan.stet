@@ -19,6 +19,11 @@ pub fn Plan.end(self) -> Size { @chunks.last()?.span.to else 0 }
 
 pub fn Plan.active(self) -> [Chunk] { @chunks[@first_active..] }
 
+// Returns the chunk that has this sample. A tremor belongs to the one that has its first.
+pub fn Plan.owner(self, at: Size) -> Span? {
+  @chunks.get(@chunks.partition_point(chunk => chunk.span.to <= at))?.span
+}
+
 pub fn Plan.add_chunk(edit self, to: Size, lease: Lease) {
   require to > @end()
 
@@ -54,4 +59,12 @@ pub fn Plan.assignments(self, worker: WorkerId) -> List<Assignment> {
   }
 
   assignments
+}
+
+test "a sample on a boundary belongs to the later chunk, also after a split" {
+  lease = Lease { worker: 0, revision: 1 }
+  var plan = Plan()
+  for to in [4, 8] { plan.add_chunk(to, lease) }
+  plan.split(0, 2, lease)
+  expect [0, 1, 2, 3, 4, 7, 8].map(at => plan.owner(at)?.from) == [0, 0, 2, 2, 4, 4, none]
 }

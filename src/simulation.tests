@@ -72,6 +72,10 @@ test "whatever fails, the catalog is always right so far, and gets finished" (se
   }
 
   expect simulation.outcome() == :complete and covered == simulation.record.size
+  for event in published {
+    owners = simulation.post.plan.chunks.filter(chunk => chunk.span.has(event.start))
+    expect owners.size == 1 and simulation.post.plan.owner(event.start) == owners[0].span
+  }
 }
 
 test "a tremor that crosses hundreds of chunks is cataloged whole" {
