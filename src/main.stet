@@ -43,7 +43,11 @@ fn scan(
   reporting: Reporting,
 ) -> u8 {
   var simulation = Simulation(samples, cluster.config(detection.rule()), cluster.conditions())
-  outcome = simulation.run()
+  outcome = if reporting.log {
+    simulation.run_and_tell((now, news) => io.print_error("tick {now}: {news.describe()}"))
+  } else {
+    simulation.run()
+  }
 
   published = simulation.post.catalog
   var lines = if reporting.owners {

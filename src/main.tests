@@ -49,6 +49,20 @@ test "a tremor belongs to the chunk where it starts, and not where it peaks or e
   })
 }
 
+test "the log follows a tremor from worker to worker" with scenarios {
+  with_tool(() => {
+    faultless = "--loss 0 --duplicate 0 --delay 1 --crashes 0 --slow 0"
+    run = run_command("scan record {tiny_rule} {faultless} --workers 2 --chunk 6 --log")
+    expect run.stdout == their_catalog
+    expect run.stderr.lines()[..4] == [
+      "tick 2: worker 0 is given 0..6",
+      "tick 2: worker 1 is given 6..11",
+      "tick 10: worker 1 is handed the tremor from 2, still open at 6",
+      "tick 14: the post publishes the tremor from 2 to 4",
+    ]
+  })
+}
+
 test "a scan that stops early says so in the catalog" with scenarios {
   with_tool(() => {
     run = run_command(

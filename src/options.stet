@@ -76,6 +76,7 @@ pub fn Cluster.conditions(self) -> Conditions {
 
 pub data Reporting {
   owners: Bool,  // add a column for the chunk that each tremor belongs to
+  log: Bool,     // tell the story of the run on standard error
 }
 
 pub data Making {

@@ -6,7 +6,7 @@
 import ./catalog { Catalog }
 import ./plan { Chunk, Lease, Plan }
 import ./protocol { Config, Offer, Orders, Piece, Status, ToPost, ToWorker, WorkerId }
-import ./record { Sample }
+import ./record { Sample, Span }
 
 // Workers hold a chunk's samples until it's published, so they mustn't run far ahead of the
 // catalog.
@@ -18,6 +18,11 @@ const max_silence = 100
 
 // What the post remembers of a worker's last status.
 type Contact { heard_at: Int = 0, offer: Offer? = none }
+
+// A chunk that the post has just given to a worker.
+pub type Grant = fresh(Span) | taken_over(Span) | split_off(Span)
+
+pub data Answer { reply: ToWorker, grant: Grant? }
 
 pub type Post {
   config: Config,
@@ -45,29 +50,35 @@ pub fn Post.new(config: Config) -> Post {
 
 pub fn Post.tick(edit self) { @uptime += 1 }
 
-// Returns the reply.
-pub fn Post.receive(edit self, record: [Sample], sender: WorkerId, message: ToPost) -> ToWorker {
+pub fn Post.receive(edit self, record: [Sample], sender: WorkerId, message: ToPost) -> Answer {
   match message {
-    :fetch(span) => :samples(Piece { from: span.from, samples: record[span.from..span.to] })
-    :status(status) => :orders(@answer_status(record.size, sender, status))
+    :fetch(span) => {
+      piece = Piece { from: span.from, samples: record[span.from..span.to] }
+      Answer { reply: :samples(piece), grant: none }
+    }
+    :status(status) => @answer_status(record.size, sender, status)
   }
 }
 
-fn Post.answer_status(edit self, record_size: Size, worker: WorkerId, status: Status) -> Orders {
+fn Post.answer_status(edit self, record_size: Size, worker: WorkerId, status: Status) -> Answer {
   @contacts[worker] = Contact { heard_at: @uptime, offer: status.offer }
   for leg in status.legs { @catalog.consider(leg) }
   @plan.retire_before(@catalog.frontier.at)
 
   @revision += 1
-  if @is_stranded() or @needs_work(worker, status) {
+  grant = if @is_stranded() or @needs_work(worker, status) {
     @find_work(record_size, Lease { worker, revision: @revision })
+  } else {
+    none
   }
 
-  Orders {
+  orders = Orders {
     revision: @revision,
     frontier: @catalog.frontier,
     assignments: @plan.assignments(worker),
   }
+
+  Answer { reply: :orders(orders), grant }
 }
 
 // A worker that hasn't yet heard about one of its chunks only thinks that it's idle.
@@ -94,23 +105,26 @@ fn Post.offered_cut(self, chunk: Chunk) -> Size? {
 }
 
 // Gives a worker an abandoned chunk, or else a new one, or else part of the earliest slow one.
-fn Post.find_work(edit self, record_size: Size, lease: Lease) {
+fn Post.find_work(edit self, record_size: Size, lease: Lease) -> Grant? {
   if @plan.active().find_where(chunk => @is_silent(chunk.lease.worker)) is some(index) {
     @plan.reassign(index, lease)
     @reassigned += 1
-    return
+    return :taken_over(@plan.active()[index].span)
   }
 
   has_room = @plan.active().size < active_chunks_per_worker * @config.workers
   if has_room and @plan.end() < record_size {
-    @plan.add_chunk(min(@plan.end() + @config.chunk_size, record_size), lease)
-    return
+    span = Span { from: @plan.end(), to: min(@plan.end() + @config.chunk_size, record_size) }
+    @plan.add_chunk(span.to, lease)
+    return :fresh(span)
   }
 
   for index in 0..@plan.active().size {
     cut = @offered_cut(@plan.active()[index]) else continue
     @plan.split(index, cut, lease)
     @splits += 1
-    return
+    return :split_off(@plan.active()[index + 1].span)
   }
+
+  none
 }

@@ -1,10 +1,9 @@
 import ./detector { Leg }
 import ./fixtures { span, tiny_config, tiny_leg, tiny_record }
 import ./protocol { Assignment }
-import ./record { Span }
 
 fn Post.tell(edit self, worker: WorkerId, status: Status) -> Orders {
-  :orders(orders) = @receive(tiny_record, worker, :status(status)) else panic("no orders")
+  :orders(orders) = @receive(tiny_record, worker, :status(status)).reply else panic("no orders")
   orders
 }
 
@@ -20,7 +19,7 @@ fn Post.ask(edit self, worker: WorkerId) -> List<Span> {
 
 test "a fetch is answered from the record" {
   var post = Post(tiny_config)
-  expect post.receive(tiny_record, 0, :fetch(span(3, 5)))
+  expect post.receive(tiny_record, 0, :fetch(span(3, 5))).reply
     == :samples(Piece { from: 3, samples: [9, -12] })
 }
 

@@ -4,8 +4,9 @@ import random
 import ./detector { Count }
 import ./machine { Machine, Reliability }
 import ./network { Link, Network }
+import ./news { News }
 import ./post { Post }
-import ./protocol { Config, Packet }
+import ./protocol { Config, Packet, ToPost, ToWorker, WorkerId }
 import ./record { Sample }
 import ./worker { Worker }
 
@@ -35,6 +36,7 @@ pub type Simulation {
   workers: List<Worker>,
   machines: List<Machine>,  // One for each worker.
   last_progress_at: Int,
+  pub readonly news: List<News>,  // What happened in the last tick.
 }
 
 pub fn Simulation.new(
@@ -60,6 +62,7 @@ pub fn Simulation.new(
       Machine(conditions.reliability, rng, is_doomed: id < conditions.dead_workers)
     }),
     last_progress_at: 0,
+    news: [],
   }
 }
 
@@ -75,20 +78,30 @@ pub fn Simulation.outcome(self) -> Outcome? {
 }
 
 pub fn Simulation.run(edit self) -> Outcome {
+  @run_and_tell((_, _) => {})
+}
+
+// Calls `tell` with each piece of news, and its tick.
+pub fn Simulation.run_and_tell(edit self, tell: fn(Int, News)) -> Outcome {
   loop {
     if @outcome() is some(outcome) { return outcome }
     @tick()
+    for item in @news { tell(@now, item) }
   }
 }
 
 pub fn Simulation.tick(edit self) {
   @now += 1
+  @news.clear()
   @crash_and_restart()
   if @post_machine.is_running() { @post.tick() }
 
-  published = @post.catalog.frontier.at
-  while @network.deliver(@now) is some(packet) { @hand_over(packet) }
-  if @post.catalog.frontier.at > published { @last_progress_at = @now }
+  while @network.deliver(@now) is some(packet) {
+    match packet {
+      :to_worker(id, message) => if @machines[id].is_running() { @tell_worker(id, message) }
+      :to_post(sender, message) => if @post_machine.is_running() { @tell_post(sender, message) }
+    }
+  }
 
   for id in 0..@workers.size {
     if @machines[id].is_running() { @run_worker(id) }
@@ -97,20 +110,31 @@ pub fn Simulation.tick(edit self) {
 
 // A worker has no disk, so it comes back knowing nothing.
 fn Simulation.crash_and_restart(edit self) {
-  _ = @post_machine.tick(@now)
+  if @post_machine.tick(@now) is some(change) { @news.push(:post_power(change)) }
+
   for id in 0..@machines.size {
-    if @machines[id].tick(@now) == :restarted { @workers[id] = Worker(id, @config) }
+    change = @machines[id].tick(@now) else continue
+    @news.push(:worker_power(id, change))
+    if change is :restarted { @workers[id] = Worker(id, @config) }
   }
 }
 
-fn Simulation.hand_over(edit self, packet: Packet) {
-  match packet {
-    :to_worker(id, message) => if @machines[id].is_running() { @workers[id].receive(message) }
-    :to_post(sender, message) => if @post_machine.is_running() {
-      reply = @post.receive(@record, sender, message)
-      @network.send(:to_worker(sender, reply), @now)
-    }
+fn Simulation.tell_worker(edit self, id: WorkerId, message: ToWorker) {
+  @workers[id].receive(message)
+  if message is :handoff(handoff) and handoff.open is some(tremor) {
+    @news.push(:handed_tremor(id, handoff.at, tremor))
   }
+}
+
+fn Simulation.tell_post(edit self, sender: WorkerId, message: ToPost) {
+  covered = @post.catalog.frontier.at
+  published = @post.catalog.ended.size
+  answer = @post.receive(@record, sender, message)
+  @network.send(:to_worker(sender, answer.reply), @now)
+
+  if @post.catalog.frontier.at > covered { @last_progress_at = @now }
+  for tremor in @post.catalog.ended[published..] { @news.push(:published(tremor)) }
+  if answer.grant is some(grant) { @news.push(:granted(sender, grant)) }
 }
 
 fn Simulation.run_worker(edit self, id: Size) {

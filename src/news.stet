@@ -1,0 +1,25 @@
+// The happenings in a run that are worth telling someone who is following it.
+import ./detector { Tremor }
+import ./machine { Change }
+import ./post { Grant }
+import ./protocol { WorkerId }
+
+pub type News =
+  | post_power(Change)
+  | worker_power(WorkerId, Change)
+  | granted(WorkerId, Grant)
+  | handed_tremor(WorkerId, boundary: Size, Tremor)
+  | published(Tremor)
+
+pub fn News.describe(self) -> Text {
+  match self {
+    :post_power(change) => "the post {change.name}"
+    :worker_power(id, change) => "worker {id} {change.name}"
+    :granted(id, :fresh(chunk)) => "worker {id} is given {chunk}"
+    :granted(id, :taken_over(chunk)) => "worker {id} takes over {chunk} from a silent worker"
+    :granted(id, :split_off(chunk)) => "worker {id} takes {chunk}, split from a slow chunk"
+    :handed_tremor(id, boundary, tremor) =>
+      "worker {id} is handed the tremor from {tremor.start}, still open at {boundary}"
+    :published(tremor) => "the post publishes the tremor from {tremor.start} to {tremor.last_loud}"
+  }
+}
