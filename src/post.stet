@@ -119,7 +119,8 @@ fn Post.find_work(edit self, record_size: Size, lease: Lease) -> Grant? {
     return :fresh(span)
   }
 
-  for index in 0..@plan.active().size {
+  // Each split adds a handoff to wait for, so with no room it's only worth it for the first chunk.
+  for index in 0..if has_room { @plan.active().size } else { 1 } {
     cut = @offered_cut(@plan.active()[index]) else continue
     @plan.split(index, cut, lease)
     @splits += 1

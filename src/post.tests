@@ -99,3 +99,14 @@ test "an offer that the catalog has overtaken is ignored" {
   _ = post.tell(0, post.offering(8, [tiny_leg(0, 8, none)]))
   expect post.ask(1) == []
 }
+
+test "with no room, only the chunk that holds up the catalog is split" {
+  var post = Post(tiny_config)
+  for worker in [0, 0, 1, 1] { _ = post.ask(worker) }
+
+  _ = post.tell(0, Status { ..post.offering(6), offer: Offer { chunk: span(4, 8), cut: 6 } })
+  expect post.ask(1) == [span(8, 12), span(12, 16)]
+
+  _ = post.tell(0, Status { ..post.offering(2), offer: Offer { chunk: span(0, 4), cut: 2 } })
+  expect post.ask(1) == [span(2, 4), span(8, 12), span(12, 16)]
+}
