@@ -36,11 +36,8 @@ pub fn Detection.rule(self) -> Rule {
   }
 }
 
-// The simulation visits every worker on every tick.
-type WorkerCount = Int where 1 <= it <= 1000
-
 pub data Cluster {
-  workers: WorkerCount = 4,  // how many workers
+  workers: Count = 4,        // how many workers
   chunk: Count = 60_000,     // samples that are handed out at a time
   block: Count = 1000,       // samples that a worker scans in one step
   patience: Count = 200,     // ticks before a worker offers to split its chunk
