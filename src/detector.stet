@@ -1,6 +1,7 @@
 // Finds tremors in any stretch of a record. All that it needs from the past is a margin of earlier
 // samples, and the tremor that was open when the stretch began.
 import ./record { Excerpt, Sample, Span, strength }
+import ./single_pass { ended_in, is_faithful, open_after, tremor_at }
 
 // The upper limit keeps a window's total within 64 bits, and a comparison of two within 128.
 pub type Count = Int where 1 <= it <= 1_000_000_000
@@ -38,6 +39,10 @@ fn Rule.exceeds(self, shaking: Int, percent: Count, background: Int) -> Bool {
 
 // Returns the tremor that begins at this sample, if one does. None can until both windows are full.
 fn Rule.begin(self, excerpt: Excerpt, at: Size) -> Tremor? {
+  claim every record: List<Sample> {
+    if excerpt.is_from(record) { result == tremor_at(self, record, at, none) }
+  }
+
   short_start = at + 1 - @short
   if short_start < @long { return none }
 
@@ -50,6 +55,10 @@ fn Rule.begin(self, excerpt: Excerpt, at: Size) -> Tremor? {
 
 // Returns an open tremor as it is after one more sample.
 fn Rule.follow(self, excerpt: Excerpt, at: Size, tremor: Tremor) -> Tremor {
+  claim every record: List<Sample> {
+    if excerpt.is_from(record) { tremor_at(self, record, at, tremor) == result }
+  }
+
   sample = excerpt.sample(at)
   is_higher = strength(sample) > strength(tremor.highest.sample)
   highest = if is_higher { Peak { at, sample } } else { tremor.highest }
@@ -63,9 +72,20 @@ fn Rule.follow(self, excerpt: Excerpt, at: Size, tremor: Tremor) -> Tremor {
 
 pub fn Rule.scan(self, excerpt: Excerpt, span: Span, open_before: Tremor?) -> Leg {
   require excerpt.from <= @margin_start(span.from) and span.from <= span.to <= excerpt.to()
+  claim result.span == span and result.open_before == open_before
+  claim every record: List<Sample> {
+    if excerpt.is_from(record) and span.to <= record.size { is_faithful(result, self, record) }
+  }
 
   var open = open_before, ended = List<Tremor>()
   for at in span.from..span.to {
+    invariant every record: List<Sample> {
+      if excerpt.is_from(record) {
+        open == open_after(self, record, span.from, at, open_before)
+          and ended == ended_in(self, record, span.from, at, open_before)
+      }
+    }
+
     open = if open is some(tremor) { @follow(excerpt, at, tremor) } else { @begin(excerpt, at) }
     if open is some(tremor) and at - tremor.last_loud >= @quiet {
       ended.push(tremor)
@@ -77,6 +97,9 @@ pub fn Rule.scan(self, excerpt: Excerpt, span: Span, open_before: Tremor?) -> Le
 }
 
 pub fn Rule.scan_whole(self, record: [Sample]) -> Leg {
+  claim result.span == Span { from: 0, to: record.size } and result.open_before is none
+  claim is_faithful(result, self, record)
+
   var excerpt = Excerpt.empty_at(0)
   excerpt.extend(record)
   @scan(excerpt, Span { from: 0, to: record.size }, none)

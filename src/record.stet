@@ -1,4 +1,5 @@
 // A ground-motion record is a list of integer samples, and a time is an index into it.
+import ./single_pass { sample_at, total, totals_join }
 
 pub type Sample = i32
 
@@ -20,22 +21,66 @@ pub type Excerpt {
   samples: List<Sample>,
   totals: List<Int>,  // `totals[n]` is the strength of the first n samples.
 }
+  claim @totals.size == @samples.size + 1
 
-pub fn Excerpt.empty_at(from: Size) -> Excerpt { Excerpt { from, samples: [], totals: [0] } }
+pub spec fn Excerpt.is_from(self, record: [Sample]) -> Bool {
+  (@samples.is_empty() or @from + @samples.size <= record.size)
+    and (every n in 0..@samples.size { @samples[n] == sample_at(record, @from + n) })
+    and (every n in 0..@totals.size { @totals[n] == total(record, @from, @from + n) })
+}
+
+// These are the record's samples, starting at `from`.
+pub spec fn are_from(samples: [Sample], from: Int, record: [Sample]) -> Bool {
+  from + samples.size <= record.size
+    and every n in 0..samples.size { samples[n] == sample_at(record, from + n) }
+}
+
+pub fn Excerpt.empty_at(from: Size) -> Excerpt {
+  claim every record: List<Sample> { result.is_from(record) }
+
+  Excerpt { from, samples: [], totals: [0] }
+}
 
 pub fn Excerpt.to(self) -> Size { @from + @samples.size }
 
 pub fn Excerpt.extend(edit self, samples: [Sample]) {
-  for sample in samples {
+  claim @from == old @from and @samples.size == old @samples.size + samples.size
+  claim every record: List<Sample> {
+    if (old self).is_from(record) and are_from(samples, @from + old @samples.size, record) {
+      @is_from(record)
+    }
+  }
+
+  for done, sample in samples {
+    invariant @samples.size == old @samples.size + done and @totals.size == @samples.size + 1
+    invariant every record: List<Sample> {
+      if (old self).is_from(record) and are_from(samples, @from + old @samples.size, record) {
+        @is_from(record)
+      }
+    }
+
     @totals.push(@totals[@samples.size] + strength(sample))
     @samples.push(sample)
   }
 }
 
-pub fn Excerpt.sample(self, at: Size) -> Sample { @samples[at - @from] }
+pub fn Excerpt.sample(self, at: Size) -> Sample {
+  claim every record: List<Sample> {
+    if @is_from(record) { result == sample_at(record, at) }
+  }
+
+  @samples[at - @from]
+}
 
 // The total strength of the samples in `from..to`.
 pub fn Excerpt.shaking(self, from: Int, to: Int) -> Int {
+  require @from <= from <= to <= @to()
+  claim every record: List<Sample> {
+    if @is_from(record) { result == total(record, from, to) }
+  } by {
+    totals_join(record, @from, from, to)
+  }
+
   @totals[to - @from] - @totals[from - @from]
 }
 
