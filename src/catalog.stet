@@ -1,6 +1,8 @@
 // The published catalog. It grows a leg at a time, and takes only the leg that continues it
 // exactly, so one that is early, repeated or scanned on a wrong guess changes nothing.
-import ./detector { Leg, Tremor }
+import ./detector { Leg, Rule, Tremor }
+import ./record { Sample }
+import ./single_pass { ended_in, is_faithful, open_after }
 
 // The state of the single pass just before it reads the sample `at`.
 pub data Checkpoint { at: Size, open: Tremor? }
@@ -17,12 +19,33 @@ pub type Catalog {
   pub readonly ended: List<Tremor>,
   pub readonly frontier: Checkpoint,  // The catalog covers the samples before this.
 }
+  // A finished tremor is never changed or withdrawn.
+  claim every method { (old @ended).is_prefix_of(@ended) }
+
+// It's exactly what a single pass has found by the time it reaches the frontier.
+pub spec fn Catalog.matches_single_pass(self, rule: Rule, record: [Sample]) -> Bool {
+  @frontier.at <= record.size
+    and @ended == ended_in(rule, record, 0, @frontier.at, none)
+    and @frontier.open == open_after(rule, record, 0, @frontier.at, none)
+}
 
 pub fn Catalog.new() -> Catalog {
+  claim every rule: Rule {
+    every record: List<Sample> { result.matches_single_pass(rule, record) }
+  }
+
   Catalog { ended: [], frontier: Checkpoint { at: 0, open: none } }
 }
 
 pub fn Catalog.consider(edit self, leg: Leg) {
+  claim every rule: Rule {
+    every record: List<Sample> {
+      if (old self).matches_single_pass(rule, record) and is_faithful(leg, rule, record) {
+        @matches_single_pass(rule, record)
+      }
+    }
+  }
+
   if not @frontier.leads_into(leg) { return }
 
   @ended.extend(leg.ended)

@@ -109,3 +109,16 @@ pub proof fn totals_join(record: [Sample], from: Int, cut: Int, to: Int) {
   require from <= cut <= to
   claim total(record, from, to) == total(record, from, cut) + total(record, cut, to)
 }
+
+// Scanning up to a cut, and then on from it with the open tremor, is the same as one scan.
+pub proof fn scans_join(rule: Rule, record: [Sample], cut: Size, to: Size, carried: Tremor?) {
+  about ended_in(rule, record, cut, to, carried)
+
+  require cut <= to and carried == open_after(rule, record, 0, cut, none)
+
+  claim open_after(rule, record, 0, to, none) == open_after(rule, record, cut, to, carried)
+  claim ended_in(rule, record, 0, to, none)
+    == ended_in(rule, record, 0, cut, none) + ended_in(rule, record, cut, to, carried)
+
+  if cut < to { scans_join(rule, record, cut, to - 1, carried) }
+}
