@@ -5,9 +5,10 @@
 // scans ahead. When the truth arrives, it scans again only until it meets a block that it had
 // entered in the right state.
 import ./catalog { Checkpoint }
-import ./detector { Leg }
+import ./detector { Leg, Rule }
 import ./protocol { Assignment, Config, Offer, Piece, WorkerId }
-import ./record { Excerpt, Span }
+import ./record { Excerpt, Sample, Span, are_from }
+import ./single_pass { is_faithful }
 
 // A fetch brings more than one block, so that the scan needn't wait for each reply.
 const blocks_per_fetch = 4
@@ -22,7 +23,23 @@ pub type Job {
   guesses: Deque<Leg>,                // The legs that were scanned ahead of it.
 }
 
+// Its samples are the record's, and its legs are faithful, even those that began with a wrong
+// guess.
+pub spec fn Job.is_sound(self, rule: Rule, record: [Sample]) -> Bool {
+  @excerpt.is_from(record)
+    and (every leg in @confirmed { is_faithful(leg, rule, record) })
+    and (every leg in @guesses { is_faithful(leg, rule, record) })
+}
+
+pub spec fn stays_sound(before: Job, after: Job, rule: Rule) -> Bool {
+  every record: List<Sample> {
+    if before.is_sound(rule, record) { after.is_sound(rule, record) }
+  }
+}
+
 pub fn Job.new(config: Config, assignment: Assignment) -> Job {
+  claim every record: List<Sample> { result.is_sound(config.rule, record) }
+
   Job {
     chunk: assignment.chunk,
     next: assignment.next,
@@ -36,6 +53,8 @@ pub fn Job.new(config: Config, assignment: Assignment) -> Job {
 
 // A split may have made the chunk shorter.
 pub fn Job.update(edit self, assignment: Assignment) {
+  claim every rule: Rule { stays_sound(old self, self, rule) }
+
   @chunk = assignment.chunk
   @next = assignment.next
   while @guesses.last() is some(guess) and guess.span.from >= @chunk.to { @guesses.pop_back() }
@@ -78,16 +97,28 @@ pub fn Job.wanted(self, config: Config) -> Span? {
 }
 
 pub fn Job.add_samples(edit self, piece: Piece) {
+  claim every rule: Rule {
+    every record: List<Sample> {
+      if (old self).is_sound(rule, record) and are_from(piece.samples, piece.from, record) {
+        @is_sound(rule, record)
+      }
+    }
+  }
+
   if piece.from == @excerpt.to() < @chunk.to { @excerpt.extend(piece.samples) }
 }
 
 // A handoff can't skip any of the chunk, since the legs before it might never reach the post.
 pub fn Job.learn_handoff(edit self, handoff: Checkpoint) {
+  claim every rule: Rule { stays_sound(old self, self, rule) }
+
   if handoff.at == @chunk.from and @known is none { @advance_to(handoff) }
 }
 
 // The post's frontier stands in for a handoff that was lost, and skips what's already published.
 pub fn Job.learn_frontier(edit self, config: Config, frontier: Checkpoint) {
+  claim every rule: Rule { stays_sound(old self, self, rule) }
+
   @confirmed.retain(leg => leg.span.to > frontier.at)
   if not @chunk.has(frontier.at) { return }
   if @known is some(known) and known.at >= frontier.at { return }
@@ -99,6 +130,8 @@ pub fn Job.learn_frontier(edit self, config: Config, frontier: Checkpoint) {
 
 // Takes a checkpoint as true, and confirms the guesses that follow from it.
 fn Job.advance_to(edit self, checkpoint: Checkpoint) {
+  claim every rule: Rule { stays_sound(old self, self, rule) }
+
   var known = checkpoint
   while @guesses.first() is some(guess) {
     if known.leads_into(guess) {
@@ -116,6 +149,8 @@ fn Job.advance_to(edit self, checkpoint: Checkpoint) {
 
 // Scans the next block, and returns false if there's none or its samples haven't arrived.
 pub fn Job.scan_block(edit self, config: Config) -> Bool {
+  claim stays_sound(old self, self, config.rule)
+
   start = @position()
 
   // Blocks are counted from the record's start, so that one worker's legs fit another's.

@@ -4,6 +4,7 @@
 // All of its state stands for what it saves before it replies, so a restart costs it only the
 // messages that arrive while it's down.
 import ./catalog { Catalog }
+import ./detector { Rule }
 import ./plan { Chunk, Lease, Plan }
 import ./protocol { Config, Offer, Orders, Piece, Status, ToPost, ToWorker, WorkerId }
 import ./record { Sample, Span }
@@ -34,6 +35,8 @@ pub type Post {
   pub readonly reassigned: Int,
   pub readonly splits: Int,
 }
+  // Nothing that the post is told makes it change or withdraw a finished tremor.
+  claim every method { (old @catalog.ended).is_prefix_of(@catalog.ended) }
 
 pub fn Post.new(config: Config) -> Post {
   Post {
@@ -51,6 +54,13 @@ pub fn Post.new(config: Config) -> Post {
 pub fn Post.tick(edit self) { @uptime += 1 }
 
 pub fn Post.receive(edit self, record: [Sample], sender: WorkerId, message: ToPost) -> Answer {
+  claim result.reply.is_truthful(record)
+  claim every rule: Rule {
+    if (old @catalog).matches_single_pass(rule, record) and message.is_truthful(rule, record) {
+      @catalog.matches_single_pass(rule, record)
+    }
+  }
+
   match message {
     :fetch(span) => {
       piece = Piece { from: span.from, samples: record[span.from..span.to] }

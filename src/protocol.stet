@@ -2,7 +2,8 @@
 // acknowledged. Each node just keeps saying how things stand, until it hears that they've moved on.
 import ./catalog { Checkpoint }
 import ./detector { Count, Leg, Rule }
-import ./record { Sample, Span }
+import ./record { Sample, Span, are_from }
+import ./single_pass { is_faithful }
 
 pub type WorkerId = Size
 
@@ -42,3 +43,27 @@ pub type ToPost = fetch(Span) | status(Status)
 pub type ToWorker = samples(Piece) | orders(Orders) | handoff(Checkpoint)
 
 pub type Packet = to_post(sender: WorkerId, message: ToPost) | to_worker(WorkerId, ToWorker)
+
+// The catalog is right as long as every message is truthful, which only asks something of samples
+// and legs. Orders, offers and handoffs decide what gets scanned, so a wrong one could hold up the
+// catalog, but not spoil it.
+pub spec fn ToPost.is_truthful(self, rule: Rule, record: [Sample]) -> Bool {
+  match self {
+    :status(status) => every leg in status.legs { is_faithful(leg, rule, record) }
+    :fetch(_) => true
+  }
+}
+
+pub spec fn ToWorker.is_truthful(self, record: [Sample]) -> Bool {
+  match self {
+    :samples(piece) => are_from(piece.samples, piece.from, record)
+    :orders(_) | :handoff(_) => true
+  }
+}
+
+pub spec fn Packet.is_truthful(self, rule: Rule, record: [Sample]) -> Bool {
+  match self {
+    :to_post(_, message) => message.is_truthful(rule, record)
+    :to_worker(_, message) => message.is_truthful(record)
+  }
+}
