@@ -1,7 +1,8 @@
 // A simulated network that loses, repeats, delays and so reorders packets, but never alters one.
 import random
-import ./detector { Count }
+import ./detector { Count, Rule }
 import ./protocol { Packet }
+import ./record { Sample }
 
 pub type Percent = Int where 0 <= it <= 100
 
@@ -20,11 +21,23 @@ pub type Network {
   pub readonly repeated: Int,
 }
 
+pub spec fn Network.is_truthful(self, rule: Rule, record: [Sample]) -> Bool {
+  every flight in @flights.items() { flight.packet.is_truthful(rule, record) }
+}
+
 pub fn Network.new(link: Link, rng: random.Rng) -> Network {
   Network { link, rng, flights: Heap(), sent: 0, lost: 0, repeated: 0 }
 }
 
 pub fn Network.send(edit self, packet: Packet, now: Int) {
+  claim every rule: Rule {
+    every record: List<Sample> {
+      if (old self).is_truthful(rule, record) and packet.is_truthful(rule, record) {
+        @is_truthful(rule, record)
+      }
+    }
+  }
+
   @sent += 1
   if @rng.below(100) < @link.loss {
     @lost += 1
@@ -45,6 +58,15 @@ fn Network.launch(edit self, packet: Packet, now: Int) {
 
 // Returns the next packet that has arrived by now.
 pub fn Network.deliver(edit self, now: Int) -> Packet? {
+  claim every rule: Rule {
+    every record: List<Sample> {
+      if (old self).is_truthful(rule, record) {
+        @is_truthful(rule, record)
+          and if result is some(packet) { packet.is_truthful(rule, record) }
+      }
+    }
+  }
+
   if (try @flights.peek()).due > now { return none }
   @flights.pop(lands_first)?.packet
 }

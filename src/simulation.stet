@@ -27,7 +27,7 @@ pub type Outcome = complete | out_of_time | stalled
 
 pub type Simulation {
   pub readonly record: List<Sample>,
-  config: Config,
+  pub readonly config: Config,
   conditions: Conditions,
   pub readonly now: Int,
   pub readonly network: Network,
@@ -38,12 +38,21 @@ pub type Simulation {
   last_progress_at: Int,
   pub readonly news: List<News>,  // What happened in the last tick.
 }
+  // After every tick, the catalog is what a single pass finds in the samples that it covers.
+  claim @post.catalog.matches_single_pass(@config.rule, @record)
+  claim @network.is_truthful(@config.rule, @record)
+  claim every worker in @workers { worker.is_sound(@config.rule, @record) }
+  // A finished tremor is never changed or withdrawn.
+  claim every method { (old @post.catalog.ended).is_prefix_of(@post.catalog.ended) }
+  claim every method { @record == old @record and @config == old @config }
 
 pub fn Simulation.new(
   take record: List<Sample>,
   config: Config,
   conditions: Conditions,
 ) -> Simulation {
+  claim result.record == old record and result.config == config
+
   Simulation {
     record,
     config,
@@ -83,6 +92,8 @@ pub fn Simulation.run(edit self) -> Outcome {
 
 // Calls `tell` with each piece of news, and its tick.
 pub fn Simulation.run_and_tell(edit self, tell: fn(Int, News)) -> Outcome {
+  claim (result is :complete) == (@post.catalog.frontier.at == @record.size)
+
   loop {
     if @outcome() is some(outcome) { return outcome }
     @tick()
@@ -120,6 +131,8 @@ fn Simulation.crash_and_restart(edit self) {
 }
 
 fn Simulation.tell_worker(edit self, id: WorkerId, message: ToWorker) {
+  proved require message.is_truthful(@record)
+
   @workers[id].receive(message)
   if message is :handoff(handoff) and handoff.open is some(tremor) {
     @news.push(:handed_tremor(id, handoff.at, tremor))
@@ -127,6 +140,8 @@ fn Simulation.tell_worker(edit self, id: WorkerId, message: ToWorker) {
 }
 
 fn Simulation.tell_post(edit self, sender: WorkerId, message: ToPost) {
+  proved require message.is_truthful(@config.rule, @record)
+
   covered = @post.catalog.frontier.at
   published = @post.catalog.ended.size
   answer = @post.receive(@record, sender, message)

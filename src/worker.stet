@@ -1,8 +1,10 @@
 // A worker's rules. Its machine calls `receive` for each message, `work` whenever it has time to
 // scan a block, and `poll` on every tick.
 import ./catalog { Checkpoint }
+import ./detector { Rule }
 import ./job { Job }
 import ./protocol { Config, Orders, Packet, Status, ToWorker, WorkerId }
+import ./record { Sample }
 
 const status_interval = 4
 const fetch_timeout = 8
@@ -18,11 +20,33 @@ pub type Worker {
   next_status_at: Int,
 }
 
+pub spec fn Worker.is_sound(self, rule: Rule, record: [Sample]) -> Bool {
+  @config.rule == rule and every job in @jobs { job.is_sound(rule, record) }
+}
+
+pub spec fn stays_sound(before: Worker, after: Worker) -> Bool {
+  every rule: Rule {
+    every record: List<Sample> {
+      if before.is_sound(rule, record) { after.is_sound(rule, record) }
+    }
+  }
+}
+
 pub fn Worker.new(id: WorkerId, config: Config) -> Worker {
+  claim every record: List<Sample> { result.is_sound(config.rule, record) }
+
   Worker { id, config, revision: 0, jobs: [], last_fetch: none, next_status_at: 0 }
 }
 
 pub fn Worker.receive(edit self, message: ToWorker) {
+  claim every rule: Rule {
+    every record: List<Sample> {
+      if (old self).is_sound(rule, record) and message.is_truthful(record) {
+        @is_sound(rule, record)
+      }
+    }
+  }
+
   match message {
     :samples(piece) => for edit job in @jobs { job.add_samples(piece) }
     :handoff(handoff) => @learn_handoff(handoff)
@@ -31,13 +55,24 @@ pub fn Worker.receive(edit self, message: ToWorker) {
 }
 
 fn Worker.learn_handoff(edit self, handoff: Checkpoint) {
+  claim stays_sound(old self, self)
+
   for edit job in @jobs { job.learn_handoff(handoff) }
 }
 
 // Keeps the jobs that the orders still list, starts the new ones and drops the rest.
 fn Worker.obey(edit self, orders: Orders) {
+  claim stays_sound(old self, self)
+
   var jobs = List<Job>()
   for assignment in orders.assignments {
+    invariant stays_sound(old self, self)
+    invariant every record: List<Sample> {
+      if (old self).is_sound(@config.rule, record) {
+        every job in jobs { job.is_sound(@config.rule, record) }
+      }
+    }
+
     held = @jobs.find_where(job => job.chunk.from == assignment.chunk.from)
     var job = if held is some(index) { @jobs.remove(index) } else { Job(@config, assignment) }
     job.update(assignment)
@@ -53,12 +88,23 @@ fn Worker.current_job(self) -> edit Job? { @jobs.first_where(job => job.has_work
 
 // Scans one block, and returns false if there's none to scan yet.
 pub fn Worker.work(edit self) -> Bool {
+  claim stays_sound(old self, self)
+
   index = @jobs.find_where(job => job.has_work()) else return false
   @jobs[index].scan_block(@config)
 }
 
 // Returns the messages that are due.
 pub fn Worker.poll(edit self, now: Int) -> List<Packet> {
+  claim stays_sound(old self, self)
+  claim every rule: Rule {
+    every record: List<Sample> {
+      if (old self).is_sound(rule, record) {
+        every packet in result { packet.is_truthful(rule, record) }
+      }
+    }
+  }
+
   if edit @current_job() is some(job) { job.spend_tick() }
 
   var packets = List<Packet>()
@@ -82,6 +128,9 @@ fn Worker.is_waiting_for(self, from: Size, now: Int) -> Bool {
 
 // Tells the holder of each following chunk which tremor is open at the boundary, or that none is.
 fn Worker.pass_tremors_on(edit self) -> List<Packet> {
+  claim stays_sound(old self, self)
+  claim every packet in result { packet is :to_worker(_, :handoff(_)) }
+
   var packets = List<Packet>()
   for index in 0..@jobs.size {
     handoff = @jobs[index].handoff() else continue
