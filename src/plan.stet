@@ -11,6 +11,13 @@ pub type Plan {
   pub readonly chunks: List<Chunk>,
   first_active: Size,  // The chunks before this one are wholly in the catalog.
 }
+  // The chunks follow one another from the record's start, with no gap and no overlap.
+  claim every chunk in @chunks { chunk.span.from < chunk.span.to }
+  claim @chunks.is_empty() or @chunks[0].span.from == 0
+  claim every i in 1..@chunks.size { @chunks[i - 1].span.to == @chunks[i].span.from }
+  claim every j in 0..@chunks.size {
+    every i in 0..j { @chunks[i].span.to <= @chunks[j].span.from }
+  }
 
 pub fn Plan.new() -> Plan { Plan { chunks: [], first_active: 0 } }
 
@@ -21,6 +28,15 @@ pub fn Plan.active(self) -> [Chunk] { @chunks[@first_active..] }
 
 // Returns the chunk that has this sample. A tremor belongs to the one that has its first.
 pub fn Plan.owner(self, at: Size) -> Span? {
+  claim (result is not none) == (at < @end())
+  claim if result is some(span) {
+    span.has(at) and any chunk in @chunks { chunk.span == span }
+  }
+
+  claim every chunk in @chunks {
+    if chunk.span.has(at) { result == chunk.span }
+  }
+
   @chunks.get(@chunks.partition_point(chunk => chunk.span.to <= at))?.span
 }
 

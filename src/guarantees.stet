@@ -1,0 +1,86 @@
+// What a reader of the catalog can count on. The other proofs show that the catalog is the single
+// pass. These show that the single pass itself does no harm, by looking only at its results.
+import ./detector { Peak, Rule, Tremor }
+import ./record { Sample }
+import ./single_pass {
+  background_at, ended_in, magnitude, open_after, outgrows, sample_at, triggers,
+}
+
+// The peak is a real sample in `from..to`, and the first of the strongest there.
+spec fn is_peak_of(peak: Peak, record: [Sample], from: Int, to: Int) -> Bool {
+  from <= peak.at < to
+    and peak.sample == sample_at(record, peak.at)
+    and (every at in from..to { magnitude(sample_at(record, at)) <= magnitude(peak.sample) })
+    and (every at in from..peak.at { magnitude(sample_at(record, at)) < magnitude(peak.sample) })
+}
+
+// It starts at a trigger, is measured against the background there, and has the right peak.
+spec fn is_genuine(tremor: Tremor, rule: Rule, record: [Sample]) -> Bool {
+  triggers(rule, record, tremor.start)
+    and tremor.background == background_at(rule, record, tremor.start)
+    and is_peak_of(tremor.peak, record, tremor.start, tremor.last_loud + 1)
+}
+
+spec fn is_quiet_until(tremor: Tremor, rule: Rule, record: [Sample], to: Int) -> Bool {
+  every at in tremor.last_loud + 1..to {
+    not outgrows(rule, record, at, rule.release, tremor.background)
+  }
+}
+
+// The first sample after a finished tremor's quiet spell.
+spec fn all_clear(tremor: Tremor, rule: Rule) -> Int { tremor.last_loud + rule.quiet + 1 }
+
+// A tremor is marked unfinished only if the samples ran out before its quiet spell did.
+pub proof fn unfinished_tremor_is_right(rule: Rule, record: [Sample], covered: Size) {
+  claim if open_after(rule, record, 0, covered, none) is some(tremor) {
+    is_genuine(tremor, rule, record)
+      and tremor.last_loud < covered < all_clear(tremor, rule)
+      and is_quiet_until(tremor, rule, record, covered)
+      and is_peak_of(tremor.highest, record, tremor.start, covered)
+  }
+
+  if covered > 0 { unfinished_tremor_is_right(rule, record, covered - 1) }
+}
+
+// A tremor has an end only if its whole quiet spell is among the samples that were covered.
+pub proof fn finished_tremors_are_right(rule: Rule, record: [Sample], covered: Size) {
+  claim every tremor in ended_in(rule, record, 0, covered, none) {
+    is_genuine(tremor, rule, record)
+      and all_clear(tremor, rule) <= covered
+      and is_quiet_until(tremor, rule, record, all_clear(tremor, rule))
+  }
+
+  if covered > 0 {
+    finished_tremors_are_right(rule, record, covered - 1)
+    unfinished_tremor_is_right(rule, record, covered - 1)
+  }
+}
+
+// No tremor is listed twice or in pieces: a whole quiet spell lies between any two.
+pub proof fn tremors_are_apart(rule: Rule, record: [Sample], covered: Size) {
+  spec ended = ended_in(rule, record, 0, covered, none)
+  claim every j in 0..ended.size {
+    every i in 0..j { all_clear(ended[i], rule) <= ended[j].start }
+  }
+
+  claim if open_after(rule, record, 0, covered, none) is some(open) {
+    every tremor in ended { all_clear(tremor, rule) <= open.start }
+  }
+
+  if covered > 0 {
+    tremors_are_apart(rule, record, covered - 1)
+    finished_tremors_are_right(rule, record, covered - 1)
+  }
+}
+
+// Every sample that could begin a tremor is in a listed one, or in its quiet spell.
+pub proof fn no_trigger_is_missed(rule: Rule, record: [Sample], covered: Size, at: Size) {
+  require at < covered and triggers(rule, record, at)
+  claim (open_after(rule, record, 0, covered, none) is some(open) and open.start <= at)
+    or any tremor in ended_in(rule, record, 0, covered, none) {
+      tremor.start <= at < all_clear(tremor, rule)
+    }
+
+  unfinished_tremor_is_right(rule, record, covered - 1)
+  if at < covered - 1 { no_trigger_is_missed(rule, record, covered - 1, at) }
+}
