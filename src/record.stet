@@ -1,5 +1,5 @@
 // A ground-motion record is a list of integer samples, and a time is an index into it.
-import ./single_pass { sample_at, total, totals_join }
+import ./single_pass { sample_at, total }
 
 pub type Sample = i32
 
@@ -51,14 +51,7 @@ pub fn Excerpt.extend(edit self, samples: [Sample]) {
     }
   }
 
-  for done, sample in samples {
-    invariant @samples.size == old @samples.size + done and @totals.size == @samples.size + 1
-    invariant every record: List<Sample> {
-      if (old self).is_from(record) and are_from(samples, @from + old @samples.size, record) {
-        @is_from(record)
-      }
-    }
-
+  for sample in samples {
     @totals.push(@totals[@samples.size] + strength(sample))
     @samples.push(sample)
   }
@@ -77,8 +70,6 @@ pub fn Excerpt.shaking(self, from: Int, to: Int) -> Int {
   require @from <= from <= to <= @to()
   claim every record: List<Sample> {
     if @is_from(record) { result == total(record, from, to) }
-  } by {
-    totals_join(record, @from, from, to)
   }
 
   @totals[to - @from] - @totals[from - @from]

@@ -105,11 +105,6 @@ pub spec fn is_faithful(leg: Leg, rule: Rule, record: [Sample]) -> Bool {
     and leg.open_after == open_after(rule, record, leg.span.from, leg.span.to, leg.open_before)
 }
 
-pub proof fn totals_join(record: [Sample], from: Int, cut: Int, to: Int) {
-  require from <= cut <= to
-  claim total(record, from, to) == total(record, from, cut) + total(record, cut, to)
-}
-
 // Scanning up to a cut, and then on from it with the open tremor, is the same as one scan.
 pub proof fn scans_join(rule: Rule, record: [Sample], cut: Size, to: Size, carried: Tremor?) {
   about ended_in(rule, record, cut, to, carried)

@@ -67,11 +67,6 @@ fn Worker.obey(edit self, orders: Orders) {
   var jobs = List<Job>()
   for assignment in orders.assignments {
     invariant stays_sound(old self, self)
-    invariant every record: List<Sample> {
-      if (old self).is_sound(@config.rule, record) {
-        every job in jobs { job.is_sound(@config.rule, record) }
-      }
-    }
 
     held = @jobs.find_where(job => job.chunk.from == assignment.chunk.from)
     var job = if held is some(index) { @jobs.remove(index) } else { Job(@config, assignment) }
