@@ -38,6 +38,13 @@ pub fn Catalog.new() -> Catalog {
 }
 
 pub fn Catalog.consider(edit self, leg: Leg) {
+  // The leg that continues the catalog is always taken, and no other changes it.
+  claim if leg.span.from == old @frontier.at and leg.open_before == old @frontier.open {
+    @frontier.at == leg.span.to
+  } else {
+    self == old self
+  }
+
   claim every rule: Rule {
     every record: List<Sample> {
       if (old self).matches_single_pass(rule, record) and is_faithful(leg, rule, record) {
