@@ -132,6 +132,19 @@ test "the last worker takes over from the dead, even if the post keeps crashing"
   expect simulation.events() == model.events(tiny_rule, record)
 }
 
+test "machines that seldom outlive a round trip are slow, but not stuck" {
+  harsh = Conditions {
+    ..calm,
+    link: Link { loss: 75, duplication: 0, max_delay: 150 },
+    reliability: Reliability { crash_rate: 100, max_downtime: 500 },
+    give_up: 1_000_000_000,
+  }
+
+  var simulation = Simulation(tiny_record, tiny_config, harsh)
+  expect simulation.run() == :complete and simulation.now > calm.give_up
+  expect simulation.events() == model.events(tiny_rule, tiny_record)
+}
+
 test "a run stops at its deadline, or when nothing gets through" {
   var hurried = Simulation(tiny_record, tiny_config, Conditions { ..calm, deadline: 3 })
   expect hurried.run() == :out_of_time and hurried.now == 3
