@@ -6,9 +6,9 @@
   in a short window with the mean in the long window just before it. That takes the samples to be
   centered on zero, so a sensor's constant offset has to be removed first.
 - **Does a tremor count toward its own background?** We say no, and hold the background at the level
-  it had when the tremor began. Otherwise hours of steady tremor would be cataloged as a few seconds.
-  The price is that a lasting rise in the noise, as after a gap that was filled with zeros, is one
-  tremor that never ends. Setting a floor at the station's usual noise prevents that.
+  it had when the tremor began. Otherwise hours of steady tremor would be cataloged as a few
+  seconds. The price is that a lasting rise in the noise, as after a gap that was filled with zeros,
+  is one tremor that never ends. Setting a floor at the station's usual noise prevents that.
 - **Is the quiet spell part of the tremor?** We say no. A tremor's end is its last loud sample, and
   its peak is never after that.
 - **Does the chunk that owns a tremor have to publish it?** We say no. The worker that sees the end
@@ -23,7 +23,23 @@
    unfinished.
 4. A finished tremor that has been published is never changed or withdrawn, even by a restart.
 5. Every tremor belongs to exactly one chunk, the one that has its first sample.
-6. The scan finishes, as long as some messages get through and some worker keeps running. If it
-   stops early, the catalog says so.
+6. Given time, the scan finishes, as long as some messages get through and some worker keeps
+   running. If it stops early, the catalog says so.
 
 ## Other rules
+
+- No tremor can begin until both windows are full, so one in the first 3,099 samples (by default) is
+  missed or starts late.
+- Shaking that exactly equals a threshold doesn't pass it. The background is never taken as less
+  than `--floor`.
+- Just after a tremor, the background window still holds it, so a much weaker one can be hidden.
+- An unfinished tremor's peak is the strongest sample up to its last loud one so far.
+- A blank line in a record is refused, since a missing sample would shift every later time. Spaces
+  around a sample and CR LF are allowed.
+- A scan gives up when the catalog has stood still for `--give-up` ticks. That can happen to one
+  that would finish in the end, as when machines seldom outlive a round trip.
+- A block is never split, so a slow worker that stays in touch is waited for on its last one.
+- At most two chunks for each worker are unpublished at once, apart from splits of the earliest.
+- A worker may lose its chunks after 100 ticks of silence.
+- `--dead` workers are the lowest numbered and die by tick 100. `--slow` ones are the highest.
+- The post crashes as often as a worker does, but always comes back, with all that it knew.
