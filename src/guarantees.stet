@@ -14,17 +14,31 @@ spec fn is_peak_of(peak: Peak, record: [Sample], from: Int, to: Int) -> Bool {
     and (every at in from..peak.at { magnitude(sample_at(record, at)) < magnitude(peak.sample) })
 }
 
-// It starts at a trigger, is measured against the background there, and has the right peak.
+spec fn is_loud(tremor: Tremor, rule: Rule, record: [Sample], at: Int) -> Bool {
+  outgrows(rule, record, at, rule.release, tremor.background)
+}
+
+// No whole quiet spell lies between its start and its end, so it isn't two tremors listed as one.
+spec fn is_unbroken(tremor: Tremor, rule: Rule, record: [Sample]) -> Bool {
+  every from in tremor.start..tremor.last_loud {
+    any at in from + 1..tremor.last_loud + 1 {
+      at <= from + rule.quiet and is_loud(tremor, rule, record, at)
+    }
+  }
+}
+
+// It starts at a trigger, is measured against the background there, goes on unbroken to a loud
+// sample, and has the right peak.
 spec fn is_genuine(tremor: Tremor, rule: Rule, record: [Sample]) -> Bool {
   triggers(rule, record, tremor.start)
     and tremor.background == background_at(rule, record, tremor.start)
+    and is_loud(tremor, rule, record, tremor.last_loud)
+    and is_unbroken(tremor, rule, record)
     and is_peak_of(tremor.peak, record, tremor.start, tremor.last_loud + 1)
 }
 
 spec fn is_quiet_until(tremor: Tremor, rule: Rule, record: [Sample], to: Int) -> Bool {
-  every at in tremor.last_loud + 1..to {
-    not outgrows(rule, record, at, rule.release, tremor.background)
-  }
+  every at in tremor.last_loud + 1..to { not is_loud(tremor, rule, record, at) }
 }
 
 // The first sample after a finished tremor's quiet spell.
