@@ -98,3 +98,107 @@ pub proof fn no_trigger_is_missed(rule: Rule, record: [Sample], covered: Size, a
   unfinished_tremor_is_right(rule, record, covered - 1)
   if at < covered - 1 { no_trigger_is_missed(rule, record, covered - 1, at) }
 }
+
+// All of the above, said of a catalog's rows in order, whether or not the last is finished.
+spec fn keeps_guarantees(rows: [Tremor], rule: Rule, record: [Sample], covered: Size) -> Bool {
+  (every row in rows { is_right_so_far(row, rule, record, covered) })
+    and (every j in 0..rows.size {
+      every i in 0..j { all_clear(rows[i], rule) <= rows[j].start }
+    })
+    and (every at in 0..covered {
+      if triggers(rule, record, at) {
+        any row in rows { row.start <= at < all_clear(row, rule) }
+      }
+    })
+}
+
+spec fn is_right_so_far(tremor: Tremor, rule: Rule, record: [Sample], covered: Size) -> Bool {
+  is_genuine(tremor, rule, record)
+    and tremor.last_loud < covered
+    and is_quiet_until(tremor, rule, record, min(all_clear(tremor, rule), covered))
+}
+
+spec fn read_alike(a: Tremor, b: Tremor) -> Bool {
+  a.start == b.start and a.last_loud == b.last_loud and a.peak == b.peak
+}
+
+// The guarantees leave nothing open: any catalog that keeps them has the single pass's starts, ends
+// and peaks. So an edit that lets them allow a wrong catalog loses this proof.
+pub proof fn guarantees_decide_the_catalog(
+  rows: [Tremor],
+  rule: Rule,
+  record: [Sample],
+  covered: Size,
+) {
+  require keeps_guarantees(rows, rule, record, covered)
+
+  spec found = rows_in(rule, record, covered)
+  claim keeps_guarantees(found, rule, record, covered)
+  claim rows.size == found.size and every i in 0..rows.size { read_alike(rows[i], found[i]) }
+
+  single_pass_keeps_guarantees(rule, record, covered)
+  first_rows_agree(rows, found, rows.size, rule, record, covered)
+  first_rows_agree(found, rows, found.size, rule, record, covered)
+}
+
+spec fn rows_in(rule: Rule, record: [Sample], covered: Size) -> [Tremor] {
+  ended = ended_in(rule, record, 0, covered, none)
+  if open_after(rule, record, 0, covered, none) is some(open) { ended + [open] } else { ended }
+}
+
+proof fn single_pass_keeps_guarantees(rule: Rule, record: [Sample], covered: Size) {
+  claim keeps_guarantees(rows_in(rule, record, covered), rule, record, covered)
+
+  unfinished_tremor_is_right(rule, record, covered)
+  finished_tremors_are_right(rule, record, covered)
+  tremors_are_apart(rule, record, covered)
+  prove every at in 0..covered {
+    if triggers(rule, record, at) {
+      any row in rows_in(rule, record, covered) { row.start <= at < all_clear(row, rule) }
+    }
+  } by {
+    no_trigger_is_missed(rule, record, covered, at)
+  }
+}
+
+proof fn first_rows_agree(
+  a: [Tremor],
+  b: [Tremor],
+  count: Int,
+  rule: Rule,
+  record: [Sample],
+  covered: Size,
+) {
+  require keeps_guarantees(a, rule, record, covered) and keeps_guarantees(b, rule, record, covered)
+  require 0 <= count <= a.size
+  claim count <= b.size and every i in 0..count { read_alike(a[i], b[i]) }
+
+  if count > 0 {
+    last = count - 1
+    first_rows_agree(a, b, last, rule, record, covered)
+    next_row_is_not_late(a, b, last, rule, record, covered)
+    next_row_is_not_late(b, a, last, rule, record, covered)
+    start_decides_the_rest(a[last], b[last], rule, record, covered)
+  }
+}
+
+// The next row of `a` starts at a trigger, which `b` can't have missed.
+proof fn next_row_is_not_late(
+  a: [Tremor],
+  b: [Tremor],
+  next: Int,
+  rule: Rule,
+  record: [Sample],
+  covered: Size,
+) {
+  require keeps_guarantees(a, rule, record, covered) and keeps_guarantees(b, rule, record, covered)
+  require 0 <= next < a.size and next <= b.size
+  require every i in 0..next { read_alike(a[i], b[i]) }
+  claim next < b.size and b[next].start <= a[next].start
+}
+
+proof fn start_decides_the_rest(a: Tremor, b: Tremor, rule: Rule, record: [Sample], covered: Size) {
+  require is_right_so_far(a, rule, record, covered) and is_right_so_far(b, rule, record, covered)
+  require a.start == b.start
+  claim read_alike(a, b)
+}
