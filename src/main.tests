@@ -1,5 +1,6 @@
 // These tests run the real main on a simulated machine.
 import server/scenarios { CommandResult, run_command, start_command }
+import ./model
 
 const tiny_rule = "--short 1 --long 2 --quiet 2"
 const two_tremors = "2\n-2\n7\n-9\n4\n3\n3\n1\n1\n20\n-30\n"
@@ -13,6 +14,8 @@ const their_catalog = """
 fn with_tool(scene: fn()) {
   scenarios.run(main, autostart: false, files: [("record", two_tremors)], scene)
 }
+
+fn as_input(record: [Sample]) -> Text { record.map(sample => "{sample}\n").join("") }
 
 fn refusal(message: Str) -> CommandResult {
   CommandResult { exit_code: 2, stderr: "tremors: {message}\n" }
@@ -35,6 +38,34 @@ test "scan prints the same catalog as single, and the same run for the same seed
     expect run.stderr.starts_with("finished at tick ")
     expect run_command(command) == run and run_command("{command} --seed 2").stderr != run.stderr
     expect run_command("scan -").stdout == run_command("single -").stdout
+  })
+}
+
+test "single and scan print what the model finds, under any rule" (seed: Int) with scenarios {
+  (rule, record) = model.random_case(seed)
+  expected = model.csv(model.events(rule, record))
+  with_tool(() => {
+    for command in ["single -", "scan - --chunk 40 --block 7 --seed {seed}"] {
+      run = run_command("{command} {model.options(rule)}", input: as_input(record))
+      expect run.exit_code == 0 and run.stdout == expected
+    }
+  })
+}
+
+test "the workers that are asked to die do, and with none left the scan gives up" with scenarios {
+  with_tool(() => {
+    command = "scan record {tiny_rule} --workers 3 --slow 3 --slowdown 100 --give-up 5000 --log"
+    dead = each(0..=3)
+    run = run_command("{command} --dead {dead}")
+    for id in 0..3 {
+      expect run.stderr.contains(": worker {id} died\n") == (id < dead)
+    }
+
+    if dead < 3 {
+      expect run.exit_code == 0 and run.stdout == their_catalog
+    } else {
+      expect run.exit_code == 1 and run.stderr.contains("gave up at tick 5000\n")
+    }
   })
 }
 

@@ -79,3 +79,22 @@ pub fn random_case(seed: Int) -> (Rule, List<Sample>) {
 
   (rule, record)
 }
+
+// Returns the options that ask for this rule.
+pub fn options(rule: Rule) -> Text {
+  windows = "--short {rule.short} --long {rule.long} --floor {rule.floor}"
+  "{windows} --trigger {rule.trigger} --release {rule.release} --quiet {rule.quiet}"
+}
+
+// Returns what the command should print for these events.
+pub fn csv(found: [Event]) -> Text {
+  var text = "start,end,peak_at,peak,status\n"
+  for row in found {
+    text.add(match row.end {
+      some(end) => "{row.start},{end},{row.peak_at},{row.peak},finished\n"
+      none => "{row.start},,{row.peak_at},{row.peak},unfinished\n"
+    })
+  }
+
+  text
+}

@@ -1,0 +1,51 @@
+import ./model
+
+// The scan command without its file, which only the real command line can name.
+type Scan = scan(Detection, Cluster)
+
+Scan is cli.Cli
+
+fn parse(line: Str) -> (Detection, Cluster) {
+  :scan(rule_options, cluster_options) = cli.parse<Scan>("tremors", "scan {line}".words().list())
+  (rule_options, cluster_options)
+}
+
+fn detection(line: Str) -> Detection { parse(line).0 }
+
+fn cluster(line: Str) -> Cluster { parse(line).1 }
+
+test "every option of the detector reaches the rule" (rule: Rule) {
+  expect detection(model.options(rule)).rule() == rule
+}
+
+test "every option of the cluster reaches the nodes" (config: Config) {
+  line = """
+    --workers {config.workers} --chunk {config.chunk_size} --block {config.block_size}
+    --patience {config.patience}
+    """
+  expect cluster(line).config(config.rule) == config
+}
+
+test "every fault that's asked for reaches the simulation" (asked: Conditions) {
+  // This is the fewest workers that are allowed, since all of them may be dead or slow.
+  workers = Count.of(max(max(asked.dead_workers, asked.slow_workers), 1)) else return
+  deadline = if asked.deadline is some(tick) { "--deadline {tick}" } else { "" }
+  line = """
+    --workers {workers} --seed {asked.seed} --loss {asked.link.loss}
+    --duplicate {asked.link.duplication} --delay {asked.link.max_delay}
+    --crashes {asked.reliability.crash_rate} --downtime {asked.reliability.max_downtime}
+    --dead {asked.dead_workers} --slow {asked.slow_workers} --slowdown {asked.slowdown}
+    {deadline} --give-up {asked.give_up}
+    """
+  expect cluster(line).conditions() == asked
+}
+
+test "the default rule is the one that README.md describes" {
+  expect detection("").rule()
+    == Rule { short: 100, long: 3000, floor: 1, trigger: 300, release: 150, quiet: 500 }
+}
+
+test "an option may equal the one that limits it" {
+  expect detection("--trigger 200 --release 200") succeeds
+  expect cluster("--workers 3 --dead 3 --slow 3") succeeds
+}
