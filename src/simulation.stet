@@ -38,6 +38,7 @@ pub type Simulation {
   last_progress_at: Int,
   pub readonly news: List<News>,  // What happened in the last tick.
 }
+  claim @machines.size == @workers.size
   // After every tick, the catalog is what a single pass finds in the samples that it covers.
   claim @post.catalog.matches_single_pass(@config.rule, @record)
   claim @network.is_truthful(@config.rule, @record)
@@ -102,6 +103,12 @@ pub fn Simulation.run_and_tell(edit self, tell: fn(Int, News)) -> Outcome {
 }
 
 pub fn Simulation.tick(edit self) {
+  // A node whose machine is down takes in nothing, and its work and its clock stand still.
+  claim if not @post_machine.is_running() { identical(@post, old @post) }
+  claim every id, machine in @machines {
+    if not machine.is_running() { identical(@workers[id], (old @workers)[id]) }
+  }
+
   @now += 1
   @news.clear()
   @crash_and_restart()
@@ -121,6 +128,11 @@ pub fn Simulation.tick(edit self) {
 
 // A worker has no disk, so it comes back knowing nothing.
 fn Simulation.crash_and_restart(edit self) {
+  claim every id, machine in @machines {
+    is_back = machine.is_running() and not (old @machines)[id].is_running()
+    identical(@workers[id], if is_back { Worker(id, @config) } else { (old @workers)[id] })
+  }
+
   if @post_machine.tick(@now) is some(change) { @news.push(:post_power(change)) }
 
   for id in 0..@machines.size {

@@ -153,3 +153,59 @@ test "a run stops at its deadline, or when nothing gets through" {
   var cut_off = Simulation(tiny_record, tiny_config, Conditions { ..calm, link, give_up: 50 })
   expect cut_off.run() == :stalled and cut_off.now == 50
 }
+
+// Returns a run in which both workers have chunks, with fetches, samples or statuses on the way.
+fn under_way() -> Simulation {
+  var simulation = Simulation(tiny_record, tiny_config, calm)
+  for _ in 0..each(3, 4, 5) { simulation.tick() }
+  simulation
+}
+
+// It crashes on its next tick, and stays down for hundreds.
+fn failing_machine() -> Machine {
+  Machine(Reliability { crash_rate: 10_000, max_downtime: 1000 }, random.new(1), is_doomed: false)
+}
+
+// On a calm network, these are the ones that were sent in the last tick.
+fn Simulation.packets_in_flight(self) -> List<Packet> {
+  var network = copy @network, packets = List<Packet>()
+  while network.deliver(Int.max_value()) is some(packet) { packets.push(packet) }
+  packets
+}
+
+fn is_from_post(packet: Packet) -> Bool { packet is :to_worker(_, :orders(_) | :samples(_)) }
+
+test "a post that's down hears nothing and says nothing, and keeps all that it knew" {
+  var simulation = under_way()
+  before = simulation.post
+  simulation.post_machine = failing_machine()
+  simulation.tick()
+  while not simulation.news.has(:post_power(:restarted)) {
+    expect simulation.post == before and not simulation.packets_in_flight().any(is_from_post)
+    simulation.tick()
+  }
+
+  // It may have handed out more already, in the tick when it came back.
+  expect simulation.post.plan.chunks.starts_with(before.plan.chunks)
+}
+
+test "a worker that's down hears nothing and says nothing" {
+  var simulation = under_way()
+  before = simulation.workers
+  simulation.machines = [failing_machine(), failing_machine()]
+  for _ in 0..50 {
+    simulation.tick()
+    expect simulation.workers == before and simulation.packets_in_flight().all(is_from_post)
+  }
+}
+
+test "a worker comes back from a crash knowing nothing" {
+  id = each(0, 1)
+  var simulation = under_way()
+  simulation.machines[id] = failing_machine()
+  while not simulation.news.has(:worker_power(id, :restarted)) { simulation.tick() }
+
+  var newcomer = Worker(id, tiny_config)
+  _ = newcomer.poll(simulation.now)
+  expect simulation.workers[id] == newcomer
+}
