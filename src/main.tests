@@ -80,6 +80,25 @@ test "a tremor belongs to the chunk where it starts, and not where it peaks or e
   })
 }
 
+test "an unfinished tremor belongs to the chunk where it starts too" with scenarios {
+  with_tool(() => {
+    run = run_command("scan - {tiny_rule} --chunk 3 --owners", input: as_input([
+      1, 1, 7, 9, 8, 8, 8,
+    ]))
+    expect run.stdout == "start,end,peak_at,peak,status,chunk\n2,,3,9,unfinished,0..3\n"
+  })
+}
+
+test "a spike after the last loud sample isn't printed as the peak" with scenarios {
+  with_tool(() => {
+    command = "single - --short 2 --long 2 --trigger 400 --release 400 --quiet 3"
+    record: List<Sample> = [1, 1, 4, 5, 0, 7, 0]
+    expect run_command(command, input: as_input(record)).stdout.ends_with("\n3,3,3,5,finished\n")
+    expect run_command(command, input: as_input(record[..6])).stdout
+      .ends_with("\n3,,3,5,unfinished\n")
+  })
+}
+
 test "the log follows a tremor from worker to worker" with scenarios {
   with_tool(() => {
     faultless = "--loss 0 --duplicate 0 --delay 1 --crashes 0 --slow 0"
@@ -108,6 +127,27 @@ test "a scan that stops early says so in the catalog" with scenarios {
 
     cut_off = run_command("scan record --loss 100 --give-up 50")
     expect cut_off.exit_code == 1 and cut_off.stderr.starts_with("gave up at tick 50\n")
+  })
+}
+
+test "wherever a scan stops, it prints the catalog so far, and says how far that is"
+    with scenarios {
+  record: List<Sample> = [2, -2, 7, -9, 4, 3, 3, 1, 1, 20, -30]
+  with_tool(() => {
+    // After nine ticks to get started, the catalog grows by a sample on every fourth.
+    steady = "--workers 1 --block 1 --slowdown 2 --loss 0 --duplicate 0 --delay 1 --crashes 0"
+    covered = each(0..=record.size)
+    run = run_command(
+      "scan - {tiny_rule} {steady} --deadline {9 + 4 * covered}",
+      input: as_input(record),
+    )
+    so_far = model.csv(model.events(model.tiny_rule, record[..covered]))
+    if covered == record.size {
+      expect run.exit_code == 0 and run.stdout == so_far
+    } else {
+      warning = "# incomplete: this covers only the first {covered} of 11 samples\n"
+      expect run.exit_code == 1 and run.stdout == so_far + warning
+    }
   })
 }
 
