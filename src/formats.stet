@@ -2,6 +2,7 @@
 import ./catalog { Catalog }
 import ./detector { Tremor }
 import ./plan { Plan }
+import ./printout { as_bytes, chunk_column, listing, warning }
 import ./record { Sample }
 import ./simulation { Outcome, Simulation }
 
@@ -20,21 +21,37 @@ fn unfinished_row(tremor: Tremor) -> Text {
 
 // Returns the lines of a catalog in CSV.
 pub fn catalog_lines(catalog: Catalog) -> List<Text> {
+  claim as_bytes(result) == listing(catalog.ended, catalog.frontier.open, none)
+
   var lines: List<Text> = [header]
-  for tremor in catalog.ended { lines.push(finished_row(tremor)) }
+  for done, tremor in catalog.ended {
+    invariant as_bytes(lines) == listing(catalog.ended[..done], none, none)
+
+    lines.push(finished_row(tremor))
+  }
+
   if catalog.frontier.open is some(tremor) { lines.push(unfinished_row(tremor)) }
   lines
 }
 
 fn with_owner(row: Str, tremor: Tremor, plan: Plan) -> Text {
+  claim result.bytes == row.bytes + chunk_column(tremor, plan)
+
   chunk = plan.owner(tremor.start) else panic("only chunks that were handed out get scanned")
   "{row},{chunk}"
 }
 
 // The same with a column for each tremor's chunk, which alone depends on how the work was divided.
 pub fn catalog_lines_with_owners(catalog: Catalog, plan: Plan) -> List<Text> {
+  claim as_bytes(result) == listing(catalog.ended, catalog.frontier.open, plan)
+
   var lines: List<Text> = ["{header},chunk"]
-  for tremor in catalog.ended { lines.push(with_owner(finished_row(tremor), tremor, plan)) }
+  for done, tremor in catalog.ended {
+    invariant as_bytes(lines) == listing(catalog.ended[..done], none, plan)
+
+    lines.push(with_owner(finished_row(tremor), tremor, plan))
+  }
+
   if catalog.frontier.open is some(tremor) {
     lines.push(with_owner(unfinished_row(tremor), tremor, plan))
   }
@@ -44,6 +61,9 @@ pub fn catalog_lines_with_owners(catalog: Catalog, plan: Plan) -> List<Text> {
 
 // Returns the last line of a catalog that doesn't cover the whole record.
 pub fn shortfall_line(catalog: Catalog, record_size: Size) -> Text? {
+  claim warning(catalog.frontier.at, record_size)
+    == if result is some(line) { "{line}\n".bytes } else { [] }
+
   if catalog.frontier.at == record_size { return none }
   "# incomplete: this covers only the first {catalog.frontier.at} of {record_size} samples"
 }

@@ -5,6 +5,7 @@ import system
 import ./catalog { Catalog }
 import ./formats
 import ./options { Cluster, Command, Detection, Making, Reporting }
+import ./printout { as_bytes, printout }
 import ./record { Sample }
 import ./simulation { Simulation }
 import ./volcano { Volcano }
@@ -23,6 +24,8 @@ fn read_record(path: Path?) -> List<Sample> {
 }
 
 fn print_lines(lines: [Text]) {
+  claim if succeeds { io.printed() == as_bytes(lines) }
+
   io.with_stdout(add => for line in lines { add("{line}\n") }) catch e {
     fail Failure.output_lost("{e}")
   }
@@ -35,22 +38,27 @@ fn print_made_up_record(making: Making) {
   }
 }
 
-// Returns the exit code.
-fn scan(
-  take samples: List<Sample>,
-  detection: Detection,
-  cluster: Cluster,
-  reporting: Reporting,
-) -> u8 {
-  var simulation = Simulation(samples, cluster.config(detection.rule()), cluster.conditions())
-  outcome = if reporting.log {
-    simulation.run_and_tell((now, news) => io.print_error("tick {now}: {news.describe()}"))
-  } else {
-    simulation.run()
+fn single(samples: [Sample], detection: Detection) {
+  claim if succeeds {
+    io.printed() == printout(detection.rule(), samples, samples.size, none)
   }
 
+  var whole = Catalog()
+  whole.consider(detection.rule().scan_whole(samples))
+  print_lines(formats.catalog_lines(whole))
+}
+
+// What a scan has to print if it stops now.
+spec fn printout_so_far(simulation: Simulation, owners: Bool) -> [u8] {
+  plan = if owners { some(simulation.post.plan) } else { none }
+  printout(simulation.config.rule, simulation.record, simulation.post.catalog.frontier.at, plan)
+}
+
+fn print_catalog(simulation: Simulation, owners: Bool) {
+  claim if succeeds { io.printed() == printout_so_far(simulation, owners) }
+
   published = simulation.post.catalog
-  var lines = if reporting.owners {
+  var lines = if owners {
     formats.catalog_lines_with_owners(published, simulation.post.plan)
   } else {
     formats.catalog_lines(published)
@@ -58,6 +66,32 @@ fn scan(
 
   if formats.shortfall_line(published, simulation.record.size) is some(line) { lines.push(line) }
   print_lines(lines)
+}
+
+// Returns the exit code.
+fn scan(
+  take samples: List<Sample>,
+  detection: Detection,
+  cluster: Cluster,
+  reporting: Reporting,
+) -> u8 {
+  claim if succeeds {
+    any print_catalog(stopped, _) returned _ {
+      stopped.record == old samples
+        and stopped.config.rule == detection.rule()
+        and io.printed() == printout_so_far(stopped, reporting.owners)
+        and result == if stopped.post.catalog.frontier.at == stopped.record.size { 0 } else { 1 }
+    }
+  }
+
+  var simulation = Simulation(samples, cluster.config(detection.rule()), cluster.conditions())
+  outcome = if reporting.log {
+    simulation.run_and_tell((now, news) => io.print_error("tick {now}: {news.describe()}"))
+  } else {
+    simulation.run()
+  }
+
+  print_catalog(simulation, reporting.owners)
   io.print_error(formats.summary(simulation, outcome))
 
   if outcome is :complete { 0 } else { 1 }
@@ -65,13 +99,24 @@ fn scan(
 
 // Returns the exit code.
 fn run(command: Command) -> u8 {
+  // A scan that exits with 0 has printed the same bytes as `single` would.
+  claim if succeeds and result == 0 {
+    match command {
+      :single(_, detection)
+        | :scan(_, detection, _, Reporting { owners: false, .. }) => any read_record(
+          _
+        ) returned samples {
+          io.printed() == printout(detection.rule(), samples, samples.size, none)
+        }
+      :scan(_, _, _, _) | :make(_) => true
+    }
+  }
+
   match command {
     :scan(file, detection, cluster, reporting) =>
       scan(read_record(file.path()), detection, cluster, reporting)
     :single(file, detection) => {
-      var whole = Catalog()
-      whole.consider(detection.rule().scan_whole(read_record(file.path())))
-      print_lines(formats.catalog_lines(whole))
+      single(read_record(file.path()), detection)
       0
     }
     :make(making) => {
