@@ -41,5 +41,7 @@
 - A block is never split, so a slow worker that stays in touch is waited for on its last one.
 - At most two chunks for each worker are unpublished at once, apart from splits of the earliest.
 - A worker may lose its chunks after 100 ticks of silence.
+- After three restarts with no progress, the chunk that the catalog is waiting for goes to a worker
+  that has been up longer. That compares the workers' clocks, which the simulation keeps in step.
 - `--dead` workers are the lowest numbered and die by tick 100. `--slow` ones are the highest.
 - The post crashes as often as a worker does, but always comes back, with all that it knew.

@@ -17,6 +17,8 @@ pub fn News.describe(self) -> Text {
     :worker_power(id, change) => "worker {id} {change.name}"
     :granted(id, :fresh(chunk)) => "worker {id} is given {chunk}"
     :granted(id, :taken_over(chunk)) => "worker {id} takes over {chunk} from a silent worker"
+    :granted(id, :relieved(chunk)) =>
+      "worker {id} takes over {chunk} from a worker that keeps restarting"
     :granted(id, :split_off(chunk)) => "worker {id} takes {chunk}, split from a slow chunk"
     :handed_tremor(id, boundary, tremor) =>
       "worker {id} is handed the tremor from {tremor.start}, still open at {boundary}"

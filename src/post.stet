@@ -17,11 +17,15 @@ const active_chunks_per_worker = 2
 // workers may report the same legs, and the catalog takes whichever come first.
 const max_silence = 100
 
+// A worker that keeps restarting is never silent, and may never get anything done. So after this
+// many setbacks, the chunk that the catalog is waiting for goes to a worker that's been up longer.
+const max_setbacks = 3
+
 // What the post remembers of a worker's last status.
-type Contact { heard_at: Int = 0, offer: Offer? = none }
+type Contact { heard_at: Int = 0, started_at: Int = 0, offer: Offer? = none }
 
 // A chunk that the post has just given to a worker.
-pub type Grant = fresh(Span) | taken_over(Span) | split_off(Span)
+pub type Grant = fresh(Span) | taken_over(Span) | relieved(Span) | split_off(Span)
 
 pub data Answer { reply: ToWorker, grant: Grant? }
 
@@ -32,6 +36,7 @@ pub type Post {
   revision: Int,  // That of the last orders that were sent.
   uptime: Int,    // The post's only clock, so that its own outages aren't held against the workers.
   contacts: List<Contact>,
+  setbacks: Int,  // Restarts of a worker that the catalog was waiting for, since it last grew.
   pub readonly reassigned: Int,
   pub readonly splits: Int,
 }
@@ -46,6 +51,7 @@ pub fn Post.new(config: Config) -> Post {
     revision: 0,
     uptime: 0,
     contacts: List.filled(config.workers, Contact {}),
+    setbacks: 0,
     reassigned: 0,
     splits: 0,
   }
@@ -71,13 +77,19 @@ pub fn Post.receive(edit self, record: [Sample], sender: WorkerId, message: ToPo
 }
 
 fn Post.answer_status(edit self, record_size: Size, worker: WorkerId, status: Status) -> Answer {
-  @contacts[worker] = Contact { heard_at: @uptime, offer: status.offer }
+  @note_contact(worker, status)
+
+  covered = @catalog.frontier.at
   for leg in status.legs { @catalog.consider(leg) }
+  if @catalog.frontier.at > covered { @setbacks = 0 }
   @plan.retire_before(@catalog.frontier.at)
 
   @revision += 1
-  grant = if @is_stranded() or @needs_work(worker, status) {
-    @find_work(record_size, Lease { worker, revision: @revision })
+  lease = Lease { worker, revision: @revision }
+  grant: Grant? = if @should_relieve(worker) {
+    :relieved(@reassign(0, lease))
+  } else if @is_stranded() or @needs_work(worker, status) {
+    @find_work(record_size, lease)
   } else {
     none
   }
@@ -89,6 +101,23 @@ fn Post.answer_status(edit self, record_size: Size, worker: WorkerId, status: St
   }
 
   Answer { reply: :orders(orders), grant }
+}
+
+fn Post.note_contact(edit self, worker: WorkerId, status: Status) {
+  // A status from before the worker's last restart may arrive after a newer one.
+  started_at = max(status.started_at, @contacts[worker].started_at)
+  if started_at > @contacts[worker].started_at and @awaited_worker() == worker { @setbacks += 1 }
+  @contacts[worker] = Contact { heard_at: @uptime, started_at, offer: status.offer }
+}
+
+// Returns the worker that has the chunk that the catalog is waiting for.
+fn Post.awaited_worker(self) -> WorkerId? { @plan.active().first()?.lease.worker }
+
+// The chunk only moves toward workers that have been up longer, so one that keeps running keeps it.
+fn Post.should_relieve(self, worker: WorkerId) -> Bool {
+  @setbacks >= max_setbacks
+    and @awaited_worker() is some(awaited)
+    and @contacts[worker].started_at < @contacts[awaited].started_at
 }
 
 // A worker that hasn't yet heard about one of its chunks only thinks that it's idle.
@@ -104,9 +133,7 @@ fn Post.is_silent(self, worker: WorkerId) -> Bool {
 
 // The chunk that the catalog is waiting for goes even to a busy worker. Guesses are lost in a
 // restart, so a worker that keeps restarting might never become idle.
-fn Post.is_stranded(self) -> Bool {
-  @plan.active().first() is some(chunk) and @is_silent(chunk.lease.worker)
-}
+fn Post.is_stranded(self) -> Bool { @awaited_worker() is some(awaited) and @is_silent(awaited) }
 
 // Returns where the chunk's worker has offered to split it, unless the offer is out of date.
 fn Post.offered_cut(self, chunk: Chunk) -> Size? {
@@ -114,12 +141,17 @@ fn Post.offered_cut(self, chunk: Chunk) -> Size? {
   if offer.chunk == chunk.span and offer.cut > @catalog.frontier.at { offer.cut } else { none }
 }
 
+// Gives an active chunk to another worker, and returns its span.
+fn Post.reassign(edit self, index: Size, lease: Lease) -> Span {
+  @plan.reassign(index, lease)
+  @reassigned += 1
+  @plan.active()[index].span
+}
+
 // Gives a worker an abandoned chunk, or else a new one, or else part of the earliest slow one.
 fn Post.find_work(edit self, record_size: Size, lease: Lease) -> Grant? {
   if @plan.active().find_where(chunk => @is_silent(chunk.lease.worker)) is some(index) {
-    @plan.reassign(index, lease)
-    @reassigned += 1
-    return :taken_over(@plan.active()[index].span)
+    return :taken_over(@reassign(index, lease))
   }
 
   has_room = @plan.active().size < active_chunks_per_worker * @config.workers

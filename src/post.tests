@@ -9,7 +9,7 @@ fn Post.tell(edit self, worker: WorkerId, status: Status) -> Orders {
 
 // The status of an idle worker that has seen all of its orders.
 fn Post.idle(self, legs: List<Leg> = []) -> Status {
-  Status { revision: @revision, is_idle: true, legs, offer: none }
+  Status { started_at: 0, revision: @revision, is_idle: true, legs, offer: none }
 }
 
 // Asks for work, and returns all of the worker's chunks.
@@ -77,6 +77,35 @@ test "a busy worker takes over only the chunk that holds up the catalog" {
   busy = Status { ..post.idle(), is_idle: false }
   _ = post.tell(1, busy)
   expect post.tell(1, busy).assignments.map(each => each.chunk) == [span(0, 4), span(8, 12)]
+}
+
+// The status of a busy worker that started at this time.
+fn Post.busy_since(self, started_at: Int, legs: List<Leg> = []) -> Status {
+  Status { ..@idle(legs), is_idle: false, started_at }
+}
+
+test "after three restarts with no progress, a chunk goes only to workers that have been up longer" {
+  var post = Post(Config { ..tiny_config, workers: 3 })
+  _ = post.ask(0)
+
+  // Neither a repeated or overtaken status nor another worker's restart is a setback.
+  for started_at in [10, 20, 20, 10, 20] { _ = post.tell(0, post.busy_since(started_at)) }
+  expect post.tell(1, post.busy_since(15)).assignments == []
+
+  _ = post.tell(0, post.busy_since(30))
+  expect post.tell(1, post.busy_since(15)).assignments.map(each => each.chunk) == [span(0, 4)]
+  expect post.tell(0, post.busy_since(10)).assignments == []
+  expect post.tell(2, post.busy_since(0)).assignments.map(each => each.chunk) == [span(0, 4)]
+  expect post.tell(1, post.busy_since(15)).assignments == [] and post.reassigned == 2
+}
+
+test "a worker that makes progress between restarts keeps its chunk" {
+  var post = Post(tiny_config)
+  _ = post.ask(0)
+  for started_at in [10, 20] { _ = post.tell(0, post.busy_since(started_at)) }
+  _ = post.tell(0, post.busy_since(20, [tiny_leg(0, 2, none)]))
+  for started_at in [30, 40] { _ = post.tell(0, post.busy_since(started_at)) }
+  expect post.tell(1, post.busy_since(0)).assignments == []
 }
 
 fn Post.offering(self, cut: Size, legs: List<Leg> = []) -> Status {

@@ -23,6 +23,7 @@ pub data Piece { from: Size, samples: List<Sample> }
 pub data Offer { chunk: Span, cut: Size }
 
 pub data Status {
+  started_at: Int,  // When the worker last started.
   revision: Int,    // The newest orders that the worker has seen since it started, or 0.
   is_idle: Bool,    // It has scanned all that it can.
   legs: List<Leg>,  // The ones it's sure of, and hasn't seen published.

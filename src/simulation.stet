@@ -130,7 +130,7 @@ pub fn Simulation.tick(edit self) {
 fn Simulation.crash_and_restart(edit self) {
   claim every id, machine in @machines {
     is_back = machine.is_running() and not (old @machines)[id].is_running()
-    identical(@workers[id], if is_back { Worker(id, @config) } else { (old @workers)[id] })
+    identical(@workers[id], if is_back { Worker(id, @config, @now) } else { (old @workers)[id] })
   }
 
   if @post_machine.tick(@now) is some(change) { @news.push(:post_power(change)) }
@@ -138,7 +138,7 @@ fn Simulation.crash_and_restart(edit self) {
   for id in 0..@machines.size {
     change = @machines[id].tick(@now) else continue
     @news.push(:worker_power(id, change))
-    if change is :restarted { @workers[id] = Worker(id, @config) }
+    if change is :restarted { @workers[id] = Worker(id, @config, @now) }
   }
 }
 

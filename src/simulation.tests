@@ -205,7 +205,34 @@ test "a worker comes back from a crash knowing nothing" {
   simulation.machines[id] = failing_machine()
   while not simulation.news.has(:worker_power(id, :restarted)) { simulation.tick() }
 
-  var newcomer = Worker(id, tiny_config)
+  var newcomer = Worker(id, tiny_config, simulation.now)
   _ = newcomer.poll(simulation.now)
   expect simulation.workers[id] == newcomer
+}
+
+test "a worker that does nothing but restart can't hold up one that keeps running" {
+  restless = each(0, 1)
+  var simulation = Simulation(tiny_record, tiny_config, calm)
+  reliability = Reliability { crash_rate: 10_000, max_downtime: each(1, 50) }
+  simulation.tick()
+  simulation.machines[restless] = Machine(reliability, random.new(1), is_doomed: false)
+  expect simulation.run() == :complete
+  expect simulation.events() == model.events(tiny_rule, tiny_record)
+}
+
+test "one worker that keeps running is enough, however often the rest restart" (seed: Int) {
+  (config, fresh) = random_simulation(seed)
+  var simulation = fresh, rng = random.stream(seed, 100)
+  steady = rng.below(config.workers)
+  for id in 0..config.workers {
+    crash_rate = if id == steady { 0 } else { min(rng.below(15_000), 10_000) }
+
+    // Most are back too soon to be taken for silent.
+    max_downtime = rng.between(1, if rng.chance(0.8) { 4 } else { 200 })
+    reliability = Reliability { crash_rate, max_downtime }
+    simulation.machines[id] = Machine(reliability, random.stream(seed, 2 + id), is_doomed: false)
+  }
+
+  expect simulation.run() == :complete
+  expect simulation.events() == model.events(config.rule, simulation.record)
 }

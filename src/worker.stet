@@ -14,6 +14,7 @@ type Request { from: Size, sent_at: Int }
 pub type Worker {
   id: WorkerId,
   config: Config,
+  started_at: Int,
   revision: Int,
   jobs: List<Job>,  // In the record's order, which is also the order of urgency.
   last_fetch: Request?,
@@ -32,10 +33,10 @@ pub spec fn stays_sound(before: Worker, after: Worker) -> Bool {
   }
 }
 
-pub fn Worker.new(id: WorkerId, config: Config) -> Worker {
+pub fn Worker.new(id: WorkerId, config: Config, started_at: Int = 0) -> Worker {
   claim every record: List<Sample> { result.is_sound(config.rule, record) }
 
-  Worker { id, config, revision: 0, jobs: [], last_fetch: none, next_status_at: 0 }
+  Worker { id, config, started_at, revision: 0, jobs: [], last_fetch: none, next_status_at: 0 }
 }
 
 pub fn Worker.receive(edit self, message: ToWorker) {
@@ -142,6 +143,7 @@ fn Worker.pass_tremors_on(edit self) -> List<Packet> {
 
 fn Worker.status(self) -> Status {
   Status {
+    started_at: @started_at,
     revision: @revision,
     is_idle: @current_job() is none,
     legs: @jobs.flat_map(job => job.confirmed),
