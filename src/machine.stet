@@ -63,3 +63,26 @@ test "a crashed machine comes back, and a dead one doesn't" {
   expect history(10_000, false)[..3] == [:crashed, :restarted, :crashed]
   expect history(10_000, true).last() == :died
 }
+
+test "a doomed machine dies by tick 100, even if it's down" {
+  reliability = Reliability { crash_rate: each(0, 10_000), max_downtime: 1000 }
+  var machine = Machine(reliability, random.new(each(0..100)), is_doomed: true)
+  for now in 1..=100 { _ = machine.tick(now) }
+  for now in 101..=1200 {
+    expect not machine.is_running() and machine.tick(now) is none
+  }
+}
+
+test "a machine crashes as often as it's asked to, and is down for no longer" {
+  var machine = Machine(Reliability { crash_rate: 500, max_downtime: 3 }, random.new(1), false)
+  var crashed_at = 0, downtimes = List<Int>()
+  for now in 1..=20_000 {
+    change = machine.tick(now) else continue
+    expect machine.is_running() == (change == :restarted)
+    if change == :crashed { crashed_at = now } else { downtimes.push(now - crashed_at) }
+  }
+
+  // It runs for 20 ticks on average and is then down for 2, so it restarts about 909 times.
+  expect 820 < machine.restarts < 1000 and machine.restarts == downtimes.size
+  expect Set.of(downtimes) == Set.of([1, 2, 3])
+}

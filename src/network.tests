@@ -24,3 +24,15 @@ test "each kind of fault happens only when it's asked for" {
   delayed = arrivals(Link { ..perfect, max_delay: 9 })
   expect delayed != all and delayed.sorted() == all
 }
+
+test "faults are as common as they're asked to be, and delays no longer" {
+  var network = Network(Link { loss: 20, duplication: 50, max_delay: 5 }, random.new(1))
+  var delays = Set<Int>()
+  for now in 0..10_000 {
+    network.send(:to_post(now, :fetch(Span { from: 0, to: 0 })), now)
+    while network.deliver(now) is some(:to_post(sent_at, _)) { delays.add(now - sent_at) }
+  }
+
+  expect 1850 < network.lost < 2150 and 3850 < network.repeated < 4150
+  expect delays == Set.of([1, 2, 3, 4, 5])
+}

@@ -236,3 +236,50 @@ test "one worker that keeps running is enough, however often the rest restart" (
   expect simulation.run() == :complete
   expect simulation.events() == model.events(config.rule, simulation.record)
 }
+
+test "the slow workers are the highest numbered, and as slow as they're asked to be" {
+  // The record is one chunk of 8 blocks, which goes to worker 0 and is never split.
+  config = Config { ..tiny_config, chunk_size: 16, patience: 1_000_000 }
+  slowdown = each(10, 50)
+  ticks = [0, 1, 2].map(slow_workers => {
+    var simulation = Simulation(tiny_record, config, Conditions { ..calm, slow_workers, slowdown })
+    expect simulation.run() == :complete
+    simulation.now
+  })
+
+  expect ticks[0] == ticks[1] and 0 < ticks[2] - 8 * ticks_per_block * slowdown <= 5
+}
+
+// Returns the ticks at which the post and each of two workers crash.
+fn crash_times(seed: Int) -> List<List<Int>> {
+  reliability = Reliability { crash_rate: 500, max_downtime: 1 }
+  var simulation = Simulation(tiny_record, tiny_config, Conditions { ..calm, seed, reliability })
+  var times = List.filled(3, List<Int>())
+  for _ in 0..200 {
+    simulation.tick()
+    for item in simulation.news {
+      if item is :post_power(:crashed) { times[0].push(simulation.now) }
+      if item is :worker_power(id, :crashed) { times[1 + id].push(simulation.now) }
+    }
+  }
+
+  times
+}
+
+test "every machine crashes at times of its own, which the seed decides" {
+  expect crash_times(1) == crash_times(1) and Set.of(crash_times(1) + crash_times(2)).size == 6
+}
+
+test "a run gives up when the catalog has stood still for that long, however much is said" {
+  // The worker reports in every 4 ticks, and takes 100 over a block.
+  config = Config { ..tiny_config, workers: 1, chunk_size: 16 }
+  plodding = Conditions { ..calm, slow_workers: 1, slowdown: 50, give_up: 110 }
+  var patient = Simulation(tiny_record, config, plodding)
+  expect patient.run() == :complete
+
+  var stopped = Simulation(tiny_record, config, plodding)
+  while stopped.post.catalog.frontier.at < 6 { stopped.tick() }
+  last_progress = stopped.now
+  stopped.conditions.slowdown = 1000
+  expect stopped.run() == :stalled and stopped.now == last_progress + 110
+}
