@@ -151,6 +151,22 @@ test "wherever a scan stops, it prints the catalog so far, and says how far that
   })
 }
 
+test "the summary counts what happened" with scenarios {
+  with_tool(() => {
+    // Each of the two workers asks for work at ticks 1, 5 and 9, and the post answers every copy.
+    command = "scan record --workers 2 --chunk 4 --delay 1 --crashes 0"
+    expect run_command("{command} --loss 100 --deadline 9").stderr.lines() == [
+      "reached the deadline at tick 9",
+      "chunks: 0 in all, 0 split off, 0 reassigned",
+      "messages: 6 sent, 6 lost, 0 repeated",
+      "restarts: 0",
+    ]
+
+    expect run_command("{command} --loss 0 --duplicate 100 --deadline 2").stderr.lines()[1..3]
+      == ["chunks: 2 in all, 0 split off, 0 reassigned", "messages: 6 sent, 0 lost, 6 repeated"]
+  })
+}
+
 test "bad input is refused, with no catalog" with scenarios {
   with_tool(() => {
     expect run_command("single x") == refusal("\"x\": no such file or folder")

@@ -59,7 +59,7 @@ test "a worker that restarts is told its chunks again" {
 test "a silent worker's chunk goes to another, but its late report still counts, once" {
   var post = Post(tiny_config)
   _ = post.ask(0)
-  for _ in 0..max_silence { post.tick() }
+  for _ in 0..100 { post.tick() }
   expect post.ask(1) == [span(4, 8)]
 
   post.tick()
@@ -120,6 +120,18 @@ test "an offer is taken up by an idle worker, once" {
   expect post.ask(1) == [span(8, 16)]
   expect post.tell(0, post.offering(4)).assignments == [Assignment { chunk: span(0, 8), next: 1 }]
   expect post.ask(2) == []
+}
+
+test "a grant names the samples that were given" {
+  var post = Post(Config { ..tiny_config, workers: 3, chunk_size: 16 })
+  expect post.receive(tiny_record, 0, :status(post.idle())).grant == :fresh(span(0, 16))
+
+  _ = post.tell(0, post.offering(8))
+  expect post.receive(tiny_record, 1, :status(post.idle())).grant == :split_off(span(8, 16))
+
+  for _ in 0..=max_silence { post.tick() }
+  _ = post.tell(0, Status { ..post.idle(), is_idle: false })
+  expect post.receive(tiny_record, 2, :status(post.idle())).grant == :taken_over(span(8, 16))
 }
 
 test "an offer that the catalog has overtaken is ignored" {

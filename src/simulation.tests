@@ -283,3 +283,18 @@ test "a run gives up when the catalog has stood still for that long, however muc
   stopped.conditions.slowdown = 1000
   expect stopped.run() == :stalled and stopped.now == last_progress + 110
 }
+
+test "the news tells of each tremor once, and agrees with the summary's counts" {
+  (_, fresh) = random_simulation(each(0..20))
+  var simulation = fresh, story = List<News>()
+  expect simulation.run_and_tell((_, item) => story.push(item)) == :complete
+
+  post = simulation.post
+  expect story.filter_map(item => if item is :published(tremor) { tremor } else { none })
+    == post.catalog.ended
+  expect story.count(item => item is :post_power(:restarted) | :worker_power(_, :restarted))
+    == simulation.restarts()
+  expect story.count(item => item is :granted(_, :taken_over(_) | :relieved(_))) == post.reassigned
+  expect story.count(item => item is :granted(_, :split_off(_))) == post.splits
+  expect story.count(item => item is :granted(_, :fresh(_))) + post.splits == post.plan.chunks.size
+}

@@ -13,7 +13,9 @@ diff expected out
 
 # Lost output is an error.
 if [ -w /dev/full ]; then
-  code=0
-  "$PROGRAM" single record > /dev/full 2> err || code=$?
-  [ "$code" = 3 ]
+  for command in 'single record' 'scan record' 'make --samples 10'; do
+    code=0
+    "$PROGRAM" $command > /dev/full 2> err || code=$?
+    [ "$code" = 3 ]
+  done
 fi
