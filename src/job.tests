@@ -85,3 +85,15 @@ test "a job that has scanned past a split hands over at the new end" {
   job.learn_handoff(truth_at(8))
   expect job.handoff() == truth_at(14)
 }
+
+test "a late handoff or frontier doesn't send a job back over what it has scanned" {
+  var job = job_for(4, 16)
+  job.learn_handoff(truth_at(4))
+  expect job.run() == 6
+
+  job.learn_handoff(truth_at(4))
+  expect job.run() == 0
+
+  job.learn_frontier(tiny_config, truth_at(8))
+  expect job.run() == 0 and job.confirmed.size == 4 and job.handoff() == truth_at(16)
+}

@@ -86,3 +86,9 @@ test "a machine crashes as often as it's asked to, and is down for no longer" {
   expect 820 < machine.restarts < 1000 and machine.restarts == downtimes.size
   expect Set.of(downtimes) == Set.of([1, 2, 3])
 }
+
+test "a rate of 0 means never" {
+  var machine = Machine(Reliability { crash_rate: 0, max_downtime: 1 }, random.new(1), false)
+  for now in 1..=100_000 { _ = machine.tick(now) }
+  expect machine.restarts == 0
+}

@@ -36,3 +36,12 @@ test "faults are as common as they're asked to be, and delays no longer" {
   expect 1850 < network.lost < 2150 and 3850 < network.repeated < 4150
   expect delays == Set.of([1, 2, 3, 4, 5])
 }
+
+test "a rate of 0 means never" {
+  var network = Network(Link { loss: 0, duplication: 0, max_delay: 1 }, random.new(1))
+  for now in 0..2000 {
+    network.send(:to_post(0, :fetch(Span { from: 0, to: 0 })), now)
+  }
+
+  expect network.lost == 0 and network.repeated == 0
+}

@@ -73,3 +73,10 @@ test "a worker that has both chunks needs no message" {
   while worker.work() {}
   expect worker.status().legs.size == 4
 }
+
+test "a worker with two chunks offers to split the one that it's slow on" {
+  var worker = Worker(0, tiny_config)
+  worker.receive(orders(1, [span(0, 8), span(8, 16)]))
+  for now in 0..tiny_config.patience { _ = worker.poll(now) }
+  expect worker.status().offer?.chunk == span(0, 8)
+}
