@@ -177,6 +177,8 @@ proof fn first_rows_agree(
     last = count - 1
     first_rows_agree(a, b, last, rule, record, covered)
     next_row_is_not_late(a, b, last, rule, record, covered)
+
+    // The same holds the other way around, so the two rows start together.
     next_row_is_not_late(b, a, last, rule, record, covered)
     start_decides_the_rest(a[last], b[last], rule, record, covered)
   }
