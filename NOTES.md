@@ -13,6 +13,9 @@
   its peak is never after that.
 - **Does the chunk that owns a tremor have to publish it?** We say no. The worker that sees the end
   reports it, and the monitoring post files it under the chunk that has its first sample.
+- **Can a link fail for good?** We say no, and read "some messages get through" in rule 6 as true of
+  every link, in both directions, which is how the simulated network behaves. A worker that's always
+  heard but never hears the post would keep its chunk, and the scan would give up and say so.
 
 ## Rules that must always hold
 

@@ -61,6 +61,7 @@ take over a minute if many are slow or dead.
 The catalog takes a leg only if it begins just where the catalog ends, with the same open tremor. So
 repeats, stale reports and two workers on one chunk are all harmless. A worker that restarts has
 forgotten everything, and resumes from what's published. One that stays silent loses its chunks.
+One that keeps restarting without progress loses the chunk that the catalog is waiting for.
 
 ## What's proved
 
@@ -70,21 +71,39 @@ For every record, rule, division and run of simulated faults:
   covers, and a run is called finished only if that's all of them. src/single_pass.stet defines the
   pass.
 - A finished tremor is never changed or withdrawn.
-- In that pass, every tremor starts at a trigger, and every trigger is inside a listed tremor or its
-  quiet spell. A whole quiet spell lies between any two tremors. A peak is the first of the
-  strongest samples from start to end. A tremor has an end only if its whole quiet spell was seen,
-  and is unfinished only if the samples ran out first (src/guarantees.stet).
-- The chunks have no gaps or overlaps, and looking up a tremor's first sample gives the one chunk
-  that has it.
+- In that pass, every tremor starts at a trigger and ends at a loud sample, and every trigger is
+  inside a listed tremor or its quiet spell. A whole quiet spell lies between any two tremors, and
+  none lies inside one. A peak is the first of the strongest samples from start to end. A tremor has
+  an end only if its whole quiet spell was seen, and is unfinished only if the samples ran out
+  first. No other list of starts, ends and peaks meets all of that (src/guarantees.stet).
+- `single` and `scan` print exactly that catalog, with its `finished` and `unfinished` marks
+  (src/printout.stet). So a scan that succeeds prints the same bytes as `single`, apart from
+  `--owners`. One that stops early ends with the `# incomplete` line, which says how far it got.
+- The chunks have no gaps or overlaps, and `--owners` prints the one that has the tremor's first
+  sample, whether or not the tremor is finished.
+- A node doesn't change while its machine is down, and a restart replaces a worker with a new one.
 
-The proofs are about runs that don't panic. The simulated network never alters a message, and the
-post loses nothing that it has saved.
+Where the proofs stop:
+
+- They're about runs that don't panic and whose output could be written, and they don't say that a
+  scan ever finishes.
+- They start from the samples and the rule as they were read, and end just before `main` returns the
+  exit code.
+- The guarantees and the pass share one definition of a trigger and of a loud sample.
+- The simulated network never alters a message, and the post loses nothing that it has saved.
 
 ## What's only tested
 
-- That a scan finishes, that workers share the load, and that handoffs and splits happen. The tests
-  run random records under random faults, and compare each tick's catalog with a separate plain
-  model. A script scans three days of samples.
-- Reading the options and the record, and printing the catalog with its marks and its chunk column.
+- That a scan finishes, even if all but one worker die or keep restarting, that workers share the
+  load, and that handoffs and splits happen. The tests run random records under random faults. A
+  script scans three days of samples.
+- The definitions of a trigger and a loud sample. Both the catalog after each tick and the command's
+  output are compared with a separate plain model.
+- Reading the record, that each option reaches the rule or the simulation, and the exit codes.
+- That faults happen as they were asked for, and that a node sends nothing while it's down.
+- When a scan gives up, and what the log and the summary say.
 
-Indexes, overflow, and that a published tremor's chunk was handed out, are checked at run time.
+## What's checked at run time
+
+Indexes, overflow, that a worker has the margin for each block that it scans, and, with `--owners`,
+that a published tremor's chunk was handed out.
