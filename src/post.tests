@@ -84,7 +84,7 @@ fn Post.busy_since(self, started_at: Int, legs: List<Leg> = []) -> Status {
   Status { ..@idle(legs), is_idle: false, started_at }
 }
 
-test "after three restarts with no progress, a chunk goes only to workers that have been up longer" {
+test "after three fruitless restarts, a chunk goes only to workers that have been up longer" {
   var post = Post(Config { ..tiny_config, workers: 3 })
   _ = post.ask(0)
 
