@@ -1,3 +1,5 @@
+import sim
+import ./detector { Rule }
 import ./fixtures { tiny_config, tiny_record }
 import ./model { Event, as_events, random_case, tiny_rule }
 
@@ -297,4 +299,31 @@ test "the news tells of each tremor once, and agrees with the summary's counts" 
   expect story.count(item => item is :granted(_, :taken_over(_) | :relieved(_))) == post.reassigned
   expect story.count(item => item is :granted(_, :split_off(_))) == post.splits
   expect story.count(item => item is :granted(_, :fresh(_))) + post.splits == post.plan.chunks.size
+}
+
+// Returns how many bytes the rest of the run allocates.
+fn Simulation.cost_of_run(edit self) -> Int {
+  sim.bytes_allocated(() => { expect @run() == :complete })
+}
+
+// Returns the cost of a run on a quick link, and on one that keeps nodes repeating themselves.
+fn quick_and_slow_costs(record: [Sample], config: Config) -> List<Int> {
+  [1, 300].map(max_delay => {
+    link = Link { ..calm.link, max_delay }
+    var simulation = Simulation(record, config, Conditions { ..calm, link })
+    simulation.cost_of_run()
+  })
+}
+
+test "a slow link doesn't multiply the cost of a long margin" {
+  rule = Rule { ..tiny_rule, long: 100_000 }
+  config = Config { ..tiny_config, rule, chunk_size: 50_000, block_size: 50_000 }
+  costs = quick_and_slow_costs(List.filled(200_000, i32(1)), config)
+  expect costs[1] < 2 * costs[0]
+}
+
+test "a slow link doesn't multiply the cost of reporting many tremors" {
+  config = Config { ..tiny_config, chunk_size: 100_000, block_size: 50_000 }
+  costs = quick_and_slow_costs(List.filled(12_500, tiny_record).join([]), config)
+  expect costs[1] < 2 * costs[0]
 }
