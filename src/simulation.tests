@@ -327,3 +327,32 @@ test "a slow link doesn't multiply the cost of reporting many tremors" {
   costs = quick_and_slow_costs(List.filled(12_500, tiny_record).join([]), config)
   expect costs[1] < 2 * costs[0]
 }
+
+// Nodes repeat themselves until they're heard, so a cost for each repeat that grew with the samples
+// or tremors in it would be multiplied by the delay.
+test "faults cost only the work that's redone, and a little for each message" (seed: Int) {
+  var rng = random.new(seed)
+  record = List.filled(2500, if rng.chance(0.5) { tiny_record } else { [i32(1); 16] }).join([])
+  chunk_size = rng.between(record.size / 4, record.size)
+  config = Config {
+    rule: Rule { ..tiny_rule, long: if rng.chance(0.5) { 2 } else { rng.between(1, record.size) } },
+    workers: rng.between(1, 3),
+    chunk_size,
+    block_size: chunk_size / rng.between(1, 8),
+    patience: rng.between(100, 1000),
+  }
+
+  var faultless = Simulation(record, config, calm)
+  var faulty = Simulation(record, config, Conditions {
+    ..calm,
+    seed,
+    link: Link { loss: rng.below(40), duplication: rng.below(100), max_delay: rng.between(1, 500) },
+    reliability: Reliability { crash_rate: rng.below(3), max_downtime: 100 },
+  })
+
+  cost = faulty.cost_of_run()
+  fresh_starts = 1 + faulty.restarts() + faulty.post.reassigned + faulty.post.splits
+
+  // After each of those, a block may be scanned twice: on a guess, and then on the truth.
+  expect cost <= 2 * fresh_starts * faultless.cost_of_run() + 2000 * faulty.network.sent
+}
