@@ -17,9 +17,7 @@ pub const tiny_config = Config {
 
 pub fn span(from: Size, to: Size) -> Span { Span { from, to } }
 
-pub fn piece(wanted: Span) -> Piece {
-  Piece { from: wanted.from, samples: tiny_record[wanted.from..wanted.to] }
-}
+pub fn piece(wanted: Span) -> Piece { Piece(Frozen.of(tiny_record), wanted) }
 
 pub fn tiny_leg(from: Size, to: Size, open_before: Tremor?) -> Leg {
   var excerpt = Excerpt.empty_at(0)

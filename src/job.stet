@@ -7,7 +7,7 @@
 import ./catalog { Checkpoint }
 import ./detector { Leg, Rule }
 import ./protocol { Assignment, Config, Offer, Piece, WorkerId }
-import ./record { Excerpt, Sample, Span, are_from }
+import ./record { Excerpt, Sample, Span }
 import ./single_pass { is_faithful }
 
 // A fetch brings more than one block, so that the scan needn't wait for each reply.
@@ -18,9 +18,9 @@ pub type Job {
   pub readonly next: WorkerId?,
   ticks_spent: Int,
   excerpt: Excerpt,
-  known: Checkpoint?,                 // The latest state that isn't a guess.
-  pub readonly confirmed: List<Leg>,  // The unpublished legs that lead up to `known`.
-  guesses: Deque<Leg>,                // The legs that were scanned ahead of it.
+  known: Checkpoint?,                         // The latest state that isn't a guess.
+  pub readonly confirmed: List<Frozen<Leg>>,  // The unpublished legs that lead up to `known`.
+  guesses: Deque<Leg>,                        // The legs that were scanned ahead of it.
 }
 
 // Its samples are the record's, and its legs are faithful, even those that began with a wrong
@@ -99,13 +99,11 @@ pub fn Job.wanted(self, config: Config) -> Span? {
 pub fn Job.add_samples(edit self, piece: Piece) {
   claim every rule: Rule {
     every record: List<Sample> {
-      if (old self).is_sound(rule, record) and are_from(piece.samples, piece.from, record) {
-        @is_sound(rule, record)
-      }
+      if (old self).is_sound(rule, record) and piece.is_from(record) { @is_sound(rule, record) }
     }
   }
 
-  if piece.from == @excerpt.to() < @chunk.to { @excerpt.extend(piece.samples) }
+  if piece.span.from == @excerpt.to() < @chunk.to { @excerpt.extend(piece.samples()) }
 }
 
 // A handoff can't skip any of the chunk, since the legs before it might never reach the post.
@@ -136,7 +134,7 @@ fn Job.advance_to(edit self, checkpoint: Checkpoint) {
   while @guesses.first() is some(guess) {
     if known.leads_into(guess) {
       known = Checkpoint.after(guess)
-      @confirmed.push(guess)
+      @confirmed.push(Frozen.of(guess))
     } else if guess.span.from >= known.at {
       break
     }
@@ -162,8 +160,9 @@ pub fn Job.scan_block(edit self, config: Config) -> Bool {
   if @known is none {
     @guesses.push_back(leg)
   } else {
-    @confirmed.push(leg)
-    @advance_to(Checkpoint.after(leg))
+    reached = Checkpoint.after(leg)
+    @confirmed.push(Frozen.of(leg))
+    @advance_to(reached)
   }
 
   true

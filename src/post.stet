@@ -59,7 +59,12 @@ pub fn Post.new(config: Config) -> Post {
 
 pub fn Post.tick(edit self) { @uptime += 1 }
 
-pub fn Post.receive(edit self, record: [Sample], sender: WorkerId, message: ToPost) -> Answer {
+pub fn Post.receive(
+  edit self,
+  record: Frozen<List<Sample>>,
+  sender: WorkerId,
+  message: ToPost,
+) -> Answer {
   claim result.reply.is_truthful(record)
   claim every rule: Rule {
     if (old @catalog).matches_single_pass(rule, record) and message.is_truthful(rule, record) {
@@ -68,10 +73,7 @@ pub fn Post.receive(edit self, record: [Sample], sender: WorkerId, message: ToPo
   }
 
   match message {
-    :fetch(span) => {
-      piece = Piece { from: span.from, samples: record[span.from..span.to] }
-      Answer { reply: :samples(piece), grant: none }
-    }
+    :fetch(span) => Answer { reply: :samples(Piece(record, span)), grant: none }
     :status(status) => @answer_status(record.size, sender, status)
   }
 }

@@ -2,14 +2,17 @@ import ./detector { Leg }
 import ./fixtures { span, tiny_config, tiny_leg, tiny_record }
 import ./protocol { Assignment }
 
+fn shared_record() -> Frozen<List<Sample>> { Frozen.of(tiny_record) }
+
 fn Post.tell(edit self, worker: WorkerId, status: Status) -> Orders {
-  :orders(orders) = @receive(tiny_record, worker, :status(status)).reply else panic("no orders")
+  :orders(orders) = @receive(shared_record(), worker, :status(status)).reply else panic("no orders")
   orders
 }
 
 // The status of an idle worker that has seen all of its orders.
 fn Post.idle(self, legs: List<Leg> = []) -> Status {
-  Status { started_at: 0, revision: @revision, is_idle: true, legs, offer: none }
+  reported = legs.map(leg => Frozen.of(leg))
+  Status { started_at: 0, revision: @revision, is_idle: true, legs: reported, offer: none }
 }
 
 // Asks for work, and returns all of the worker's chunks.
@@ -19,8 +22,9 @@ fn Post.ask(edit self, worker: WorkerId) -> List<Span> {
 
 test "a fetch is answered from the record" {
   var post = Post(tiny_config)
-  expect post.receive(tiny_record, 0, :fetch(span(3, 5))).reply
-    == :samples(Piece { from: 3, samples: [9, -12] })
+  :samples(piece) =
+    post.receive(shared_record(), 0, :fetch(span(3, 5))).reply else panic("no samples")
+  expect piece.span == span(3, 5) and piece.samples() == [9, -12]
 }
 
 test "chunks go out in order, and each worker learns who comes after it" {
@@ -124,14 +128,14 @@ test "an offer is taken up by an idle worker, once" {
 
 test "a grant names the samples that were given" {
   var post = Post(Config { ..tiny_config, workers: 3, chunk_size: 16 })
-  expect post.receive(tiny_record, 0, :status(post.idle())).grant == :fresh(span(0, 16))
+  expect post.receive(shared_record(), 0, :status(post.idle())).grant == :fresh(span(0, 16))
 
   _ = post.tell(0, post.offering(8))
-  expect post.receive(tiny_record, 1, :status(post.idle())).grant == :split_off(span(8, 16))
+  expect post.receive(shared_record(), 1, :status(post.idle())).grant == :split_off(span(8, 16))
 
   for _ in 0..=max_silence { post.tick() }
   _ = post.tell(0, Status { ..post.idle(), is_idle: false })
-  expect post.receive(tiny_record, 2, :status(post.idle())).grant == :taken_over(span(8, 16))
+  expect post.receive(shared_record(), 2, :status(post.idle())).grant == :taken_over(span(8, 16))
 }
 
 test "an offer that the catalog has overtaken is ignored" {

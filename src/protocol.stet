@@ -16,17 +16,35 @@ pub data Config {
   patience: Count,    // A worker offers to split a chunk that has taken it this many ticks.
 }
 
-// Some of the record.
-pub data Piece { from: Size, samples: List<Sample> }
+// Some of the record, which is all that its holder can read. A piece can be long, and many repeats
+// of it can be on the way at once, so they all share the post's samples.
+pub type Piece { record: Frozen<List<Sample>>, pub readonly span: Span }
+  claim @span.from <= @span.to <= @record.size
+
+pub spec fn Piece.is_from(self, record: [Sample]) -> Bool { @record == record }
+
+pub fn Piece.new(record: Frozen<List<Sample>>, span: Span) -> Piece {
+  require span.from <= span.to <= record.size
+
+  Piece { record, span }
+}
+
+pub fn Piece.samples(self) -> [Sample] {
+  claim every record: List<Sample> {
+    if @is_from(record) { are_from(result, @span.from, record) }
+  }
+
+  @record[@span.from..@span.to]
+}
 
 // An offer to give up the part of a chunk from `cut` on. The worker carries on until it's taken up.
 pub data Offer { chunk: Span, cut: Size }
 
 pub data Status {
-  started_at: Int,  // When the worker last started.
-  revision: Int,    // The newest orders that the worker has seen since it started, or 0.
-  is_idle: Bool,    // It has scanned all that it can.
-  legs: List<Leg>,  // The ones it's sure of, and hasn't seen published.
+  started_at: Int,          // When the worker last started.
+  revision: Int,            // The newest orders that the worker has seen since it started, or 0.
+  is_idle: Bool,            // It has scanned all that it can.
+  legs: List<Frozen<Leg>>,  // The ones it's sure of, and hasn't seen published. Repeats share them.
   offer: Offer?,
 }
 
@@ -57,7 +75,7 @@ pub spec fn ToPost.is_truthful(self, rule: Rule, record: [Sample]) -> Bool {
 
 pub spec fn ToWorker.is_truthful(self, record: [Sample]) -> Bool {
   match self {
-    :samples(piece) => are_from(piece.samples, piece.from, record)
+    :samples(piece) => piece.is_from(record)
     :orders(_) | :handoff(_) => true
   }
 }

@@ -26,7 +26,7 @@ pub data Conditions {
 pub type Outcome = complete | out_of_time | stalled
 
 pub type Simulation {
-  pub readonly record: List<Sample>,
+  pub readonly record: Frozen<List<Sample>>,
   pub readonly config: Config,
   conditions: Conditions,
   pub readonly now: Int,
@@ -55,7 +55,7 @@ pub fn Simulation.new(
   claim result.record == old record and result.config == config
 
   Simulation {
-    record,
+    record: Frozen.of(record),
     config,
     conditions,
     now: 0,
