@@ -112,6 +112,19 @@ fn run(command: Command) -> u8 {
     }
   }
 
+  // Any scan, even with `--owners` or cut short, prints the catalog of the record that it read as
+  // far as it got, and exits with 0 only if that's the whole way.
+  claim if succeeds and command is :scan(_, detection, _, reporting) {
+    any read_record(_) returned samples {
+      any print_catalog(stopped, _) returned _ {
+        stopped.record == samples
+          and stopped.config.rule == detection.rule()
+          and io.printed() == printout_so_far(stopped, reporting.owners)
+          and result == if stopped.post.catalog.frontier.at == samples.size { 0 } else { 1 }
+      }
+    }
+  }
+
   match command {
     :scan(file, detection, cluster, reporting) =>
       scan(read_record(file.path()), detection, cluster, reporting)

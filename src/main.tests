@@ -130,6 +130,19 @@ test "a scan that stops early says so in the catalog" with scenarios {
   })
 }
 
+test "a scan that stops early says so with --owners too" with scenarios {
+  with_tool(() => {
+    steady = "--chunk 4 --workers 1 --slow 0 --loss 0 --delay 1"
+    run = run_command("scan record {tiny_rule} {steady} --deadline 12 --owners")
+    expect run.exit_code == 1
+    expect run.stdout.lines() == [
+      "start,end,peak_at,peak,status,chunk",
+      "2,,3,-9,unfinished,0..4",
+      "# incomplete: this covers only the first 4 of 11 samples",
+    ]
+  })
+}
+
 test "wherever a scan stops, it prints the catalog so far, and says how far that is"
     with scenarios {
   record: List<Sample> = [2, -2, 7, -9, 4, 3, 3, 1, 1, 20, -30]
