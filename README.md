@@ -29,15 +29,17 @@ The last run is cut short in the middle of a tremor. `--owners` adds the chunk t
     41372,,41737,595,unfinished,0..60000
     # incomplete: this covers only the first 121000 of 300000 samples
 
-`scan` also prints a summary on standard error, and `--log` tells the whole story there. The same
+`scan` also prints a summary on standard error, and `--log` tells of each crash, each chunk that's
+given out, each tremor that one worker sends to another, and each that's published. The same
 `--seed` repeats a run exactly. `scan --help` lists the options for the detector and the faults.
 
 The exit code is 0 for a catalog of the whole record, 1 if the scan stopped early, 2 for a bad
-option or record, and 3 if the output couldn't be written.
+option or record, 3 if the output couldn't be written, and 141 if its reader went away.
 
 Three days at 100 samples a second take about a second and 110 MB to `scan`, or 400 MB for `single`.
 The simulation is meant for a few workers. With 100 it takes several seconds, and with 1,000 it can
-take over a minute if many are slow or dead.
+take over a minute if many are slow or dead. A worker takes in the whole margin for each chunk, and
+again after each restart, so a `--long` of a day takes 20 seconds, or minutes on a slow link.
 
 ## How it works
 
@@ -78,7 +80,8 @@ For every record, rule, division and run of simulated faults:
   first. No other list of starts, ends and peaks meets all of that (src/guarantees.stet).
 - `single` and `scan` print exactly that catalog, with its `finished` and `unfinished` marks
   (src/printout.stet). So a scan that succeeds prints the same bytes as `single`, apart from
-  `--owners`. One that stops early ends with the `# incomplete` line, which says how far it got.
+  `--owners`. One that stops early exits with 1, and ends with the `# incomplete` line, which says
+  how far it got.
 - The chunks have no gaps or overlaps, and `--owners` prints the one that has the tremor's first
   sample, whether or not the tremor is finished.
 - A node doesn't change while its machine is down, and a restart replaces a worker with a new one.
@@ -102,6 +105,7 @@ Where the proofs stop:
 - Reading the record, that each option reaches the rule or the simulation, and the exit codes.
 - That faults happen as they were asked for, and that a node sends nothing while it's down.
 - When a scan gives up, and what the log and the summary say.
+- That faults cost only the work that's redone, and a little memory for each message.
 
 ## What's checked at run time
 
