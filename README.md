@@ -6,8 +6,18 @@ as from a single pass.
 
 ## Running it
 
-`stet build` writes the program to tmp/main. A record has one 32-bit integer on each line, and `-`
-reads it from standard input.
+A record has one 32-bit integer on each line. For now it has three limits, and nothing warns you
+when one is broken:
+
+- **It must be centered on zero.** A sensor's offset counts as background, so tremors are missed,
+  and the peaks of the rest include the offset. Adding 2,000 to every sample can hide them all.
+- **It must be unbroken.** A run of zeros, as in a gap that was filled, lowers the background. The
+  ordinary noise after it then begins a false tremor that may never end, and that swallows every
+  later one. Twenty seconds of zeros are enough. A `--floor` at the usual noise prevents that.
+- **A tremor that begins before both windows are full can be missed,** however long it lasts, or
+  start late. By default that's in the first 3,099 samples.
+
+`stet build` writes the program to tmp/main. In place of a file, `-` reads standard input.
 
     tmp/main make --samples 300000 > tmp/record    # a made-up record
     tmp/main single tmp/record                     # the catalog, from one pass
