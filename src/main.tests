@@ -17,6 +17,15 @@ fn with_tool(scene: fn()) {
 
 fn as_input(record: [Sample]) -> Text { record.map(sample => "{sample}\n").join("") }
 
+fn level(sample: Sample, count: Size) -> List<Sample> { List.filled(count, sample) }
+
+// Returns the rows that the command prints for this record, after the heading.
+fn rows(command: Str, record: [Sample]) -> List<Text> {
+  run = run_command(command, input: as_input(record))
+  expect run.exit_code == 0
+  run.stdout.lines()[1..].map(row => "{row}")
+}
+
 fn refusal(message: Str) -> CommandResult {
   CommandResult { exit_code: 2, stderr: "tremors: {message}\n" }
 }
@@ -96,6 +105,45 @@ test "a spike after the last loud sample isn't printed as the peak" with scenari
     expect run_command(command, input: as_input(record)).stdout.ends_with("\n3,3,3,5,finished\n")
     expect run_command(command, input: as_input(record[..6])).stdout
       .ends_with("\n3,,3,5,unfinished\n")
+  })
+}
+
+test "a sharp quake's peak is its first swing, which comes before the trigger" with scenarios {
+  with_tool(() => {
+    record = level(13, 4000) + [1000, -900, 800, -700] + level(13, 1000)
+    expect rows(each("single -", "scan -"), record) == ["4002,4102,4000,1000,finished"]
+  })
+}
+
+const short_rule = "--short 4 --long 4 --quiet 3"
+
+test "a peak may be in an earlier chunk than the one that owns the tremor" with scenarios {
+  with_tool(() => {
+    record = level(10, 11) + [70, -60, 30] + level(10, 10)
+    expect rows("scan - {short_rule} --chunk 12 --block 12 --owners", record)
+      == ["12,15,11,70,finished,12..24"]
+  })
+}
+
+test "a swing before the trigger is the peak if a later one only equals it" with scenarios {
+  with_tool(() => {
+    record = level(10, 10) + [-50, 20, 50] + level(10, 10)
+    expect rows("single - {short_rule}", record) == ["12,15,10,-50,finished"]
+  })
+}
+
+test "an unfinished tremor's peak may be the first sample of its short window" with scenarios {
+  with_tool(() => {
+    record = level(10, 14) + [-75, 5, 5, 40]
+    expect rows("scan - {short_rule} --chunk 3 --block 1", record) == ["17,,14,-75,unfinished"]
+  })
+}
+
+test "two tremors may share a peak if --quiet is shorter than --short" with scenarios {
+  with_tool(() => {
+    record = level(10, 40) + [30, 20, -50, 30, 20, 35] + level(10, 6)
+    expect rows("single - --short 4 --long 40 --release 300 --quiet 1", record)
+      == ["43,43,42,-50,finished", "45,45,42,-50,finished"]
   })
 }
 
