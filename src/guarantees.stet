@@ -3,7 +3,7 @@
 import ./detector { Peak, Rule, Tremor }
 import ./record { Sample }
 import ./single_pass {
-  background_at, ended_in, magnitude, open_after, outgrows, sample_at, triggers,
+  background_at, ended_in, magnitude, open_after, outgrows, sample_at, total, triggers,
 }
 
 // The peak is a real sample in `from..to`, and the first of the strongest there.
@@ -13,6 +13,9 @@ spec fn is_peak_of(peak: Peak, record: [Sample], from: Int, to: Int) -> Bool {
     and (every at in from..to { magnitude(sample_at(record, at)) <= magnitude(peak.sample) })
     and (every at in from..peak.at { magnitude(sample_at(record, at)) < magnitude(peak.sample) })
 }
+
+// The first sample of the short window that set it off.
+spec fn onset(tremor: Tremor, rule: Rule) -> Int { tremor.start - rule.short + 1 }
 
 spec fn is_loud(tremor: Tremor, rule: Rule, record: [Sample], at: Int) -> Bool {
   outgrows(rule, record, at, rule.release, tremor.background)
@@ -34,7 +37,7 @@ spec fn is_genuine(tremor: Tremor, rule: Rule, record: [Sample]) -> Bool {
     and tremor.background == background_at(rule, record, tremor.start)
     and is_loud(tremor, rule, record, tremor.last_loud)
     and is_unbroken(tremor, rule, record)
-    and is_peak_of(tremor.peak, record, tremor.start, tremor.last_loud + 1)
+    and is_peak_of(tremor.peak, record, onset(tremor, rule), tremor.last_loud + 1)
 }
 
 spec fn is_quiet_until(tremor: Tremor, rule: Rule, record: [Sample], to: Int) -> Bool {
@@ -50,7 +53,7 @@ pub proof fn unfinished_tremor_is_right(rule: Rule, record: [Sample], covered: S
     is_genuine(tremor, rule, record)
       and tremor.last_loud < covered < all_clear(tremor, rule)
       and is_quiet_until(tremor, rule, record, covered)
-      and is_peak_of(tremor.highest, record, tremor.start, covered)
+      and is_peak_of(tremor.highest, record, onset(tremor, rule), covered)
   }
 
   if covered > 0 { unfinished_tremor_is_right(rule, record, covered - 1) }
@@ -97,6 +100,24 @@ pub proof fn no_trigger_is_missed(rule: Rule, record: [Sample], covered: Size, a
 
   unfinished_tremor_is_right(rule, record, covered - 1)
   if at < covered - 1 { no_trigger_is_missed(rule, record, covered - 1, at) }
+}
+
+// No tremor is listed as weaker than the mean shaking that set it off.
+pub proof fn no_tremor_is_undersized(rule: Rule, record: [Sample], covered: Size) {
+  claim every row in rows_in(rule, record, covered) {
+    magnitude(row.peak.sample) * rule.short >= total(record, onset(row, rule), row.start + 1)
+  } by {
+    single_pass_keeps_guarantees(rule, record, covered)
+    total_is_at_most(magnitude(row.peak.sample), record, onset(row, rule), row.start + 1)
+  }
+}
+
+proof fn total_is_at_most(limit: Int, record: [Sample], from: Int, to: Int) {
+  require from <= to and every at in from..to { magnitude(sample_at(record, at)) <= limit }
+  claim total(record, from, to) <= limit * (to - from)
+  decreases to - from
+
+  if from < to { total_is_at_most(limit, record, from, to - 1) }
 }
 
 // All of the above, said of a catalog's rows in order, whether or not the last is finished.

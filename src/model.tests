@@ -30,12 +30,13 @@ pub fn events(rule: Rule, record: [Sample]) -> List<Event> {
       if is_over(rule, record, at, rule.release, background) { end = at }
     }
 
-    offset = record[start..end + 1].find_min_by(sample => -Int(sample).abs()) else panic("empty")
+    onset = start - rule.short + 1
+    offset = record[onset..end + 1].find_min_by(sample => -Int(sample).abs()) else panic("empty")
     found.push(Event {
       start,
       end: if end + rule.quiet < record.size { end } else { none },
-      peak_at: start + offset,
-      peak: record[start + offset],
+      peak_at: onset + offset,
+      peak: record[onset + offset],
     })
 
     start = end + rule.quiet + 1
