@@ -2,10 +2,6 @@
 
 ## Open questions about the spec
 
-- **Do the samples that set off the trigger belong to the tremor?** We say no: it starts at the
-  sample where the short window passes the threshold. So a quake whose first swing is its strongest
-  can get too low a peak. On noise of 13, the swings 1000, -900, 800, -700 have a peak of 800. The
-  alternative is to look for the peak from the start of that window.
 - **Should a stuck worker that stays in touch lose its chunk?** We say no, and wait for it. So with
   `--slowdown 100000 --crashes 0` the scan gives up while three workers are idle. The alternative,
   which would cover a failed link too, is to move a chunk that has stood still for too long.
@@ -16,7 +12,8 @@
 
 1. The catalog is what one pass over the samples would give, however the record was divided and
    whatever failed on the way.
-2. No tremor is listed twice or in pieces, and its peak is its strongest sample.
+2. No tremor is listed twice or in pieces, and its peak is the first of its strongest samples,
+   counting the swings that set it off.
 3. A tremor is given an end only after its whole quiet spell has been seen. Otherwise it's marked
    unfinished.
 4. A finished tremor that has been published is never changed or withdrawn, even by a restart.

@@ -26,7 +26,8 @@ when one is broken:
     tmp/main scan tmp/record --deadline 300 --owners
 
 The catalog is CSV. Times count samples from 0, `end` is a tremor's last loud sample, and `peak` is
-its strongest one. The three full runs print:
+its strongest one, counting the swings that set it off. So `peak_at` may come before `start`. The
+three full runs print:
 
     start,end,peak_at,peak,status
     41372,154250,41737,595,finished
@@ -57,6 +58,11 @@ again after each restart, so a `--long` of a day takes 20 seconds, or minutes on
 3,000 before them. It stays loud while it's over 150% of that same background, and has ended after
 500 quiet samples in a row. Each of those numbers is an option, and the arithmetic is exact.
 
+**Its peak** is the first of the strongest samples from the beginning of the short window that set
+off the trigger, `start` − `--short` + 1, to its last loud sample. That may be in an earlier chunk
+than the one that owns the tremor. If `--quiet` is shorter than `--short`, the window may reach into
+the tremor before, and the two may share a peak.
+
 **The post** (src/post.stet) has the record and the catalog, and gives chunks to idle workers.
 
 **A worker** (src/worker.stet, src/job.stet):
@@ -85,9 +91,11 @@ For every record, rule, division and run of simulated faults:
 - A finished tremor is never changed or withdrawn.
 - In that pass, every tremor starts at a trigger and ends at a loud sample, and every trigger is
   inside a listed tremor or its quiet spell. A whole quiet spell lies between any two tremors, and
-  none lies inside one. A peak is the first of the strongest samples from start to end. A tremor has
-  an end only if its whole quiet spell was seen, and is unfinished only if the samples ran out
-  first. No other list of starts, ends and peaks meets all of that (src/guarantees.stet).
+  none lies inside one. A peak is the first of the strongest samples from the beginning of the
+  trigger's short window to the last loud sample, so it's never weaker than the mean shaking that
+  set the tremor off. A tremor has an end only if its whole quiet spell was seen, and is unfinished
+  only if the samples ran out first. No other list of starts, ends and peaks meets all of that
+  (src/guarantees.stet).
 - `single` and `scan` print exactly that catalog, with its `finished` and `unfinished` marks
   (src/printout.stet). So a scan that succeeds prints the same bytes as `single`, apart from
   `--owners`. One that stops early exits with 1, and ends with the `# incomplete` line, which says

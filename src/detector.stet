@@ -22,7 +22,7 @@ pub data Tremor {
   start: Size,
   last_loud: Size,  // This is its end, once it has ended.
   background: Int,  // The long window's total when it began.
-  peak: Peak,       // The first of the strongest samples from `start` to `last_loud`.
+  peak: Peak,       // The first of the strongest from the trigger's short window to `last_loud`.
   highest: Peak,    // The same with the lull since then, which counts if the tremor resumes.
 }
 
@@ -49,7 +49,9 @@ fn Rule.begin(self, excerpt: Excerpt, at: Size) -> Tremor? {
   background = max(excerpt.shaking(short_start - @long, short_start), @floor * @long)
   if not @exceeds(excerpt.shaking(short_start, at + 1), @trigger, background) { return none }
 
-  peak = Peak { at, sample: excerpt.sample(at) }
+  // It can take several swings to set off the trigger, and the first is often the strongest.
+  peak_at = excerpt.strongest(short_start, at)
+  peak = Peak { at: peak_at, sample: excerpt.sample(peak_at) }
   Tremor { start: at, last_loud: at, background, peak, highest: peak }
 }
 

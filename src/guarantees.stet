@@ -35,6 +35,7 @@ spec fn is_unbroken(tremor: Tremor, rule: Rule, record: [Sample]) -> Bool {
 spec fn is_genuine(tremor: Tremor, rule: Rule, record: [Sample]) -> Bool {
   triggers(rule, record, tremor.start)
     and tremor.background == background_at(rule, record, tremor.start)
+    and tremor.start <= tremor.last_loud
     and is_loud(tremor, rule, record, tremor.last_loud)
     and is_unbroken(tremor, rule, record)
     and is_peak_of(tremor.peak, record, onset(tremor, rule), tremor.last_loud + 1)

@@ -1,5 +1,5 @@
 // A ground-motion record is a list of integer samples, and a time is an index into it.
-import ./single_pass { sample_at, total }
+import ./single_pass { sample_at, strongest, total }
 
 pub type Sample = i32
 
@@ -73,6 +73,25 @@ pub fn Excerpt.shaking(self, from: Int, to: Int) -> Int {
   }
 
   @totals[to - @from] - @totals[from - @from]
+}
+
+// Returns where the first of the strongest samples in `from..=last` is.
+pub fn Excerpt.strongest(self, from: Size, last: Size) -> Size {
+  require @from <= from <= last < @to()
+  claim every record: List<Sample> {
+    if @is_from(record) { result == strongest(record, from, last) }
+  }
+
+  var best = from
+  for at in from + 1..last + 1 {
+    invariant every record: List<Sample> {
+      if @is_from(record) { best == strongest(record, from, at - 1) }
+    }
+
+    if strength(@sample(at)) > strength(@sample(best)) { best = at }
+  }
+
+  best
 }
 
 test "an excerpt is indexed by the record's times" {

@@ -18,6 +18,27 @@ pub spec fn total(record: [Sample], from: Int, to: Int) -> Int {
   }
 }
 
+// Where the first of the strongest samples in `from..=last` is.
+pub spec fn strongest(record: [Sample], from: Int, last: Size) -> Size {
+  claim min(from, last) <= result <= last
+  claim every at in max(from, 0)..last + 1 {
+    magnitude(sample_at(record, at)) <= magnitude(sample_at(record, result))
+  }
+
+  claim every at in max(from, 0)..result {
+    magnitude(sample_at(record, at)) < magnitude(sample_at(record, result))
+  }
+
+  if last <= max(from, 0) { return last }
+
+  earlier = strongest(record, from, last - 1)
+  if magnitude(sample_at(record, last)) > magnitude(sample_at(record, earlier)) {
+    last
+  } else {
+    earlier
+  }
+}
+
 // The total of the long window that comes before the short window that ends with `at`.
 pub spec fn background_at(rule: Rule, record: [Sample], at: Int) -> Int {
   window_end = at + 1 - rule.short
@@ -37,8 +58,8 @@ pub spec fn triggers(rule: Rule, record: [Sample], at: Int) -> Bool {
 // The tremor that the sample `at` is part of, or in the quiet spell of, given the one that was
 // open.
 pub spec fn tremor_at(rule: Rule, record: [Sample], at: Size, open: Tremor?) -> Tremor? {
-  here = Peak { at, sample: sample_at(record, at) }
   if open is some(tremor) {
+    here = Peak { at, sample: sample_at(record, at) }
     highest = if magnitude(here.sample) > magnitude(tremor.highest.sample) {
       here
     } else {
@@ -55,12 +76,15 @@ pub spec fn tremor_at(rule: Rule, record: [Sample], at: Size, open: Tremor?) -> 
   }
 
   if not triggers(rule, record, at) { return none }
+
+  peak_at = strongest(record, at + 1 - rule.short, at)
+  peak = Peak { at: peak_at, sample: sample_at(record, peak_at) }
   Tremor {
     start: at,
     last_loud: at,
     background: background_at(rule, record, at),
-    peak: here,
-    highest: here,
+    peak,
+    highest: peak,
   }
 }
 
