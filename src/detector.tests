@@ -1,3 +1,4 @@
+import random
 import ./model { Event, as_events, random_case, tiny_rule }
 
 fn events(rule: Rule, record: [Sample]) -> List<Event> {
@@ -65,4 +66,18 @@ test "a scan can resume anywhere from its margin and the open tremor" (seed: Int
     second = rule.scan(excerpt, Span { from: cut, to: record.size }, first.open_after)
     expect as_events(first.ended + second.ended, second.open_after) == expected
   }
+}
+
+test "a peak is found in a short window of any length, wherever the margin starts" (seed: Int) {
+  var rng = random.new(seed)
+  rule = Rule { ..tiny_rule, short: rng.between(1, 600), trigger: 100, release: 100, quiet: 1 }
+  height = rng.between(2, 400)
+  record = List.filled_by(rule.short + 200, _ => i32(rng.between(-height, height)))
+
+  cut = rng.below(record.size)
+  first = rule.scan_whole(record[..cut])
+  var excerpt = Excerpt.empty_at(rule.margin_start(cut))
+  for piece in record[excerpt.from..].chunks(rng.between(1, 200)) { excerpt.extend(piece) }
+  second = rule.scan(excerpt, Span { from: cut, to: record.size }, first.open_after)
+  expect as_events(first.ended + second.ended, second.open_after) == model.events(rule, record)
 }

@@ -1,5 +1,5 @@
 // A ground-motion record is a list of integer samples, and a time is an index into it.
-import ./single_pass { sample_at, strongest, total }
+import ./single_pass { magnitude, sample_at, strongest, total }
 
 pub type Sample = i32
 
@@ -15,11 +15,29 @@ Span is Shown {
 // How hard the ground shook, in either direction.
 pub fn strength(sample: Sample) -> Int { Int(sample).abs() }
 
+// Tremors may begin a few samples apart, and each needs the strongest sample of a window that may
+// be very long. So each whole group of this many samples ends with a shortcut for that search.
+const group_size = 64
+
+// `best` is the first of the strongest samples in a span that begins at `from`.
+data Search { from: Size, best: Size }
+
+spec fn Search.is_right(self, record: [Sample], to: Int) -> Bool {
+  @from <= @best < to
+    and (every at in @from..to {
+      magnitude(sample_at(record, at)) <= magnitude(sample_at(record, @best))
+    })
+    and (every at in @from..@best {
+      magnitude(sample_at(record, at)) < magnitude(sample_at(record, @best))
+    })
+}
+
 // A stretch of the record with no gaps, which is all that a worker has of it.
 pub type Excerpt {
   pub readonly from: Size,
   samples: List<Sample>,
-  totals: List<Int>,  // `totals[n]` is the strength of the first n samples.
+  totals: List<Int>,        // `totals[n]` is the strength of the first n samples.
+  shortcuts: List<Search>,  // `shortcuts[n]` is for a span that ends where group n does.
 }
   claim @totals.size == @samples.size + 1
 
@@ -27,6 +45,9 @@ pub spec fn Excerpt.is_from(self, record: [Sample]) -> Bool {
   (@samples.is_empty() or @from + @samples.size <= record.size)
     and (every n in 0..@samples.size { @samples[n] == sample_at(record, @from + n) })
     and (every n in 0..@totals.size { @totals[n] == total(record, @from, @from + n) })
+    and (every n, shortcut in @shortcuts {
+      shortcut.is_right(record, @from + (n + 1) * group_size)
+    })
 }
 
 // These are the record's samples, starting at `from`.
@@ -38,7 +59,7 @@ pub spec fn are_from(samples: [Sample], from: Int, record: [Sample]) -> Bool {
 pub fn Excerpt.empty_at(from: Size) -> Excerpt {
   claim every record: List<Sample> { result.is_from(record) }
 
-  Excerpt { from, samples: [], totals: [0] }
+  Excerpt { from, samples: [], totals: [0], shortcuts: [] }
 }
 
 pub fn Excerpt.to(self) -> Size { @from + @samples.size }
@@ -55,6 +76,16 @@ pub fn Excerpt.extend(edit self, samples: [Sample]) {
     @totals.push(@totals[@samples.size] + strength(sample))
     @samples.push(sample)
   }
+
+  for groups in @shortcuts.size + 1..@samples.size / group_size + 1 { @add_shortcut(groups) }
+}
+
+// Every second shortcut spans two groups, every fourth spans four, and so on, as in a Fenwick tree.
+fn Excerpt.add_shortcut(edit self, groups: Size) {
+  require groups == @shortcuts.size + 1
+
+  from = @from + (groups & (groups - 1)) * group_size
+  @shortcuts.push(Search { from, best: @strongest(from, @from + groups * group_size - 1) })
 }
 
 pub fn Excerpt.sample(self, at: Size) -> Sample {
@@ -82,16 +113,38 @@ pub fn Excerpt.strongest(self, from: Size, last: Size) -> Size {
     if @is_from(record) { result == strongest(record, from, last) }
   }
 
-  var best = from
-  for at in from + 1..last + 1 {
+  var searched = @search_back(last + 1, from)
+  while searched.from > from {
     invariant every record: List<Sample> {
-      if @is_from(record) { best == strongest(record, from, at - 1) }
+      if @is_from(record) { searched.is_right(record, last + 1) }
     }
 
-    if strength(@sample(at)) > strength(@sample(best)) { best = at }
+    step = @search_back(searched.from, from)
+    is_better = strength(@sample(step.best)) >= strength(@sample(searched.best))
+    searched = Search { from: step.from, best: if is_better { step.best } else { searched.best } }
   }
 
-  best
+  searched.best
+}
+
+// Searches some of `limit..to`, ending at `to`: by a shortcut, or else to the start of one group.
+fn Excerpt.search_back(self, to: Size, limit: Size) -> Search {
+  require @from <= limit < to <= @to()
+  claim result.from >= limit
+  claim every record: List<Sample> {
+    if @is_from(record) { result.is_right(record, to) }
+  }
+
+  group = (to - 1 - @from) / group_size
+  is_whole = to == @from + (group + 1) * group_size
+  if is_whole and @shortcuts.get(group) is some(shortcut) and shortcut.from >= limit {
+    return shortcut
+  }
+
+  from = max(@from + group * group_size, limit)
+  offset = @samples[from - @from..to - @from].find_max_by(sample => strength(sample))
+    else panic("it isn't empty")
+  Search { from, best: from + offset }
 }
 
 test "an excerpt is indexed by the record's times" {
