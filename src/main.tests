@@ -147,6 +147,27 @@ test "two tremors may share a peak if --quiet is shorter than --short" with scen
   })
 }
 
+fn two_quakes() -> List<Sample> {
+  level(10, 11) + [70, -60, 30] + level(10, 16) + [20, -200, 90] + level(10, 15)
+}
+
+const their_rows: List<Text> = ["12,15,11,70,finished", "31,35,31,-200,finished"]
+const small_chunks = "scan - {short_rule} --chunk 4 --block 2 --crashes 0"
+
+test "a stuck worker doesn't stop the scan" with scenarios {
+  with_tool(() => {
+    expect rows("{small_chunks} --slowdown 1000000000", two_quakes()) == their_rows
+  })
+}
+
+test "a scan finishes even if every worker is slow, or there's only one" with scenarios {
+  with_tool(() => {
+    workers = each(1, 3)
+    expect rows("{small_chunks} --workers {workers} --slow {workers} --slowdown 5000", two_quakes())
+      == their_rows
+  })
+}
+
 test "the log follows a tremor from worker to worker" with scenarios {
   with_tool(() => {
     faultless = "--loss 0 --duplicate 0 --delay 1 --crashes 0 --slow 0"

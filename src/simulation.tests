@@ -239,6 +239,34 @@ test "one worker that keeps running is enough, however often the rest restart" (
   expect simulation.events() == model.events(config.rule, simulation.record)
 }
 
+// From now on, the simulation takes the worker's machine for dead, and delivers nothing to it.
+fn Simulation.deafen(edit self, id: WorkerId) {
+  @machines[id] = Machine(calm.reliability, random.new(1), is_doomed: true)
+  for now in 1..=100 { _ = @machines[id].tick(now) }
+}
+
+// Each of these workers stops hearing at its tick, but goes on working and speaking.
+fn Simulation.run_with_deaf(edit self, deaf_from: [(WorkerId, Int)]) -> Outcome {
+  loop {
+    if @outcome() is some(outcome) { return outcome }
+
+    for (id, from) in deaf_from {
+      if @now == from { @deafen(id) }
+    }
+
+    @tick()
+    for (id, from) in deaf_from {
+      if @now > from { @run_worker(id) }
+    }
+  }
+}
+
+test "a worker that's heard but never hears the post doesn't stop the scan" {
+  var simulation = Simulation(tiny_record, tiny_config, calm)
+  expect simulation.run_with_deaf([(each(0, 1), each(0, 3, 6))]) == :complete
+  expect simulation.events() == model.events(tiny_rule, tiny_record)
+}
+
 test "the slow workers are the highest numbered, and as slow as they're asked to be" {
   // The record is one chunk of 8 blocks, which goes to worker 0 and is never split.
   config = Config { ..tiny_config, chunk_size: 16, patience: 1_000_000 }
