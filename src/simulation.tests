@@ -267,6 +267,70 @@ test "a worker that's heard but never hears the post doesn't stop the scan" {
   expect simulation.events() == model.events(tiny_rule, tiny_record)
 }
 
+test "one worker that makes headway is enough, however the rest fail to" (seed: Int) {
+  (config, fresh) = random_simulation(seed)
+  var simulation = fresh, rng = random.stream(seed, 100), deaf_from = List<(WorkerId, Int)>()
+
+  // Each of the rest may be stuck, deaf, dead or restarting, or several of those.
+  steady = rng.below(config.workers)
+  simulation.conditions.slow_workers = rng.between(0, config.workers - 1 - steady)
+  simulation.conditions.slowdown =
+    rng.between(2500, if rng.chance(0.5) { 5000 } else { 1_000_000_000 })
+  for id in 0..config.workers {
+    if id == steady or rng.chance(0.5) {
+      simulation.machines[id] = Machine(calm.reliability, random.new(1), is_doomed: false)
+    }
+
+    if id != steady and rng.chance(0.4) { deaf_from.push((id, rng.below(300))) }
+  }
+
+  // That's less than a slow worker takes over a block, so none can be waited for.
+  simulation.conditions.give_up = 4000
+  expect simulation.run_with_deaf(deaf_from) == :complete
+  expect simulation.events() == model.events(config.rule, simulation.record)
+}
+
+test "workers that are all slow never lose a block's work by passing it around" (seed: Int) {
+  var rng = random.new(seed)
+  config = Config {
+    ..tiny_config,
+    workers: rng.between(1, 6),
+    chunk_size: rng.between(1, 16),
+    patience: rng.between(1, 1000),
+  }
+
+  slowdown = rng.between(1, 1000)
+  var simulation = Simulation(tiny_record, config, Conditions {
+    ..calm,
+    seed,
+    link: Link { ..calm.link, max_delay: 3 },
+    slow_workers: config.workers,
+    slowdown,
+    give_up: ticks_per_block * slowdown + 50,
+  })
+
+  expect simulation.run() == :complete
+  expect simulation.events() == model.events(tiny_rule, tiny_record)
+}
+
+test "slow workers, and those on a slow link, still share the load" {
+  record = List.filled(60, tiny_record).join([])
+  (slowdown, max_delay) = each((150, 1), (1, 1000))
+  ticks = [1, 4].map(workers => {
+    link = Link { ..calm.link, max_delay }
+    conditions = Conditions { ..calm, link, slow_workers: workers, slowdown }
+    var simulation = Simulation(
+      record,
+      Config { ..tiny_config, workers, chunk_size: 80, patience: 1_000_000 },
+      conditions,
+    )
+    expect simulation.run() == :complete
+    simulation.now
+  })
+
+  expect ticks[0] > 3 * ticks[1]
+}
+
 test "the slow workers are the highest numbered, and as slow as they're asked to be" {
   // The record is one chunk of 8 blocks, which goes to worker 0 and is never split.
   config = Config { ..tiny_config, chunk_size: 16, patience: 1_000_000 }
