@@ -2,9 +2,6 @@
 
 ## Open questions about the spec
 
-- **Should a stuck worker that stays in touch lose its chunk?** We say no, and wait for it. So with
-  `--slowdown 100000 --crashes 0` the scan gives up while three workers are idle. The alternative,
-  which would cover a failed link too, is to move a chunk that has stood still for too long.
 - **Is there a most workers?** The spec says "several", and we set no limit. Thousands can take
   minutes, and many millions can run out of memory.
 
@@ -16,10 +13,12 @@
    counting the swings that set it off.
 3. A tremor is given an end only after its whole quiet spell has been seen. Otherwise it's marked
    unfinished.
-4. A finished tremor that has been published is never changed or withdrawn, even by a restart.
+4. A finished tremor that has been published is never changed, withdrawn or listed twice, even after
+   a restart, or when two workers have done the same work.
 5. Every tremor belongs to exactly one chunk, the one that has its first sample.
-6. Given time, the scan finishes, as long as some messages get through and some worker keeps
-   running. If it stops early, the catalog says so.
+6. Given time, the scan finishes, as long as some worker makes headway and its messages get through.
+   A worker that makes none can't stop it, even one that stays in touch or never hears the post, and
+   work isn't passed around for good. If the scan stops early, the catalog says so.
 
 ## Other rules
 
@@ -39,7 +38,12 @@
   around a sample and CR LF are allowed.
 - A scan gives up when the catalog has stood still for `--give-up` ticks. That can happen to one
   that would finish in the end, as when machines seldom outlive a round trip.
-- A block is never split, so a slow worker that stays in touch is waited for on its last one.
+- Backups are called once the catalog has stood still for 200 ticks, not counting the post's
+  outages: one at first, four after 400, nine after 600 and so on. A worker is only called if the
+  wait is also over twice what a block has lately taken it. A lower `--give-up` ends the scan first.
+- The summary counts a chunk that a backup takes over as reassigned.
+- On the day from `make --samples 8640000`, a scan with `--crashes 0` and any `--slowdown` finishes
+  by tick 24,000.
 - The unpublished chunks number at most twice the workers, apart from splits of the earliest. One
   worker may hold all of them.
 - A worker may lose its chunks after 100 ticks of silence.

@@ -41,8 +41,9 @@ The last run is cut short in the middle of a tremor. `--owners` adds the chunk t
     # incomplete: this covers only the first 121000 of 300000 samples
 
 `scan` also prints a summary on standard error, and `--log` tells of each crash, each chunk that's
-given out, each tremor that one worker sends to another, and each that's published. The same
-`--seed` repeats a run exactly. `scan --help` lists the options for the detector and the faults.
+given out or moved for standing still, each tremor that one worker sends to another, and each that's
+published. The same `--seed` repeats a run exactly. `scan --help` lists the options for the detector
+and the faults.
 
 The exit code is 0 for a catalog of the whole record, 1 if the scan stopped early, 2 for a bad
 option or record, 3 if the output couldn't be written, and 141 if its reader went away.
@@ -81,6 +82,11 @@ repeats, stale reports and two workers on one chunk are all harmless. A worker t
 forgotten everything, and resumes from what's published. One that stays silent loses its chunks.
 One that keeps restarting without progress loses the chunk that the catalog is waiting for.
 
+**If the catalog stands still,** the post also gives that chunk to *backups*, which are workers that
+have lately been quick, or are untried. Its own worker carries on, and whichever adds to the catalog
+first has the chunk from then on. So a worker that's stuck, or never hears the post, holds up a
+chunk for about 200 ticks, and one that's only slow loses no work unless another has done it.
+
 ## What's proved
 
 For every record, rule, division and run of simulated faults:
@@ -102,6 +108,8 @@ For every record, rule, division and run of simulated faults:
   how far it got.
 - The chunks have no gaps or overlaps, and `--owners` prints the one that has the tremor's first
   sample, whether or not the tremor is finished.
+- Calling a backup takes no chunk from its worker, and a chunk is only moved for standing still when
+  the catalog grows.
 - A node doesn't change while its machine is down, and a restart replaces a worker with a new one.
 
 Where the proofs stop:
@@ -115,9 +123,10 @@ Where the proofs stop:
 
 ## What's only tested
 
-- That a scan finishes, even if all but one worker die or keep restarting, that workers share the
-  load, and that handoffs and splits happen. The tests run random records under random faults. A
-  script scans three days of samples.
+- That a scan finishes, even if all workers are slow, or all but one die, keep restarting, get stuck
+  or never hear the post. That workers share the load, and that handoffs, splits and backups happen.
+  The tests run random records under random faults. Scripts scan three days of samples, and count
+  the ticks for a day with one slow worker.
 - The definitions of a trigger and a loud sample. Both the catalog after each tick and the command's
   output are compared with a separate plain model.
 - Reading the record, that each option reaches the rule or the simulation, and the exit codes.

@@ -160,6 +160,23 @@ test "a stuck worker doesn't stop the scan" with scenarios {
   })
 }
 
+test "the log tells of each chunk that's moved for standing still" with scenarios {
+  with_tool(() => {
+    faultless = "--loss 0 --duplicate 0 --delay 1 --crashes 0"
+    run = run_command(
+      "scan record {tiny_rule} {faultless} --workers 2 --chunk 6 --slowdown 100000 --log"
+    )
+    expect run.stdout == their_catalog
+    expect run.stderr.lines().filter(line => line.contains("still") and not line.contains("handed"))
+      == [
+        "tick 214: worker 0 also tries 6..11, which is standing still",
+        "tick 222: worker 0 takes over 6..11 from a worker that stood still",
+      ]
+
+    expect run.stderr.contains(" 1 reassigned\n")
+  })
+}
+
 test "a scan finishes even if every worker is slow, or there's only one" with scenarios {
   with_tool(() => {
     workers = each(1, 3)

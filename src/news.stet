@@ -20,6 +20,8 @@ pub fn News.describe(self) -> Text {
     :granted(id, :relieved(chunk)) =>
       "worker {id} takes over {chunk} from a worker that keeps restarting"
     :granted(id, :split_off(chunk)) => "worker {id} takes {chunk}, split from a slow chunk"
+    :granted(id, :backed_up(chunk)) => "worker {id} also tries {chunk}, which is standing still"
+    :granted(id, :won(chunk)) => "worker {id} takes over {chunk} from a worker that stood still"
     :handed_tremor(id, boundary, tremor) =>
       "worker {id} is handed the tremor from {tremor.start}, still open at {boundary}"
     :published(tremor) => "the post publishes the tremor from {tremor.start} to {tremor.last_loud}"

@@ -66,11 +66,12 @@ pub fn Plan.retire_before(edit self, frontier: Size) {
   }
 }
 
-pub fn Plan.assignments(self, worker: WorkerId) -> List<Assignment> {
+// A backup has the first active chunk as well as its own.
+pub fn Plan.assignments(self, worker: WorkerId, is_backup: Bool) -> List<Assignment> {
   var assignments = List<Assignment>()
   active = @active()
   for index, chunk in active {
-    if chunk.lease.worker != worker { continue }
+    if chunk.lease.worker != worker and not (is_backup and index == 0) { continue }
     assignments.push(Assignment { chunk: chunk.span, next: active.get(index + 1)?.lease.worker })
   }
 

@@ -4,7 +4,7 @@
 // All of its state stands for what it saves before it replies, so a restart costs it only the
 // messages that arrive while it's down.
 import ./catalog { Catalog }
-import ./detector { Rule }
+import ./detector { Leg, Rule }
 import ./plan { Chunk, Lease, Plan }
 import ./protocol { Config, Offer, Orders, Piece, Status, ToPost, ToWorker, WorkerId }
 import ./record { Sample, Span }
@@ -21,11 +21,22 @@ const max_silence = 100
 // many setbacks, the chunk that the catalog is waiting for goes to a worker that's been up longer.
 const max_setbacks = 3
 
+// A worker can stay in touch and still get nowhere. So once the catalog has stood still for longer
+// than this, other workers may scan the chunk that it's waiting for, as backups. Its worker may
+// only be slow, and a backup may be stuck too, so nobody loses the chunk until the catalog grows.
+const max_standstill = 200
+
 // What the post remembers of a worker's last status.
 type Contact { heard_at: Int = 0, started_at: Int = 0, offer: Offer? = none }
 
 // A chunk that the post has just given to a worker.
-pub type Grant = fresh(Span) | taken_over(Span) | relieved(Span) | split_off(Span)
+pub type Grant =
+  | fresh(Span)
+  | taken_over(Span)
+  | relieved(Span)
+  | split_off(Span)
+  | backed_up(Span)  // Its own worker keeps it too.
+  | won(Span)        // A backup has added to the catalog first.
 
 pub data Answer { reply: ToWorker, grant: Grant? }
 
@@ -36,7 +47,9 @@ pub type Post {
   revision: Int,  // That of the last orders that were sent.
   uptime: Int,    // The post's only clock, so that its own outages aren't held against the workers.
   contacts: List<Contact>,
-  setbacks: Int,  // Restarts of a worker that the catalog was waiting for, since it last grew.
+  setbacks: Int,           // Restarts of the awaited worker, since the catalog last grew.
+  grew_at: Int,            // The uptime at which it last grew.
+  backups: Set<WorkerId>,  // Those that were called since then.
   pub readonly reassigned: Int,
   pub readonly splits: Int,
 }
@@ -52,6 +65,8 @@ pub fn Post.new(config: Config) -> Post {
     uptime: 0,
     contacts: List.filled(config.workers, Contact {}),
     setbacks: 0,
+    grew_at: 0,
+    backups: Set(),
     reassigned: 0,
     splits: 0,
   }
@@ -66,6 +81,11 @@ pub fn Post.receive(
   message: ToPost,
 ) -> Answer {
   claim result.reply.is_truthful(record)
+
+  // A chunk that stands still only moves when the catalog grows, so it can't go around for good.
+  claim if result.grant is some(:won(_)) { @catalog.frontier.at > old @catalog.frontier.at }
+  claim if result.grant is some(:backed_up(_)) { @plan.chunks == old @plan.chunks }
+
   claim every rule: Rule {
     if (old @catalog).matches_single_pass(rule, record) and message.is_truthful(rule, record) {
       @catalog.matches_single_pass(rule, record)
@@ -81,28 +101,63 @@ pub fn Post.receive(
 fn Post.answer_status(edit self, record_size: Size, worker: WorkerId, status: Status) -> Answer {
   @note_contact(worker, status)
 
-  covered = @catalog.frontier.at
-  for leg in status.legs { @catalog.consider(leg) }
-  if @catalog.frontier.at > covered { @setbacks = 0 }
-  @plan.retire_before(@catalog.frontier.at)
-
   @revision += 1
   lease = Lease { worker, revision: @revision }
-  grant: Grant? = if @should_relieve(worker) {
-    :relieved(@reassign(0, lease))
-  } else if @is_stranded() or @needs_work(worker, status) {
-    @find_work(record_size, lease)
-  } else {
-    none
-  }
+  grant = @publish(status.legs, lease)
+    else @give_work(record_size, status, lease)
+    else @call_backup(worker, status.pace)
 
   orders = Orders {
     revision: @revision,
     frontier: @catalog.frontier,
-    assignments: @plan.assignments(worker),
+    assignments: @plan.assignments(worker, is_backup: @backups.has(worker)),
   }
 
   Answer { reply: :orders(orders), grant }
+}
+
+// Adds the legs that continue the catalog. If they're a backup's, it has won the chunk.
+fn Post.publish(edit self, legs: [Frozen<Leg>], lease: Lease) -> Grant? {
+  claim if result is some(grant) {
+    grant is :won(_) and @catalog.frontier.at > old @catalog.frontier.at
+  }
+
+  covered = @catalog.frontier.at
+  for leg in legs { @catalog.consider(leg) }
+  if @catalog.frontier.at <= covered { return none }
+
+  has_won = @backups.has(lease.worker) and @awaited_worker() != lease.worker
+  grant: Grant? = if has_won { :won(@reassign(0, lease)) } else { none }
+  @setbacks = 0
+  @grew_at = @uptime
+  @backups.clear()
+  @plan.retire_before(@catalog.frontier.at)
+  grant
+}
+
+fn Post.give_work(edit self, record_size: Size, status: Status, lease: Lease) -> Grant? {
+  if @should_relieve(lease.worker) {
+    :relieved(@reassign(0, lease))
+  } else if @is_stranded() or @needs_work(lease.worker, status) {
+    @find_work(record_size, lease)
+  } else {
+    none
+  }
+}
+
+// A backup puts its own chunks aside, so it has to be one that could have scanned two blocks by
+// now. Then workers that are all slow, or all on a slow link, go on working side by side.
+fn Post.call_backup(edit self, worker: WorkerId, pace: Int) -> Grant? {
+  awaited = try @plan.active().first()
+  if awaited.lease.worker == worker or @backups.has(worker) { return none }
+
+  // Each backup fetches the margin, so there's one at first, then four, nine and so on. That still
+  // soon reaches the one good worker among a thousand.
+  round = 1 + @backups.size.isqrt()
+  if @uptime - @grew_at <= max(round * max_standstill, 2 * pace) { return none }
+
+  @backups.add(worker)
+  :backed_up(awaited.span)
 }
 
 fn Post.note_contact(edit self, worker: WorkerId, status: Status) {

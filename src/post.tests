@@ -12,7 +12,7 @@ fn Post.tell(edit self, worker: WorkerId, status: Status) -> Orders {
 // The status of an idle worker that has seen all of its orders.
 fn Post.idle(self, legs: List<Leg> = []) -> Status {
   reported = legs.map(leg => Frozen.of(leg))
-  Status { started_at: 0, revision: @revision, is_idle: true, legs: reported, offer: none }
+  Status { started_at: 0, revision: @revision, is_idle: true, pace: 0, legs: reported, offer: none }
 }
 
 // Asks for work, and returns all of the worker's chunks.
@@ -110,6 +110,57 @@ test "a worker that makes progress between restarts keeps its chunk" {
   _ = post.tell(0, post.busy_since(20, [tiny_leg(0, 2, none)]))
   for started_at in [30, 40] { _ = post.tell(0, post.busy_since(started_at)) }
   expect post.tell(1, post.busy_since(0)).assignments == []
+}
+
+// Lets time pass, with every worker busy and in touch, and too slow to be a backup.
+fn Post.stand_still(edit self, ticks: Int) {
+  for _ in 0..ticks {
+    @tick()
+    for worker in 0..@config.workers { _ = @tell(worker, @busy_at(1_000_000)) }
+  }
+}
+
+fn Post.busy_at(self, pace: Int, legs: List<Leg> = []) -> Status {
+  Status { ..@idle(legs), is_idle: false, pace }
+}
+
+// Reports as a busy worker, and returns all of the worker's chunks.
+fn Post.report(edit self, worker: WorkerId, pace: Int, legs: List<Leg> = []) -> List<Span> {
+  @tell(worker, @busy_at(pace, legs)).assignments.map(assignment => assignment.chunk)
+}
+
+test "a chunk that stands still is shared, and goes to whichever worker adds to the catalog" {
+  var post = Post(tiny_config)
+  for worker in [0, 1] { _ = post.ask(worker) }
+  post.stand_still(200)
+  expect post.report(1, 2) == [span(4, 8)]
+
+  post.stand_still(1)
+  expect post.report(1, 2) == [span(0, 4), span(4, 8)] and post.report(0, 2) == [span(0, 4)]
+
+  // Both scan the same block, and the second report changes nothing.
+  winner = each(0, 1)
+  for worker in [winner, 1 - winner] { _ = post.report(worker, 2, [tiny_leg(0, 2, none)]) }
+  expect post.catalog.frontier.at == 2 and post.reassigned == winner
+  expect post.report(winner, 2).has(span(0, 4)) and not post.report(1 - winner, 2).has(span(0, 4))
+}
+
+test "a backup has to be quick enough to have scanned two blocks, but then it stays one" {
+  var post = Post(tiny_config)
+  _ = post.ask(0)
+  post.stand_still(300)
+  expect post.report(1, 150) == [] and post.report(1, 149) == [span(0, 4)]
+  expect post.report(1, 5000) == [span(0, 4)]
+}
+
+test "backups are called a few at a time" {
+  var post = Post(Config { ..tiny_config, workers: 12 })
+  _ = post.ask(0)
+  for expected in [1, 4, 9, 11] {
+    post.stand_still(201)
+    for worker in 0..12 { _ = post.report(worker, 2) }
+    expect post.backups.size == expected
+  }
 }
 
 fn Post.offering(self, cut: Size, legs: List<Leg> = []) -> Status {

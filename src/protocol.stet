@@ -44,6 +44,7 @@ pub data Status {
   started_at: Int,          // When the worker last started.
   revision: Int,            // The newest orders that the worker has seen since it started, or 0.
   is_idle: Bool,            // It has scanned all that it can.
+  pace: Int,                // The most ticks that a block has taken it lately, fetching included.
   legs: List<Frozen<Leg>>,  // The ones it's sure of, and hasn't seen published. Repeats share them.
   offer: Offer?,
 }

@@ -388,7 +388,8 @@ test "the news tells of each tremor once, and agrees with the summary's counts" 
     == post.catalog.ended
   expect story.count(item => item is :post_power(:restarted) | :worker_power(_, :restarted))
     == simulation.restarts()
-  expect story.count(item => item is :granted(_, :taken_over(_) | :relieved(_))) == post.reassigned
+  expect story.count(item => item is :granted(_, :taken_over(_) | :relieved(_) | :won(_)))
+    == post.reassigned
   expect story.count(item => item is :granted(_, :split_off(_))) == post.splits
   expect story.count(item => item is :granted(_, :fresh(_))) + post.splits == post.plan.chunks.size
 }

@@ -19,6 +19,8 @@ pub type Worker {
   jobs: List<Job>,  // In the record's order, which is also the order of urgency.
   last_fetch: Request?,
   next_status_at: Int,
+  waited: Int,  // The ticks for which it has had work since it last scanned a block.
+  pace: Int,    // The longest of those waits, which fades with each block.
 }
 
 pub spec fn Worker.is_sound(self, rule: Rule, record: [Sample]) -> Bool {
@@ -36,7 +38,17 @@ pub spec fn stays_sound(before: Worker, after: Worker) -> Bool {
 pub fn Worker.new(id: WorkerId, config: Config, started_at: Int = 0) -> Worker {
   claim every record: List<Sample> { result.is_sound(config.rule, record) }
 
-  Worker { id, config, started_at, revision: 0, jobs: [], last_fetch: none, next_status_at: 0 }
+  Worker {
+    id,
+    config,
+    started_at,
+    revision: 0,
+    jobs: [],
+    last_fetch: none,
+    next_status_at: 0,
+    waited: 0,
+    pace: 0,
+  }
 }
 
 pub fn Worker.receive(edit self, message: ToWorker) {
@@ -87,7 +99,11 @@ pub fn Worker.work(edit self) -> Bool {
   claim stays_sound(old self, self)
 
   index = @jobs.find_where(job => job.has_work()) else return false
-  @jobs[index].scan_block(@config)
+  if not @jobs[index].scan_block(@config) { return false }
+
+  @pace = max(@waited, @pace - @pace / 8)
+  @waited = 0
+  true
 }
 
 // Returns the messages that are due.
@@ -101,7 +117,10 @@ pub fn Worker.poll(edit self, now: Int) -> List<Packet> {
     }
   }
 
-  if edit @current_job() is some(job) { job.spend_tick() }
+  if edit @current_job() is some(job) {
+    job.spend_tick()
+    @waited += 1
+  }
 
   var packets = List<Packet>()
   if now >= @next_status_at {
@@ -146,6 +165,7 @@ fn Worker.status(self) -> Status {
     started_at: @started_at,
     revision: @revision,
     is_idle: @current_job() is none,
+    pace: max(@pace, @waited),
     legs: @jobs.flat_map(job => job.confirmed),
     offer: @current_job()?.offer(@config),
   }

@@ -80,3 +80,16 @@ test "a worker with two chunks offers to split the one that it's slow on" {
   for now in 0..tiny_config.patience { _ = worker.poll(now) }
   expect worker.status().offer?.chunk == span(0, 8)
 }
+
+test "a worker's pace is its longest wait for a block, which fades as it scans more" {
+  var worker = Worker(0, tiny_config)
+  for now in 0..50 { _ = worker.poll(now) }
+  expect worker.status().pace == 0
+
+  worker.receive(orders(1, [span(0, 4)]))
+  for now in 50..130 { _ = worker.poll(now) }
+  expect worker.status().pace == 80
+
+  worker.scan_all()
+  expect worker.status().pace == 70
+}
