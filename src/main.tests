@@ -279,6 +279,17 @@ test "bad input is refused, with no catalog" with scenarios {
   })
 }
 
+test "a scan has 1 to 1,000 workers" with scenarios {
+  with_tool(() => {
+    for workers in [0, 1001, 1_000_000_000] {
+      run = run_command("scan - --workers {workers}", input: "1\n")
+      expect run.exit_code == 2 and run.stdout == "" and run.stderr.contains("--workers")
+    }
+
+    for workers in [1, 1000] { expect rows("scan - --workers {workers}", [1]) == [] }
+  })
+}
+
 test "make prints a record that its seed decides, and that has tremors" with scenarios {
   with_tool(() => {
     made = run_command("make --samples 100000").stdout
