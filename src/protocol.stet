@@ -7,10 +7,13 @@ import ./single_pass { is_faithful }
 
 pub type WorkerId = Size
 
+// Memory is set aside for each worker before a run starts.
+pub type WorkerCount = Int where 1 <= it <= 1000
+
 // What every node is told when it starts.
 pub data Config {
   rule: Rule,
-  workers: Count,
+  workers: WorkerCount,
   chunk_size: Count,  // The post hands out this many samples at a time.
   block_size: Count,  // A worker scans this many in one step.
   patience: Count,    // A worker offers to split a chunk that has taken it this many ticks.
