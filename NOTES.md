@@ -2,8 +2,9 @@
 
 ## Open questions about the spec
 
-- **Is there a most workers?** The spec says "several", and we set no limit. Thousands can take
-  minutes, and many millions can run out of memory.
+- **Does `--give-up` still end a scan whose workers are all slow?** We say yes. Such a scan must
+  finish, but if no worker can scan a block in that many ticks, as with `--workers 1 --slowdown
+  100000`, it needs a higher `--give-up`. Otherwise a scan that can't finish would never stop.
 
 ## Rules that must always hold
 

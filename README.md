@@ -49,9 +49,10 @@ The exit code is 0 for a catalog of the whole record, 1 if the scan stopped earl
 option or record, 3 if the output couldn't be written, and 141 if its reader went away.
 
 Three days at 100 samples a second take about a second and 110 MB to `scan`, or 400 MB for `single`.
-The simulation is meant for a few workers. With 100 it takes several seconds, and with 1,000 it can
-take over a minute if many are slow or dead. A worker takes in the whole margin for each chunk, and
-again after each restart, so a `--long` of a day takes 20 seconds, or minutes on a slow link.
+`--workers` allows 1 to 1,000, but the simulation is meant for a few. With 100 it takes several
+seconds, and with 1,000 it can take minutes if many are slow or dead. A worker takes in the whole
+margin for each chunk, and again after each restart, so a `--long` of a day takes 20 seconds, or
+minutes on a slow link.
 
 ## How it works
 

@@ -3,7 +3,7 @@ import cli
 import ./detector { Count, Rule }
 import ./machine { CrashRate, Reliability }
 import ./network { Link, Percent }
-import ./protocol { Config }
+import ./protocol { Config, WorkerCount }
 import ./simulation { Conditions }
 
 // Catalogs the tremors in a ground-motion record, which has one integer sample on each line.
@@ -37,7 +37,7 @@ pub fn Detection.rule(self) -> Rule {
 }
 
 pub data Cluster {
-  workers: Count = 4,        // how many workers
+  workers: WorkerCount = 4,  // how many workers
   chunk: Count = 60_000,     // samples that are handed out at a time
   block: Count = 1000,       // samples that a worker scans in one step
   patience: Count = 200,     // ticks before a worker offers to split its chunk

@@ -26,9 +26,15 @@ test "every option of the cluster reaches the nodes" (config: Config) {
   expect cluster(line).config(config.rule) == config
 }
 
-test "every fault that's asked for reaches the simulation" (asked: Conditions) {
+test "every fault that's asked for reaches the simulation" (drawn: Conditions) {
+  asked = Conditions {
+    ..drawn,
+    dead_workers: drawn.dead_workers % 1001,
+    slow_workers: drawn.slow_workers % 1001,
+  }
+
   // This is the fewest workers that are allowed, since all of them may be dead or slow.
-  workers = Count.of(max(max(asked.dead_workers, asked.slow_workers), 1)) else return
+  workers = max(max(asked.dead_workers, asked.slow_workers), 1)
   deadline = if asked.deadline is some(tick) { "--deadline {tick}" } else { "" }
   line = """
     --workers {workers} --seed {asked.seed} --loss {asked.link.loss}
