@@ -102,7 +102,7 @@ pub fn Rule.scan_whole(self, record: [Sample]) -> Leg {
   claim result.span == Span { from: 0, to: record.size } and result.open_before is none
   claim is_faithful(result, self, record)
 
-  var excerpt = Excerpt.empty_at(0)
+  var excerpt = Excerpt.empty_at(0, @short)
   excerpt.extend(record)
   @scan(excerpt, Span { from: 0, to: record.size }, none)
 }

@@ -76,7 +76,7 @@ test "a peak is found in a short window of any length, wherever the margin start
 
   cut = rng.below(record.size)
   first = rule.scan_whole(record[..cut])
-  var excerpt = Excerpt.empty_at(rule.margin_start(cut))
+  var excerpt = Excerpt.empty_at(rule.margin_start(cut), rule.short)
   for piece in record[excerpt.from..].chunks(rng.between(1, 200)) { excerpt.extend(piece) }
   second = rule.scan(excerpt, Span { from: cut, to: record.size }, first.open_after)
   expect as_events(first.ended + second.ended, second.open_after) == model.events(rule, record)

@@ -43,7 +43,7 @@ pub fn Job.new(config: Config, assignment: Assignment) -> Job {
   Job {
     chunk: assignment.chunk,
     next: assignment.next,
-    excerpt: Excerpt.empty_at(config.rule.margin_start(assignment.chunk.from)),
+    excerpt: Excerpt.empty_at(config.rule.margin_start(assignment.chunk.from), config.rule.short),
     ticks_spent: 0,
     known: none,
     confirmed: [],
@@ -122,7 +122,7 @@ pub fn Job.learn_frontier(edit self, config: Config, frontier: Checkpoint) {
   if @known is some(known) and known.at >= frontier.at { return }
 
   margin_start = config.rule.margin_start(frontier.at)
-  if @excerpt.to() < margin_start { @excerpt = Excerpt.empty_at(margin_start) }
+  if @excerpt.to() < margin_start { @excerpt = Excerpt.empty_at(margin_start, config.rule.short) }
   @advance_to(frontier)
 }
 

@@ -16,7 +16,8 @@ Span is Shown {
 pub fn strength(sample: Sample) -> Int { Int(sample).abs() }
 
 // Tremors may begin a few samples apart, and each needs the strongest sample of a window that may
-// be very long. So each whole group of this many samples ends with a shortcut for that search.
+// be very long. If it is, each whole group of this many samples ends with a shortcut for that
+// search.
 const group_size = 64
 
 // `best` is the first of the strongest samples in a span that begins at `from`.
@@ -36,7 +37,8 @@ spec fn Search.is_right(self, record: [Sample], to: Int) -> Bool {
 pub type Excerpt {
   pub readonly from: Size,
   samples: List<Sample>,
-  totals: List<Int>,        // `totals[n]` is the strength of the first n samples.
+  totals: List<Int>,  // `totals[n]` is the strength of the first n samples.
+  has_shortcuts: Bool,
   shortcuts: List<Search>,  // `shortcuts[n]` is for a span that ends where group n does.
 }
   claim @totals.size == @samples.size + 1
@@ -56,10 +58,11 @@ pub spec fn are_from(samples: [Sample], from: Int, record: [Sample]) -> Bool {
     and every n in 0..samples.size { samples[n] == sample_at(record, from + n) }
 }
 
-pub fn Excerpt.empty_at(from: Size) -> Excerpt {
+// `window` is the length of the spans in which the strongest sample will be sought.
+pub fn Excerpt.empty_at(from: Size, window: Size = 1) -> Excerpt {
   claim every record: List<Sample> { result.is_from(record) }
 
-  Excerpt { from, samples: [], totals: [0], shortcuts: [] }
+  Excerpt { from, samples: [], totals: [0], has_shortcuts: window > 4 * group_size, shortcuts: [] }
 }
 
 pub fn Excerpt.to(self) -> Size { @from + @samples.size }
@@ -77,6 +80,7 @@ pub fn Excerpt.extend(edit self, samples: [Sample]) {
     @samples.push(sample)
   }
 
+  if not @has_shortcuts { return }
   for groups in @shortcuts.size + 1..@samples.size / group_size + 1 { @add_shortcut(groups) }
 }
 
