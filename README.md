@@ -52,7 +52,8 @@ Three days at 100 samples a second take about a second and 110 MB to `scan`, or 
 `--workers` allows 1 to 1,000, but the simulation is meant for a few. With 100 it takes several
 seconds, and with 1,000 it can take minutes if many are slow or dead. A worker takes in the whole
 margin for each chunk, and again after each restart, so a `--long` of a day takes 20 seconds, or
-minutes on a slow link.
+minutes on a slow link. Each worker on a chunk has its own copy of the samples, at 12 bytes each, so
+hundreds of stuck workers with a chunk or a margin of many millions can run out of memory.
 
 ## How it works
 
@@ -85,8 +86,8 @@ One that keeps restarting without progress loses the chunk that the catalog is w
 
 **If the catalog stands still,** the post also gives that chunk to *backups*, which are workers that
 have lately been quick, or are untried. Its own worker carries on, and whichever adds to the catalog
-first has the chunk from then on. So a worker that's stuck, or never hears the post, holds up a
-chunk for about 200 ticks, and one that's only slow loses no work unless another has done it.
+first has the chunk from then on. So a worker that's stuck, or never hears the post, usually holds
+up a chunk for about 200 ticks, and one that's only slow keeps it unless another is quicker.
 
 ## What's proved
 
