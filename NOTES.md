@@ -2,24 +2,27 @@
 
 ## Open questions about the spec
 
-- **Does `--give-up` still end a scan whose workers are all slow?** We say yes. Such a scan must
-  finish, but if no worker can scan a block in that many ticks, as with `--workers 1 --slowdown
-  100000`, it needs a higher `--give-up`. Otherwise a scan that can't finish would never stop.
+None.
 
 ## Rules that must always hold
 
 1. The catalog is what one pass over the samples would give, however the record was divided and
    whatever failed on the way.
 2. No tremor is listed twice or in pieces, and its peak is the first of its strongest samples,
-   counting the swings that set it off.
+   counting the swings that set it off. Only a break cuts one short, and what follows a break is
+   scanned as a new record.
 3. A tremor is given an end only after its whole quiet spell has been seen. Otherwise it's marked
-   unfinished.
-4. A finished tremor that has been published is never changed, withdrawn or listed twice, even after
-   a restart, or when two workers have done the same work.
+   interrupted, if a break came first, or else unfinished.
+4. A finished or interrupted tremor that has been published is never changed, withdrawn or listed
+   twice, even after a restart, or when two workers have done the same work.
 5. Every tremor belongs to exactly one chunk, the one that has its first sample.
 6. Given time, the scan finishes, as long as some worker makes headway and its messages get through.
    A worker that makes none can't stop it, even one that stays in touch or never hears the post, and
    work isn't passed around for good. If the scan stops early, the catalog says so.
+7. A gap never passes for quiet ground. It gives no tremor an end, and a missing sample is never a
+   start, an end or a peak. No gap stops a scan, and rule 1 holds for a division inside one.
+8. `--blind` lists exactly the time that wasn't watched, as far as the scan got.
+9. With `--center`, adding the same number to every sample changes nothing in the catalog.
 
 ## Other rules
 
@@ -34,11 +37,15 @@
 - Shaking that exactly equals a threshold doesn't pass it. The background is never taken as less
   than `--floor`.
 - Just after a tremor, the background window still holds it, so a much weaker one can be hidden.
-- An unfinished tremor's peak is the strongest sample up to its last loud one so far.
-- A blank line in a record is refused, since a missing sample would shift every later time. Spaces
-  around a sample and CR LF are allowed.
+- An unfinished or interrupted tremor's peak is the strongest sample up to its last loud one.
+- A blank line in a record is refused, and so is a `NaN` with a sign. Spaces around a sample or a
+  `NaN`, and CR LF, are allowed.
+- The count of missing samples is for the whole record, even if the scan stops early.
+- A gap at the record's beginning is like any other. `--block` counts missing samples, as `--chunk`
+  does, so a gap takes as many ticks to scan as samples would.
 - A scan gives up when the catalog has stood still for `--give-up` ticks. That can happen to one
-  that would finish in the end, as when machines seldom outlive a round trip.
+  that would finish in the end, as when machines seldom outlive a round trip, or when every worker
+  is too slow to scan a block in that time.
 - Backups are called once the catalog has stood still for 200 ticks, not counting the post's
   outages: one at first, four after 400, nine after 600 and so on. A worker is only called if the
   wait is also over twice what a block has lately taken it. A lower `--give-up` ends the scan first.
