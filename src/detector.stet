@@ -1,6 +1,7 @@
 // Finds tremors in any stretch of a record. All that it needs from the past is a margin of earlier
 // samples, and the tremor that was open when the stretch began.
-import ./record { Excerpt, Sample, Span, strength }
+import ./excerpt { Excerpt, Piece }
+import ./record { Sample, Span, strength }
 import ./single_pass { ended_in, is_faithful, open_after, tremor_at }
 
 // The upper limit keeps a window's total within 64 bits, and a comparison of two within 128.
@@ -98,11 +99,10 @@ pub fn Rule.scan(self, excerpt: Excerpt, span: Span, open_before: Tremor?) -> Le
   Leg { span, open_before, ended, open_after: open }
 }
 
-pub fn Rule.scan_whole(self, record: [Sample]) -> Leg {
+pub fn Rule.scan_whole(self, record: Frozen<List<Sample>>) -> Leg {
   claim result.span == Span { from: 0, to: record.size } and result.open_before is none
   claim is_faithful(result, self, record)
 
-  var excerpt = Excerpt.empty_at(0, @short)
-  excerpt.extend(record)
-  @scan(excerpt, Span { from: 0, to: record.size }, none)
+  whole = Span { from: 0, to: record.size }
+  @scan(Excerpt(Piece(record, whole), @short), whole, none)
 }

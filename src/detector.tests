@@ -2,7 +2,7 @@ import random
 import ./model { Event, as_events, random_case, tiny_rule }
 
 fn events(rule: Rule, record: [Sample]) -> List<Event> {
-  leg = rule.scan_whole(record)
+  leg = rule.scan_whole(Frozen.of(copy record))
   as_events(leg.ended, leg.open_after)
 }
 
@@ -56,13 +56,24 @@ test "one pass agrees with the model" (rule: Rule, record: List<Sample>, seed: I
   expect events(small_rule, crowded) == model.events(small_rule, crowded)
 }
 
+// Returns the rest of the record from the margin of `cut`, put together from pieces of this size.
+fn fetched(rule: Rule, record: Frozen<List<Sample>>, cut: Size, piece_size: Size) -> Excerpt {
+  from = rule.margin_start(cut)
+  var excerpt = Excerpt(Piece(record, Span { from, to: from }), rule.short)
+  while excerpt.to() < record.size {
+    to = min(excerpt.to() + piece_size, record.size)
+    excerpt.extend(Piece(record, Span { from: excerpt.to(), to }))
+  }
+
+  excerpt
+}
+
 test "a scan can resume anywhere from its margin and the open tremor" (seed: Int) {
   (rule, record) = random_case(seed)
   expected = model.events(rule, record)
   for cut in 0..=record.size {
-    first = rule.scan_whole(record[..cut])
-    var excerpt = Excerpt.empty_at(rule.margin_start(cut))
-    excerpt.extend(record[excerpt.from..])
+    first = rule.scan_whole(Frozen.of(copy record[..cut]))
+    excerpt = fetched(rule, Frozen.of(record), cut, record.size)
     second = rule.scan(excerpt, Span { from: cut, to: record.size }, first.open_after)
     expect as_events(first.ended + second.ended, second.open_after) == expected
   }
@@ -75,9 +86,8 @@ test "a peak is found in a short window of any length, wherever the margin start
   record = List.filled_by(rule.short + 200, _ => i32(rng.between(-height, height)))
 
   cut = rng.below(record.size)
-  first = rule.scan_whole(record[..cut])
-  var excerpt = Excerpt.empty_at(rule.margin_start(cut), rule.short)
-  for piece in record[excerpt.from..].chunks(rng.between(1, 200)) { excerpt.extend(piece) }
+  first = rule.scan_whole(Frozen.of(copy record[..cut]))
+  excerpt = fetched(rule, Frozen.of(record), cut, rng.between(1, 200))
   second = rule.scan(excerpt, Span { from: cut, to: record.size }, first.open_after)
   expect as_events(first.ended + second.ended, second.open_after) == model.events(rule, record)
 }

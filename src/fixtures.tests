@@ -1,8 +1,9 @@
 // A record that's small enough to follow by hand.
 import ./detector { Leg, Tremor }
+import ./excerpt { Excerpt, Piece }
 import ./model { tiny_rule }
-import ./protocol { Config, Piece }
-import ./record { Excerpt, Sample, Span }
+import ./protocol { Config }
+import ./record { Sample, Span }
 
 // Under `tiny_rule`, it has a tremor from 3 to 5, which is known to have ended at 7, and one at 13.
 pub const tiny_record: List<Sample> = [1, 1, 1, 9, -12, 8, 1, 1, 1, 1, 1, 1, 1, 7, 1, 1]
@@ -20,7 +21,5 @@ pub fn span(from: Size, to: Size) -> Span { Span { from, to } }
 pub fn piece(wanted: Span) -> Piece { Piece(Frozen.of(tiny_record), wanted) }
 
 pub fn tiny_leg(from: Size, to: Size, open_before: Tremor?) -> Leg {
-  var excerpt = Excerpt.empty_at(0)
-  excerpt.extend(tiny_record)
-  tiny_rule.scan(excerpt, span(from, to), open_before)
+  tiny_rule.scan(Excerpt(piece(span(0, tiny_record.size))), span(from, to), open_before)
 }

@@ -6,8 +6,9 @@
 // entered in the right state.
 import ./catalog { Checkpoint }
 import ./detector { Leg, Rule }
-import ./protocol { Assignment, Config, Offer, Piece, WorkerId }
-import ./record { Excerpt, Sample, Span }
+import ./excerpt { Excerpt, Piece }
+import ./protocol { Assignment, Config, Offer, WorkerId }
+import ./record { Sample, Span }
 import ./single_pass { is_faithful }
 
 // A fetch brings more than one block, so that the scan needn't wait for each reply.
@@ -17,7 +18,8 @@ pub type Job {
   pub readonly chunk: Span,
   pub readonly next: WorkerId?,
   ticks_spent: Int,
-  excerpt: Excerpt,
+  margin_start: Size,
+  excerpt: Excerpt?,                          // What has arrived, from `margin_start` on.
   known: Checkpoint?,                         // The latest state that isn't a guess.
   pub readonly confirmed: List<Frozen<Leg>>,  // The unpublished legs that lead up to `known`.
   guesses: Deque<Leg>,                        // The legs that were scanned ahead of it.
@@ -26,7 +28,7 @@ pub type Job {
 // Its samples are the record's, and its legs are faithful, even those that began with a wrong
 // guess.
 pub spec fn Job.is_sound(self, rule: Rule, record: [Sample]) -> Bool {
-  @excerpt.is_from(record)
+  (if @excerpt is some(excerpt) { excerpt.is_from(record) })
     and (every leg in @confirmed { is_faithful(leg, rule, record) })
     and (every leg in @guesses { is_faithful(leg, rule, record) })
 }
@@ -43,7 +45,8 @@ pub fn Job.new(config: Config, assignment: Assignment) -> Job {
   Job {
     chunk: assignment.chunk,
     next: assignment.next,
-    excerpt: Excerpt.empty_at(config.rule.margin_start(assignment.chunk.from), config.rule.short),
+    margin_start: config.rule.margin_start(assignment.chunk.from),
+    excerpt: none,
     ticks_spent: 0,
     known: none,
     confirmed: [],
@@ -87,23 +90,31 @@ pub fn Job.offer(self, config: Config) -> Offer? {
   Offer { chunk: @chunk, cut: (first_block + blocks_left / 2) * config.block_size }
 }
 
+fn Job.fetched_to(self) -> Size { @excerpt?.to() else @margin_start }
+
 // Returns the samples to ask for. The first request includes the margin.
 pub fn Job.wanted(self, config: Config) -> Span? {
-  from = @excerpt.to()
+  from = @fetched_to()
   if from >= @chunk.to { return none }
 
   to = max(from, @position().at) + blocks_per_fetch * config.block_size
   Span { from, to: min(to, @chunk.to) }
 }
 
-pub fn Job.add_samples(edit self, piece: Piece) {
+pub fn Job.add_samples(edit self, config: Config, piece: Piece) {
   claim every rule: Rule {
     every record: List<Sample> {
       if (old self).is_sound(rule, record) and piece.is_from(record) { @is_sound(rule, record) }
     }
   }
 
-  if piece.span.from == @excerpt.to() < @chunk.to { @excerpt.extend(piece.samples()) }
+  if not (piece.span.from == @fetched_to() < @chunk.to) { return }
+
+  if edit @excerpt is some(excerpt) {
+    excerpt.extend(piece)
+  } else {
+    @excerpt = Excerpt(piece, config.rule.short)
+  }
 }
 
 // A handoff can't skip any of the chunk, since the legs before it might never reach the post.
@@ -122,7 +133,11 @@ pub fn Job.learn_frontier(edit self, config: Config, frontier: Checkpoint) {
   if @known is some(known) and known.at >= frontier.at { return }
 
   margin_start = config.rule.margin_start(frontier.at)
-  if @excerpt.to() < margin_start { @excerpt = Excerpt.empty_at(margin_start, config.rule.short) }
+  if @fetched_to() < margin_start {
+    @margin_start = margin_start
+    @excerpt = none
+  }
+
   @advance_to(frontier)
 }
 
@@ -149,14 +164,15 @@ fn Job.advance_to(edit self, checkpoint: Checkpoint) {
 pub fn Job.scan_block(edit self, config: Config) -> Bool {
   claim stays_sound(old self, self, config.rule)
 
+  excerpt = @excerpt else return false
   start = @position()
 
   // Blocks are counted from the record's start, so that one worker's legs fit another's.
   block_end = (start.at / config.block_size + 1) * config.block_size
   block = Span { from: start.at, to: min(block_end, @chunk.to) }
-  if not (block.from < block.to <= @excerpt.to()) { return false }
+  if not (block.from < block.to <= excerpt.to()) { return false }
 
-  leg = config.rule.scan(@excerpt, block, start.open)
+  leg = config.rule.scan(excerpt, block, start.open)
   if @known is none {
     @guesses.push_back(leg)
   } else {

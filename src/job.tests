@@ -6,7 +6,7 @@ fn job_for(from: Size, to: Size) -> Job {
 
 // Fetches and scans all that it can, and returns how many blocks it scanned.
 fn Job.run(edit self) -> Int {
-  while @wanted(tiny_config) is some(wanted) { @add_samples(piece(wanted)) }
+  while @wanted(tiny_config) is some(wanted) { @add_samples(tiny_config, piece(wanted)) }
 
   var blocks = 0
   while @scan_block(tiny_config) { blocks += 1 }
@@ -19,7 +19,10 @@ test "a job borrows its margin, and ignores samples that it can't join on" {
   var job = job_for(4, 16)
   expect job.wanted(tiny_config) == span(2, 12) and not job.scan_block(tiny_config)
 
-  for given in [span(12, 16), span(2, 12), span(2, 12)] { job.add_samples(piece(given)) }
+  for given in [span(12, 16), span(2, 12), span(2, 12)] {
+    job.add_samples(tiny_config, piece(given))
+  }
+
   expect job.wanted(tiny_config) == span(12, 16)
 }
 

@@ -38,7 +38,7 @@ fn print_made_up_record(making: Making) {
   }
 }
 
-fn single(samples: [Sample], detection: Detection) {
+fn single(samples: Frozen<List<Sample>>, detection: Detection) {
   claim if succeeds {
     io.printed() == printout(detection.rule(), samples, samples.size, none)
   }
@@ -129,7 +129,7 @@ fn run(command: Command) -> u8 {
     :scan(file, detection, cluster, reporting) =>
       scan(read_record(file.path()), detection, cluster, reporting)
     :single(file, detection) => {
-      single(read_record(file.path()), detection)
+      single(Frozen.of(read_record(file.path())), detection)
       0
     }
     :make(making) => {

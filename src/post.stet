@@ -5,8 +5,9 @@
 // messages that arrive while it's down.
 import ./catalog { Catalog }
 import ./detector { Leg, Rule }
+import ./excerpt { Piece }
 import ./plan { Chunk, Lease, Plan }
-import ./protocol { Config, Offer, Orders, Piece, Status, ToPost, ToWorker, WorkerId }
+import ./protocol { Config, Offer, Orders, Status, ToPost, ToWorker, WorkerId }
 import ./record { Sample, Span }
 
 // Workers hold a chunk's samples until it's published, so they mustn't run far ahead of the

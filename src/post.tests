@@ -1,4 +1,5 @@
 import ./detector { Leg }
+import ./excerpt { Excerpt }
 import ./fixtures { span, tiny_config, tiny_leg, tiny_record }
 import ./protocol { Assignment }
 
@@ -24,7 +25,7 @@ test "a fetch is answered from the record" {
   var post = Post(tiny_config)
   :samples(piece) =
     post.receive(shared_record(), 0, :fetch(span(3, 5))).reply else panic("no samples")
-  expect piece.span == span(3, 5) and piece.samples() == [9, -12]
+  expect piece.span == span(3, 5) and [3, 4].map(at => Excerpt(piece).sample(at)) == [9, -12]
 }
 
 test "chunks go out in order, and each worker learns who comes after it" {

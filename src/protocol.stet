@@ -2,7 +2,8 @@
 // acknowledged. Each node just keeps saying how things stand, until it hears that they've moved on.
 import ./catalog { Checkpoint }
 import ./detector { Count, Leg, Rule }
-import ./record { Sample, Span, are_from }
+import ./excerpt { Piece }
+import ./record { Sample, Span }
 import ./single_pass { is_faithful }
 
 pub type WorkerId = Size
@@ -17,27 +18,6 @@ pub data Config {
   chunk_size: Count,  // The post hands out this many samples at a time.
   block_size: Count,  // A worker scans this many in one step.
   patience: Count,    // A worker offers to split a chunk that has taken it this many ticks.
-}
-
-// Some of the record, which is all that its holder can read. A piece can be long, and many repeats
-// of it can be on the way at once, so they all share the post's samples.
-pub type Piece { record: Frozen<List<Sample>>, pub readonly span: Span }
-  claim @span.from <= @span.to <= @record.size
-
-pub spec fn Piece.is_from(self, record: [Sample]) -> Bool { @record == record }
-
-pub fn Piece.new(record: Frozen<List<Sample>>, span: Span) -> Piece {
-  require span.from <= span.to <= record.size
-
-  Piece { record, span }
-}
-
-pub fn Piece.samples(self) -> [Sample] {
-  claim every record: List<Sample> {
-    if @is_from(record) { are_from(result, @span.from, record) }
-  }
-
-  @record[@span.from..@span.to]
 }
 
 // An offer to give up the part of a chunk from `cut` on. The worker carries on until it's taken up.

@@ -61,7 +61,7 @@ pub fn Worker.receive(edit self, message: ToWorker) {
   }
 
   match message {
-    :samples(piece) => for edit job in @jobs { job.add_samples(piece) }
+    :samples(piece) => for edit job in @jobs { job.add_samples(@config, piece) }
     :handoff(handoff) => @learn_handoff(handoff)
     :orders(orders) => if orders.revision > @revision { @obey(orders) }
   }
