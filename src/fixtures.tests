@@ -2,7 +2,7 @@
 import ./detector { Leg, Tremor }
 import ./excerpt { Excerpt, Piece }
 import ./model { tiny_rule }
-import ./protocol { Config }
+import ./protocol { Assignment, Config, WorkerId }
 import ./record { Sample, Span }
 
 // Under `tiny_rule`, it has a tremor from 3 to 5, which is known to have ended at 7, and one at 13.
@@ -19,6 +19,12 @@ pub const tiny_config = Config {
 pub fn span(from: Size, to: Size) -> Span { Span { from, to } }
 
 pub fn piece(wanted: Span) -> Piece { Piece(Frozen.of(tiny_record), wanted) }
+
+pub fn tiny_margin(at: Size) -> Size { tiny_rule.margin_start(at) }
+
+pub fn assignment(chunk: Span, next: WorkerId? = none) -> Assignment {
+  Assignment { chunk, margin_start: tiny_margin(chunk.from), next }
+}
 
 pub fn tiny_leg(from: Size, to: Size, open_before: Tremor?) -> Leg {
   tiny_rule.scan(Excerpt(piece(span(0, tiny_record.size))), span(from, to), open_before)

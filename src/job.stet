@@ -39,13 +39,15 @@ pub spec fn stays_sound(before: Job, after: Job, rule: Rule) -> Bool {
   }
 }
 
-pub fn Job.new(config: Config, assignment: Assignment) -> Job {
-  claim every record: List<Sample> { result.is_sound(config.rule, record) }
+pub fn Job.new(assignment: Assignment) -> Job {
+  claim every rule: Rule {
+    every record: List<Sample> { result.is_sound(rule, record) }
+  }
 
   Job {
     chunk: assignment.chunk,
     next: assignment.next,
-    margin_start: config.rule.margin_start(assignment.chunk.from),
+    margin_start: assignment.margin_start,
     excerpt: none,
     ticks_spent: 0,
     known: none,
@@ -125,14 +127,13 @@ pub fn Job.learn_handoff(edit self, handoff: Checkpoint) {
 }
 
 // The post's frontier stands in for a handoff that was lost, and skips what's already published.
-pub fn Job.learn_frontier(edit self, config: Config, frontier: Checkpoint) {
+pub fn Job.learn_frontier(edit self, frontier: Checkpoint, margin_start: Size) {
   claim every rule: Rule { stays_sound(old self, self, rule) }
 
   @confirmed.retain(leg => leg.span.to > frontier.at)
   if not @chunk.has(frontier.at) { return }
   if @known is some(known) and known.at >= frontier.at { return }
 
-  margin_start = config.rule.margin_start(frontier.at)
   if @fetched_to() < margin_start {
     @margin_start = margin_start
     @excerpt = none

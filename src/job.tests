@@ -1,8 +1,6 @@
-import ./fixtures { piece, span, tiny_config, tiny_leg }
+import ./fixtures { assignment, piece, span, tiny_config, tiny_leg, tiny_margin }
 
-fn job_for(from: Size, to: Size) -> Job {
-  Job(tiny_config, Assignment { chunk: span(from, to), next: none })
-}
+fn job_for(from: Size, to: Size) -> Job { Job(assignment(span(from, to))) }
 
 // Fetches and scans all that it can, and returns how many blocks it scanned.
 fn Job.run(edit self) -> Int {
@@ -59,10 +57,10 @@ test "only the post's frontier skips part of a chunk" {
   job.learn_handoff(truth_at(12))
   expect job.wanted(tiny_config) == span(2, 12)
 
-  job.learn_frontier(tiny_config, truth_at(12))
+  job.learn_frontier(truth_at(12), tiny_margin(12))
   expect job.wanted(tiny_config) == span(10, 16) and job.run() == 2
 
-  job.learn_frontier(tiny_config, truth_at(14))
+  job.learn_frontier(truth_at(14), tiny_margin(14))
   expect job.confirmed.map(leg => leg.span) == [span(14, 16)]
 }
 
@@ -74,17 +72,17 @@ test "a slow job offers half of what's left, at the edge of a block" {
   job.spend_tick()
   expect job.offer(tiny_config) == Offer { chunk: span(5, 15), cut: 10 }
 
-  job.learn_frontier(tiny_config, truth_at(12))
+  job.learn_frontier(truth_at(12), tiny_margin(12))
   expect job.offer(tiny_config)?.cut == 14
 
-  job.learn_frontier(tiny_config, truth_at(14))
+  job.learn_frontier(truth_at(14), tiny_margin(14))
   expect job.offer(tiny_config) is none
 }
 
 test "a job that has scanned past a split hands over at the new end" {
   var job = job_for(8, 16)
   _ = job.run()
-  job.update(Assignment { chunk: span(8, 14), next: 1 })
+  job.update(assignment(span(8, 14), next: 1))
   job.learn_handoff(truth_at(8))
   expect job.handoff() == truth_at(14)
 }
@@ -97,6 +95,6 @@ test "a late handoff or frontier doesn't send a job back over what it has scanne
   job.learn_handoff(truth_at(4))
   expect job.run() == 0
 
-  job.learn_frontier(tiny_config, truth_at(8))
+  job.learn_frontier(truth_at(8), tiny_margin(8))
   expect job.run() == 0 and job.confirmed.size == 4 and job.handoff() == truth_at(16)
 }

@@ -67,12 +67,21 @@ pub fn Plan.retire_before(edit self, frontier: Size) {
 }
 
 // A backup has the first active chunk as well as its own.
-pub fn Plan.assignments(self, worker: WorkerId, is_backup: Bool) -> List<Assignment> {
+pub fn Plan.assignments(
+  self,
+  worker: WorkerId,
+  is_backup: Bool,
+  margin_start: fn(Size) -> Size,
+) -> List<Assignment> {
   var assignments = List<Assignment>()
   active = @active()
   for index, chunk in active {
     if chunk.lease.worker != worker and not (is_backup and index == 0) { continue }
-    assignments.push(Assignment { chunk: chunk.span, next: active.get(index + 1)?.lease.worker })
+    assignments.push(Assignment {
+      chunk: chunk.span,
+      margin_start: margin_start(chunk.span.from),
+      next: active.get(index + 1)?.lease.worker,
+    })
   }
 
   assignments

@@ -111,7 +111,12 @@ fn Post.answer_status(edit self, record_size: Size, worker: WorkerId, status: St
   orders = Orders {
     revision: @revision,
     frontier: @catalog.frontier,
-    assignments: @plan.assignments(worker, is_backup: @backups.has(worker)),
+    margin_start: @config.rule.margin_start(@catalog.frontier.at),
+    assignments: @plan.assignments(
+      worker,
+      @backups.has(worker),
+      at => @config.rule.margin_start(at),
+    ),
   }
 
   Answer { reply: :orders(orders), grant }

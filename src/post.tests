@@ -31,8 +31,10 @@ test "a fetch is answered from the record" {
 test "chunks go out in order, and each worker learns who comes after it" {
   var post = Post(Config { ..tiny_config, chunk_size: 6 })
   expect post.ask(0) == [span(0, 6)] and post.ask(1) == [span(6, 12)]
-  expect post.tell(0, post.idle()).assignments
-    == [Assignment { chunk: span(0, 6), next: 1 }, Assignment { chunk: span(12, 16), next: none }]
+  expect post.tell(0, post.idle()).assignments == [
+    Assignment { chunk: span(0, 6), margin_start: 0, next: 1 },
+    Assignment { chunk: span(12, 16), margin_start: 10, next: none },
+  ]
   expect post.ask(1) == [span(6, 12)]
 }
 
@@ -50,7 +52,7 @@ test "workers can't run far ahead of the catalog" {
   expect post.ask(0) == [span(0, 4), span(4, 8)]
 
   orders = post.tell(0, post.idle([tiny_leg(0, 4, none)]))
-  expect orders.frontier.at == 4 and orders.frontier.open?.start == 3
+  expect orders.frontier.at == 4 and orders.frontier.open?.start == 3 and orders.margin_start == 2
   expect post.ask(0) == [span(4, 8), span(8, 12)]
 }
 
@@ -174,7 +176,8 @@ test "an offer is taken up by an idle worker, once" {
 
   _ = post.tell(0, post.offering(8))
   expect post.ask(1) == [span(8, 16)]
-  expect post.tell(0, post.offering(4)).assignments == [Assignment { chunk: span(0, 8), next: 1 }]
+  expect post.tell(0, post.offering(4)).assignments
+    == [Assignment { chunk: span(0, 8), margin_start: 0, next: 1 }]
   expect post.ask(2) == []
 }
 

@@ -33,12 +33,14 @@ pub data Status {
 }
 
 // `next` is the worker that has the following chunk, and so needs the tremor that this leaves open.
-pub data Assignment { chunk: Span, next: WorkerId? }
+// Only the post can tell where a margin starts, since that depends on what's in the record.
+pub data Assignment { chunk: Span, margin_start: Size, next: WorkerId? }
 
 // These replace any orders with a lower revision.
 pub data Orders {
   revision: Int,
   frontier: Checkpoint,           // How far the catalog has come.
+  margin_start: Size,             // The first sample that's needed to scan from there.
   assignments: List<Assignment>,  // All of the worker's chunks that aren't yet published, in order.
 }
 

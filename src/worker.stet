@@ -82,9 +82,9 @@ fn Worker.obey(edit self, orders: Orders) {
     invariant stays_sound(old self, self)
 
     held = @jobs.find_where(job => job.chunk.from == assignment.chunk.from)
-    var job = if held is some(index) { @jobs.remove(index) } else { Job(@config, assignment) }
+    var job = if held is some(index) { @jobs.remove(index) } else { Job(assignment) }
     job.update(assignment)
-    job.learn_frontier(@config, orders.frontier)
+    job.learn_frontier(orders.frontier, orders.margin_start)
     jobs.push(job)
   }
 

@@ -1,12 +1,12 @@
-import ./fixtures { piece, span, tiny_config, tiny_leg }
-import ./protocol { Assignment }
+import ./fixtures { assignment, piece, span, tiny_config, tiny_leg }
 import ./record { Span }
 
 fn orders(revision: Int, chunks: [Span], next: WorkerId? = none) -> ToWorker {
   :orders(Orders {
     revision,
     frontier: Checkpoint { at: 0, open: none },
-    assignments: chunks.map(chunk => Assignment { chunk, next }),
+    margin_start: 0,
+    assignments: chunks.map(chunk => assignment(chunk, next)),
   })
 }
 
