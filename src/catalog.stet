@@ -1,10 +1,10 @@
 // The published catalog. It grows a leg at a time, and takes only the leg that continues it
 // exactly, so one that is early, repeated or scanned on a wrong guess changes nothing.
 import ./detector { Leg, Rule, Tremor }
-import ./record { Sample }
+import ./record { Record }
 import ./single_pass { ended_in, is_faithful, open_after }
 
-// The state of the single pass just before it reads the sample `at`.
+// The state of the single pass just before the time `at`.
 pub data Checkpoint { at: Size, open: Tremor? }
 
 pub fn Checkpoint.leads_into(self, leg: Leg) -> Bool {
@@ -23,15 +23,16 @@ pub type Catalog {
   claim every method { (old @ended).is_prefix_of(@ended) }
 
 // It's exactly what a single pass has found by the time it reaches the frontier.
-pub spec fn Catalog.matches_single_pass(self, rule: Rule, record: [Sample]) -> Bool {
-  @frontier.at <= record.size
-    and @ended == ended_in(rule, record, 0, @frontier.at, none)
-    and @frontier.open == open_after(rule, record, 0, @frontier.at, none)
+pub spec fn Catalog.matches_single_pass(self, rule: Rule, record: Record) -> Bool {
+  covered = record.timeline.places_before(@frontier.at)
+  @frontier.at <= record.size()
+    and @ended == ended_in(rule, record.series(), 0, covered, none)
+    and @frontier.open == open_after(rule, record.series(), 0, covered, none)
 }
 
 pub fn Catalog.new() -> Catalog {
   claim every rule: Rule {
-    every record: List<Sample> { result.matches_single_pass(rule, record) }
+    every record: Record { result.matches_single_pass(rule, record) }
   }
 
   Catalog { ended: [], frontier: Checkpoint { at: 0, open: none } }
@@ -46,7 +47,7 @@ pub fn Catalog.consider(edit self, leg: Leg) {
   }
 
   claim every rule: Rule {
-    every record: List<Sample> {
+    every record: Record {
       if (old self).matches_single_pass(rule, record) and is_faithful(leg, rule, record) {
         @matches_single_pass(rule, record)
       }

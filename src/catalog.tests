@@ -1,4 +1,4 @@
-import ./fixtures { tiny_leg }
+import ./fixtures { recorded, tiny_leg, tiny_record }
 import ./model { Event, as_events }
 
 test "legs are published in order, once, and only if they began in the right state" {
@@ -12,11 +12,11 @@ test "legs are published in order, once, and only if they began in the right sta
 
   for leg in [first, first, wrong_guess] { catalog.consider(leg) }
   expect catalog.frontier.at == 4
-  expect as_events(catalog.ended, catalog.frontier.open)
+  expect as_events(recorded(tiny_record), catalog.ended, catalog.frontier.open)
     == [Event { start: 3, end: none, peak_at: 3, peak: 9 }]
 
   for leg in [second, second, first] { catalog.consider(leg) }
   expect catalog.frontier.at == 8
-  expect as_events(catalog.ended, catalog.frontier.open)
+  expect as_events(recorded(tiny_record), catalog.ended, catalog.frontier.open)
     == [Event { start: 3, end: 5, peak_at: 4, peak: -12 }]
 }

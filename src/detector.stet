@@ -1,7 +1,7 @@
 // Finds tremors in any stretch of a record. All that it needs from the past is a margin of earlier
 // samples, and the tremor that was open when the stretch began.
 import ./excerpt { Excerpt, Piece }
-import ./record { Sample, Span, strength }
+import ./record { Record, Sample, Span, strength }
 import ./single_pass { ended_in, is_faithful, open_after, tremor_at }
 
 // The upper limit keeps a window's total within 64 bits, and a comparison of two within 128.
@@ -17,6 +17,7 @@ pub data Rule {
   quiet: Count,    // It has ended after this many samples in a row that aren't loud.
 } where release <= trigger
 
+// The positions in a peak and a tremor are places. They become times when they're printed.
 pub data Peak { at: Size, sample: Sample }
 
 pub data Tremor {
@@ -27,11 +28,17 @@ pub data Tremor {
   highest: Peak,    // The same with the lull since then, which counts if the tremor resumes.
 }
 
-// What a scan found in one span, given the tremor that was open on the way in.
+// What a scan found in one span of time, given the tremor that was open on the way in.
 pub data Leg { span: Span, open_before: Tremor?, ended: List<Tremor>, open_after: Tremor? }
 
-// The first sample that's needed to scan from `at`.
-pub fn Rule.margin_start(self, at: Size) -> Size { max(at + 1 - @short - @long, 0) }
+// The first place that's needed to scan from `at`.
+fn Rule.windows_start(self, at: Size) -> Size { max(at + 1 - @short - @long, 0) }
+
+// The first time that's needed to scan from the time `at`, which may be many gaps earlier.
+pub fn Rule.margin_start(self, record: Record, at: Size) -> Size {
+  first = @windows_start(record.timeline.place_at(at))
+  if first == 0 { 0 } else { record.timeline.time_of(first) }
+}
 
 // Compares the means of two windows from their totals, with no rounding.
 fn Rule.exceeds(self, shaking: Int, percent: Count, background: Int) -> Bool {
@@ -40,8 +47,8 @@ fn Rule.exceeds(self, shaking: Int, percent: Count, background: Int) -> Bool {
 
 // Returns the tremor that begins at this sample, if one does. None can until both windows are full.
 fn Rule.begin(self, excerpt: Excerpt, at: Size) -> Tremor? {
-  claim every record: List<Sample> {
-    if excerpt.is_from(record) { result == tremor_at(self, record, at, none) }
+  claim every record: Record {
+    if excerpt.is_from(record) { result == tremor_at(self, record.series(), at, none) }
   }
 
   short_start = at + 1 - @short
@@ -58,8 +65,8 @@ fn Rule.begin(self, excerpt: Excerpt, at: Size) -> Tremor? {
 
 // Returns an open tremor as it is after one more sample.
 fn Rule.follow(self, excerpt: Excerpt, at: Size, tremor: Tremor) -> Tremor {
-  claim every record: List<Sample> {
-    if excerpt.is_from(record) { tremor_at(self, record, at, tremor) == result }
+  claim every record: Record {
+    if excerpt.is_from(record) { tremor_at(self, record.series(), at, tremor) == result }
   }
 
   sample = excerpt.sample(at)
@@ -74,18 +81,20 @@ fn Rule.follow(self, excerpt: Excerpt, at: Size, tremor: Tremor) -> Tremor {
 }
 
 pub fn Rule.scan(self, excerpt: Excerpt, span: Span, open_before: Tremor?) -> Leg {
-  require excerpt.from <= @margin_start(span.from) and span.from <= span.to <= excerpt.to()
+  require excerpt.span.from <= span.from <= span.to <= excerpt.span.to
+  require excerpt.from <= @windows_start(excerpt.places(span).from)
   claim result.span == span and result.open_before == open_before
-  claim every record: List<Sample> {
-    if excerpt.is_from(record) and span.to <= record.size { is_faithful(result, self, record) }
+  claim every record: Record {
+    if excerpt.is_from(record) { is_faithful(result, self, record) }
   }
 
+  places = excerpt.places(span)
   var open = open_before, ended = List<Tremor>()
-  for at in span.from..span.to {
-    invariant every record: List<Sample> {
+  for at in places.from..places.to {
+    invariant every record: Record {
       if excerpt.is_from(record) {
-        open == open_after(self, record, span.from, at, open_before)
-          and ended == ended_in(self, record, span.from, at, open_before)
+        open == open_after(self, record.series(), places.from, at, open_before)
+          and ended == ended_in(self, record.series(), places.from, at, open_before)
       }
     }
 
@@ -99,10 +108,10 @@ pub fn Rule.scan(self, excerpt: Excerpt, span: Span, open_before: Tremor?) -> Le
   Leg { span, open_before, ended, open_after: open }
 }
 
-pub fn Rule.scan_whole(self, record: Frozen<List<Sample>>) -> Leg {
-  claim result.span == Span { from: 0, to: record.size } and result.open_before is none
+pub fn Rule.scan_whole(self, record: Frozen<Record>) -> Leg {
+  claim result.span == Span { from: 0, to: record.size() } and result.open_before is none
   claim is_faithful(result, self, record)
 
-  whole = Span { from: 0, to: record.size }
+  whole = Span { from: 0, to: record.size() }
   @scan(Excerpt(Piece(record, whole), @short), whole, none)
 }

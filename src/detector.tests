@@ -1,9 +1,12 @@
 import random
+import ./fixtures { recorded }
 import ./model { Event, as_events, random_case, tiny_rule }
+import ./record { Reading }
 
-fn events(rule: Rule, record: [Sample]) -> List<Event> {
-  leg = rule.scan_whole(Frozen.of(copy record))
-  as_events(leg.ended, leg.open_after)
+fn events(rule: Rule, readings: [Reading]) -> List<Event> {
+  record = recorded(readings)
+  leg = rule.scan_whole(record)
+  as_events(record, leg.ended, leg.open_after)
 }
 
 test "a tremor ends at its last loud sample, once the quiet spell is over" {
@@ -32,7 +35,7 @@ test "a steady tremor doesn't become its own background" {
 }
 
 test "the floor keeps noise after a gap from being a tremor" {
-  record: List<Sample> = [0, 0, 5, -5, 5, -5]
+  record: List<Reading> = [0, 0, 5, -5, 5, -5]
   expect events(tiny_rule, record) == [Event { start: 2, end: none, peak_at: 2, peak: 5 }]
   expect events(Rule { ..tiny_rule, floor: 5 }, record) == []
 }
@@ -49,7 +52,7 @@ test "the extreme samples don't overflow" {
     == [Event { start: 2, end: 3, peak_at: 3, peak: -2_147_483_648 }]
 }
 
-test "one pass agrees with the model" (rule: Rule, record: List<Sample>, seed: Int) {
+test "one pass agrees with the model" (rule: Rule, record: List<Reading>, seed: Int) {
   expect events(rule, record) == model.events(rule, record)
 
   (small_rule, crowded) = random_case(seed)
@@ -57,12 +60,12 @@ test "one pass agrees with the model" (rule: Rule, record: List<Sample>, seed: I
 }
 
 // Returns the rest of the record from the margin of `cut`, put together from pieces of this size.
-fn fetched(rule: Rule, record: Frozen<List<Sample>>, cut: Size, piece_size: Size) -> Excerpt {
-  from = rule.margin_start(cut)
+fn fetched(rule: Rule, record: Frozen<Record>, cut: Size, piece_size: Size) -> Excerpt {
+  from = rule.margin_start(record, cut)
   var excerpt = Excerpt(Piece(record, Span { from, to: from }), rule.short)
-  while excerpt.to() < record.size {
-    to = min(excerpt.to() + piece_size, record.size)
-    excerpt.extend(Piece(record, Span { from: excerpt.to(), to }))
+  while excerpt.span.to < record.size() {
+    to = min(excerpt.span.to + piece_size, record.size())
+    excerpt.extend(Piece(record, Span { from: excerpt.span.to, to }))
   }
 
   excerpt
@@ -72,10 +75,10 @@ test "a scan can resume anywhere from its margin and the open tremor" (seed: Int
   (rule, record) = random_case(seed)
   expected = model.events(rule, record)
   for cut in 0..=record.size {
-    first = rule.scan_whole(Frozen.of(copy record[..cut]))
-    excerpt = fetched(rule, Frozen.of(record), cut, record.size)
+    first = rule.scan_whole(recorded(record[..cut]))
+    excerpt = fetched(rule, recorded(record), cut, record.size)
     second = rule.scan(excerpt, Span { from: cut, to: record.size }, first.open_after)
-    expect as_events(first.ended + second.ended, second.open_after) == expected
+    expect as_events(recorded(record), first.ended + second.ended, second.open_after) == expected
   }
 }
 
@@ -83,11 +86,12 @@ test "a peak is found in a short window of any length, wherever the margin start
   var rng = random.new(seed)
   rule = Rule { ..tiny_rule, short: rng.between(1, 600), trigger: 100, release: 100, quiet: 1 }
   height = rng.between(2, 400)
-  record = List.filled_by(rule.short + 200, _ => i32(rng.between(-height, height)))
+  record = List.filled_by(rule.short + 200, _ => some(i32(rng.between(-height, height))))
 
   cut = rng.below(record.size)
-  first = rule.scan_whole(Frozen.of(copy record[..cut]))
-  excerpt = fetched(rule, Frozen.of(record), cut, rng.between(1, 200))
+  first = rule.scan_whole(recorded(record[..cut]))
+  excerpt = fetched(rule, recorded(record), cut, rng.between(1, 200))
   second = rule.scan(excerpt, Span { from: cut, to: record.size }, first.open_after)
-  expect as_events(first.ended + second.ended, second.open_after) == model.events(rule, record)
+  expect as_events(recorded(record), first.ended + second.ended, second.open_after)
+    == model.events(rule, record)
 }

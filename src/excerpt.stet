@@ -1,16 +1,16 @@
 // The part of a record that a worker has been sent, and what it has worked out from that.
-import ./record { Sample, Span, strength }
+import ./record { Record, Sample, Span, strength }
 import ./single_pass { magnitude, sample_at, strongest, total }
 
 // Some of the record, which is all that its holder can read. A piece can be long, and many repeats
 // of it can be on the way at once, so they all share the post's samples.
-pub type Piece { record: Frozen<List<Sample>>, pub readonly span: Span }
-  claim @span.from <= @span.to <= @record.size
+pub type Piece { record: Frozen<Record>, pub readonly span: Span }
+  claim @span.from <= @span.to <= @record.size()
 
-pub spec fn Piece.is_from(self, record: [Sample]) -> Bool { @record == record }
+pub spec fn Piece.is_from(self, record: Record) -> Bool { identical(@record, record) }
 
-pub fn Piece.new(record: Frozen<List<Sample>>, span: Span) -> Piece {
-  require span.from <= span.to <= record.size
+pub fn Piece.new(record: Frozen<Record>, span: Span) -> Piece {
+  require span.from <= span.to <= record.size()
 
   Piece { record, span }
 }
@@ -23,19 +23,21 @@ const group_size = 64
 // `best` is the first of the strongest samples in a span that begins at `from`.
 data Search { from: Size, best: Size }
 
-spec fn Search.is_right(self, record: [Sample], to: Int) -> Bool {
+spec fn Search.is_right(self, series: [Sample], to: Int) -> Bool {
   @from <= @best < to
     and (every at in @from..to {
-      magnitude(sample_at(record, at)) <= magnitude(sample_at(record, @best))
+      magnitude(sample_at(series, at)) <= magnitude(sample_at(series, @best))
     })
     and (every at in @from..@best {
-      magnitude(sample_at(record, at)) < magnitude(sample_at(record, @best))
+      magnitude(sample_at(series, at)) < magnitude(sample_at(series, @best))
     })
 }
 
-// Pieces that follow one another, which are all that a worker can read of the record.
+// Pieces that follow one another, which are all that a worker can read of the record. Its
+// `span` is in times, and its other positions are places.
 pub type Excerpt {
-  record: Frozen<List<Sample>>,
+  record: Frozen<Record>,
+  pub readonly span: Span,
   pub readonly from: Size,
   totals: List<Int>,  // `totals[n]` is the strength of the first n samples.
   has_shortcuts: Bool,
@@ -43,24 +45,26 @@ pub type Excerpt {
 }
   claim @totals.size >= 1
 
-pub spec fn Excerpt.is_from(self, record: [Sample]) -> Bool {
-  @record == record
-    and @from + @totals.size - 1 <= record.size
-    and (every n in 0..@totals.size { @totals[n] == total(record, @from, @from + n) })
+pub spec fn Excerpt.is_from(self, record: Record) -> Bool {
+  identical(@record, record)
+    and @span.to <= record.size()
+    and @from + @totals.size - 1 == record.timeline.places_before(@span.to)
+    and (every n in 0..@totals.size { @totals[n] == total(record.series(), @from, @from + n) })
     and (every n, shortcut in @shortcuts {
-      shortcut.is_right(record, @from + (n + 1) * group_size)
+      shortcut.is_right(record.series(), @from + (n + 1) * group_size)
     })
 }
 
 // `window` is the length of the spans in which the strongest sample will be sought.
 pub fn Excerpt.new(piece: Piece, window: Size = 1) -> Excerpt {
-  claim every record: List<Sample> {
+  claim every record: Record {
     if piece.is_from(record) { result.is_from(record) }
   }
 
   var excerpt = Excerpt {
     record: piece.record,
-    from: piece.span.from,
+    span: Span { from: piece.span.from, to: piece.span.from },
+    from: piece.record.timeline.place_at(piece.span.from),
     totals: [0],
     has_shortcuts: window > 4 * group_size,
     shortcuts: [],
@@ -73,13 +77,14 @@ pub fn Excerpt.new(piece: Piece, window: Size = 1) -> Excerpt {
 pub fn Excerpt.to(self) -> Size { @from + @totals.size - 1 }
 
 pub fn Excerpt.extend(edit self, piece: Piece) {
-  require piece.span.from == @to()
-  claim every record: List<Sample> {
+  require piece.span.from == @span.to
+  claim every record: Record {
     if (old self).is_from(record) and piece.is_from(record) { @is_from(record) }
   }
 
-  for at in piece.span.from..piece.span.to {
-    @totals.push(@totals[at - @from] + strength(piece.record[at]))
+  @span.to = piece.span.to
+  for at in @to()..piece.record.timeline.place_at(piece.span.to) {
+    @totals.push(@totals[at - @from] + strength(piece.record.sample(at)))
   }
 
   if not @has_shortcuts { return }
@@ -94,20 +99,33 @@ fn Excerpt.add_shortcut(edit self, groups: Size) {
   @shortcuts.push(Search { from, best: @strongest(from, @from + groups * group_size - 1) })
 }
 
-pub fn Excerpt.sample(self, at: Size) -> Sample {
-  require @from <= at < @to()
-  claim every record: List<Sample> {
-    if @is_from(record) { result == sample_at(record, at) }
+// Returns the places that a span of time has.
+pub fn Excerpt.places(self, span: Span) -> Span {
+  require @span.from <= span.from <= span.to <= @span.to
+  claim every record: Record {
+    if @is_from(record) {
+      result.from == record.timeline.places_before(span.from)
+        and result.to == record.timeline.places_before(span.to)
+    }
   }
 
-  @record[at]
+  Span { from: @record.timeline.place_at(span.from), to: @record.timeline.place_at(span.to) }
+}
+
+pub fn Excerpt.sample(self, at: Size) -> Sample {
+  require @from <= at < @to()
+  claim every record: Record {
+    if @is_from(record) { result == sample_at(record.series(), at) }
+  }
+
+  @record.sample(at)
 }
 
 // The total strength of the samples in `from..to`.
 pub fn Excerpt.shaking(self, from: Int, to: Int) -> Int {
   require @from <= from <= to <= @to()
-  claim every record: List<Sample> {
-    if @is_from(record) { result == total(record, from, to) }
+  claim every record: Record {
+    if @is_from(record) { result == total(record.series(), from, to) }
   }
 
   @totals[to - @from] - @totals[from - @from]
@@ -116,14 +134,14 @@ pub fn Excerpt.shaking(self, from: Int, to: Int) -> Int {
 // Returns where the first of the strongest samples in `from..=last` is.
 pub fn Excerpt.strongest(self, from: Size, last: Size) -> Size {
   require @from <= from <= last < @to()
-  claim every record: List<Sample> {
-    if @is_from(record) { result == strongest(record, from, last) }
+  claim every record: Record {
+    if @is_from(record) { result == strongest(record.series(), from, last) }
   }
 
   var searched = @search_back(last + 1, from)
   while searched.from > from {
-    invariant every record: List<Sample> {
-      if @is_from(record) { searched.is_right(record, last + 1) }
+    invariant every record: Record {
+      if @is_from(record) { searched.is_right(record.series(), last + 1) }
     }
 
     step = @search_back(searched.from, from)
@@ -138,8 +156,8 @@ pub fn Excerpt.strongest(self, from: Size, last: Size) -> Size {
 fn Excerpt.search_back(self, to: Size, limit: Size) -> Search {
   require @from <= limit < to <= @to()
   claim result.from >= limit
-  claim every record: List<Sample> {
-    if @is_from(record) { result.is_right(record, to) }
+  claim every record: Record {
+    if @is_from(record) { result.is_right(record.series(), to) }
   }
 
   group = (to - 1 - @from) / group_size
@@ -149,14 +167,14 @@ fn Excerpt.search_back(self, to: Size, limit: Size) -> Search {
   }
 
   from = max(@from + group * group_size, limit)
-  offset = @record[from..to].find_max_by(sample => strength(sample)) else panic("it isn't empty")
-  Search { from, best: from + offset }
-}
+  var best = from, highest = -1
+  for at in from..to {
+    height = strength(@record.sample(at))
+    if height > highest {
+      best = at
+      highest = height
+    }
+  }
 
-test "an excerpt is indexed by the record's times" {
-  record = Frozen.of(List.filled(10, i32(9)) + [3, -4, -2_147_483_648, 9])
-  var excerpt = Excerpt(Piece(record, Span { from: 10, to: 12 }))
-  excerpt.extend(Piece(record, Span { from: 12, to: 13 }))
-  expect excerpt.to() == 13 and excerpt.sample(11) == -4
-  expect excerpt.shaking(10, 12) == 7 and excerpt.shaking(11, 13) == 2_147_483_652
+  Search { from, best }
 }

@@ -3,10 +3,10 @@ import ./detector { Leg, Tremor }
 import ./excerpt { Excerpt, Piece }
 import ./model { tiny_rule }
 import ./protocol { Assignment, Config, WorkerId }
-import ./record { Sample, Span }
+import ./record { Reading, Record, Span }
 
 // Under `tiny_rule`, it has a tremor from 3 to 5, which is known to have ended at 7, and one at 13.
-pub const tiny_record: List<Sample> = [1, 1, 1, 9, -12, 8, 1, 1, 1, 1, 1, 1, 1, 7, 1, 1]
+pub const tiny_record: List<Reading> = [1, 1, 1, 9, -12, 8, 1, 1, 1, 1, 1, 1, 1, 7, 1, 1]
 
 pub const tiny_config = Config {
   rule: tiny_rule,
@@ -16,11 +16,17 @@ pub const tiny_config = Config {
   patience: 20,
 }
 
+pub fn recorded(readings: [Reading]) -> Frozen<Record> {
+  var record = Record()
+  for reading in readings { record.push(reading) }
+  Frozen.of(record)
+}
+
 pub fn span(from: Size, to: Size) -> Span { Span { from, to } }
 
-pub fn piece(wanted: Span) -> Piece { Piece(Frozen.of(tiny_record), wanted) }
+pub fn piece(wanted: Span) -> Piece { Piece(recorded(tiny_record), wanted) }
 
-pub fn tiny_margin(at: Size) -> Size { tiny_rule.margin_start(at) }
+pub fn tiny_margin(at: Size) -> Size { tiny_rule.margin_start(recorded(tiny_record), at) }
 
 pub fn assignment(chunk: Span, next: WorkerId? = none) -> Assignment {
   Assignment { chunk, margin_start: tiny_margin(chunk.from), next }

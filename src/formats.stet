@@ -5,55 +5,59 @@ import ./plan { Plan }
 import ./printout { as_bytes, chunk_column, listing, warning }
 import ./record { Sample }
 import ./simulation { Outcome, Simulation }
+import ./timeline { Timeline }
 
 // A blank line isn't skipped, since a missing sample would shift every later time.
 pub fn parse_sample(line: [u8]) -> Sample? { Sample.of(try line.trim().to_int()) }
 
 const header = "start,end,peak_at,peak,status"
 
-fn finished_row(tremor: Tremor) -> Text {
-  "{tremor.start},{tremor.last_loud},{tremor.peak.at},{tremor.peak.sample},finished"
+fn finished_row(tremor: Tremor, timeline: Timeline) -> Text {
+  start = timeline.time_of(tremor.start)
+  peak_at = timeline.time_of(tremor.peak.at)
+  "{start},{timeline.time_of(tremor.last_loud)},{peak_at},{tremor.peak.sample},finished"
 }
 
-fn unfinished_row(tremor: Tremor) -> Text {
-  "{tremor.start},,{tremor.peak.at},{tremor.peak.sample},unfinished"
+fn unfinished_row(tremor: Tremor, timeline: Timeline) -> Text {
+  start = timeline.time_of(tremor.start)
+  "{start},,{timeline.time_of(tremor.peak.at)},{tremor.peak.sample},unfinished"
 }
 
 // Returns the lines of a catalog in CSV.
-pub fn catalog_lines(catalog: Catalog) -> List<Text> {
-  claim as_bytes(result) == listing(catalog.ended, catalog.frontier.open, none)
+pub fn catalog_lines(catalog: Catalog, timeline: Timeline) -> List<Text> {
+  claim as_bytes(result) == listing(catalog.ended, catalog.frontier.open, timeline.times, none)
 
   var lines: List<Text> = [header]
   for done, tremor in catalog.ended {
-    invariant as_bytes(lines) == listing(catalog.ended[..done], none, none)
+    invariant as_bytes(lines) == listing(catalog.ended[..done], none, timeline.times, none)
 
-    lines.push(finished_row(tremor))
+    lines.push(finished_row(tremor, timeline))
   }
 
-  if catalog.frontier.open is some(tremor) { lines.push(unfinished_row(tremor)) }
+  if catalog.frontier.open is some(tremor) { lines.push(unfinished_row(tremor, timeline)) }
   lines
 }
 
-fn with_owner(row: Str, tremor: Tremor, plan: Plan) -> Text {
-  claim result.bytes == row.bytes + chunk_column(tremor, plan)
+fn with_owner(row: Str, start: Size, plan: Plan) -> Text {
+  claim result.bytes == row.bytes + chunk_column(start, plan)
 
-  chunk = plan.owner(tremor.start) else panic("only chunks that were handed out get scanned")
+  chunk = plan.owner(start) else panic("only chunks that were handed out get scanned")
   "{row},{chunk}"
 }
 
 // The same with a column for each tremor's chunk, which alone depends on how the work was divided.
-pub fn catalog_lines_with_owners(catalog: Catalog, plan: Plan) -> List<Text> {
-  claim as_bytes(result) == listing(catalog.ended, catalog.frontier.open, plan)
+pub fn catalog_lines_with_owners(catalog: Catalog, timeline: Timeline, plan: Plan) -> List<Text> {
+  claim as_bytes(result) == listing(catalog.ended, catalog.frontier.open, timeline.times, plan)
 
   var lines: List<Text> = ["{header},chunk"]
   for done, tremor in catalog.ended {
-    invariant as_bytes(lines) == listing(catalog.ended[..done], none, plan)
+    invariant as_bytes(lines) == listing(catalog.ended[..done], none, timeline.times, plan)
 
-    lines.push(with_owner(finished_row(tremor), tremor, plan))
+    lines.push(with_owner(finished_row(tremor, timeline), timeline.time_of(tremor.start), plan))
   }
 
   if catalog.frontier.open is some(tremor) {
-    lines.push(with_owner(unfinished_row(tremor), tremor, plan))
+    lines.push(with_owner(unfinished_row(tremor, timeline), timeline.time_of(tremor.start), plan))
   }
 
   lines

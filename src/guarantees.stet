@@ -7,137 +7,137 @@ import ./single_pass {
 }
 
 // The peak is a real sample in `from..to`, and the first of the strongest there.
-spec fn is_peak_of(peak: Peak, record: [Sample], from: Int, to: Int) -> Bool {
+spec fn is_peak_of(peak: Peak, series: [Sample], from: Int, to: Int) -> Bool {
   from <= peak.at < to
-    and peak.sample == sample_at(record, peak.at)
-    and (every at in from..to { magnitude(sample_at(record, at)) <= magnitude(peak.sample) })
-    and (every at in from..peak.at { magnitude(sample_at(record, at)) < magnitude(peak.sample) })
+    and peak.sample == sample_at(series, peak.at)
+    and (every at in from..to { magnitude(sample_at(series, at)) <= magnitude(peak.sample) })
+    and (every at in from..peak.at { magnitude(sample_at(series, at)) < magnitude(peak.sample) })
 }
 
 // The first sample of the short window that set it off.
 spec fn onset(tremor: Tremor, rule: Rule) -> Int { tremor.start - rule.short + 1 }
 
-spec fn is_loud(tremor: Tremor, rule: Rule, record: [Sample], at: Int) -> Bool {
-  outgrows(rule, record, at, rule.release, tremor.background)
+spec fn is_loud(tremor: Tremor, rule: Rule, series: [Sample], at: Int) -> Bool {
+  outgrows(rule, series, at, rule.release, tremor.background)
 }
 
 // No whole quiet spell lies between its start and its end, so it isn't two tremors listed as one.
-spec fn is_unbroken(tremor: Tremor, rule: Rule, record: [Sample]) -> Bool {
+spec fn is_unbroken(tremor: Tremor, rule: Rule, series: [Sample]) -> Bool {
   every from in tremor.start..tremor.last_loud {
     any at in from + 1..tremor.last_loud + 1 {
-      at <= from + rule.quiet and is_loud(tremor, rule, record, at)
+      at <= from + rule.quiet and is_loud(tremor, rule, series, at)
     }
   }
 }
 
 // It starts at a trigger, is measured against the background there, goes on unbroken to a loud
 // sample, and has the right peak.
-spec fn is_genuine(tremor: Tremor, rule: Rule, record: [Sample]) -> Bool {
-  triggers(rule, record, tremor.start)
-    and tremor.background == background_at(rule, record, tremor.start)
+spec fn is_genuine(tremor: Tremor, rule: Rule, series: [Sample]) -> Bool {
+  triggers(rule, series, tremor.start)
+    and tremor.background == background_at(rule, series, tremor.start)
     and tremor.start <= tremor.last_loud
-    and is_loud(tremor, rule, record, tremor.last_loud)
-    and is_unbroken(tremor, rule, record)
-    and is_peak_of(tremor.peak, record, onset(tremor, rule), tremor.last_loud + 1)
+    and is_loud(tremor, rule, series, tremor.last_loud)
+    and is_unbroken(tremor, rule, series)
+    and is_peak_of(tremor.peak, series, onset(tremor, rule), tremor.last_loud + 1)
 }
 
-spec fn is_quiet_until(tremor: Tremor, rule: Rule, record: [Sample], to: Int) -> Bool {
-  every at in tremor.last_loud + 1..to { not is_loud(tremor, rule, record, at) }
+spec fn is_quiet_until(tremor: Tremor, rule: Rule, series: [Sample], to: Int) -> Bool {
+  every at in tremor.last_loud + 1..to { not is_loud(tremor, rule, series, at) }
 }
 
 // The first sample after a finished tremor's quiet spell.
 spec fn all_clear(tremor: Tremor, rule: Rule) -> Int { tremor.last_loud + rule.quiet + 1 }
 
 // A tremor is marked unfinished only if the samples ran out before its quiet spell did.
-pub proof fn unfinished_tremor_is_right(rule: Rule, record: [Sample], covered: Size) {
-  claim if open_after(rule, record, 0, covered, none) is some(tremor) {
-    is_genuine(tremor, rule, record)
+pub proof fn unfinished_tremor_is_right(rule: Rule, series: [Sample], covered: Size) {
+  claim if open_after(rule, series, 0, covered, none) is some(tremor) {
+    is_genuine(tremor, rule, series)
       and tremor.last_loud < covered < all_clear(tremor, rule)
-      and is_quiet_until(tremor, rule, record, covered)
-      and is_peak_of(tremor.highest, record, onset(tremor, rule), covered)
+      and is_quiet_until(tremor, rule, series, covered)
+      and is_peak_of(tremor.highest, series, onset(tremor, rule), covered)
   }
 
-  if covered > 0 { unfinished_tremor_is_right(rule, record, covered - 1) }
+  if covered > 0 { unfinished_tremor_is_right(rule, series, covered - 1) }
 }
 
 // A tremor has an end only if its whole quiet spell is among the samples that were covered.
-pub proof fn finished_tremors_are_right(rule: Rule, record: [Sample], covered: Size) {
-  claim every tremor in ended_in(rule, record, 0, covered, none) {
-    is_genuine(tremor, rule, record)
+pub proof fn finished_tremors_are_right(rule: Rule, series: [Sample], covered: Size) {
+  claim every tremor in ended_in(rule, series, 0, covered, none) {
+    is_genuine(tremor, rule, series)
       and all_clear(tremor, rule) <= covered
-      and is_quiet_until(tremor, rule, record, all_clear(tremor, rule))
+      and is_quiet_until(tremor, rule, series, all_clear(tremor, rule))
   }
 
   if covered > 0 {
-    finished_tremors_are_right(rule, record, covered - 1)
-    unfinished_tremor_is_right(rule, record, covered - 1)
+    finished_tremors_are_right(rule, series, covered - 1)
+    unfinished_tremor_is_right(rule, series, covered - 1)
   }
 }
 
 // No tremor is listed twice or in pieces: a whole quiet spell lies between any two.
-pub proof fn tremors_are_apart(rule: Rule, record: [Sample], covered: Size) {
-  spec ended = ended_in(rule, record, 0, covered, none)
+pub proof fn tremors_are_apart(rule: Rule, series: [Sample], covered: Size) {
+  spec ended = ended_in(rule, series, 0, covered, none)
   claim every j in 0..ended.size {
     every i in 0..j { all_clear(ended[i], rule) <= ended[j].start }
   }
 
-  claim if open_after(rule, record, 0, covered, none) is some(open) {
+  claim if open_after(rule, series, 0, covered, none) is some(open) {
     every tremor in ended { all_clear(tremor, rule) <= open.start }
   }
 
   if covered > 0 {
-    tremors_are_apart(rule, record, covered - 1)
-    finished_tremors_are_right(rule, record, covered - 1)
+    tremors_are_apart(rule, series, covered - 1)
+    finished_tremors_are_right(rule, series, covered - 1)
   }
 }
 
 // Every sample that could begin a tremor is in a listed one, or in its quiet spell.
-pub proof fn no_trigger_is_missed(rule: Rule, record: [Sample], covered: Size, at: Size) {
-  require at < covered and triggers(rule, record, at)
-  claim (open_after(rule, record, 0, covered, none) is some(open) and open.start <= at)
-    or any tremor in ended_in(rule, record, 0, covered, none) {
+pub proof fn no_trigger_is_missed(rule: Rule, series: [Sample], covered: Size, at: Size) {
+  require at < covered and triggers(rule, series, at)
+  claim (open_after(rule, series, 0, covered, none) is some(open) and open.start <= at)
+    or any tremor in ended_in(rule, series, 0, covered, none) {
       tremor.start <= at < all_clear(tremor, rule)
     }
 
-  unfinished_tremor_is_right(rule, record, covered - 1)
-  if at < covered - 1 { no_trigger_is_missed(rule, record, covered - 1, at) }
+  unfinished_tremor_is_right(rule, series, covered - 1)
+  if at < covered - 1 { no_trigger_is_missed(rule, series, covered - 1, at) }
 }
 
 // No tremor is listed as weaker than the mean shaking that set it off.
-pub proof fn no_tremor_is_undersized(rule: Rule, record: [Sample], covered: Size) {
-  claim every row in rows_in(rule, record, covered) {
-    magnitude(row.peak.sample) * rule.short >= total(record, onset(row, rule), row.start + 1)
+pub proof fn no_tremor_is_undersized(rule: Rule, series: [Sample], covered: Size) {
+  claim every row in rows_in(rule, series, covered) {
+    magnitude(row.peak.sample) * rule.short >= total(series, onset(row, rule), row.start + 1)
   } by {
-    single_pass_keeps_guarantees(rule, record, covered)
-    total_is_at_most(magnitude(row.peak.sample), record, onset(row, rule), row.start + 1)
+    single_pass_keeps_guarantees(rule, series, covered)
+    total_is_at_most(magnitude(row.peak.sample), series, onset(row, rule), row.start + 1)
   }
 }
 
-proof fn total_is_at_most(limit: Int, record: [Sample], from: Int, to: Int) {
-  require from <= to and every at in from..to { magnitude(sample_at(record, at)) <= limit }
-  claim total(record, from, to) <= limit * (to - from)
+proof fn total_is_at_most(limit: Int, series: [Sample], from: Int, to: Int) {
+  require from <= to and every at in from..to { magnitude(sample_at(series, at)) <= limit }
+  claim total(series, from, to) <= limit * (to - from)
   decreases to - from
 
-  if from < to { total_is_at_most(limit, record, from, to - 1) }
+  if from < to { total_is_at_most(limit, series, from, to - 1) }
 }
 
 // All of the above, said of a catalog's rows in order, whether or not the last is finished.
-spec fn keeps_guarantees(rows: [Tremor], rule: Rule, record: [Sample], covered: Size) -> Bool {
-  (every row in rows { is_right_so_far(row, rule, record, covered) })
+spec fn keeps_guarantees(rows: [Tremor], rule: Rule, series: [Sample], covered: Size) -> Bool {
+  (every row in rows { is_right_so_far(row, rule, series, covered) })
     and (every j in 0..rows.size {
       every i in 0..j { all_clear(rows[i], rule) <= rows[j].start }
     })
     and (every at in 0..covered {
-      if triggers(rule, record, at) {
+      if triggers(rule, series, at) {
         any row in rows { row.start <= at < all_clear(row, rule) }
       }
     })
 }
 
-spec fn is_right_so_far(tremor: Tremor, rule: Rule, record: [Sample], covered: Size) -> Bool {
-  is_genuine(tremor, rule, record)
+spec fn is_right_so_far(tremor: Tremor, rule: Rule, series: [Sample], covered: Size) -> Bool {
+  is_genuine(tremor, rule, series)
     and tremor.last_loud < covered
-    and is_quiet_until(tremor, rule, record, min(all_clear(tremor, rule), covered))
+    and is_quiet_until(tremor, rule, series, min(all_clear(tremor, rule), covered))
 }
 
 spec fn read_alike(a: Tremor, b: Tremor) -> Bool {
@@ -149,37 +149,37 @@ spec fn read_alike(a: Tremor, b: Tremor) -> Bool {
 pub proof fn guarantees_decide_the_catalog(
   rows: [Tremor],
   rule: Rule,
-  record: [Sample],
+  series: [Sample],
   covered: Size,
 ) {
-  require keeps_guarantees(rows, rule, record, covered)
+  require keeps_guarantees(rows, rule, series, covered)
 
-  spec found = rows_in(rule, record, covered)
-  claim keeps_guarantees(found, rule, record, covered)
+  spec found = rows_in(rule, series, covered)
+  claim keeps_guarantees(found, rule, series, covered)
   claim rows.size == found.size and every i in 0..rows.size { read_alike(rows[i], found[i]) }
 
-  single_pass_keeps_guarantees(rule, record, covered)
-  first_rows_agree(rows, found, rows.size, rule, record, covered)
-  first_rows_agree(found, rows, found.size, rule, record, covered)
+  single_pass_keeps_guarantees(rule, series, covered)
+  first_rows_agree(rows, found, rows.size, rule, series, covered)
+  first_rows_agree(found, rows, found.size, rule, series, covered)
 }
 
-spec fn rows_in(rule: Rule, record: [Sample], covered: Size) -> [Tremor] {
-  ended = ended_in(rule, record, 0, covered, none)
-  if open_after(rule, record, 0, covered, none) is some(open) { ended + [open] } else { ended }
+spec fn rows_in(rule: Rule, series: [Sample], covered: Size) -> [Tremor] {
+  ended = ended_in(rule, series, 0, covered, none)
+  if open_after(rule, series, 0, covered, none) is some(open) { ended + [open] } else { ended }
 }
 
-proof fn single_pass_keeps_guarantees(rule: Rule, record: [Sample], covered: Size) {
-  claim keeps_guarantees(rows_in(rule, record, covered), rule, record, covered)
+proof fn single_pass_keeps_guarantees(rule: Rule, series: [Sample], covered: Size) {
+  claim keeps_guarantees(rows_in(rule, series, covered), rule, series, covered)
 
-  unfinished_tremor_is_right(rule, record, covered)
-  finished_tremors_are_right(rule, record, covered)
-  tremors_are_apart(rule, record, covered)
+  unfinished_tremor_is_right(rule, series, covered)
+  finished_tremors_are_right(rule, series, covered)
+  tremors_are_apart(rule, series, covered)
   prove every at in 0..covered {
-    if triggers(rule, record, at) {
-      any row in rows_in(rule, record, covered) { row.start <= at < all_clear(row, rule) }
+    if triggers(rule, series, at) {
+      any row in rows_in(rule, series, covered) { row.start <= at < all_clear(row, rule) }
     }
   } by {
-    no_trigger_is_missed(rule, record, covered, at)
+    no_trigger_is_missed(rule, series, covered, at)
   }
 }
 
@@ -188,21 +188,21 @@ proof fn first_rows_agree(
   b: [Tremor],
   count: Int,
   rule: Rule,
-  record: [Sample],
+  series: [Sample],
   covered: Size,
 ) {
-  require keeps_guarantees(a, rule, record, covered) and keeps_guarantees(b, rule, record, covered)
+  require keeps_guarantees(a, rule, series, covered) and keeps_guarantees(b, rule, series, covered)
   require 0 <= count <= a.size
   claim count <= b.size and every i in 0..count { read_alike(a[i], b[i]) }
 
   if count > 0 {
     last = count - 1
-    first_rows_agree(a, b, last, rule, record, covered)
-    next_row_is_not_late(a, b, last, rule, record, covered)
+    first_rows_agree(a, b, last, rule, series, covered)
+    next_row_is_not_late(a, b, last, rule, series, covered)
 
     // The same holds the other way around, so the two rows start together.
-    next_row_is_not_late(b, a, last, rule, record, covered)
-    start_decides_the_rest(a[last], b[last], rule, record, covered)
+    next_row_is_not_late(b, a, last, rule, series, covered)
+    start_decides_the_rest(a[last], b[last], rule, series, covered)
   }
 }
 
@@ -212,17 +212,17 @@ proof fn next_row_is_not_late(
   b: [Tremor],
   next: Int,
   rule: Rule,
-  record: [Sample],
+  series: [Sample],
   covered: Size,
 ) {
-  require keeps_guarantees(a, rule, record, covered) and keeps_guarantees(b, rule, record, covered)
+  require keeps_guarantees(a, rule, series, covered) and keeps_guarantees(b, rule, series, covered)
   require 0 <= next < a.size and next <= b.size
   require every i in 0..next { read_alike(a[i], b[i]) }
   claim next < b.size and b[next].start <= a[next].start
 }
 
-proof fn start_decides_the_rest(a: Tremor, b: Tremor, rule: Rule, record: [Sample], covered: Size) {
-  require is_right_so_far(a, rule, record, covered) and is_right_so_far(b, rule, record, covered)
+proof fn start_decides_the_rest(a: Tremor, b: Tremor, rule: Rule, series: [Sample], covered: Size) {
+  require is_right_so_far(a, rule, series, covered) and is_right_so_far(b, rule, series, covered)
   require a.start == b.start
   claim read_alike(a, b)
 }

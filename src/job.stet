@@ -8,7 +8,7 @@ import ./catalog { Checkpoint }
 import ./detector { Leg, Rule }
 import ./excerpt { Excerpt, Piece }
 import ./protocol { Assignment, Config, Offer, WorkerId }
-import ./record { Sample, Span }
+import ./record { Record, Span }
 import ./single_pass { is_faithful }
 
 // A fetch brings more than one block, so that the scan needn't wait for each reply.
@@ -27,21 +27,21 @@ pub type Job {
 
 // Its samples are the record's, and its legs are faithful, even those that began with a wrong
 // guess.
-pub spec fn Job.is_sound(self, rule: Rule, record: [Sample]) -> Bool {
+pub spec fn Job.is_sound(self, rule: Rule, record: Record) -> Bool {
   (if @excerpt is some(excerpt) { excerpt.is_from(record) })
     and (every leg in @confirmed { is_faithful(leg, rule, record) })
     and (every leg in @guesses { is_faithful(leg, rule, record) })
 }
 
 pub spec fn stays_sound(before: Job, after: Job, rule: Rule) -> Bool {
-  every record: List<Sample> {
+  every record: Record {
     if before.is_sound(rule, record) { after.is_sound(rule, record) }
   }
 }
 
 pub fn Job.new(assignment: Assignment) -> Job {
   claim every rule: Rule {
-    every record: List<Sample> { result.is_sound(rule, record) }
+    every record: Record { result.is_sound(rule, record) }
   }
 
   Job {
@@ -92,7 +92,7 @@ pub fn Job.offer(self, config: Config) -> Offer? {
   Offer { chunk: @chunk, cut: (first_block + blocks_left / 2) * config.block_size }
 }
 
-fn Job.fetched_to(self) -> Size { @excerpt?.to() else @margin_start }
+fn Job.fetched_to(self) -> Size { @excerpt?.span.to else @margin_start }
 
 // Returns the samples to ask for. The first request includes the margin.
 pub fn Job.wanted(self, config: Config) -> Span? {
@@ -105,7 +105,7 @@ pub fn Job.wanted(self, config: Config) -> Span? {
 
 pub fn Job.add_samples(edit self, config: Config, piece: Piece) {
   claim every rule: Rule {
-    every record: List<Sample> {
+    every record: Record {
       if (old self).is_sound(rule, record) and piece.is_from(record) { @is_sound(rule, record) }
     }
   }
@@ -171,7 +171,7 @@ pub fn Job.scan_block(edit self, config: Config) -> Bool {
   // Blocks are counted from the record's start, so that one worker's legs fit another's.
   block_end = (start.at / config.block_size + 1) * config.block_size
   block = Span { from: start.at, to: min(block_end, @chunk.to) }
-  if not (block.from < block.to <= excerpt.to()) { return false }
+  if not (block.from < block.to <= excerpt.span.to) { return false }
 
   leg = config.rule.scan(excerpt, block, start.open)
   if @known is none {

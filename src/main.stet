@@ -6,21 +6,21 @@ import ./catalog { Catalog }
 import ./formats
 import ./options { Cluster, Command, Detection, Making, Reporting }
 import ./printout { as_bytes, printout }
-import ./record { Sample }
+import ./record { Record }
 import ./simulation { Simulation }
 import ./volcano { Volcano }
 
 type Failure = unreadable(Text) | not_a_sample(line_number: Int) | output_lost(Text)
 
-fn read_record(path: Path?) -> List<Sample> {
-  var samples = List<Sample>()
+fn read_record(path: Path?) -> Frozen<Record> {
+  var record = Record()
   io.reader_or_stdin(path).each_line(line => {
-    samples.push(formats.parse_sample(line) else fail Failure.not_a_sample(samples.size + 1))
+    record.push(formats.parse_sample(line) else fail Failure.not_a_sample(record.size() + 1))
   }) catch io.Error(e) {
     fail Failure.unreadable("{e}")
   }
 
-  samples
+  Frozen.of(record)
 }
 
 fn print_lines(lines: [Text]) {
@@ -38,14 +38,14 @@ fn print_made_up_record(making: Making) {
   }
 }
 
-fn single(samples: Frozen<List<Sample>>, detection: Detection) {
+fn single(record: Frozen<Record>, detection: Detection) {
   claim if succeeds {
-    io.printed() == printout(detection.rule(), samples, samples.size, none)
+    io.printed() == printout(detection.rule(), record, record.size(), none)
   }
 
   var whole = Catalog()
-  whole.consider(detection.rule().scan_whole(samples))
-  print_lines(formats.catalog_lines(whole))
+  whole.consider(detection.rule().scan_whole(record))
+  print_lines(formats.catalog_lines(whole, record.timeline))
 }
 
 // What a scan has to print if it stops now.
@@ -59,34 +59,36 @@ fn print_catalog(simulation: Simulation, owners: Bool) {
 
   published = simulation.post.catalog
   var lines = if owners {
-    formats.catalog_lines_with_owners(published, simulation.post.plan)
+    formats.catalog_lines_with_owners(published, simulation.record.timeline, simulation.post.plan)
   } else {
-    formats.catalog_lines(published)
+    formats.catalog_lines(published, simulation.record.timeline)
   }
 
-  if formats.shortfall_line(published, simulation.record.size) is some(line) { lines.push(line) }
+  if formats.shortfall_line(published, simulation.record.size()) is some(line) { lines.push(line) }
   print_lines(lines)
 }
 
 // Returns the exit code.
 fn scan(
-  take samples: List<Sample>,
+  record: Frozen<Record>,
   detection: Detection,
   cluster: Cluster,
   reporting: Reporting,
 ) -> u8 {
   claim if succeeds {
     any print_catalog(stopped, _) returned _ {
-      stopped.record == old samples
+      identical(stopped.record, record)
         and stopped.config.rule == detection.rule()
         and io.printed() == printout_so_far(stopped, reporting.owners)
-        and result == if stopped.post.catalog.frontier.at == stopped.record.size { 0 } else { 1 }
+        and result == if stopped.post.catalog.frontier.at == stopped.record.size() { 0 } else { 1 }
     }
   }
 
-  var simulation = Simulation(samples, cluster.config(detection.rule()), cluster.conditions())
+  var simulation = Simulation(record, cluster.config(detection.rule()), cluster.conditions())
   outcome = if reporting.log {
-    simulation.run_and_tell((now, news) => io.print_error("tick {now}: {news.describe()}"))
+    simulation.run_and_tell(
+      (now, news) => io.print_error("tick {now}: {news.describe(record.timeline)}")
+    )
   } else {
     simulation.run()
   }
@@ -105,8 +107,8 @@ fn run(command: Command) -> u8 {
       :single(_, detection)
         | :scan(_, detection, _, Reporting { owners: false, .. }) => any read_record(
           _
-        ) returned samples {
-          io.printed() == printout(detection.rule(), samples, samples.size, none)
+        ) returned record {
+          io.printed() == printout(detection.rule(), record, record.size(), none)
         }
       :scan(_, _, _, _) | :make(_) => true
     }
@@ -115,12 +117,12 @@ fn run(command: Command) -> u8 {
   // Any scan, even with `--owners` or cut short, prints the catalog of the record that it read as
   // far as it got, and exits with 0 only if that's the whole way.
   claim if succeeds and command is :scan(_, detection, _, reporting) {
-    any read_record(_) returned samples {
+    any read_record(_) returned record {
       any print_catalog(stopped, _) returned _ {
-        stopped.record == samples
+        identical(stopped.record, record)
           and stopped.config.rule == detection.rule()
           and io.printed() == printout_so_far(stopped, reporting.owners)
-          and result == if stopped.post.catalog.frontier.at == samples.size { 0 } else { 1 }
+          and result == if stopped.post.catalog.frontier.at == record.size() { 0 } else { 1 }
       }
     }
   }
@@ -129,7 +131,7 @@ fn run(command: Command) -> u8 {
     :scan(file, detection, cluster, reporting) =>
       scan(read_record(file.path()), detection, cluster, reporting)
     :single(file, detection) => {
-      single(Frozen.of(read_record(file.path())), detection)
+      single(read_record(file.path()), detection)
       0
     }
     :make(making) => {

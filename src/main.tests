@@ -1,6 +1,7 @@
 // These tests run the real main on a simulated machine.
 import server/scenarios { CommandResult, run_command, start_command }
 import ./model
+import ./record { Reading }
 
 const tiny_rule = "--short 1 --long 2 --quiet 2"
 const two_tremors = "2\n-2\n7\n-9\n4\n3\n3\n1\n1\n20\n-30\n"
@@ -15,12 +16,14 @@ fn with_tool(scene: fn()) {
   scenarios.run(main, autostart: false, files: [("record", two_tremors)], scene)
 }
 
-fn as_input(record: [Sample]) -> Text { record.map(sample => "{sample}\n").join("") }
+fn as_input(record: [Reading]) -> Text {
+  record.map(reading => if reading is some(sample) { "{sample}\n" } else { "NaN\n" }).join("")
+}
 
-fn level(sample: Sample, count: Size) -> List<Sample> { List.filled(count, sample) }
+fn level(sample: Reading, count: Size) -> List<Reading> { List.filled(count, sample) }
 
 // Returns the rows that the command prints for this record, after the heading.
-fn rows(command: Str, record: [Sample]) -> List<Text> {
+fn rows(command: Str, record: [Reading]) -> List<Text> {
   run = run_command(command, input: as_input(record))
   expect run.exit_code == 0
   run.stdout.lines()[1..].map(row => "{row}")
@@ -101,7 +104,7 @@ test "an unfinished tremor belongs to the chunk where it starts too" with scenar
 test "a spike after the last loud sample isn't printed as the peak" with scenarios {
   with_tool(() => {
     command = "single - --short 2 --long 2 --trigger 400 --release 400 --quiet 3"
-    record: List<Sample> = [1, 1, 4, 5, 0, 7, 0]
+    record: List<Reading> = [1, 1, 4, 5, 0, 7, 0]
     expect run_command(command, input: as_input(record)).stdout.ends_with("\n3,3,3,5,finished\n")
     expect run_command(command, input: as_input(record[..6])).stdout
       .ends_with("\n3,,3,5,unfinished\n")
@@ -147,7 +150,7 @@ test "two tremors may share a peak if --quiet is shorter than --short" with scen
   })
 }
 
-fn two_quakes() -> List<Sample> {
+fn two_quakes() -> List<Reading> {
   level(10, 11) + [70, -60, 30] + level(10, 16) + [20, -200, 90] + level(10, 15)
 }
 
@@ -231,7 +234,7 @@ test "a scan that stops early says so with --owners too" with scenarios {
 
 test "wherever a scan stops, it prints the catalog so far, and says how far that is"
     with scenarios {
-  record: List<Sample> = [2, -2, 7, -9, 4, 3, 3, 1, 1, 20, -30]
+  record: List<Reading> = [2, -2, 7, -9, 4, 3, 3, 1, 1, 20, -30]
   with_tool(() => {
     // After nine ticks to get started, the catalog grows by a sample on every fourth.
     steady = "--workers 1 --block 1 --slowdown 2 --loss 0 --duplicate 0 --delay 1 --crashes 0"

@@ -2,7 +2,7 @@
 // start and carries no state, and it calls none of the program's code.
 import random
 import ./detector { Rule, Tremor }
-import ./record { Sample }
+import ./record { Reading, Record, Sample }
 
 // `end` is none if the record stops before the tremor's quiet spell is over.
 pub data Event { start: Int, end: Int?, peak_at: Int, peak: Int }
@@ -14,7 +14,23 @@ fn is_over(rule: Rule, record: [Sample], at: Int, percent: Int, background: i128
   shaking * rule.long * 100 > background * rule.short * percent
 }
 
-pub fn events(rule: Rule, record: [Sample]) -> List<Event> {
+pub fn events(rule: Rule, readings: [Reading]) -> List<Event> {
+  var samples = List<Sample>(), times = List<Int>()
+  for time, reading in readings {
+    samples.push(reading else continue)
+    times.push(time)
+  }
+
+  events_among(rule, samples).map(found => Event {
+    ..found,
+    start: times[found.start],
+    end: found.end.map(end => times[end]),
+    peak_at: times[found.peak_at],
+  })
+}
+
+// The same for samples with no gaps between them.
+fn events_among(rule: Rule, record: [Sample]) -> List<Event> {
   var found = List<Event>(), start = rule.short + rule.long - 1
   while start < record.size {
     before = record[..start + 1 - rule.short].last_items(rule.long)
@@ -45,14 +61,19 @@ pub fn events(rule: Rule, record: [Sample]) -> List<Event> {
   found
 }
 
-fn event(tremor: Tremor, end: Int?) -> Event {
-  Event { start: tremor.start, end, peak_at: tremor.peak.at, peak: tremor.peak.sample }
+fn event(record: Record, tremor: Tremor, end: Size?) -> Event {
+  Event {
+    start: record.timeline.time_of(tremor.start),
+    end: end.map(place => record.timeline.time_of(place)),
+    peak_at: record.timeline.time_of(tremor.peak.at),
+    peak: tremor.peak.sample,
+  }
 }
 
 // Puts the program's answer in the model's terms.
-pub fn as_events(ended: [Tremor], open: Tremor?) -> List<Event> {
-  var found = ended.map(tremor => event(tremor, tremor.last_loud))
-  if open is some(tremor) { found.push(event(tremor, none)) }
+pub fn as_events(record: Record, ended: [Tremor], open: Tremor?) -> List<Event> {
+  var found = ended.map(tremor => event(record, tremor, tremor.last_loud))
+  if open is some(tremor) { found.push(event(record, tremor, none)) }
   found
 }
 
@@ -60,7 +81,7 @@ pub fn as_events(ended: [Tremor], open: Tremor?) -> List<Event> {
 pub const tiny_rule = Rule { short: 1, long: 2, floor: 1, trigger: 300, release: 150, quiet: 2 }
 
 // Returns a rule with small windows, and a record that's crowded with tremors under that rule.
-pub fn random_case(seed: Int) -> (Rule, List<Sample>) {
+pub fn random_case(seed: Int) -> (Rule, List<Reading>) {
   var rng = random.new(seed)
   release = rng.between(100, 250)
   rule = Rule {
@@ -72,7 +93,7 @@ pub fn random_case(seed: Int) -> (Rule, List<Sample>) {
     quiet: rng.between(1, 8),
   }
 
-  var record = List<Sample>()
+  var record = List<Reading>()
   for _ in 0..rng.below(16) {
     height = if rng.chance(0.6) { rng.below(4) } else { rng.below(60) }
     for _ in 0..rng.between(1, 40) { record.push(i32(rng.between(-height, height))) }

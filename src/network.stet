@@ -2,7 +2,7 @@
 import random
 import ./detector { Count, Rule }
 import ./protocol { Packet }
-import ./record { Sample }
+import ./record { Record }
 
 pub type Percent = Int where 0 <= it <= 100
 
@@ -21,7 +21,7 @@ pub type Network {
   pub readonly repeated: Int,
 }
 
-pub spec fn Network.is_truthful(self, rule: Rule, record: [Sample]) -> Bool {
+pub spec fn Network.is_truthful(self, rule: Rule, record: Record) -> Bool {
   every flight in @flights.items() { flight.packet.is_truthful(rule, record) }
 }
 
@@ -31,7 +31,7 @@ pub fn Network.new(link: Link, rng: random.Rng) -> Network {
 
 pub fn Network.send(edit self, packet: Packet, now: Int) {
   claim every rule: Rule {
-    every record: List<Sample> {
+    every record: Record {
       if (old self).is_truthful(rule, record) and packet.is_truthful(rule, record) {
         @is_truthful(rule, record)
       }
@@ -59,7 +59,7 @@ fn Network.launch(edit self, packet: Packet, now: Int) {
 // Returns the next packet that has arrived by now.
 pub fn Network.deliver(edit self, now: Int) -> Packet? {
   claim every rule: Rule {
-    every record: List<Sample> {
+    every record: Record {
       if (old self).is_truthful(rule, record) {
         @is_truthful(rule, record)
           and if result is some(packet) { packet.is_truthful(rule, record) }

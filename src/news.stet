@@ -3,6 +3,7 @@ import ./detector { Tremor }
 import ./machine { Change }
 import ./post { Grant }
 import ./protocol { WorkerId }
+import ./timeline { Timeline }
 
 pub type News =
   | post_power(Change)
@@ -11,7 +12,7 @@ pub type News =
   | handed_tremor(WorkerId, boundary: Size, Tremor)
   | published(Tremor)
 
-pub fn News.describe(self) -> Text {
+pub fn News.describe(self, timeline: Timeline) -> Text {
   match self {
     :post_power(change) => "the post {change.name}"
     :worker_power(id, change) => "worker {id} {change.name}"
@@ -22,8 +23,10 @@ pub fn News.describe(self) -> Text {
     :granted(id, :split_off(chunk)) => "worker {id} takes {chunk}, split from a slow chunk"
     :granted(id, :backed_up(chunk)) => "worker {id} also tries {chunk}, which is standing still"
     :granted(id, :won(chunk)) => "worker {id} takes over {chunk} from a worker that stood still"
-    :handed_tremor(id, boundary, tremor) =>
-      "worker {id} is handed the tremor from {tremor.start}, still open at {boundary}"
-    :published(tremor) => "the post publishes the tremor from {tremor.start} to {tremor.last_loud}"
+    :handed_tremor(id, boundary, tremor) => "worker {id} is handed the tremor from {timeline.time_of(tremor.start)}, still open at {boundary}"
+    :published(tremor) => {
+      start = timeline.time_of(tremor.start)
+      "the post publishes the tremor from {start} to {timeline.time_of(tremor.last_loud)}"
+    }
   }
 }

@@ -2,7 +2,7 @@ import ./record { Span }
 
 const chunk = Span { from: 4, to: 8 }
 
-fn describe(news: News) -> Text { news.describe() }
+fn describe(news: News) -> Text { news.describe(Timeline()) }
 
 // main.tests has the other kinds, in a run with no faults.
 test describe {

@@ -8,7 +8,7 @@ import ./detector { Leg, Rule }
 import ./excerpt { Piece }
 import ./plan { Chunk, Lease, Plan }
 import ./protocol { Config, Offer, Orders, Status, ToPost, ToWorker, WorkerId }
-import ./record { Sample, Span }
+import ./record { Record, Span }
 
 // Workers hold a chunk's samples until it's published, so they mustn't run far ahead of the
 // catalog.
@@ -77,7 +77,7 @@ pub fn Post.tick(edit self) { @uptime += 1 }
 
 pub fn Post.receive(
   edit self,
-  record: Frozen<List<Sample>>,
+  record: Frozen<Record>,
   sender: WorkerId,
   message: ToPost,
 ) -> Answer {
@@ -95,27 +95,27 @@ pub fn Post.receive(
 
   match message {
     :fetch(span) => Answer { reply: :samples(Piece(record, span)), grant: none }
-    :status(status) => @answer_status(record.size, sender, status)
+    :status(status) => @answer_status(record, sender, status)
   }
 }
 
-fn Post.answer_status(edit self, record_size: Size, worker: WorkerId, status: Status) -> Answer {
+fn Post.answer_status(edit self, record: Record, worker: WorkerId, status: Status) -> Answer {
   @note_contact(worker, status)
 
   @revision += 1
   lease = Lease { worker, revision: @revision }
   grant = @publish(status.legs, lease)
-    else @give_work(record_size, status, lease)
+    else @give_work(record.size(), status, lease)
     else @call_backup(worker, status.pace)
 
   orders = Orders {
     revision: @revision,
     frontier: @catalog.frontier,
-    margin_start: @config.rule.margin_start(@catalog.frontier.at),
+    margin_start: @config.rule.margin_start(record, @catalog.frontier.at),
     assignments: @plan.assignments(
       worker,
       @backups.has(worker),
-      at => @config.rule.margin_start(at),
+      at => @config.rule.margin_start(record, at),
     ),
   }
 

@@ -1,9 +1,9 @@
 import ./detector { Leg }
 import ./excerpt { Excerpt }
-import ./fixtures { span, tiny_config, tiny_leg, tiny_record }
+import ./fixtures { recorded, span, tiny_config, tiny_leg, tiny_record }
 import ./protocol { Assignment }
 
-fn shared_record() -> Frozen<List<Sample>> { Frozen.of(tiny_record) }
+fn shared_record() -> Frozen<Record> { recorded(tiny_record) }
 
 fn Post.tell(edit self, worker: WorkerId, status: Status) -> Orders {
   :orders(orders) = @receive(shared_record(), worker, :status(status)).reply else panic("no orders")

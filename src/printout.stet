@@ -2,40 +2,47 @@
 // runs.
 import ./detector { Rule, Tremor }
 import ./plan { Plan }
-import ./record { Sample }
+import ./record { Record }
 import ./single_pass { ended_in, open_after }
 
 // The catalog of the record's first `covered` samples. With a plan, each row names its chunk.
-pub spec fn printout(rule: Rule, record: [Sample], covered: Size, plan: Plan?) -> [u8] {
-  ended = ended_in(rule, record, 0, covered, none)
-  listing(ended, open_after(rule, record, 0, covered, none), plan) + warning(covered, record.size)
+pub spec fn printout(rule: Rule, record: Record, covered: Size, plan: Plan?) -> [u8] {
+  places = record.timeline.places_before(covered)
+  ended = ended_in(rule, record.series(), 0, places, none)
+  open = open_after(rule, record.series(), 0, places, none)
+  listing(ended, open, record.timeline.times, plan) + warning(covered, record.size())
 }
 
-pub spec fn listing(ended: [Tremor], open: Tremor?, plan: Plan?) -> [u8] {
-  last = if open is some(tremor) { unfinished_line(tremor, plan) } else { [] }
-  heading(plan) + ended.flat_map(tremor => finished_line(tremor, plan)) + last
+// `times` has the time of each place.
+pub spec fn listing(ended: [Tremor], open: Tremor?, times: [Size], plan: Plan?) -> [u8] {
+  last = if open is some(tremor) { unfinished_line(tremor, times, plan) } else { [] }
+  heading(plan) + ended.flat_map(tremor => finished_line(tremor, times, plan)) + last
 }
 
 pub spec fn heading(plan: Plan?) -> [u8] {
   "start,end,peak_at,peak,status".bytes + if plan is none { "\n".bytes } else { ",chunk\n".bytes }
 }
 
-pub spec fn finished_line(tremor: Tremor, plan: Plan?) -> [u8] {
-  "{tremor.start},{tremor.last_loud},{tremor.peak.at},{tremor.peak.sample},finished".bytes
-    + chunk_column(tremor, plan)
+pub spec fn time_at(times: [Size], place: Size) -> Size { times.get(place) else 0 }
+
+pub spec fn finished_line(tremor: Tremor, times: [Size], plan: Plan?) -> [u8] {
+  start = time_at(times, tremor.start)
+  peak_at = time_at(times, tremor.peak.at)
+  "{start},{time_at(times, tremor.last_loud)},{peak_at},{tremor.peak.sample},finished".bytes
+    + chunk_column(start, plan)
     + ['\n']
 }
 
-pub spec fn unfinished_line(tremor: Tremor, plan: Plan?) -> [u8] {
-  "{tremor.start},,{tremor.peak.at},{tremor.peak.sample},unfinished".bytes
-    + chunk_column(tremor, plan)
+pub spec fn unfinished_line(tremor: Tremor, times: [Size], plan: Plan?) -> [u8] {
+  start = time_at(times, tremor.start)
+  "{start},,{time_at(times, tremor.peak.at)},{tremor.peak.sample},unfinished".bytes
+    + chunk_column(start, plan)
     + ['\n']
 }
 
-pub spec fn chunk_column(tremor: Tremor, plan: Plan?) -> [u8] {
+pub spec fn chunk_column(start: Size, plan: Plan?) -> [u8] {
   chunks = plan?.chunks else return []
-  owner =
-    chunks.first_where(chunk => chunk.span.from <= tremor.start < chunk.span.to) else return []
+  owner = chunks.first_where(chunk => chunk.span.from <= start < chunk.span.to) else return []
   ",{owner.span.from}..{owner.span.to}".bytes
 }
 

@@ -3,7 +3,7 @@
 import ./catalog { Checkpoint }
 import ./detector { Count, Leg, Rule }
 import ./excerpt { Piece }
-import ./record { Sample, Span }
+import ./record { Record, Span }
 import ./single_pass { is_faithful }
 
 pub type WorkerId = Size
@@ -52,21 +52,21 @@ pub type Packet = to_post(sender: WorkerId, message: ToPost) | to_worker(WorkerI
 // The catalog is right as long as every message is truthful, which only asks something of samples
 // and legs. Orders, offers and handoffs decide what gets scanned, so a wrong one could hold up the
 // catalog, but not spoil it.
-pub spec fn ToPost.is_truthful(self, rule: Rule, record: [Sample]) -> Bool {
+pub spec fn ToPost.is_truthful(self, rule: Rule, record: Record) -> Bool {
   match self {
     :status(status) => every leg in status.legs { is_faithful(leg, rule, record) }
     :fetch(_) => true
   }
 }
 
-pub spec fn ToWorker.is_truthful(self, record: [Sample]) -> Bool {
+pub spec fn ToWorker.is_truthful(self, record: Record) -> Bool {
   match self {
     :samples(piece) => piece.is_from(record)
     :orders(_) | :handoff(_) => true
   }
 }
 
-pub spec fn Packet.is_truthful(self, rule: Rule, record: [Sample]) -> Bool {
+pub spec fn Packet.is_truthful(self, rule: Rule, record: Record) -> Bool {
   match self {
     :to_post(_, message) => message.is_truthful(rule, record)
     :to_worker(_, message) => message.is_truthful(record)

@@ -7,7 +7,7 @@ import ./network { Link, Network }
 import ./news { News }
 import ./post { Post }
 import ./protocol { Config, Packet, ToPost, ToWorker, WorkerId }
-import ./record { Sample }
+import ./record { Record }
 import ./worker { Worker }
 
 const ticks_per_block = 2
@@ -26,7 +26,7 @@ pub data Conditions {
 pub type Outcome = complete | out_of_time | stalled
 
 pub type Simulation {
-  pub readonly record: Frozen<List<Sample>>,
+  pub readonly record: Frozen<Record>,
   pub readonly config: Config,
   conditions: Conditions,
   pub readonly now: Int,
@@ -45,17 +45,17 @@ pub type Simulation {
   claim every worker in @workers { worker.is_sound(@config.rule, @record) }
   // A finished tremor is never changed or withdrawn.
   claim every method { (old @post.catalog.ended).is_prefix_of(@post.catalog.ended) }
-  claim every method { @record == old @record and @config == old @config }
+  claim every method { identical(@record, old @record) and @config == old @config }
 
 pub fn Simulation.new(
-  take record: List<Sample>,
+  record: Frozen<Record>,
   config: Config,
   conditions: Conditions,
 ) -> Simulation {
-  claim result.record == old record and result.config == config
+  claim identical(result.record, record) and result.config == config
 
   Simulation {
-    record: Frozen.of(record),
+    record,
     config,
     conditions,
     now: 0,
@@ -82,7 +82,7 @@ pub fn Simulation.restarts(self) -> Int {
 
 // Returns none while the run should go on.
 pub fn Simulation.outcome(self) -> Outcome? {
-  if @post.catalog.frontier.at == @record.size { return :complete }
+  if @post.catalog.frontier.at == @record.size() { return :complete }
   if @conditions.deadline is some(deadline) and @now >= deadline { return :out_of_time }
   if @now - @last_progress_at >= @conditions.give_up { :stalled } else { none }
 }
@@ -93,7 +93,7 @@ pub fn Simulation.run(edit self) -> Outcome {
 
 // Calls `tell` with each piece of news, and its tick.
 pub fn Simulation.run_and_tell(edit self, tell: fn(Int, News)) -> Outcome {
-  claim (result is :complete) == (@post.catalog.frontier.at == @record.size)
+  claim (result is :complete) == (@post.catalog.frontier.at == @record.size())
 
   loop {
     if @outcome() is some(outcome) { return outcome }

@@ -1,7 +1,8 @@
 import sim
 import ./detector { Rule }
-import ./fixtures { tiny_config, tiny_record }
+import ./fixtures { recorded, tiny_config, tiny_record }
 import ./model { Event, as_events, random_case, tiny_rule }
+import ./record { Reading }
 
 const calm = Conditions {
   seed: 1,
@@ -15,7 +16,7 @@ const calm = Conditions {
 }
 
 fn Simulation.events(self) -> List<Event> {
-  as_events(@post.catalog.ended, @post.catalog.frontier.open)
+  as_events(@record, @post.catalog.ended, @post.catalog.frontier.open)
 }
 
 fn random_simulation(seed: Int) -> (Config, Simulation) {
@@ -40,7 +41,7 @@ fn random_simulation(seed: Int) -> (Config, Simulation) {
     slowdown: rng.between(1, 12),
   }
 
-  (config, Simulation(record, config, conditions))
+  (config, Simulation(recorded(record), config, conditions))
 }
 
 test "every division of a small record gives the same catalog" {
@@ -51,7 +52,7 @@ test "every division of a small record gives the same catalog" {
     block_size: each(1, 2, 3, 5, 20),
   }
 
-  var simulation = Simulation(tiny_record, config, calm)
+  var simulation = Simulation(recorded(tiny_record), config, calm)
   expect simulation.run() == :complete
   expect simulation.events() == [
     Event { start: 3, end: 5, peak_at: 4, peak: -12 },
@@ -67,13 +68,13 @@ test "whatever fails, the catalog is always right so far, and gets finished" (se
     frontier = simulation.post.catalog.frontier.at
     if frontier > covered {
       covered = frontier
-      published = model.events(config.rule, simulation.record[..covered])
+      published = model.events(config.rule, random_case(seed).1[..covered])
     }
 
     expect frontier == covered and simulation.events() == published
   }
 
-  expect simulation.outcome() == :complete and covered == simulation.record.size
+  expect simulation.outcome() == :complete and covered == simulation.record.size()
   for event in published {
     owners = simulation.post.plan.chunks.filter(chunk => chunk.span.has(event.start))
     expect owners.size == 1 and simulation.post.plan.owner(event.start) == owners[0].span
@@ -81,12 +82,13 @@ test "whatever fails, the catalog is always right so far, and gets finished" (se
 }
 
 test "a tremor that crosses hundreds of chunks is cataloged whole" {
-  var record = List.filled(1000, i32(1))
+  var record = List.filled(1000, some(i32(1)))
   for at in 10..990 {
     record[at] = if at == 500 { -90 } else { 20 }
   }
 
-  var simulation = Simulation(record, Config { ..tiny_config, workers: 5, chunk_size: 3 }, calm)
+  var simulation =
+    Simulation(recorded(record), Config { ..tiny_config, workers: 5, chunk_size: 3 }, calm)
   expect simulation.run() == :complete
   expect simulation.events() == [Event { start: 10, end: 989, peak_at: 500, peak: -90 }]
 }
@@ -94,7 +96,7 @@ test "a tremor that crosses hundreds of chunks is cataloged whole" {
 test "four workers are over three times as quick as one" {
   ticks = [1, 4].map(workers => {
     config = Config { ..tiny_config, workers, chunk_size: 160 }
-    var simulation = Simulation(List.filled(400, tiny_record).join([]), config, calm)
+    var simulation = Simulation(recorded(List.filled(400, tiny_record).join([])), config, calm)
     expect simulation.run() == :complete
     simulation.now
   })
@@ -107,7 +109,7 @@ test "splitting keeps a slow worker from holding up the rest" {
   ticks = [20, 1_000_000].map(patience => {
     config = Config { ..tiny_config, workers: 4, chunk_size: 200, patience }
     var simulation =
-      Simulation(record, config, Conditions { ..calm, slow_workers: 1, slowdown: 30 })
+      Simulation(recorded(record), config, Conditions { ..calm, slow_workers: 1, slowdown: 30 })
     expect simulation.run() == :complete and (simulation.post.splits > 0) == (patience == 20)
     expect simulation.events() == model.events(tiny_rule, record)
     simulation.now
@@ -120,7 +122,7 @@ test "one chunk that outlasts many restarts is still finished" {
   record = List.filled(100, tiny_record).join([])
   config = Config { ..tiny_config, workers: 1, chunk_size: record.size }
   reliability = Reliability { crash_rate: 300, max_downtime: 20 }
-  var simulation = Simulation(record, config, Conditions { ..calm, reliability })
+  var simulation = Simulation(recorded(record), config, Conditions { ..calm, reliability })
   expect simulation.run() == :complete and simulation.restarts() > 50
   expect simulation.events() == model.events(tiny_rule, record)
 }
@@ -129,7 +131,8 @@ test "the last worker takes over from the dead, even if the post keeps crashing"
   record = List.filled(100, tiny_record).join([])
   config = Config { ..tiny_config, workers: 4, chunk_size: 400 }
   reliability = Reliability { crash_rate: each(0, 1000), max_downtime: 2 }
-  var simulation = Simulation(record, config, Conditions { ..calm, reliability, dead_workers: 3 })
+  var simulation =
+    Simulation(recorded(record), config, Conditions { ..calm, reliability, dead_workers: 3 })
   expect simulation.run() == :complete and simulation.post.reassigned > 0
   expect simulation.events() == model.events(tiny_rule, record)
 }
@@ -142,23 +145,24 @@ test "machines that seldom outlive a round trip are slow, but not stuck" {
     give_up: 1_000_000_000,
   }
 
-  var simulation = Simulation(tiny_record, tiny_config, harsh)
+  var simulation = Simulation(recorded(tiny_record), tiny_config, harsh)
   expect simulation.run() == :complete and simulation.now > calm.give_up
   expect simulation.events() == model.events(tiny_rule, tiny_record)
 }
 
 test "a run stops at its deadline, or when nothing gets through" {
-  var hurried = Simulation(tiny_record, tiny_config, Conditions { ..calm, deadline: 3 })
+  var hurried = Simulation(recorded(tiny_record), tiny_config, Conditions { ..calm, deadline: 3 })
   expect hurried.run() == :out_of_time and hurried.now == 3
 
   link = Link { ..calm.link, loss: 100 }
-  var cut_off = Simulation(tiny_record, tiny_config, Conditions { ..calm, link, give_up: 50 })
+  var cut_off =
+    Simulation(recorded(tiny_record), tiny_config, Conditions { ..calm, link, give_up: 50 })
   expect cut_off.run() == :stalled and cut_off.now == 50
 }
 
 // Returns a run in which both workers have chunks, with fetches, samples or statuses on the way.
 fn under_way() -> Simulation {
-  var simulation = Simulation(tiny_record, tiny_config, calm)
+  var simulation = Simulation(recorded(tiny_record), tiny_config, calm)
   for _ in 0..each(3, 4, 5) { simulation.tick() }
   simulation
 }
@@ -214,7 +218,7 @@ test "a worker comes back from a crash knowing nothing" {
 
 test "a worker that does nothing but restart can't hold up one that keeps running" {
   restless = each(0, 1)
-  var simulation = Simulation(tiny_record, tiny_config, calm)
+  var simulation = Simulation(recorded(tiny_record), tiny_config, calm)
   reliability = Reliability { crash_rate: 10_000, max_downtime: each(1, 50) }
   simulation.tick()
   simulation.machines[restless] = Machine(reliability, random.new(1), is_doomed: false)
@@ -236,7 +240,7 @@ test "one worker that keeps running is enough, however often the rest restart" (
   }
 
   expect simulation.run() == :complete
-  expect simulation.events() == model.events(config.rule, simulation.record)
+  expect simulation.events() == model.events(config.rule, random_case(seed).1)
 }
 
 // From now on, the simulation takes the worker's machine for dead, and delivers nothing to it.
@@ -262,7 +266,7 @@ fn Simulation.run_with_deaf(edit self, deaf_from: [(WorkerId, Int)]) -> Outcome 
 }
 
 test "a worker that's heard but never hears the post doesn't stop the scan" {
-  var simulation = Simulation(tiny_record, tiny_config, calm)
+  var simulation = Simulation(recorded(tiny_record), tiny_config, calm)
   expect simulation.run_with_deaf([(each(0, 1), each(0, 3, 6))]) == :complete
   expect simulation.events() == model.events(tiny_rule, tiny_record)
 }
@@ -287,7 +291,7 @@ test "one worker that makes headway is enough, however the rest fail to" (seed: 
   // That's less than a slow worker takes over a block, so none can be waited for.
   simulation.conditions.give_up = 4000
   expect simulation.run_with_deaf(deaf_from) == :complete
-  expect simulation.events() == model.events(config.rule, simulation.record)
+  expect simulation.events() == model.events(config.rule, random_case(seed).1)
 }
 
 test "workers that are all slow never lose a block's work by passing it around" (seed: Int) {
@@ -300,7 +304,7 @@ test "workers that are all slow never lose a block's work by passing it around" 
   }
 
   slowdown = rng.between(1, 1000)
-  var simulation = Simulation(tiny_record, config, Conditions {
+  var simulation = Simulation(recorded(tiny_record), config, Conditions {
     ..calm,
     seed,
     link: Link { ..calm.link, max_delay: 3 },
@@ -320,7 +324,7 @@ test "slow workers, and those on a slow link, still share the load" {
     link = Link { ..calm.link, max_delay }
     conditions = Conditions { ..calm, link, slow_workers: workers, slowdown }
     var simulation = Simulation(
-      record,
+      recorded(record),
       Config { ..tiny_config, workers, chunk_size: 80, patience: 1_000_000 },
       conditions,
     )
@@ -336,7 +340,8 @@ test "the slow workers are the highest numbered, and as slow as they're asked to
   config = Config { ..tiny_config, chunk_size: 16, patience: 1_000_000 }
   slowdown = each(10, 50)
   ticks = [0, 1, 2].map(slow_workers => {
-    var simulation = Simulation(tiny_record, config, Conditions { ..calm, slow_workers, slowdown })
+    var simulation =
+      Simulation(recorded(tiny_record), config, Conditions { ..calm, slow_workers, slowdown })
     expect simulation.run() == :complete
     simulation.now
   })
@@ -347,7 +352,8 @@ test "the slow workers are the highest numbered, and as slow as they're asked to
 // Returns the ticks at which the post and each of two workers crash.
 fn crash_times(seed: Int) -> List<List<Int>> {
   reliability = Reliability { crash_rate: 500, max_downtime: 1 }
-  var simulation = Simulation(tiny_record, tiny_config, Conditions { ..calm, seed, reliability })
+  var simulation =
+    Simulation(recorded(tiny_record), tiny_config, Conditions { ..calm, seed, reliability })
   var times = List.filled(3, List<Int>())
   for _ in 0..200 {
     simulation.tick()
@@ -368,10 +374,10 @@ test "a run gives up when the catalog has stood still for that long, however muc
   // The worker reports in every 4 ticks, and takes 100 over a block.
   config = Config { ..tiny_config, workers: 1, chunk_size: 16 }
   plodding = Conditions { ..calm, slow_workers: 1, slowdown: 50, give_up: 110 }
-  var patient = Simulation(tiny_record, config, plodding)
+  var patient = Simulation(recorded(tiny_record), config, plodding)
   expect patient.run() == :complete
 
-  var stopped = Simulation(tiny_record, config, plodding)
+  var stopped = Simulation(recorded(tiny_record), config, plodding)
   while stopped.post.catalog.frontier.at < 6 { stopped.tick() }
   last_progress = stopped.now
   stopped.conditions.slowdown = 1000
@@ -400,10 +406,10 @@ fn Simulation.cost_of_run(edit self) -> Int {
 }
 
 // Returns the cost of a run on a quick link, and on one that keeps nodes repeating themselves.
-fn quick_and_slow_costs(record: [Sample], config: Config) -> List<Int> {
+fn quick_and_slow_costs(record: [Reading], config: Config) -> List<Int> {
   [1, 300].map(max_delay => {
     link = Link { ..calm.link, max_delay }
-    var simulation = Simulation(record, config, Conditions { ..calm, link })
+    var simulation = Simulation(recorded(record), config, Conditions { ..calm, link })
     simulation.cost_of_run()
   })
 }
@@ -411,7 +417,7 @@ fn quick_and_slow_costs(record: [Sample], config: Config) -> List<Int> {
 test "a slow link doesn't multiply the cost of a long margin" {
   rule = Rule { ..tiny_rule, long: 100_000 }
   config = Config { ..tiny_config, rule, chunk_size: 50_000, block_size: 50_000 }
-  costs = quick_and_slow_costs(List.filled(200_000, i32(1)), config)
+  costs = quick_and_slow_costs(List.filled(200_000, some(i32(1))), config)
   expect costs[1] < 2 * costs[0]
 }
 
@@ -425,7 +431,8 @@ test "a slow link doesn't multiply the cost of reporting many tremors" {
 // or tremors in it would be multiplied by the delay.
 test "faults cost only the work that's redone, and a little for each message" (seed: Int) {
   var rng = random.new(seed)
-  record = List.filled(2500, if rng.chance(0.5) { tiny_record } else { [i32(1); 16] }).join([])
+  record =
+    List.filled(2500, if rng.chance(0.5) { tiny_record } else { [some(i32(1)); 16] }).join([])
   chunk_size = rng.between(record.size / 4, record.size)
   config = Config {
     rule: Rule { ..tiny_rule, long: if rng.chance(0.5) { 2 } else { rng.between(1, record.size) } },
@@ -435,8 +442,8 @@ test "faults cost only the work that's redone, and a little for each message" (s
     patience: rng.between(100, 1000),
   }
 
-  var faultless = Simulation(record, config, calm)
-  var faulty = Simulation(record, config, Conditions {
+  var faultless = Simulation(recorded(record), config, calm)
+  var faulty = Simulation(recorded(record), config, Conditions {
     ..calm,
     seed,
     link: Link { loss: rng.below(40), duplication: rng.below(100), max_delay: rng.between(1, 500) },

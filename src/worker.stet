@@ -4,7 +4,7 @@ import ./catalog { Checkpoint }
 import ./detector { Rule }
 import ./job { Job }
 import ./protocol { Config, Orders, Packet, Status, ToWorker, WorkerId }
-import ./record { Sample }
+import ./record { Record }
 
 const status_interval = 4
 const fetch_timeout = 8
@@ -23,20 +23,20 @@ pub type Worker {
   pace: Int,    // The longest of those waits, which fades with each block.
 }
 
-pub spec fn Worker.is_sound(self, rule: Rule, record: [Sample]) -> Bool {
+pub spec fn Worker.is_sound(self, rule: Rule, record: Record) -> Bool {
   @config.rule == rule and every job in @jobs { job.is_sound(rule, record) }
 }
 
 pub spec fn stays_sound(before: Worker, after: Worker) -> Bool {
   every rule: Rule {
-    every record: List<Sample> {
+    every record: Record {
       if before.is_sound(rule, record) { after.is_sound(rule, record) }
     }
   }
 }
 
 pub fn Worker.new(id: WorkerId, config: Config, started_at: Int = 0) -> Worker {
-  claim every record: List<Sample> { result.is_sound(config.rule, record) }
+  claim every record: Record { result.is_sound(config.rule, record) }
 
   Worker {
     id,
@@ -53,7 +53,7 @@ pub fn Worker.new(id: WorkerId, config: Config, started_at: Int = 0) -> Worker {
 
 pub fn Worker.receive(edit self, message: ToWorker) {
   claim every rule: Rule {
-    every record: List<Sample> {
+    every record: Record {
       if (old self).is_sound(rule, record) and message.is_truthful(record) {
         @is_sound(rule, record)
       }
@@ -110,7 +110,7 @@ pub fn Worker.work(edit self) -> Bool {
 pub fn Worker.poll(edit self, now: Int) -> List<Packet> {
   claim stays_sound(old self, self)
   claim every rule: Rule {
-    every record: List<Sample> {
+    every record: Record {
       if (old self).is_sound(rule, record) {
         every packet in result { packet.is_truthful(rule, record) }
       }
