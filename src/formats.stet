@@ -3,12 +3,18 @@ import ./catalog { Catalog }
 import ./detector { Tremor }
 import ./plan { Plan }
 import ./printout { as_bytes, chunk_column, listing, warning }
-import ./record { Sample }
+import ./record { Reading, Sample }
 import ./simulation { Outcome, Simulation }
 import ./timeline { Timeline }
 
-// A blank line isn't skipped, since a missing sample would shift every later time.
-pub fn parse_sample(line: [u8]) -> Sample? { Sample.of(try line.trim().to_int()) }
+pub data NotASample {}
+
+// A blank line is refused, since skipping what was meant for a gap would shift every later time.
+pub fn parse_reading(line: [u8]) -> Reading {
+  text = line.trim()
+  if text.to_int() is some(number) and Sample.of(number) is some(sample) { return sample }
+  if text.equals_no_case_ascii("NaN") { none } else { fail NotASample {} }
+}
 
 const header = "start,end,peak_at,peak,status"
 
@@ -90,7 +96,8 @@ pub fn summary(simulation: Simulation, outcome: Outcome) -> Text {
     """
 }
 
-test "a sample is one 32-bit integer" {
-  expect parse_sample(" -2147483648 ") == -2_147_483_648 and parse_sample("+7") == 7
-  expect parse_sample(each("", "2147483648", "1.5", "1 2", "x")) is none
+test "a reading is one 32-bit integer, or NaN" {
+  expect parse_reading(" -2147483648 ") == -2_147_483_648 and parse_reading("+7") == 7
+  expect parse_reading(each("NaN", "nan", " NAN \r", "nAn")) is none
+  expect parse_reading(each("", "2147483648", "1.5", "1 2", "x", "-nan", "na", "nan 1")) fails
 }

@@ -15,11 +15,13 @@ type Failure = unreadable(Text) | not_a_sample(line_number: Int) | output_lost(T
 fn read_record(path: Path?) -> Frozen<Record> {
   var record = Record()
   io.reader_or_stdin(path).each_line(line => {
-    record.push(formats.parse_sample(line) else fail Failure.not_a_sample(record.size() + 1))
+    reading = formats.parse_reading(line) catch _ { fail Failure.not_a_sample(record.size() + 1) }
+    record.push(reading)
   }) catch io.Error(e) {
     fail Failure.unreadable("{e}")
   }
 
+  if record.missing > 0 { io.print_error("missing samples: {record.missing}") }
   Frozen.of(record)
 }
 

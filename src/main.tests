@@ -293,6 +293,31 @@ test "a scan has 1 to 1,000 workers" with scenarios {
   })
 }
 
+const gap_rule = "--short 2 --long 4 --quiet 3"
+
+test "a tremor goes on across short gaps, which don't count toward its quiet spell" with scenarios {
+  with_tool(() => {
+    input = "2\n2\n2\n2\n2\n2\n9\nnan\n-8\n NAN \r\nNaN\n7\n2\n2\nNaN\nNaN\nNaN\n2\n6\n0\n2\n2\n"
+    run = run_command("{each("single -", "scan - --chunk 2")} {gap_rule}", input: input)
+    expect run.exit_code == 0 and run.stdout.lines()[1..] == ["8,18,6,9,finished"]
+    expect run.stderr.starts_with("missing samples: 6\n")
+  })
+}
+
+test "the log, a chunk and a refusal all count the missing samples" with scenarios {
+  with_tool(() => {
+    faultless = "--loss 0 --duplicate 0 --delay 1 --crashes 0 --slow 0"
+    run = run_command(
+      "scan - {tiny_rule} {faultless} --chunk 7 --owners --log",
+      input: "NaN\n".repeat(10) + two_tremors,
+    )
+    expect run.stdout.lines()[1..] == ["12,14,13,-9,finished,7..14", "19,,20,-30,unfinished,14..21"]
+    expect run.stderr.contains("the tremor from 12, still open at 14\n")
+    expect run.stderr.contains("publishes the tremor from 12 to 14\n")
+    expect run_command("single -", input: "NaN\n\n") == refusal("line 2 isn't a 32-bit integer")
+  })
+}
+
 test "make prints a record that its seed decides, and that has tremors" with scenarios {
   with_tool(() => {
     made = run_command("make --samples 100000").stdout

@@ -99,7 +99,22 @@ pub fn random_case(seed: Int) -> (Rule, List<Reading>) {
     for _ in 0..rng.between(1, 40) { record.push(i32(rng.between(-height, height))) }
   }
 
-  (rule, record)
+  (rule, if rng.chance(0.3) { record } else { with_gaps(record, edit rng) })
+}
+
+// Most of the gaps are short, and some are longer than a chunk. They may be at either end.
+fn with_gaps(unbroken: [Reading], edit rng: random.Rng) -> List<Reading> {
+  var record = List<Reading>()
+  spacing = rng.between(1, 60)
+  for at in 0..=unbroken.size {
+    if rng.below(spacing) == 0 {
+      record.grow_by(rng.between(1, if rng.below(200) < spacing { 40 } else { 3 }), none)
+    }
+
+    if at < unbroken.size { record.push(unbroken[at]) }
+  }
+
+  record
 }
 
 // Returns the options that ask for this rule.

@@ -6,7 +6,7 @@ import ./network { Link, Percent }
 import ./protocol { Config, WorkerCount }
 import ./simulation { Conditions }
 
-// Catalogs the tremors in a ground-motion record, which has one integer sample on each line.
+// Catalogs the tremors in a ground-motion record, which has one integer or NaN on each line.
 pub type Command =
   // scan a record with simulated workers
   | scan(file: cli.FileOrDash, Detection, Cluster, Reporting)
