@@ -19,7 +19,7 @@ pub type Catalog {
   pub readonly ended: List<Tremor>,
   pub readonly frontier: Checkpoint,  // The catalog covers the samples before this.
 }
-  // A finished tremor is never changed or withdrawn.
+  // A finished or interrupted tremor is never changed or withdrawn.
   claim every method { (old @ended).is_prefix_of(@ended) }
 
 // It's exactly what a single pass has found by the time it reaches the frontier.

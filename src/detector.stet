@@ -2,7 +2,7 @@
 // samples, and the tremor that was open when the stretch began.
 import ./excerpt { Excerpt, Piece }
 import ./record { Record, Sample, Span, strength }
-import ./single_pass { ended_in, is_faithful, open_after, tremor_at }
+import ./single_pass { ended_in, is_break, is_faithful, open_after, tremor_at, windows_are_full }
 
 // The upper limit keeps a window's total within 64 bits, and a comparison of two within 128.
 pub type Count = Int where 1 <= it <= 1_000_000_000
@@ -22,10 +22,11 @@ pub data Peak { at: Size, sample: Sample }
 
 pub data Tremor {
   start: Size,
-  last_loud: Size,  // This is its end, once it has ended.
+  last_loud: Size,  // This is its end, once it has finished.
   background: Int,  // The long window's total when it began.
   peak: Peak,       // The first of the strongest from the trigger's short window to `last_loud`.
   highest: Peak,    // The same with the lull since then, which counts if the tremor resumes.
+  break_at: Size?,  // The break that interrupted it, if one did.
 }
 
 // What a scan found in one span of time, given the tremor that was open on the way in.
@@ -46,13 +47,17 @@ fn Rule.exceeds(self, shaking: Int, percent: Count, background: Int) -> Bool {
 }
 
 // Returns the tremor that begins at this sample, if one does. None can until both windows are full.
-fn Rule.begin(self, excerpt: Excerpt, at: Size) -> Tremor? {
+fn Rule.begin(self, excerpt: Excerpt, stretch: Span, at: Size) -> Tremor? {
   claim every record: Record {
-    if excerpt.is_from(record) { result == tremor_at(self, record.series(), at, none) }
+    if excerpt.is_from(record)
+        and (at + 1 - stretch.from >= @short + @long)
+          == windows_are_full(self, record.series(), at) {
+      result == tremor_at(self, record.series(), at, none)
+    }
   }
 
   short_start = at + 1 - @short
-  if short_start < @long { return none }
+  if short_start - stretch.from < @long { return none }
 
   background = max(excerpt.shaking(short_start - @long, short_start), @floor * @long)
   if not @exceeds(excerpt.shaking(short_start, at + 1), @trigger, background) { return none }
@@ -60,13 +65,15 @@ fn Rule.begin(self, excerpt: Excerpt, at: Size) -> Tremor? {
   // It can take several swings to set off the trigger, and the first is often the strongest.
   peak_at = excerpt.strongest(short_start, at)
   peak = Peak { at: peak_at, sample: excerpt.sample(peak_at) }
-  Tremor { start: at, last_loud: at, background, peak, highest: peak }
+  Tremor { start: at, last_loud: at, background, peak, highest: peak, break_at: none }
 }
 
 // Returns an open tremor as it is after one more sample.
 fn Rule.follow(self, excerpt: Excerpt, at: Size, tremor: Tremor) -> Tremor {
   claim every record: Record {
-    if excerpt.is_from(record) { tremor_at(self, record.series(), at, tremor) == result }
+    if excerpt.is_from(record) and not is_break(record.series(), at) {
+      tremor_at(self, record.series(), at, tremor) == result
+    }
   }
 
   sample = excerpt.sample(at)
@@ -89,7 +96,7 @@ pub fn Rule.scan(self, excerpt: Excerpt, span: Span, open_before: Tremor?) -> Le
   }
 
   places = excerpt.places(span)
-  var open = open_before, ended = List<Tremor>()
+  var open = open_before, ended = List<Tremor>(), stretch = excerpt.stretch(places.from)
   for at in places.from..places.to {
     invariant every record: Record {
       if excerpt.is_from(record) {
@@ -98,7 +105,19 @@ pub fn Rule.scan(self, excerpt: Excerpt, span: Span, open_before: Tremor?) -> Le
       }
     }
 
-    open = if open is some(tremor) { @follow(excerpt, at, tremor) } else { @begin(excerpt, at) }
+    if at == stretch.to {
+      if open is some(tremor) { ended.push(Tremor { ..tremor, break_at: at }) }
+      open = none
+      stretch = excerpt.stretch(at + 1)
+      continue
+    }
+
+    open = if open is some(tremor) {
+      @follow(excerpt, at, tremor)
+    } else {
+      @begin(excerpt, stretch, at)
+    }
+
     if open is some(tremor) and at - tremor.last_loud >= @quiet {
       ended.push(tremor)
       open = none

@@ -1,10 +1,10 @@
 import random
 import ./fixtures { recorded }
-import ./model { Event, as_events, random_case, tiny_rule }
-import ./record { Reading }
+import ./model { Event, as_events, default_intake, random_case, tiny_rule }
+import ./record { Intake, Reading }
 
-fn events(rule: Rule, readings: [Reading]) -> List<Event> {
-  record = recorded(readings)
+fn events(rule: Rule, readings: [Reading], intake: Intake = default_intake) -> List<Event> {
+  record = recorded(readings, intake)
   leg = rule.scan_whole(record)
   as_events(record, leg.ended, leg.open_after)
 }
@@ -52,11 +52,16 @@ test "the extreme samples don't overflow" {
     == [Event { start: 2, end: 3, peak_at: 3, peak: -2_147_483_648 }]
 }
 
-test "one pass agrees with the model" (rule: Rule, record: List<Reading>, seed: Int) {
-  expect events(rule, record) == model.events(rule, record)
+test "one pass agrees with the model" (
+  rule: Rule,
+  record: List<Reading>,
+  drawn: Intake,
+  seed: Int,
+) {
+  expect events(rule, record, drawn) == model.events(rule, record, drawn)
 
-  (small_rule, crowded) = random_case(seed)
-  expect events(small_rule, crowded) == model.events(small_rule, crowded)
+  (small_rule, crowded, intake) = random_case(seed)
+  expect events(small_rule, crowded, intake) == model.events(small_rule, crowded, intake)
 }
 
 // Returns the rest of the record from the margin of `cut`, put together from pieces of this size.
@@ -72,14 +77,30 @@ fn fetched(rule: Rule, record: Frozen<Record>, cut: Size, piece_size: Size) -> E
 }
 
 test "a scan can resume anywhere from its margin and the open tremor" (seed: Int) {
-  (rule, record) = random_case(seed)
-  expected = model.events(rule, record)
-  for cut in 0..=record.size {
-    first = rule.scan_whole(recorded(record[..cut]))
-    excerpt = fetched(rule, recorded(record), cut, record.size)
-    second = rule.scan(excerpt, Span { from: cut, to: record.size }, first.open_after)
-    expect as_events(recorded(record), first.ended + second.ended, second.open_after) == expected
+  (rule, readings, intake) = random_case(seed)
+  record = recorded(readings, intake)
+  expected = model.events(rule, readings, intake)
+  for cut in 0..=readings.size {
+    first = rule.scan_whole(recorded(readings[..cut], intake))
+    excerpt = fetched(rule, record, cut, readings.size)
+    second = rule.scan(excerpt, Span { from: cut, to: readings.size }, first.open_after)
+    expect as_events(record, first.ended + second.ended, second.open_after) == expected
   }
+}
+
+test "a break interrupts a tremor at the gap's first sample too many, even in its quiet spell" {
+  record: List<Reading> = [1, 1, 9, 1, none, none, none, 1]
+  open = Event { start: 2, end: none, peak_at: 2, peak: 9 }
+  expect events(tiny_rule, record, Intake { bridge: 3 }) == [Event { ..open, end: 2 }]
+  expect events(tiny_rule, record[..6], Intake { bridge: 2 }) == [open]
+  expect events(tiny_rule, record[..each(7, 8)], Intake { bridge: 2 })
+    == [Event { ..open, is_interrupted: true }]
+}
+
+test "both windows fill again after a break" {
+  expect events(tiny_rule, [1, 1, none, 1, 9], Intake { bridge: 0 }) == []
+  expect events(tiny_rule, [9, 9, none, 1, 1, 9], Intake { bridge: 0 })
+    == [Event { start: 5, end: none, peak_at: 5, peak: 9 }]
 }
 
 test "a peak is found in a short window of any length, wherever the margin starts" (seed: Int) {

@@ -1,5 +1,5 @@
 // The part of a record that a worker has been sent, and what it has worked out from that.
-import ./record { Record, Sample, Span, strength }
+import ./record { Entry, Record, Sample, Span, is_stretch, strength }
 import ./single_pass { magnitude, sample_at, strongest, total }
 
 // Some of the record, which is all that its holder can read. A piece can be long, and many repeats
@@ -23,7 +23,7 @@ const group_size = 64
 // `best` is the first of the strongest samples in a span that begins at `from`.
 data Search { from: Size, best: Size }
 
-spec fn Search.is_right(self, series: [Sample], to: Int) -> Bool {
+spec fn Search.is_right(self, series: [Entry], to: Int) -> Bool {
   @from <= @best < to
     and (every at in @from..to {
       magnitude(sample_at(series, at)) <= magnitude(sample_at(series, @best))
@@ -110,6 +110,18 @@ pub fn Excerpt.places(self, span: Span) -> Span {
   }
 
   Span { from: @record.timeline.place_at(span.from), to: @record.timeline.place_at(span.to) }
+}
+
+// Returns the places around `at` that have no break among them. If `at` is one, they end there.
+pub fn Excerpt.stretch(self, at: Size) -> Span {
+  claim @from <= result.from <= at <= result.to <= @to()
+  claim every record: Record {
+    if @is_from(record) {
+      is_stretch(result, record.series(), Span { from: @from, to: @to() })
+    }
+  }
+
+  @record.stretch(at, Span { from: @from, to: @to() })
 }
 
 pub fn Excerpt.sample(self, at: Size) -> Sample {

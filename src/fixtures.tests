@@ -1,9 +1,9 @@
 // A record that's small enough to follow by hand.
 import ./detector { Leg, Tremor }
 import ./excerpt { Excerpt, Piece }
-import ./model { tiny_rule }
+import ./model { default_intake, tiny_rule }
 import ./protocol { Assignment, Config, WorkerId }
-import ./record { Reading, Record, Span }
+import ./record { Intake, Reading, Record, Span }
 
 // Under `tiny_rule`, it has a tremor from 3 to 5, which is known to have ended at 7, and one at 13.
 pub const tiny_record: List<Reading> = [1, 1, 1, 9, -12, 8, 1, 1, 1, 1, 1, 1, 1, 7, 1, 1]
@@ -16,8 +16,8 @@ pub const tiny_config = Config {
   patience: 20,
 }
 
-pub fn recorded(readings: [Reading]) -> Frozen<Record> {
-  var record = Record()
+pub fn recorded(readings: [Reading], intake: Intake = default_intake) -> Frozen<Record> {
+  var record = Record(intake)
   for reading in readings { record.push(reading) }
   Frozen.of(record)
 }

@@ -24,9 +24,17 @@ fn finished_row(tremor: Tremor, timeline: Timeline) -> Text {
   "{start},{timeline.time_of(tremor.last_loud)},{peak_at},{tremor.peak.sample},finished"
 }
 
-fn unfinished_row(tremor: Tremor, timeline: Timeline) -> Text {
+fn endless_row(tremor: Tremor, status: Str, timeline: Timeline) -> Text {
   start = timeline.time_of(tremor.start)
-  "{start},,{timeline.time_of(tremor.peak.at)},{tremor.peak.sample},unfinished"
+  "{start},,{timeline.time_of(tremor.peak.at)},{tremor.peak.sample},{status}"
+}
+
+fn ended_row(tremor: Tremor, timeline: Timeline) -> Text {
+  if tremor.break_at is none {
+    finished_row(tremor, timeline)
+  } else {
+    endless_row(tremor, "interrupted", timeline)
+  }
 }
 
 // Returns the lines of a catalog in CSV.
@@ -37,10 +45,13 @@ pub fn catalog_lines(catalog: Catalog, timeline: Timeline) -> List<Text> {
   for done, tremor in catalog.ended {
     invariant as_bytes(lines) == listing(catalog.ended[..done], none, timeline.times, none)
 
-    lines.push(finished_row(tremor, timeline))
+    lines.push(ended_row(tremor, timeline))
   }
 
-  if catalog.frontier.open is some(tremor) { lines.push(unfinished_row(tremor, timeline)) }
+  if catalog.frontier.open is some(tremor) {
+    lines.push(endless_row(tremor, "unfinished", timeline))
+  }
+
   lines
 }
 
@@ -59,11 +70,13 @@ pub fn catalog_lines_with_owners(catalog: Catalog, timeline: Timeline, plan: Pla
   for done, tremor in catalog.ended {
     invariant as_bytes(lines) == listing(catalog.ended[..done], none, timeline.times, plan)
 
-    lines.push(with_owner(finished_row(tremor, timeline), timeline.time_of(tremor.start), plan))
+    lines.push(with_owner(ended_row(tremor, timeline), timeline.time_of(tremor.start), plan))
   }
 
   if catalog.frontier.open is some(tremor) {
-    lines.push(with_owner(unfinished_row(tremor, timeline), timeline.time_of(tremor.start), plan))
+    lines.push(
+      with_owner(endless_row(tremor, "unfinished", timeline), timeline.time_of(tremor.start), plan)
+    )
   }
 
   lines

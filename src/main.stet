@@ -6,14 +6,16 @@ import ./catalog { Catalog }
 import ./formats
 import ./options { Cluster, Command, Detection, Making, Reporting }
 import ./printout { as_bytes, printout }
-import ./record { Record }
+import ./record { Intake, Record }
 import ./simulation { Simulation }
 import ./volcano { Volcano }
 
 type Failure = unreadable(Text) | not_a_sample(line_number: Int) | output_lost(Text)
 
-fn read_record(path: Path?) -> Frozen<Record> {
-  var record = Record()
+fn read_record(path: Path?, intake: Intake) -> Frozen<Record> {
+  claim if succeeds { result.intake == intake }
+
+  var record = Record(intake)
   io.reader_or_stdin(path).each_line(line => {
     reading = formats.parse_reading(line) catch _ { fail Failure.not_a_sample(record.size() + 1) }
     record.push(reading)
@@ -108,9 +110,10 @@ fn run(command: Command) -> u8 {
     match command {
       :single(_, detection)
         | :scan(_, detection, _, Reporting { owners: false, .. }) => any read_record(
-          _
+          _, _,
         ) returned record {
-          io.printed() == printout(detection.rule(), record, record.size(), none)
+          record.intake == detection.intake()
+            and io.printed() == printout(detection.rule(), record, record.size(), none)
         }
       :scan(_, _, _, _) | :make(_) => true
     }
@@ -119,9 +122,10 @@ fn run(command: Command) -> u8 {
   // Any scan, even with `--owners` or cut short, prints the catalog of the record that it read as
   // far as it got, and exits with 0 only if that's the whole way.
   claim if succeeds and command is :scan(_, detection, _, reporting) {
-    any read_record(_) returned record {
+    any read_record(_, _) returned record {
       any print_catalog(stopped, _) returned _ {
         identical(stopped.record, record)
+          and record.intake == detection.intake()
           and stopped.config.rule == detection.rule()
           and io.printed() == printout_so_far(stopped, reporting.owners)
           and result == if stopped.post.catalog.frontier.at == record.size() { 0 } else { 1 }
@@ -131,9 +135,9 @@ fn run(command: Command) -> u8 {
 
   match command {
     :scan(file, detection, cluster, reporting) =>
-      scan(read_record(file.path()), detection, cluster, reporting)
+      scan(read_record(file.path(), detection.intake()), detection, cluster, reporting)
     :single(file, detection) => {
-      single(read_record(file.path()), detection)
+      single(read_record(file.path(), detection.intake()), detection)
       0
     }
     :make(making) => {

@@ -54,11 +54,12 @@ test "scan prints the same catalog as single, and the same run for the same seed
 }
 
 test "single and scan print what the model finds, under any rule" (seed: Int) with scenarios {
-  (rule, record) = model.random_case(seed)
-  expected = model.csv(model.events(rule, record))
+  (rule, record, intake) = model.random_case(seed)
+  expected = model.csv(model.events(rule, record, intake))
+  options = "{model.options(rule)} {model.intake_options(intake)}"
   with_tool(() => {
     for command in ["single -", "scan - --chunk 40 --block 7 --seed {seed}"] {
-      run = run_command("{command} {model.options(rule)}", input: as_input(record))
+      run = run_command("{command} {options}", input: as_input(record))
       expect run.exit_code == 0 and run.stdout == expected
     }
   })
@@ -315,6 +316,43 @@ test "the log, a chunk and a refusal all count the missing samples" with scenari
     expect run.stderr.contains("the tremor from 12, still open at 14\n")
     expect run.stderr.contains("publishes the tremor from 12 to 14\n")
     expect run_command("single -", input: "NaN\n\n") == refusal("line 2 isn't a 32-bit integer")
+  })
+}
+
+fn broken_record() -> List<Reading> {
+  level(2, 6) + [20, 2, 2] + level(none, 3) + level(2, 4) + [30] + level(2, 4)
+}
+
+test "a gap that's longer than --bridge interrupts a tremor" with scenarios {
+  with_tool(() => {
+    command = "{each("single -", "scan - --chunk 2 --block 1")} {gap_rule}"
+    expect rows("{command} --bridge 2", broken_record())
+      == ["6,,6,20,interrupted", "17,17,16,30,finished"]
+    expect rows("{command} --bridge 3", broken_record())
+      == ["6,7,6,20,finished", "16,17,16,30,finished"]
+  })
+}
+
+test "an interrupted tremor has a chunk, and the log tells where it broke off" with scenarios {
+  with_tool(() => {
+    run = run_command(
+      "scan - {gap_rule} --bridge 2 --chunk 4 --block 4 --owners --log",
+      input: as_input(broken_record()),
+    )
+    expect run.stdout.lines()[1] == "6,,6,20,interrupted,4..8"
+    expect run.stderr.contains("publishes the tremor from 6, interrupted at 11\n")
+  })
+}
+
+test "--bridge is 0 to 1,000,000,000" with scenarios {
+  with_tool(() => {
+    command = each("single -", "scan -")
+    for bridge in ["-1", "1000000001", "x"] {
+      run = run_command("{command} --bridge {bridge}", input: "1\n")
+      expect run.exit_code == 2 and run.stdout == "" and run.stderr.contains("--bridge")
+    }
+
+    for bridge in [0, 1_000_000_000] { expect rows("{command} --bridge {bridge}", [1, none]) == [] }
   })
 }
 

@@ -2,10 +2,12 @@
 // start and carries no state, and it calls none of the program's code.
 import random
 import ./detector { Rule, Tremor }
-import ./record { Reading, Record, Sample }
+import ./record { Intake, Reading, Record, Sample }
 
-// `end` is none if the record stops before the tremor's quiet spell is over.
-pub data Event { start: Int, end: Int?, peak_at: Int, peak: Int }
+// `end` is none if the record stops or breaks before the tremor's quiet spell is over.
+pub data Event { start: Int, end: Int?, peak_at: Int, peak: Int, is_interrupted: Bool = false }
+
+pub const default_intake = Intake { bridge: 500 }
 
 fn total(samples: [Sample]) -> i128 { i128(samples.sum(sample => Int(sample).abs())) }
 
@@ -14,19 +16,38 @@ fn is_over(rule: Rule, record: [Sample], at: Int, percent: Int, background: i128
   shaking * rule.long * 100 > background * rule.short * percent
 }
 
-pub fn events(rule: Rule, readings: [Reading]) -> List<Event> {
-  var samples = List<Sample>(), times = List<Int>()
+// Returns the times of the samples that are there, in a list for each part between two breaks.
+fn parts(readings: [Reading], intake: Intake) -> List<List<Int>> {
+  var found: List<List<Int>> = [[]], gap_start = 0
   for time, reading in readings {
-    samples.push(reading else continue)
-    times.push(time)
+    if reading is not none {
+      found[found.size - 1].push(time)
+      gap_start = time + 1
+    } else if time == gap_start + intake.bridge {
+      found.push([])
+    }
   }
 
-  events_among(rule, samples).map(found => Event {
-    ..found,
-    start: times[found.start],
-    end: found.end.map(end => times[end]),
-    peak_at: times[found.peak_at],
-  })
+  found
+}
+
+// Each part is scanned as if it were a whole record.
+pub fn events(rule: Rule, readings: [Reading], intake: Intake = default_intake) -> List<Event> {
+  var found = List<Event>()
+  all_parts = parts(readings, intake)
+  for index, times in all_parts {
+    for row in events_among(rule, times.filter_map(time => readings[time])) {
+      found.push(Event {
+        start: times[row.start],
+        end: row.end.map(end => times[end]),
+        peak_at: times[row.peak_at],
+        peak: row.peak,
+        is_interrupted: row.end is none and index < all_parts.size - 1,
+      })
+    }
+  }
+
+  found
 }
 
 // The same for samples with no gaps between them.
@@ -67,12 +88,15 @@ fn event(record: Record, tremor: Tremor, end: Size?) -> Event {
     end: end.map(place => record.timeline.time_of(place)),
     peak_at: record.timeline.time_of(tremor.peak.at),
     peak: tremor.peak.sample,
+    is_interrupted: tremor.break_at is not none,
   }
 }
 
 // Puts the program's answer in the model's terms.
 pub fn as_events(record: Record, ended: [Tremor], open: Tremor?) -> List<Event> {
-  var found = ended.map(tremor => event(record, tremor, tremor.last_loud))
+  var found = ended.map(
+    tremor => event(record, tremor, if tremor.break_at is none { tremor.last_loud } else { none })
+  )
   if open is some(tremor) { found.push(event(record, tremor, none)) }
   found
 }
@@ -81,7 +105,7 @@ pub fn as_events(record: Record, ended: [Tremor], open: Tremor?) -> List<Event> 
 pub const tiny_rule = Rule { short: 1, long: 2, floor: 1, trigger: 300, release: 150, quiet: 2 }
 
 // Returns a rule with small windows, and a record that's crowded with tremors under that rule.
-pub fn random_case(seed: Int) -> (Rule, List<Reading>) {
+pub fn random_case(seed: Int) -> (Rule, List<Reading>, Intake) {
   var rng = random.new(seed)
   release = rng.between(100, 250)
   rule = Rule {
@@ -99,7 +123,8 @@ pub fn random_case(seed: Int) -> (Rule, List<Reading>) {
     for _ in 0..rng.between(1, 40) { record.push(i32(rng.between(-height, height))) }
   }
 
-  (rule, if rng.chance(0.3) { record } else { with_gaps(record, edit rng) })
+  intake = Intake { bridge: rng.below(if rng.chance(0.6) { 4 } else { 50 }) }
+  (rule, if rng.chance(0.3) { record } else { with_gaps(record, edit rng) }, intake)
 }
 
 // Most of the gaps are short, and some are longer than a chunk. They may be at either end.
@@ -123,12 +148,15 @@ pub fn options(rule: Rule) -> Text {
   "{windows} --trigger {rule.trigger} --release {rule.release} --quiet {rule.quiet}"
 }
 
+pub fn intake_options(intake: Intake) -> Text { "--bridge {intake.bridge}" }
+
 // Returns what the command should print for these events.
 pub fn csv(found: [Event]) -> Text {
   var text = "start,end,peak_at,peak,status\n"
   for row in found {
     text.add(match row.end {
       some(end) => "{row.start},{end},{row.peak_at},{row.peak},finished\n"
+      none if row.is_interrupted => "{row.start},,{row.peak_at},{row.peak},interrupted\n"
       none => "{row.start},,{row.peak_at},{row.peak},unfinished\n"
     })
   }

@@ -26,7 +26,11 @@ pub fn News.describe(self, timeline: Timeline) -> Text {
     :handed_tremor(id, boundary, tremor) => "worker {id} is handed the tremor from {timeline.time_of(tremor.start)}, still open at {boundary}"
     :published(tremor) => {
       start = timeline.time_of(tremor.start)
-      "the post publishes the tremor from {start} to {timeline.time_of(tremor.last_loud)}"
+      if tremor.break_at is some(at) {
+        "the post publishes the tremor from {start}, interrupted at {timeline.time_of(at)}"
+      } else {
+        "the post publishes the tremor from {start} to {timeline.time_of(tremor.last_loud)}"
+      }
     }
   }
 }

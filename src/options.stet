@@ -4,6 +4,7 @@ import ./detector { Count, Rule }
 import ./machine { CrashRate, Reliability }
 import ./network { Link, Percent }
 import ./protocol { Config, WorkerCount }
+import ./record { Bridge, Intake }
 import ./simulation { Conditions }
 
 // Catalogs the tremors in a ground-motion record, which has one integer or NaN on each line.
@@ -23,6 +24,7 @@ pub data Detection {
   trigger: Count = 300,  // a tremor begins above this percentage of the background
   release: Count = 150,  // it stays loud above this percentage
   quiet: Count = 500,    // it ends after this many quiet samples in a row
+  bridge: Bridge = 500,  // a gap of more missing samples than this is a break
 } where release <= trigger, "--release is above --trigger"
 
 pub fn Detection.rule(self) -> Rule {
@@ -35,6 +37,8 @@ pub fn Detection.rule(self) -> Rule {
     quiet: @quiet,
   }
 }
+
+pub fn Detection.intake(self) -> Intake { Intake { bridge: @bridge } }
 
 pub data Cluster {
   workers: WorkerCount = 4,  // how many workers

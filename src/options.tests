@@ -18,6 +18,10 @@ test "every option of the detector reaches the rule" (rule: Rule) {
   expect detection(model.options(rule)).rule() == rule
 }
 
+test "every option for the series reaches the record" (intake: Intake) {
+  expect detection(model.intake_options(intake)).intake() == intake
+}
+
 test "every option of the cluster reaches the nodes" (config: Config) {
   line = """
     --workers {config.workers} --chunk {config.chunk_size} --block {config.block_size}
@@ -49,6 +53,7 @@ test "every fault that's asked for reaches the simulation" (drawn: Conditions) {
 test "the default rule is the one that README.md describes" {
   expect detection("").rule()
     == Rule { short: 100, long: 3000, floor: 1, trigger: 300, release: 150, quiet: 500 }
+  expect detection("").intake() == Intake { bridge: 500 }
 }
 
 test "an option may equal the one that limits it" {

@@ -54,7 +54,7 @@ pub type Post {
   pub readonly reassigned: Int,
   pub readonly splits: Int,
 }
-  // Nothing that the post is told makes it change or withdraw a finished tremor.
+  // Nothing that the post is told makes it change or withdraw a finished or interrupted tremor.
   claim every method { (old @catalog.ended).is_prefix_of(@catalog.ended) }
 
 pub fn Post.new(config: Config) -> Post {

@@ -15,8 +15,8 @@ pub spec fn printout(rule: Rule, record: Record, covered: Size, plan: Plan?) -> 
 
 // `times` has the time of each place.
 pub spec fn listing(ended: [Tremor], open: Tremor?, times: [Size], plan: Plan?) -> [u8] {
-  last = if open is some(tremor) { unfinished_line(tremor, times, plan) } else { [] }
-  heading(plan) + ended.flat_map(tremor => finished_line(tremor, times, plan)) + last
+  last = if open is some(tremor) { endless_line(tremor, "unfinished", times, plan) } else { [] }
+  heading(plan) + ended.flat_map(tremor => ended_line(tremor, times, plan)) + last
 }
 
 pub spec fn heading(plan: Plan?) -> [u8] {
@@ -24,6 +24,14 @@ pub spec fn heading(plan: Plan?) -> [u8] {
 }
 
 pub spec fn time_at(times: [Size], place: Size) -> Size { times.get(place) else 0 }
+
+pub spec fn ended_line(tremor: Tremor, times: [Size], plan: Plan?) -> [u8] {
+  if tremor.break_at is none {
+    finished_line(tremor, times, plan)
+  } else {
+    endless_line(tremor, "interrupted", times, plan)
+  }
+}
 
 pub spec fn finished_line(tremor: Tremor, times: [Size], plan: Plan?) -> [u8] {
   start = time_at(times, tremor.start)
@@ -33,9 +41,9 @@ pub spec fn finished_line(tremor: Tremor, times: [Size], plan: Plan?) -> [u8] {
     + ['\n']
 }
 
-pub spec fn unfinished_line(tremor: Tremor, times: [Size], plan: Plan?) -> [u8] {
+pub spec fn endless_line(tremor: Tremor, status: Str, times: [Size], plan: Plan?) -> [u8] {
   start = time_at(times, tremor.start)
-  "{start},,{time_at(times, tremor.peak.at)},{tremor.peak.sample},unfinished".bytes
+  "{start},,{time_at(times, tremor.peak.at)},{tremor.peak.sample},{status}".bytes
     + chunk_column(start, plan)
     + ['\n']
 }

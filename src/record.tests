@@ -1,6 +1,6 @@
 test "a missing sample has a time, but no place" {
   readings: List<Reading> = [none, 5, none, none, -7, 8, none]
-  var record = Record()
+  var record = Record(Intake { bridge: 2 })
   for reading in readings { record.push(reading) }
 
   expect record.size() == 7 and record.missing == 4 and record.timeline.places == 3

@@ -1,17 +1,33 @@
 // How a record's lines become the series that the detector reads. Claims are stated in these terms,
 // and none of it runs.
-import ./record { Reading, Sample }
+import ./record { Entry, Intake, Reading }
 
-// The samples that are there, so that a window or a quiet spell counts no others.
-pub spec fn series_of(readings: [Reading]) -> [Sample] {
+// How many samples in a row are missing at the end.
+pub spec fn gap_at_end(readings: [Reading]) -> Int {
+  latest = readings.last() else return 0
+  if latest is none { gap_at_end(readings[..readings.size - 1]) + 1 } else { 0 }
+}
+
+// The last reading is the one that makes its gap too long to step over.
+pub spec fn ends_in_break(readings: [Reading], intake: Intake) -> Bool {
+  gap_at_end(readings) == intake.bridge + 1
+}
+
+// The samples that are there, so that a window or a quiet spell counts no others, and the breaks.
+pub spec fn series_of(readings: [Reading], intake: Intake) -> [Entry] {
   latest = readings.last() else return []
-  earlier = series_of(readings[..readings.size - 1])
-  if latest is some(sample) { earlier + [sample] } else { earlier }
+  earlier = series_of(readings[..readings.size - 1], intake)
+  if latest is some(sample) { return earlier + [some(sample)] }
+  if ends_in_break(readings, intake) { earlier + [none] } else { earlier }
 }
 
 // The time of each place in that series.
-pub spec fn times_of(readings: [Reading]) -> [Int] {
+pub spec fn times_of(readings: [Reading], intake: Intake) -> [Int] {
   latest = readings.last() else return []
-  earlier = times_of(readings[..readings.size - 1])
-  if latest is none { earlier } else { earlier + [readings.size - 1] }
+  earlier = times_of(readings[..readings.size - 1], intake)
+  if latest is not none or ends_in_break(readings, intake) {
+    earlier + [readings.size - 1]
+  } else {
+    earlier
+  }
 }

@@ -43,7 +43,7 @@ pub type Simulation {
   claim @post.catalog.matches_single_pass(@config.rule, @record)
   claim @network.is_truthful(@config.rule, @record)
   claim every worker in @workers { worker.is_sound(@config.rule, @record) }
-  // A finished tremor is never changed or withdrawn.
+  // A finished or interrupted tremor is never changed or withdrawn.
   claim every method { (old @post.catalog.ended).is_prefix_of(@post.catalog.ended) }
   claim every method { identical(@record, old @record) and @config == old @config }
 

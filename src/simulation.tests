@@ -20,7 +20,7 @@ fn Simulation.events(self) -> List<Event> {
 }
 
 fn random_simulation(seed: Int) -> (Config, Simulation) {
-  (rule, record) = random_case(seed)
+  (rule, record, intake) = random_case(seed)
   var rng = random.stream(seed, 7)
   config = Config {
     rule,
@@ -41,7 +41,13 @@ fn random_simulation(seed: Int) -> (Config, Simulation) {
     slowdown: rng.between(1, 12),
   }
 
-  (config, Simulation(recorded(record), config, conditions))
+  (config, Simulation(recorded(record, intake), config, conditions))
+}
+
+// What the model finds in the first samples of that simulation's record.
+fn expected_events(seed: Int, covered: Size) -> List<Event> {
+  (rule, record, intake) = random_case(seed)
+  model.events(rule, record[..covered], intake)
 }
 
 test "every division of a small record gives the same catalog" {
@@ -61,14 +67,14 @@ test "every division of a small record gives the same catalog" {
 }
 
 test "whatever fails, the catalog is always right so far, and gets finished" (seed: Int) {
-  (config, fresh) = random_simulation(seed)
+  (_, fresh) = random_simulation(seed)
   var simulation = fresh, covered = 0, published = List<Event>()
   while simulation.outcome() is none {
     simulation.tick()
     frontier = simulation.post.catalog.frontier.at
     if frontier > covered {
       covered = frontier
-      published = model.events(config.rule, random_case(seed).1[..covered])
+      published = expected_events(seed, covered)
     }
 
     expect frontier == covered and simulation.events() == published
@@ -240,7 +246,7 @@ test "one worker that keeps running is enough, however often the rest restart" (
   }
 
   expect simulation.run() == :complete
-  expect simulation.events() == model.events(config.rule, random_case(seed).1)
+  expect simulation.events() == expected_events(seed, simulation.record.size())
 }
 
 // From now on, the simulation takes the worker's machine for dead, and delivers nothing to it.
@@ -291,7 +297,7 @@ test "one worker that makes headway is enough, however the rest fail to" (seed: 
   // That's less than a slow worker takes over a block, so none can be waited for.
   simulation.conditions.give_up = 4000
   expect simulation.run_with_deaf(deaf_from) == :complete
-  expect simulation.events() == model.events(config.rule, random_case(seed).1)
+  expect simulation.events() == expected_events(seed, simulation.record.size())
 }
 
 test "workers that are all slow never lose a block's work by passing it around" (seed: Int) {

@@ -1,14 +1,18 @@
 // What one pass over the whole record finds. It reads the series, so its positions are places and
 // not times. Claims are stated in these terms, and none of it runs.
 import ./detector { Leg, Peak, Rule, Tremor }
-import ./record { Record, Sample }
+import ./record { Entry, Record, Sample }
 
-pub spec fn sample_at(series: [Sample], at: Int) -> Sample { series.get(at) else 0 }
+pub spec fn sample_at(series: [Entry], at: Int) -> Sample {
+  if series.get(at) is some(some(sample)) { sample } else { 0 }
+}
+
+pub spec fn is_break(series: [Entry], at: Int) -> Bool { series.get(at) is some(none) }
 
 pub spec fn magnitude(sample: Sample) -> Int { max(Int(sample), -Int(sample)) }
 
 // The total magnitude of the samples in `from..to`.
-pub spec fn total(series: [Sample], from: Int, to: Int) -> Int {
+pub spec fn total(series: [Entry], from: Int, to: Int) -> Int {
   claim 0 <= result <= max(to - from, 0) * (1 << 31)
   decreases max(to - from, 0)
 
@@ -20,7 +24,7 @@ pub spec fn total(series: [Sample], from: Int, to: Int) -> Int {
 }
 
 // Where the first of the strongest samples in `from..=last` is.
-pub spec fn strongest(series: [Sample], from: Int, last: Size) -> Size {
+pub spec fn strongest(series: [Entry], from: Int, last: Size) -> Size {
   claim min(from, last) <= result <= last
   claim every at in max(from, 0)..last + 1 {
     magnitude(sample_at(series, at)) <= magnitude(sample_at(series, result))
@@ -41,25 +45,33 @@ pub spec fn strongest(series: [Sample], from: Int, last: Size) -> Size {
 }
 
 // The total of the long window that comes before the short window that ends with `at`.
-pub spec fn background_at(rule: Rule, series: [Sample], at: Int) -> Int {
+pub spec fn background_at(rule: Rule, series: [Entry], at: Int) -> Int {
   window_end = at + 1 - rule.short
   max(total(series, window_end - rule.long, window_end), rule.floor * rule.long)
 }
 
 // The mean of the short window that ends with `at` is over this percentage of the background's.
-pub spec fn outgrows(rule: Rule, series: [Sample], at: Int, percent: Int, background: Int) -> Bool {
+pub spec fn outgrows(rule: Rule, series: [Entry], at: Int, percent: Int, background: Int) -> Bool {
   total(series, at + 1 - rule.short, at + 1) * rule.long * 100 > background * rule.short * percent
 }
 
-pub spec fn triggers(rule: Rule, series: [Sample], at: Int) -> Bool {
-  at + 1 >= rule.short + rule.long
+// Both windows have filled since the record's beginning and the last break.
+pub spec fn windows_are_full(rule: Rule, series: [Entry], at: Int) -> Bool {
+  first = at + 1 - rule.short - rule.long
+  first >= 0 and every place in first..at + 1 { not is_break(series, place) }
+}
+
+pub spec fn triggers(rule: Rule, series: [Entry], at: Int) -> Bool {
+  windows_are_full(rule, series, at)
     and outgrows(rule, series, at, rule.trigger, background_at(rule, series, at))
 }
 
 // The tremor that the sample `at` is part of, or in the quiet spell of, given the one that was
 // open.
-pub spec fn tremor_at(rule: Rule, series: [Sample], at: Size, open: Tremor?) -> Tremor? {
+pub spec fn tremor_at(rule: Rule, series: [Entry], at: Size, open: Tremor?) -> Tremor? {
   if open is some(tremor) {
+    if is_break(series, at) { return Tremor { ..tremor, break_at: at } }
+
     here = Peak { at, sample: sample_at(series, at) }
     highest = if magnitude(here.sample) > magnitude(tremor.highest.sample) {
       here
@@ -86,13 +98,19 @@ pub spec fn tremor_at(rule: Rule, series: [Sample], at: Size, open: Tremor?) -> 
     background: background_at(rule, series, at),
     peak,
     highest: peak,
+    break_at: none,
   }
+}
+
+// The place `at` is a break, or completes the tremor's quiet spell.
+pub spec fn is_closed(tremor: Tremor, rule: Rule, series: [Entry], at: Int) -> Bool {
+  is_break(series, at) or tremor.last_loud + rule.quiet <= at
 }
 
 // The tremor that's open after the samples in `from..to`, given the one that was open before them.
 pub spec fn open_after(
   rule: Rule,
-  series: [Sample],
+  series: [Entry],
   from: Size,
   to: Size,
   open: Tremor?,
@@ -100,22 +118,16 @@ pub spec fn open_after(
   if to <= from { return open }
 
   latest = tremor_at(rule, series, to - 1, open_after(rule, series, from, to - 1, open))
-  if latest is some(tremor) and tremor.last_loud + rule.quiet < to { none } else { latest }
+  if latest is some(tremor) and is_closed(tremor, rule, series, to - 1) { none } else { latest }
 }
 
-// The tremors whose quiet spells are completed by those samples.
-pub spec fn ended_in(
-  rule: Rule,
-  series: [Sample],
-  from: Size,
-  to: Size,
-  open: Tremor?,
-) -> [Tremor] {
+// The tremors that are finished or interrupted in `from..to`.
+pub spec fn ended_in(rule: Rule, series: [Entry], from: Size, to: Size, open: Tremor?) -> [Tremor] {
   if to <= from { return [] }
 
   earlier = ended_in(rule, series, from, to - 1, open)
   latest = tremor_at(rule, series, to - 1, open_after(rule, series, from, to - 1, open))
-  if latest is some(tremor) and tremor.last_loud + rule.quiet < to {
+  if latest is some(tremor) and is_closed(tremor, rule, series, to - 1) {
     earlier + [tremor]
   } else {
     earlier
@@ -133,7 +145,7 @@ pub spec fn is_faithful(leg: Leg, rule: Rule, record: Record) -> Bool {
 }
 
 // Scanning up to a cut, and then on from it with the open tremor, is the same as one scan.
-pub proof fn scans_join(rule: Rule, series: [Sample], cut: Size, to: Size, carried: Tremor?) {
+pub proof fn scans_join(rule: Rule, series: [Entry], cut: Size, to: Size, carried: Tremor?) {
   about ended_in(rule, series, cut, to, carried)
 
   require cut <= to and carried == open_after(rule, series, 0, cut, none)
