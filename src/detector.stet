@@ -1,7 +1,7 @@
 // Finds tremors in any stretch of a record. All that it needs from the past is a margin of earlier
 // samples, and the tremor that was open when the stretch began.
 import ./excerpt { Excerpt, Piece }
-import ./record { Record, Sample, Span, strength }
+import ./record { Centered, Record, Span, strength }
 import ./single_pass { ended_in, is_break, is_faithful, open_after, tremor_at, windows_are_full }
 
 // The upper limit keeps a window's total within 64 bits, and a comparison of two within 128.
@@ -18,7 +18,7 @@ pub data Rule {
 } where release <= trigger
 
 // The positions in a peak and a tremor are places. They become times when they're printed.
-pub data Peak { at: Size, sample: Sample }
+pub data Peak { at: Size, sample: Centered }
 
 pub data Tremor {
   start: Size,

@@ -1,7 +1,7 @@
 import random
 import ./fixtures { recorded }
 import ./model { Event, as_events, default_intake, random_case, tiny_rule }
-import ./record { Intake, Reading }
+import ./record { Bridge, Intake, Reading }
 
 fn events(rule: Rule, readings: [Reading], intake: Intake = default_intake) -> List<Event> {
   record = recorded(readings, intake)
@@ -88,18 +88,20 @@ test "a scan can resume anywhere from its margin and the open tremor" (seed: Int
   }
 }
 
+fn bridging(bridge: Bridge) -> Intake { Intake { ..default_intake, bridge } }
+
 test "a break interrupts a tremor at the gap's first sample too many, even in its quiet spell" {
   record: List<Reading> = [1, 1, 9, 1, none, none, none, 1]
   open = Event { start: 2, end: none, peak_at: 2, peak: 9 }
-  expect events(tiny_rule, record, Intake { bridge: 3 }) == [Event { ..open, end: 2 }]
-  expect events(tiny_rule, record[..6], Intake { bridge: 2 }) == [open]
-  expect events(tiny_rule, record[..each(7, 8)], Intake { bridge: 2 })
+  expect events(tiny_rule, record, bridging(3)) == [Event { ..open, end: 2 }]
+  expect events(tiny_rule, record[..6], bridging(2)) == [open]
+  expect events(tiny_rule, record[..each(7, 8)], bridging(2))
     == [Event { ..open, is_interrupted: true }]
 }
 
 test "both windows fill again after a break" {
-  expect events(tiny_rule, [1, 1, none, 1, 9], Intake { bridge: 0 }) == []
-  expect events(tiny_rule, [9, 9, none, 1, 1, 9], Intake { bridge: 0 })
+  expect events(tiny_rule, [1, 1, none, 1, 9], bridging(0)) == []
+  expect events(tiny_rule, [9, 9, none, 1, 1, 9], bridging(0))
     == [Event { start: 5, end: none, peak_at: 5, peak: 9 }]
 }
 
@@ -115,4 +117,17 @@ test "a peak is found in a short window of any length, wherever the margin start
   second = rule.scan(excerpt, Span { from: cut, to: record.size }, first.open_after)
   expect as_events(recorded(record), first.ended + second.ended, second.open_after)
     == model.events(rule, record)
+}
+
+test "with centering, adding the same number to every sample changes nothing" (
+  seed: Int,
+  offset: i32,
+) {
+  (rule, record, drawn) = random_case(seed)
+  intake = Intake { ..drawn, center: drawn.center else 7 }
+
+  // The sums have to be samples too.
+  shift = Int(offset).clamp(-2_147_478_000, 2_147_478_000)
+  shifted = record.map(reading => reading.map(sample => i32(sample + shift)))
+  expect events(rule, shifted, intake) == events(rule, record, intake)
 }

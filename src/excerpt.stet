@@ -1,5 +1,5 @@
 // The part of a record that a worker has been sent, and what it has worked out from that.
-import ./record { Entry, Record, Sample, Span, is_stretch, strength }
+import ./record { Centered, Entry, Record, Span, is_stretch, strength }
 import ./single_pass { magnitude, sample_at, strongest, total }
 
 // Some of the record, which is all that its holder can read. A piece can be long, and many repeats
@@ -124,7 +124,7 @@ pub fn Excerpt.stretch(self, at: Size) -> Span {
   @record.stretch(at, Span { from: @from, to: @to() })
 }
 
-pub fn Excerpt.sample(self, at: Size) -> Sample {
+pub fn Excerpt.sample(self, at: Size) -> Centered {
   require @from <= at < @to()
   claim every record: Record {
     if @is_from(record) { result == sample_at(record.series(), at) }

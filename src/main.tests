@@ -356,6 +356,38 @@ test "--bridge is 0 to 1,000,000,000" with scenarios {
   })
 }
 
+test "--center finds a tremor on an offset, and none in a jump across a break" with scenarios {
+  with_tool(() => {
+    noise: List<Reading> = [-1000, -1001, -1000, -1001, -1000, -1001]
+    record = noise + [-980, -1001] + noise[..5] + level(none, 1) + level(7000, 8)
+    command = "{each("single -", "scan - --chunk 3 --block 2")} {gap_rule} --bridge 0"
+    expect rows("{command} --center 2", record) == ["6,9,6,21,finished"]
+    expect rows(command, record) == []
+  })
+}
+
+test "a centered peak may need more than 32 bits" with scenarios {
+  with_tool(() => {
+    command = "{each("single -", "scan -")} {gap_rule} --center 1000"
+    lowest: Reading = -2_147_483_648
+    highest: Reading = 2_147_483_647
+    expect rows(command, level(lowest, 6) + [none, highest]) == ["7,,7,4294967295,unfinished"]
+    expect rows(command, level(highest, 6) + [none, lowest]) == ["7,,7,-4294967295,unfinished"]
+  })
+}
+
+test "--center is 1 to 1,000,000,000" with scenarios {
+  with_tool(() => {
+    command = each("single -", "scan -")
+    for center in ["0", "1000000001", "x"] {
+      run = run_command("{command} --center {center}", input: "1\n")
+      expect run.exit_code == 2 and run.stdout == "" and run.stderr.contains("--center")
+    }
+
+    for center in [1, 1_000_000_000] { expect rows("{command} --center {center}", [1, 2]) == [] }
+  })
+}
+
 test "make prints a record that its seed decides, and that has tremors" with scenarios {
   with_tool(() => {
     made = run_command("make --samples 100000").stdout

@@ -1,17 +1,17 @@
 // A slow, plain account of what a tremor is, for tests to compare with. It looks ahead from each
 // start and carries no state, and it calls none of the program's code.
 import random
-import ./detector { Rule, Tremor }
-import ./record { Intake, Reading, Record, Sample }
+import ./detector { Count, Rule, Tremor }
+import ./record { Intake, Reading, Record }
 
 // `end` is none if the record stops or breaks before the tremor's quiet spell is over.
 pub data Event { start: Int, end: Int?, peak_at: Int, peak: Int, is_interrupted: Bool = false }
 
-pub const default_intake = Intake { bridge: 500 }
+pub const default_intake = Intake { bridge: 500, center: none }
 
-fn total(samples: [Sample]) -> i128 { i128(samples.sum(sample => Int(sample).abs())) }
+fn total(samples: [Int]) -> i128 { i128(samples.sum(sample => sample.abs())) }
 
-fn is_over(rule: Rule, record: [Sample], at: Int, percent: Int, background: i128) -> Bool {
+fn is_over(rule: Rule, record: [Int], at: Int, percent: Int, background: i128) -> Bool {
   shaking = total(record[at + 1 - rule.short..at + 1])
   shaking * rule.long * 100 > background * rule.short * percent
 }
@@ -31,12 +31,21 @@ fn parts(readings: [Reading], intake: Intake) -> List<List<Int>> {
   found
 }
 
+pub fn centered(samples: [Int], intake: Intake) -> List<Int> {
+  List.filled_by(samples.size, at => {
+    window_size = intake.center else return samples[at]
+    before = samples[max(at - window_size, 0)..at]
+    if at == 0 { 0 } else { samples[at] - before.sum().floor_div(before.size) }
+  })
+}
+
 // Each part is scanned as if it were a whole record.
 pub fn events(rule: Rule, readings: [Reading], intake: Intake = default_intake) -> List<Event> {
   var found = List<Event>()
   all_parts = parts(readings, intake)
   for index, times in all_parts {
-    for row in events_among(rule, times.filter_map(time => readings[time])) {
+    samples = times.filter_map(time => readings[time]).map(sample => Int(sample))
+    for row in events_among(rule, centered(samples, intake)) {
       found.push(Event {
         start: times[row.start],
         end: row.end.map(end => times[end]),
@@ -51,7 +60,7 @@ pub fn events(rule: Rule, readings: [Reading], intake: Intake = default_intake) 
 }
 
 // The same for samples with no gaps between them.
-fn events_among(rule: Rule, record: [Sample]) -> List<Event> {
+fn events_among(rule: Rule, record: [Int]) -> List<Event> {
   var found = List<Event>(), start = rule.short + rule.long - 1
   while start < record.size {
     before = record[..start + 1 - rule.short].last_items(rule.long)
@@ -68,7 +77,7 @@ fn events_among(rule: Rule, record: [Sample]) -> List<Event> {
     }
 
     onset = start - rule.short + 1
-    offset = record[onset..end + 1].find_min_by(sample => -Int(sample).abs()) else panic("empty")
+    offset = record[onset..end + 1].find_min_by(sample => -sample.abs()) else panic("empty")
     found.push(Event {
       start,
       end: if end + rule.quiet < record.size { end } else { none },
@@ -117,13 +126,21 @@ pub fn random_case(seed: Int) -> (Rule, List<Reading>, Intake) {
     quiet: rng.between(1, 8),
   }
 
+  center: Count? = if rng.chance(0.5) {
+    none
+  } else {
+    rng.between(1, if rng.chance(0.7) { 20 } else { 500 })
+  }
+
+  offset = if center is none { 0 } else { rng.between(-5000, 5000) }
+
   var record = List<Reading>()
   for _ in 0..rng.below(16) {
     height = if rng.chance(0.6) { rng.below(4) } else { rng.below(60) }
-    for _ in 0..rng.between(1, 40) { record.push(i32(rng.between(-height, height))) }
+    for _ in 0..rng.between(1, 40) { record.push(i32(offset + rng.between(-height, height))) }
   }
 
-  intake = Intake { bridge: rng.below(if rng.chance(0.6) { 4 } else { 50 }) }
+  intake = Intake { bridge: rng.below(if rng.chance(0.6) { 4 } else { 50 }), center }
   (rule, if rng.chance(0.3) { record } else { with_gaps(record, edit rng) }, intake)
 }
 
@@ -148,7 +165,10 @@ pub fn options(rule: Rule) -> Text {
   "{windows} --trigger {rule.trigger} --release {rule.release} --quiet {rule.quiet}"
 }
 
-pub fn intake_options(intake: Intake) -> Text { "--bridge {intake.bridge}" }
+pub fn intake_options(intake: Intake) -> Text {
+  center = if intake.center is some(size) { " --center {size}" } else { "" }
+  "--bridge {intake.bridge}{center}"
+}
 
 // Returns what the command should print for these events.
 pub fn csv(found: [Event]) -> Text {

@@ -25,6 +25,7 @@ pub data Detection {
   release: Count = 150,  // it stays loud above this percentage
   quiet: Count = 500,    // it ends after this many quiet samples in a row
   bridge: Bridge = 500,  // a gap of more missing samples than this is a break
+  center: Count?,        // take from each sample the mean of this many before it
 } where release <= trigger, "--release is above --trigger"
 
 pub fn Detection.rule(self) -> Rule {
@@ -38,7 +39,7 @@ pub fn Detection.rule(self) -> Rule {
   }
 }
 
-pub fn Detection.intake(self) -> Intake { Intake { bridge: @bridge } }
+pub fn Detection.intake(self) -> Intake { Intake { bridge: @bridge, center: @center } }
 
 pub data Cluster {
   workers: WorkerCount = 4,  // how many workers

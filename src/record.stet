@@ -1,5 +1,6 @@
 // A ground-motion record is a list of readings, and a time is an index into it. The detector reads
 // a series that's made from those, in which gaps are closed up, and a place is an index into that.
+import ./detector { Count }
 import ./series { gap_at_end, series_of, times_of }
 import ./single_pass { is_break, sample_at }
 import ./timeline { Timeline }
@@ -9,14 +10,18 @@ pub type Sample = i32
 // One line of a record, which is none if its sample is missing.
 pub type Reading = Sample?
 
+// A sample, less the sensor's level if the record is being centered.
+pub type Centered = Int where -(1 << 32) < it < 1 << 32
+
 // One place in the series, which is none if it stands for a break.
-pub type Entry = Sample?
+pub type Entry = Centered?
 
 pub type Bridge = Int where 0 <= it <= 1_000_000_000
 
 // How the series is made.
 pub data Intake {
   bridge: Bridge,  // A gap that's longer than this is a break.
+  center: Count?,  // The sensor's level is the mean of this many samples.
 }
 
 // The times or places from `from` up to, but not including, `to`.
@@ -29,25 +34,32 @@ Span is Shown {
 }
 
 // How hard the ground shook, in either direction.
-pub fn strength(sample: Sample) -> Int { Int(sample).abs() }
+pub fn strength(sample: Centered) -> Int { sample.abs() }
 
 pub type Record {
   pub readonly intake: Intake,
   pub readonly readings: ProofOnly<List<Reading>>,
   pub readonly timeline: Timeline,
-  samples: List<Sample>,  // One for each place, which is 0 at a break.
+  samples: List<Sample>,  // One for each place, as it was recorded, or 0 at a break.
+  levels: List<Sample>,   // What to take from each, which is only kept if they're being centered.
   breaks: List<Size>,     // Their places, in order.
   gap: Size,
+  window_total: Int,  // That of the samples whose mean is the next level.
   pub readonly missing: Size,
 }
   claim @timeline.size == @readings.size and @timeline.times == times_of(@readings, @intake)
   claim @samples.size == @series().size == @timeline.places
-  claim every place, sample in @samples { sample == sample_at(@series(), place) }
+  claim every place, sample in @samples {
+    sample - (@levels.get(place) else 0) == sample_at(@series(), place)
+  }
   claim @gap == gap_at_end(@readings) and @missing == @readings.count(reading => reading is none)
 
 Record is Equal {
   fn equals(self, other: Record) -> Bool {
-    @timeline == other.timeline and @samples == other.samples and @breaks == other.breaks
+    @timeline == other.timeline
+      and @samples == other.samples
+      and @breaks == other.breaks
+      and @intake == other.intake
   }
 }
 
@@ -61,8 +73,10 @@ pub fn Record.new(intake: Intake) -> Record {
     readings: proof_only([]),
     timeline: Timeline(),
     samples: [],
+    levels: [],
     breaks: [],
     gap: 0,
+    window_total: 0,
     missing: 0,
   }
 }
@@ -76,6 +90,11 @@ pub fn Record.push(edit self, reading: Reading) {
   @readings = proof_only(@readings + [reading])
   if reading is some(sample) {
     @gap = 0
+    if @intake.center is some(window_size) {
+      stretch_start = if @breaks.last() is some(at) { at + 1 } else { 0 }
+      @levels.push(next_level(@samples[stretch_start..], sample, window_size, edit @window_total))
+    }
+
     @samples.push(sample)
     @timeline.keep()
     return
@@ -86,16 +105,28 @@ pub fn Record.push(edit self, reading: Reading) {
   if @gap == @intake.bridge + 1 {
     @breaks.push(@samples.size)
     @samples.push(0)
+    if @intake.center is not none { @levels.push(0) }
+    @window_total = 0
     @timeline.keep()
   } else {
     @timeline.skip()
   }
 }
 
-pub fn Record.sample(self, place: Size) -> Sample {
+// Returns the level at a sample that follows `earlier`, and moves the window on to take it in.
+fn next_level(earlier: [Sample], sample: Sample, window_size: Count, edit total: Int) -> Sample {
+  window = earlier.last_items(window_size)
+  level = if window.is_empty() { sample } else { Sample(total.floor_div(window.size)) }
+
+  total += sample
+  if window.size == window_size { total -= window[0] }
+  level
+}
+
+pub fn Record.sample(self, place: Size) -> Centered {
   claim result == sample_at(@series(), place)
 
-  @samples[place]
+  Int(@samples[place]) - (@levels.get(place) else 0)
 }
 
 // No break is in the span, which reaches each way to a break or to the end of `limits`.

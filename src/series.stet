@@ -1,6 +1,6 @@
 // How a record's lines become the series that the detector reads. Claims are stated in these terms,
 // and none of it runs.
-import ./record { Entry, Intake, Reading }
+import ./record { Centered, Entry, Intake, Reading, Sample }
 
 // How many samples in a row are missing at the end.
 pub spec fn gap_at_end(readings: [Reading]) -> Int {
@@ -13,11 +13,29 @@ pub spec fn ends_in_break(readings: [Reading], intake: Intake) -> Bool {
   gap_at_end(readings) == intake.bridge + 1
 }
 
+// The samples that are there since the last break, as they were recorded.
+pub spec fn since_break(readings: [Reading], intake: Intake) -> [Sample] {
+  latest = readings.last() else return []
+  earlier = since_break(readings[..readings.size - 1], intake)
+  if latest is some(sample) { return earlier + [sample] }
+  if ends_in_break(readings, intake) { [] } else { earlier }
+}
+
+// What a sample becomes if it follows these readings.
+pub spec fn centered(sample: Sample, before: [Reading], intake: Intake) -> Centered {
+  window_size = intake.center else return sample
+  window = since_break(before, intake).last_items(window_size)
+  if window.is_empty() { 0 } else { sample - window.sum().floor_div(window.size) }
+}
+
 // The samples that are there, so that a window or a quiet spell counts no others, and the breaks.
 pub spec fn series_of(readings: [Reading], intake: Intake) -> [Entry] {
   latest = readings.last() else return []
   earlier = series_of(readings[..readings.size - 1], intake)
-  if latest is some(sample) { return earlier + [some(sample)] }
+  if latest is some(sample) {
+    return earlier + [some(centered(sample, readings[..readings.size - 1], intake))]
+  }
+
   if ends_in_break(readings, intake) { earlier + [none] } else { earlier }
 }
 

@@ -1,19 +1,19 @@
 // What one pass over the whole record finds. It reads the series, so its positions are places and
 // not times. Claims are stated in these terms, and none of it runs.
 import ./detector { Leg, Peak, Rule, Tremor }
-import ./record { Entry, Record, Sample }
+import ./record { Centered, Entry, Record }
 
-pub spec fn sample_at(series: [Entry], at: Int) -> Sample {
+pub spec fn sample_at(series: [Entry], at: Int) -> Centered {
   if series.get(at) is some(some(sample)) { sample } else { 0 }
 }
 
 pub spec fn is_break(series: [Entry], at: Int) -> Bool { series.get(at) is some(none) }
 
-pub spec fn magnitude(sample: Sample) -> Int { max(Int(sample), -Int(sample)) }
+pub spec fn magnitude(sample: Centered) -> Int { max(sample, -sample) }
 
 // The total magnitude of the samples in `from..to`.
 pub spec fn total(series: [Entry], from: Int, to: Int) -> Int {
-  claim 0 <= result <= max(to - from, 0) * (1 << 31)
+  claim 0 <= result <= max(to - from, 0) * (1 << 32)
   decreases max(to - from, 0)
 
   if to <= from {
