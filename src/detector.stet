@@ -41,6 +41,11 @@ pub fn Rule.margin_start(self, record: Record, at: Size) -> Size {
   if first == 0 { 0 } else { record.timeline.time_of(first) }
 }
 
+// `stretch` is the places around `at` that have no break among them.
+pub fn Rule.has_full_windows(self, stretch: Span, at: Size) -> Bool {
+  at + 1 - stretch.from >= @short + @long
+}
+
 // Compares the means of two windows from their totals, with no rounding.
 fn Rule.exceeds(self, shaking: Int, percent: Count, background: Int) -> Bool {
   i128(shaking) * @long * 100 > i128(background) * @short * percent
@@ -50,15 +55,14 @@ fn Rule.exceeds(self, shaking: Int, percent: Count, background: Int) -> Bool {
 fn Rule.begin(self, excerpt: Excerpt, stretch: Span, at: Size) -> Tremor? {
   claim every record: Record {
     if excerpt.is_from(record)
-        and (at + 1 - stretch.from >= @short + @long)
-          == windows_are_full(self, record.series(), at) {
+        and @has_full_windows(stretch, at) == windows_are_full(self, record.series(), at) {
       result == tremor_at(self, record.series(), at, none)
     }
   }
 
-  short_start = at + 1 - @short
-  if short_start - stretch.from < @long { return none }
+  if not @has_full_windows(stretch, at) { return none }
 
+  short_start = at + 1 - @short
   background = max(excerpt.shaking(short_start - @long, short_start), @floor * @long)
   if not @exceeds(excerpt.shaking(short_start, at + 1), @trigger, background) { return none }
 

@@ -2,8 +2,8 @@
 import ./catalog { Catalog }
 import ./detector { Tremor }
 import ./plan { Plan }
-import ./printout { as_bytes, chunk_column, listing, warning }
-import ./record { Reading, Sample }
+import ./printout { as_bytes, blind_listing, chunk_column, listing, warning }
+import ./record { Reading, Sample, Span }
 import ./simulation { Outcome, Simulation }
 import ./timeline { Timeline }
 
@@ -80,6 +80,12 @@ pub fn catalog_lines_with_owners(catalog: Catalog, timeline: Timeline, plan: Pla
   }
 
   lines
+}
+
+pub fn blind_lines(runs: [Span]) -> List<Text> {
+  claim as_bytes(result) == blind_listing(runs)
+
+  runs.map(run => "# blind: {run}")
 }
 
 // Returns the last line of a catalog that doesn't cover the whole record.

@@ -2,6 +2,7 @@
 import cli
 import io
 import system
+import ./blind
 import ./catalog { Catalog }
 import ./formats
 import ./options { Cluster, Command, Detection, Making, Reporting }
@@ -44,28 +45,43 @@ fn print_made_up_record(making: Making) {
 
 fn single(record: Frozen<Record>, detection: Detection) {
   claim if succeeds {
-    io.printed() == printout(detection.rule(), record, record.size(), none)
+    io.printed() == printout(detection.rule(), record, record.size(), none, detection.blind)
   }
 
   var whole = Catalog()
   whole.consider(detection.rule().scan_whole(record))
-  print_lines(formats.catalog_lines(whole, record.timeline))
+  var lines = formats.catalog_lines(whole, record.timeline)
+  if detection.blind {
+    lines.append(formats.blind_lines(blind.find_runs(detection.rule(), record, record.size())))
+  }
+
+  print_lines(lines)
 }
 
 // What a scan has to print if it stops now.
-spec fn printout_so_far(simulation: Simulation, owners: Bool) -> [u8] {
+spec fn printout_so_far(simulation: Simulation, owners: Bool, lists_blind: Bool) -> [u8] {
   plan = if owners { some(simulation.post.plan) } else { none }
-  printout(simulation.config.rule, simulation.record, simulation.post.catalog.frontier.at, plan)
+  printout(
+    simulation.config.rule, simulation.record, simulation.post.catalog.frontier.at, plan,
+    lists_blind,
+  )
 }
 
-fn print_catalog(simulation: Simulation, owners: Bool) {
-  claim if succeeds { io.printed() == printout_so_far(simulation, owners) }
+fn print_catalog(simulation: Simulation, owners: Bool, lists_blind: Bool) {
+  claim if succeeds {
+    io.printed() == printout_so_far(simulation, owners, lists_blind)
+  }
 
   published = simulation.post.catalog
   var lines = if owners {
     formats.catalog_lines_with_owners(published, simulation.record.timeline, simulation.post.plan)
   } else {
     formats.catalog_lines(published, simulation.record.timeline)
+  }
+
+  if lists_blind {
+    runs = blind.find_runs(simulation.config.rule, simulation.record, published.frontier.at)
+    lines.append(formats.blind_lines(runs))
   }
 
   if formats.shortfall_line(published, simulation.record.size()) is some(line) { lines.push(line) }
@@ -80,10 +96,10 @@ fn scan(
   reporting: Reporting,
 ) -> u8 {
   claim if succeeds {
-    any print_catalog(stopped, _) returned _ {
+    any print_catalog(stopped, _, _) returned _ {
       identical(stopped.record, record)
         and stopped.config.rule == detection.rule()
-        and io.printed() == printout_so_far(stopped, reporting.owners)
+        and io.printed() == printout_so_far(stopped, reporting.owners, detection.blind)
         and result == if stopped.post.catalog.frontier.at == stopped.record.size() { 0 } else { 1 }
     }
   }
@@ -97,7 +113,7 @@ fn scan(
     simulation.run()
   }
 
-  print_catalog(simulation, reporting.owners)
+  print_catalog(simulation, reporting.owners, detection.blind)
   io.print_error(formats.summary(simulation, outcome))
 
   if outcome is :complete { 0 } else { 1 }
@@ -113,7 +129,8 @@ fn run(command: Command) -> u8 {
           _, _,
         ) returned record {
           record.intake == detection.intake()
-            and io.printed() == printout(detection.rule(), record, record.size(), none)
+            and io.printed()
+              == printout(detection.rule(), record, record.size(), none, detection.blind)
         }
       :scan(_, _, _, _) | :make(_) => true
     }
@@ -123,11 +140,11 @@ fn run(command: Command) -> u8 {
   // far as it got, and exits with 0 only if that's the whole way.
   claim if succeeds and command is :scan(_, detection, _, reporting) {
     any read_record(_, _) returned record {
-      any print_catalog(stopped, _) returned _ {
+      any print_catalog(stopped, _, _) returned _ {
         identical(stopped.record, record)
           and record.intake == detection.intake()
           and stopped.config.rule == detection.rule()
-          and io.printed() == printout_so_far(stopped, reporting.owners)
+          and io.printed() == printout_so_far(stopped, reporting.owners, detection.blind)
           and result == if stopped.post.catalog.frontier.at == record.size() { 0 } else { 1 }
       }
     }

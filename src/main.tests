@@ -56,11 +56,15 @@ test "scan prints the same catalog as single, and the same run for the same seed
 test "single and scan print what the model finds, under any rule" (seed: Int) with scenarios {
   (rule, record, intake) = model.random_case(seed)
   expected = model.csv(model.events(rule, record, intake))
+  blind_lines = model.blind_runs(rule, record, intake).map(run => "# blind: {run.from}..{run.to}\n")
   options = "{model.options(rule)} {model.intake_options(intake)}"
   with_tool(() => {
     for command in ["single -", "scan - --chunk 40 --block 7 --seed {seed}"] {
       run = run_command("{command} {options}", input: as_input(record))
       expect run.exit_code == 0 and run.stdout == expected
+
+      blind_run = run_command("{command} {options} --blind", input: as_input(record))
+      expect blind_run.exit_code == 0 and blind_run.stdout == expected + blind_lines.join("")
     }
   })
 }
@@ -385,6 +389,52 @@ test "--center is 1 to 1,000,000,000" with scenarios {
     }
 
     for center in [1, 1_000_000_000] { expect rows("{command} --center {center}", [1, 2]) == [] }
+  })
+}
+
+test "--blind lists a gap, and after a break the time that the windows take to fill"
+    with scenarios {
+  with_tool(() => {
+    command = "{each("single -", "scan - --chunk 2 --block 1")} {gap_rule} --blind"
+    expect rows("{command} --bridge 2", broken_record())
+      == ["6,,6,20,interrupted", "17,17,16,30,finished", "# blind: 0..5", "# blind: 9..17"]
+    expect rows("{command} --bridge 3", broken_record())
+      == ["6,7,6,20,finished", "16,17,16,30,finished", "# blind: 0..5", "# blind: 9..12"]
+  })
+}
+
+test "a record that ends in a gap that's no break yet leaves its tremor unfinished" with scenarios {
+  with_tool(() => {
+    record: List<Reading> = [none, 2, 2, none, none, 2, 2, 2, 2, 2, -20, 25, none, none]
+    expect rows("scan - {gap_rule} --bridge 2 --blind --owners --chunk 5 --block 5", record)
+      == ["10,,11,25,unfinished,10..14", "# blind: 0..8", "# blind: 12..14"]
+  })
+}
+
+test "a record that's all one gap is scanned, and is all blind" with scenarios {
+  with_tool(() => {
+    command = "{each("single -", "scan - --chunk 3")} --bridge {each(0, 5, 40)} --blind --center 10"
+    run = run_command(command, input: "NaN\n".repeat(40))
+    expect run.exit_code == 0 and run.stdout == "start,end,peak_at,peak,status\n# blind: 0..40\n"
+    expect run.stderr.starts_with("missing samples: 40\n")
+  })
+}
+
+test "a scan that stops, even in a gap, prints what single does for a record that ends there"
+    with scenarios {
+  record = broken_record()
+  with_tool(() => {
+    steady = "--workers 1 --block 1 --slowdown 2 --loss 0 --duplicate 0 --delay 1 --crashes 0"
+    options = "{gap_rule} --bridge 2 --blind"
+    covered = each(0..record.size)
+    run = run_command(
+      "scan - {options} {steady} --deadline {9 + 4 * covered}",
+      input: as_input(record),
+    )
+    so_far = run_command("single - {options}", input: as_input(record[..covered])).stdout
+    warning = "# incomplete: this covers only the first {covered} of 21 samples\n"
+    expect run.exit_code == 1 and run.stdout == so_far + warning
+    expect run.stdout.contains("6,,6,20,interrupted") == (covered >= 12)
   })
 }
 

@@ -2,7 +2,7 @@
 // start and carries no state, and it calls none of the program's code.
 import random
 import ./detector { Count, Rule, Tremor }
-import ./record { Intake, Reading, Record }
+import ./record { Intake, Reading, Record, Span }
 
 // `end` is none if the record stops or breaks before the tremor's quiet spell is over.
 pub data Event { start: Int, end: Int?, peak_at: Int, peak: Int, is_interrupted: Bool = false }
@@ -89,6 +89,21 @@ fn events_among(rule: Rule, record: [Int]) -> List<Event> {
   }
 
   found
+}
+
+pub fn blind_runs(rule: Rule, readings: [Reading], intake: Intake) -> List<Span> {
+  var is_blind = List.filled(readings.size, true)
+  for times in parts(readings, intake) {
+    for index in rule.short + rule.long - 1..times.size { is_blind[times[index]] = false }
+  }
+
+  var runs = List<Span>(), from = 0
+  for run in is_blind.chunks_by(each => each) {
+    if run[0] { runs.push(Span { from, to: from + run.size }) }
+    from += run.size
+  }
+
+  runs
 }
 
 fn event(record: Record, tremor: Tremor, end: Size?) -> Event {

@@ -26,6 +26,7 @@ pub data Detection {
   quiet: Count = 500,    // it ends after this many quiet samples in a row
   bridge: Bridge = 500,  // a gap of more missing samples than this is a break
   center: Count?,        // take from each sample the mean of this many before it
+  blind: Bool,           // list the times at which no tremor could have been seen to begin
 } where release <= trigger, "--release is above --trigger"
 
 pub fn Detection.rule(self) -> Rule {

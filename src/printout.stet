@@ -1,16 +1,26 @@
 // What the command should print, byte for byte. Claims are stated in these terms, and none of it
 // runs.
+import ./blind { blind_runs }
 import ./detector { Rule, Tremor }
 import ./plan { Plan }
-import ./record { Record }
+import ./record { Record, Span }
 import ./single_pass { ended_in, open_after }
 
 // The catalog of the record's first `covered` samples. With a plan, each row names its chunk.
-pub spec fn printout(rule: Rule, record: Record, covered: Size, plan: Plan?) -> [u8] {
+pub spec fn printout(
+  rule: Rule,
+  record: Record,
+  covered: Size,
+  plan: Plan?,
+  lists_blind: Bool,
+) -> [u8] {
   places = record.timeline.places_before(covered)
   ended = ended_in(rule, record.series(), 0, places, none)
   open = open_after(rule, record.series(), 0, places, none)
-  listing(ended, open, record.timeline.times, plan) + warning(covered, record.size())
+  blind = if lists_blind { blind_runs(rule, record, covered) } else { [] }
+  listing(ended, open, record.timeline.times, plan)
+    + blind_listing(blind)
+    + warning(covered, record.size())
 }
 
 // `times` has the time of each place.
@@ -52,6 +62,10 @@ pub spec fn chunk_column(start: Size, plan: Plan?) -> [u8] {
   chunks = plan?.chunks else return []
   owner = chunks.first_where(chunk => chunk.span.from <= start < chunk.span.to) else return []
   ",{owner.span.from}..{owner.span.to}".bytes
+}
+
+pub spec fn blind_listing(runs: [Span]) -> [u8] {
+  runs.flat_map(run => "# blind: {run.from}..{run.to}\n".bytes)
 }
 
 pub spec fn warning(covered: Int, size: Int) -> [u8] {
