@@ -143,6 +143,8 @@ pub fn Excerpt.shaking(self, from: Int, to: Int) -> Int {
   @totals[to - @from] - @totals[from - @from]
 }
 
+fn Excerpt.strength_at(self, at: Size) -> Int { @shaking(at, at + 1) }
+
 // Returns where the first of the strongest samples in `from..=last` is.
 pub fn Excerpt.strongest(self, from: Size, last: Size) -> Size {
   require @from <= from <= last < @to()
@@ -157,7 +159,7 @@ pub fn Excerpt.strongest(self, from: Size, last: Size) -> Size {
     }
 
     step = @search_back(searched.from, from)
-    is_better = strength(@sample(step.best)) >= strength(@sample(searched.best))
+    is_better = @strength_at(step.best) >= @strength_at(searched.best)
     searched = Search { from: step.from, best: if is_better { step.best } else { searched.best } }
   }
 
@@ -179,11 +181,14 @@ fn Excerpt.search_back(self, to: Size, limit: Size) -> Search {
   }
 
   from = max(@from + group * group_size, limit)
+
+  // The totals have each sample's strength already, whether or not it was centered.
+  totals = @totals[from - @from..to - @from + 1]
   var best = from, highest = -1
-  for at in from..to {
-    height = strength(@record.sample(at))
+  for n in 0..totals.size - 1 {
+    height = totals[n + 1] - totals[n]
     if height > highest {
-      best = at
+      best = from + n
       highest = height
     }
   }
