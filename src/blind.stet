@@ -1,7 +1,8 @@
 // Finds the times at which the ground wasn't watched. That depends on the record and the rule, and
 // not on any tremor, so the workers have no part in it.
 import ./detector { Rule }
-import ./record { Record, Span }
+import ./record { Record, Span, is_stretch }
+import ./series { missing_samples_are_skipped_or_breaks }
 import ./single_pass { windows_are_full }
 
 pub spec fn is_blind(rule: Rule, record: Record, at: Size) -> Bool {
@@ -32,9 +33,16 @@ pub fn find_runs(rule: Rule, record: Record, covered: Size) -> List<Span> {
   var runs = List<Span>(), place: Size = 0, stretch = record.stretch(0, places)
   for at in 0..covered {
     invariant runs == blind_runs(rule, record, at)
+    invariant place == record.timeline.places_before(at)
+      and stretch.from <= place <= stretch.to <= places.to
+    invariant is_stretch(stretch, record.series(), places)
 
     next_place = record.timeline.place_at(at + 1)
     is_watched = place < next_place <= stretch.to and rule.has_full_windows(stretch, place)
+    prove is_watched == not is_blind(rule, record, at) by {
+      missing_samples_are_skipped_or_breaks(record.readings, record.intake)
+    }
+
     if next_place > stretch.to { stretch = record.stretch(next_place, places) }
     place = next_place
     if is_watched { continue }

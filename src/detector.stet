@@ -1,7 +1,7 @@
 // Finds tremors in any stretch of a record. All that it needs from the past is a margin of earlier
 // samples, and the tremor that was open when the stretch began.
 import ./excerpt { Excerpt, Piece }
-import ./record { Centered, Record, Span, strength }
+import ./record { Centered, Record, Span, is_stretch, strength }
 import ./single_pass { ended_in, is_break, is_faithful, open_after, tremor_at, windows_are_full }
 
 // The upper limit keeps a window's total within 64 bits, and a comparison of two within 128.
@@ -106,6 +106,13 @@ pub fn Rule.scan(self, excerpt: Excerpt, span: Span, open_before: Tremor?) -> Le
       if excerpt.is_from(record) {
         open == open_after(self, record.series(), places.from, at, open_before)
           and ended == ended_in(self, record.series(), places.from, at, open_before)
+      }
+    }
+
+    invariant excerpt.from <= stretch.from <= at <= stretch.to <= excerpt.to()
+    invariant every record: Record {
+      if excerpt.is_from(record) {
+        is_stretch(stretch, record.series(), Span { from: excerpt.from, to: excerpt.to() })
       }
     }
 

@@ -78,6 +78,7 @@ pub fn Excerpt.to(self) -> Size { @from + @totals.size - 1 }
 
 pub fn Excerpt.extend(edit self, piece: Piece) {
   require piece.span.from == @span.to
+  claim @from == old @from and @span.from == old @span.from and @span.to == piece.span.to
   claim every record: Record {
     if (old self).is_from(record) and piece.is_from(record) { @is_from(record) }
   }
@@ -186,6 +187,15 @@ fn Excerpt.search_back(self, to: Size, limit: Size) -> Search {
   totals = @totals[from - @from..to - @from + 1]
   var best = from, highest = -1
   for n in 0..totals.size - 1 {
+    invariant every record: Record {
+      if @is_from(record) and n > 0 {
+        Search { from, best }.is_right(record.series(), from + n)
+          and highest == magnitude(sample_at(record.series(), best))
+      }
+    }
+
+    invariant if n == 0 { best == from and highest == -1 }
+
     height = totals[n + 1] - totals[n]
     if height > highest {
       best = from + n

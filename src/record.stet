@@ -1,7 +1,7 @@
 // A ground-motion record is a list of readings, and a time is an index into it. The detector reads
 // a series that's made from those, in which gaps are closed up, and a place is an index into that.
 import ./detector { Count }
-import ./series { gap_at_end, series_of, times_of }
+import ./series { gap_at_end, level_at, series_of, since_break, times_of }
 import ./single_pass { is_break, sample_at }
 import ./timeline { Timeline }
 
@@ -52,6 +52,17 @@ pub type Record {
   claim every place, sample in @samples {
     sample - (@levels.get(place) else 0) == sample_at(@series(), place)
   }
+  claim every at in 0..@samples.size { @breaks.has(at) == is_break(@series(), at) }
+  claim every j, at in @breaks {
+    at < @samples.size and every i in 0..j { @breaks[i] < at }
+  }
+  claim @samples[stretch_start(@breaks)..] == since_break(@readings, @intake)
+  claim if @intake.center is some(window_size) {
+    @levels.size == @samples.size
+      and @window_total == since_break(@readings, @intake).last_items(window_size).sum()
+  } else {
+    @levels.is_empty()
+  }
   claim @gap == gap_at_end(@readings) and @missing == @readings.count(reading => reading is none)
 
 Record is Equal {
@@ -91,8 +102,9 @@ pub fn Record.push(edit self, reading: Reading) {
   if reading is some(sample) {
     @gap = 0
     if @intake.center is some(window_size) {
-      stretch_start = if @breaks.last() is some(at) { at + 1 } else { 0 }
-      @levels.push(next_level(@samples[stretch_start..], sample, window_size, edit @window_total))
+      @levels.push(
+        next_level(@samples[stretch_start(@breaks)..], sample, window_size, edit @window_total)
+      )
     }
 
     @samples.push(sample)
@@ -113,8 +125,16 @@ pub fn Record.push(edit self, reading: Reading) {
   }
 }
 
+fn stretch_start(breaks: [Size]) -> Int {
+  if breaks.last() is some(at) { at + 1 } else { 0 }
+}
+
 // Returns the level at a sample that follows `earlier`, and moves the window on to take it in.
 fn next_level(earlier: [Sample], sample: Sample, window_size: Count, edit total: Int) -> Sample {
+  proved require total == earlier.last_items(window_size).sum()
+  claim total == (earlier + [sample]).last_items(window_size).sum()
+  claim result == level_at(sample, earlier.last_items(window_size))
+
   window = earlier.last_items(window_size)
   level = if window.is_empty() { sample } else { Sample(total.floor_div(window.size)) }
 

@@ -1,6 +1,7 @@
 // How a record's lines become the series that the detector reads. Claims are stated in these terms,
 // and none of it runs.
 import ./record { Centered, Entry, Intake, Reading, Sample }
+import ./single_pass { is_break }
 
 // How many samples in a row are missing at the end.
 pub spec fn gap_at_end(readings: [Reading]) -> Int {
@@ -21,11 +22,15 @@ pub spec fn since_break(readings: [Reading], intake: Intake) -> [Sample] {
   if ends_in_break(readings, intake) { [] } else { earlier }
 }
 
+// The window's mean, rounded down. A sample with none before it is its own level.
+pub spec fn level_at(sample: Sample, window: [Sample]) -> Sample {
+  if window.is_empty() { sample } else { Sample(window.sum().floor_div(window.size)) }
+}
+
 // What a sample becomes if it follows these readings.
 pub spec fn centered(sample: Sample, before: [Reading], intake: Intake) -> Centered {
   window_size = intake.center else return sample
-  window = since_break(before, intake).last_items(window_size)
-  if window.is_empty() { 0 } else { sample - window.sum().floor_div(window.size) }
+  sample - level_at(sample, since_break(before, intake).last_items(window_size))
 }
 
 // The samples that are there, so that a window or a quiet spell counts no others, and the breaks.
@@ -47,5 +52,21 @@ pub spec fn times_of(readings: [Reading], intake: Intake) -> [Int] {
     earlier + [readings.size - 1]
   } else {
     earlier
+  }
+}
+
+// Every sample that's there has a place, and a missing one only has a place as a break.
+pub proof fn missing_samples_are_skipped_or_breaks(readings: [Reading], intake: Intake) {
+  spec series = series_of(readings, intake)
+  spec times = times_of(readings, intake)
+  claim times.size == series.size
+  claim every place, time in times {
+    0 <= time < readings.size and is_break(series, place) == (readings[time] is none)
+  }
+
+  claim every time, reading in readings { reading is none or times.has(time) }
+
+  if readings.size > 0 {
+    missing_samples_are_skipped_or_breaks(readings[..readings.size - 1], intake)
   }
 }

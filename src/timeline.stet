@@ -14,12 +14,39 @@ pub type Timeline {
   claim every j in 0..@times.size {
     every i in 0..j { @times[i] < @times[j] }
   }
+  claim @runs.size > 0 and @runs[0].place == 0
+  claim every run in @runs { run.time <= @size }
+  claim @size - @runs[@runs.size - 1].time == @places - @runs[@runs.size - 1].place
+  claim every n, run in @runs { run.is_right(@runs.get(n + 1)?.place else @places, @times) }
+
+spec fn Run.is_right(self, end: Int, times: [Size]) -> Bool {
+  @place <= end <= times.size
+    and (every place in @place..end { times[place] == @time + place - @place })
+    and (every place, time in times { (place < @place) == (time < @time) })
+}
 
 Timeline is Equal {
   fn equals(self, other: Timeline) -> Bool { @size == other.size and @runs == other.runs }
 }
 
-pub spec fn Timeline.places_before(self, at: Int) -> Size { @times.count(time => time < at) }
+pub spec fn Timeline.places_before(self, at: Int) -> Size {
+  claim result <= @places
+  claim every place, time in @times { (place < result) == (time < at) } by {
+    earlier_times_come_first(@times, at)
+  }
+
+  @times.count(time => time < at)
+}
+
+proof fn earlier_times_come_first(times: [Size], at: Int) {
+  require every j in 0..times.size {
+    every i in 0..j { times[i] < times[j] }
+  }
+
+  claim every place, time in times { (place < times.count(each => each < at)) == (time < at) }
+
+  if times.size > 0 { earlier_times_come_first(times[..times.size - 1], at) }
+}
 
 pub fn Timeline.new() -> Timeline {
   claim result.size == 0
