@@ -93,13 +93,14 @@ fn Rule.follow(self, excerpt: Excerpt, at: Size, tremor: Tremor) -> Tremor {
 
 pub fn Rule.scan(self, excerpt: Excerpt, span: Span, open_before: Tremor?) -> Leg {
   require excerpt.span.from <= span.from <= span.to <= excerpt.span.to
-  require excerpt.from <= @windows_start(excerpt.places(span).from)
   claim result.span == span and result.open_before == open_before
   claim every record: Record {
     if excerpt.is_from(record) { is_faithful(result, self, record) }
   }
 
   places = excerpt.places(span)
+  if excerpt.from > @windows_start(places.from) { panic("the post gives a whole margin") }
+
   var open = open_before, ended = List<Tremor>(), stretch = excerpt.stretch(places.from)
   for at in places.from..places.to {
     invariant every record: Record {
