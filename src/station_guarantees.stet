@@ -30,7 +30,6 @@ pub proof fn breaks_are_the_long_gaps(readings: [Reading], intake: Intake) {
       == (is_missing(readings, at) and times_of(readings, intake).has(at))
   }
 
-  missing_samples_are_skipped_or_breaks(readings, intake)
   gap_is_whole(readings)
   if readings.size > 0 {
     breaks_are_the_long_gaps(readings[..readings.size - 1], intake)
@@ -130,7 +129,6 @@ proof fn last_break_before(readings: [Reading], intake: Intake, at: Int) {
   claim first == 0 or is_break(series, first - 1)
   claim every each in first..place { not is_break(series, each) }
 
-  missing_samples_are_skipped_or_breaks(readings, intake)
   if readings.size > 0 {
     earlier = readings[..readings.size - 1]
     missing_samples_are_skipped_or_breaks(earlier, intake)
@@ -183,8 +181,6 @@ proof fn shifted_series_agree(a: [Reading], b: [Reading], offset: Int, intake: I
     high_window = since_break(b[..last], intake).last_items(size)
     raised_sum(low_window, high_window, offset)
     if low_window.size > 0 { raised_mean(low_window.sum(), low_window.size, offset) }
-    prove level_at(high, high_window) == level_at(low, low_window) + offset
-    prove centered(low, a[..last], intake) == centered(high, b[..last], intake)
   }
 }
 
