@@ -6,16 +6,7 @@ as from a single pass.
 
 ## Running it
 
-A record has one 32-bit integer on each line. For now it has three limits, and nothing warns you
-when one is broken:
-
-- **It must be centered on zero.** A sensor's offset counts as background, so tremors are missed,
-  and the peaks of the rest include the offset. Adding 2,000 to every sample can hide them all.
-- **It must be unbroken.** A run of zeros, as in a gap that was filled, lowers the background. The
-  ordinary noise after it then begins a false tremor that may never end, and that swallows every
-  later one. Twenty seconds of zeros are enough. A `--floor` at the usual noise prevents that.
-- **A tremor that begins before both windows are full can be missed,** however long it lasts, or
-  start late. By default that's in the first 3,099 samples.
+A record has one 32-bit integer on each line, or `NaN` for a sample that's missing.
 
 `stet build` writes the program to tmp/main. In place of a file, `-` reads standard input.
 
@@ -40,6 +31,48 @@ The last run is cut short in the middle of a tremor. `--owners` adds the chunk t
     41372,,41737,595,unfinished,0..60000
     # incomplete: this covers only the first 121000 of 300000 samples
 
+### A station's record
+
+Real sensors sit far off zero and drift, which hides tremors, so **use `--center 1000`.** It takes
+from each sample the mean of the 1,000 before it, and `peak` is then the centered value. This gives
+the record above an offset, a drift, and gaps of half a second and a minute, and scans it:
+
+    awk '{ gap = (NR > 100000 && NR <= 100050) || (NR > 228000 && NR <= 234000)
+           print gap ? "NaN" : $1 + 5000 + int(NR / 1000) }' tmp/record > tmp/station
+    tmp/main scan tmp/station --center 1000 --blind
+
+It says `missing samples: 6050` on standard error, and prints:
+
+    start,end,peak_at,peak,status
+    41372,154253,41511,594,finished
+    227299,,227406,-1080,interrupted
+    247289,251806,247392,3538,finished
+    # blind: 0..3099
+    # blind: 100000..100050
+    # blind: 228000..237099
+
+A gap of up to `--bridge` samples, 500 by default, is stepped over: it counts in times, but not in a
+window or a quiet spell. A longer one is a *break*. A tremor that's open there is `interrupted` and
+has no end, and everything starts afresh after it. `--blind` lists the time that wasn't watched,
+from the first number up to but not including the second. That's each gap, and the 3,099 samples
+that the windows take to fill at the beginning and after each break. `single` takes the same three
+options.
+
+These limits remain, and nothing warns you of them:
+
+- **Centering is off unless you ask for it.** Without it an offset counts as background, and adding
+  2,000 to every sample can hide every tremor.
+- **Centering only follows slow drift.** A sudden jump in the offset looks like a tremor, even
+  across a gap, unless that's a break. Ground motion much slower than the window is taken for drift.
+- **A gap must be written as `NaN`.** Lines that are left out shift every later time. A run of zeros
+  is taken for real samples, and can begin a false tremor that swallows every later one.
+- **A tremor that begins in blind time can be missed,** however long it lasts, or start late. So can
+  the rest of an interrupted one, since its own shaking is the background after the break.
+- **Nothing is known of the ground in a bridged gap.** A tremor's true peak may have been there, and
+  with a large `--bridge`, two tremors on either side of a gap may be listed as one.
+
+### Faults, exit codes and costs
+
 `scan` also prints a summary on standard error, and `--log` tells of each crash, each chunk that's
 given out or moved for standing still, each tremor that one worker sends to another, and each that's
 published. The same `--seed` repeats a run exactly. `scan --help` lists the options for the detector
@@ -48,11 +81,14 @@ and the faults.
 The exit code is 0 for a catalog of the whole record, 1 if the scan stopped early, 2 for a bad
 option or record, 3 if the output couldn't be written, and 141 if its reader went away.
 
-Three days at 100 samples a second take about a second and 110 MB to `scan`, or 400 MB for `single`.
+Three days at 100 samples a second take about a second and 110 MB to `scan`, or 310 MB for `single`.
+With gaps and all three options they take about two seconds, and `--center` adds 100 MB. If every
+second sample is missing, `--blind` takes five seconds and 1.3 GB to list them.
+
 `--workers` allows 1 to 1,000, but the simulation is meant for a few. With 100 it takes several
 seconds, and with 1,000 it can take minutes if many are slow or dead. A worker takes in the whole
 margin for each chunk, and again after each restart, so a `--long` of a day takes 20 seconds, or
-minutes on a slow link. Each worker on a chunk has its own copy of the samples, at 12 bytes each, so
+minutes on a slow link. Each worker on a chunk keeps its own totals, at 8 bytes a sample, so
 hundreds of stuck workers with a chunk or a margin of many millions can run out of memory.
 
 ## How it works
@@ -66,7 +102,13 @@ off the trigger, `start` − `--short` + 1, to its last loud sample. That may be
 than the one that owns the tremor. If `--quiet` is shorter than `--short`, the window may reach into
 the tremor before, and the two may share a peak.
 
-**The post** (src/post.stet) has the record and the catalog, and gives chunks to idle workers.
+**The series** (src/record.stet) is what the detector reads. It's made as the record is read, and
+has each sample that's there, centered if that was asked for, and one mark for each break. Windows
+and quiet spells count *places* in it, while chunks and all that's printed count times. Blind time
+is read from it too (src/blind.stet), so the workers have no part in that.
+
+**The post** (src/post.stet) has the record and the catalog, and gives chunks to idle workers. It
+tells them where each margin starts, which may be many gaps back.
 
 **A worker** (src/worker.stet, src/job.stet):
 
@@ -96,18 +138,25 @@ For every record, rule, division and run of simulated faults:
 - After every tick, the post's catalog is exactly what a single pass finds in the samples that it
   covers, and a run is called finished only if that's all of them. src/single_pass.stet defines the
   pass.
-- A finished tremor is never changed or withdrawn.
+- A finished or interrupted tremor is never changed or withdrawn.
 - In that pass, every tremor starts at a trigger and ends at a loud sample, and every trigger is
-  inside a listed tremor or its quiet spell. A whole quiet spell lies between any two tremors, and
-  none lies inside one. A peak is the first of the strongest samples from the beginning of the
-  trigger's short window to the last loud sample, so it's never weaker than the mean shaking that
-  set the tremor off. A tremor has an end only if its whole quiet spell was seen, and is unfinished
-  only if the samples ran out first. No other list of starts, ends and peaks meets all of that
-  (src/guarantees.stet).
-- `single` and `scan` print exactly that catalog, with its `finished` and `unfinished` marks
-  (src/printout.stet). So a scan that succeeds prints the same bytes as `single`, apart from
-  `--owners`. One that stops early exits with 1, and ends with the `# incomplete` line, which says
-  how far it got.
+  inside a listed tremor or its quiet spell. A whole quiet spell or a break lies between any two
+  tremors, and neither lies inside one. A peak is the first of the strongest samples from the
+  beginning of the trigger's short window to the last loud sample, so it's never weaker than the
+  mean shaking that set the tremor off. A tremor has an end only if its whole quiet spell was seen,
+  is interrupted only if a break came first, and is unfinished only if the samples ran out before
+  either. No other list of starts, ends and peaks meets all of that (src/guarantees.stet).
+- A missing sample is never a start, an end or a peak. It changes no row, except that a gap's first
+  sample past `--bridge` interrupts the open tremor (src/station_guarantees.stet, as are the next
+  two).
+- `--blind` lists the missing samples and those before the windows are full, and no others, in whole
+  runs and in order, as far as the scan got.
+- Samples are centered as src/series.stet defines, and with `--center`, adding the same number to
+  every sample changes nothing in the catalog.
+- `single` and `scan` print exactly that catalog, with its `finished`, `interrupted` and
+  `unfinished` marks (src/printout.stet). So a scan that succeeds prints the same bytes as `single`,
+  apart from `--owners`. One that stops early exits with 1, and ends with the `# incomplete` line,
+  which says how far it got.
 - The chunks have no gaps or overlaps, and `--owners` prints the one that has the tremor's first
   sample, whether or not the tremor is finished.
 - Calling a backup takes no chunk from its worker, and a chunk is only moved for standing still when
@@ -118,8 +167,8 @@ Where the proofs stop:
 
 - They're about runs that don't panic and whose output could be written, and they don't say that a
   scan ever finishes.
-- They start from the samples and the rule as they were read, and end just before `main` returns the
-  exit code.
+- They start from the samples, missing or not, and the options as they were read, and end just
+  before `main` returns the exit code.
 - The guarantees and the pass share one definition of a trigger and of a loud sample.
 - The simulated network never alters a message, and the post loses nothing that it has saved.
 
@@ -127,11 +176,12 @@ Where the proofs stop:
 
 - That a scan finishes, even if all workers are slow, or all but one die, keep restarting, get stuck
   or never hear the post. That workers share the load, and that handoffs, splits and backups happen.
-  The tests run random records under random faults. Scripts scan three days of samples, and count
-  the ticks for a day with one slow worker.
-- The definitions of a trigger and a loud sample. Both the catalog after each tick and the command's
-  output are compared with a separate plain model.
-- Reading the record, that each option reaches the rule or the simulation, and the exit codes.
+  The tests run random records under random faults. Scripts scan three days of samples, with and
+  without gaps, and count the ticks for a day with one slow worker.
+- The definitions of a trigger, a loud sample and a centered one. Both the catalog after each tick
+  and the command's output are compared with a separate plain model.
+- Reading the record, the message that counts its missing samples, that each option reaches the rule
+  or the simulation, and the exit codes.
 - That faults happen as they were asked for, and that a node sends nothing while it's down.
 - When a scan gives up, and what the log and the summary say.
 - That faults cost only the work that's redone, and a little memory for each message.

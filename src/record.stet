@@ -43,8 +43,8 @@ pub type Record {
   samples: List<Sample>,  // One for each place, as it was recorded, or 0 at a break.
   levels: List<Sample>,   // What to take from each, which is only kept if they're being centered.
   breaks: List<Size>,     // Their places, in order.
-  gap: Size,
-  window_total: Int,  // That of the samples whose mean is the next level.
+  gap: Size,              // How many samples in a row are missing at the end.
+  window_total: Int,      // That of the samples whose mean is the next level.
   pub readonly missing: Size,
 }
   claim @timeline.size == @readings.size and @timeline.times == times_of(@readings, @intake)
@@ -65,6 +65,7 @@ pub type Record {
   }
   claim @gap == gap_at_end(@readings) and @missing == @readings.count(reading => reading is none)
 
+// Tests compare whole workers and packets, which a proof-only field would otherwise rule out.
 Record is Equal {
   fn equals(self, other: Record) -> Bool {
     @timeline == other.timeline
