@@ -2,7 +2,9 @@
 
 ## Open questions about the spec
 
-None.
+- Should `--min-length` leave out an interrupted or unfinished tremor that's short so far? The
+  ticket doesn't say. It's kept, since the rest of it wasn't seen, and calling it short would give
+  it an end, against rules 3 and 7. So a glitch just before a break or the record's end is listed.
 
 ## Rules that must always hold
 
@@ -23,6 +25,9 @@ None.
    start, an end or a peak. No gap stops a scan, and rule 1 holds for a division inside one.
 8. `--blind` lists exactly the time that wasn't watched, as far as the scan got.
 9. With `--center`, adding the same number to every sample changes nothing in the catalog.
+10. Leaving a tremor out for `--min-length` changes no other line of the catalog.
+11. `scan` leaves out the same tremors as `single`, however many chunks they cross and whatever
+    fails.
 
 ## Other rules
 
@@ -40,7 +45,10 @@ None.
 - An unfinished or interrupted tremor's peak is the strongest sample up to its last loud one.
 - A blank line in a record is refused, and so is a `NaN` with a sign. Spaces around a sample or a
   `NaN`, and CR LF, are allowed.
-- The count of missing samples is for the whole record, even if the scan stops early.
+- The count of missing samples is for the whole record, even if the scan stops early. The count of
+  tremors that were left out is only for the part that was scanned.
+- `--log` has no line for publishing a tremor that's left out, but still tells when one is handed
+  from worker to worker, since it's open then.
 - A gap at the record's beginning is like any other. `--block` counts missing samples, as `--chunk`
   does, so a gap takes as many ticks to scan as samples would.
 - A scan gives up when the catalog has stood still for `--give-up` ticks. That can happen to one
