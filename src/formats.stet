@@ -1,9 +1,10 @@
 // The text that the command reads and writes.
 import ./catalog { Catalog }
-import ./detector { Tremor }
+import ./detector { Count, Tremor }
 import ./plan { Plan }
 import ./printout { as_bytes, blind_listing, chunk_column, listing, warning }
 import ./record { Reading, Sample, Span }
+import ./selection { is_left_out }
 import ./simulation { Outcome, Simulation }
 import ./timeline { Timeline }
 
@@ -38,13 +39,16 @@ fn ended_row(tremor: Tremor, timeline: Timeline) -> Text {
 }
 
 // Returns the lines of a catalog in CSV.
-pub fn catalog_lines(catalog: Catalog, timeline: Timeline) -> List<Text> {
-  claim as_bytes(result) == listing(catalog.ended, catalog.frontier.open, timeline.times, none)
+pub fn catalog_lines(catalog: Catalog, timeline: Timeline, min_length: Count) -> List<Text> {
+  claim as_bytes(result)
+    == listing(catalog.ended, catalog.frontier.open, timeline.times, none, min_length)
 
   var lines: List<Text> = [header]
   for done, tremor in catalog.ended {
-    invariant as_bytes(lines) == listing(catalog.ended[..done], none, timeline.times, none)
+    invariant as_bytes(lines)
+      == listing(catalog.ended[..done], none, timeline.times, none, min_length)
 
+    if is_left_out(tremor, timeline, min_length) { continue }
     lines.push(ended_row(tremor, timeline))
   }
 
@@ -63,13 +67,21 @@ fn with_owner(row: Str, start: Size, plan: Plan) -> Text {
 }
 
 // The same with a column for each tremor's chunk, which alone depends on how the work was divided.
-pub fn catalog_lines_with_owners(catalog: Catalog, timeline: Timeline, plan: Plan) -> List<Text> {
-  claim as_bytes(result) == listing(catalog.ended, catalog.frontier.open, timeline.times, plan)
+pub fn catalog_lines_with_owners(
+  catalog: Catalog,
+  timeline: Timeline,
+  plan: Plan,
+  min_length: Count,
+) -> List<Text> {
+  claim as_bytes(result)
+    == listing(catalog.ended, catalog.frontier.open, timeline.times, plan, min_length)
 
   var lines: List<Text> = ["{header},chunk"]
   for done, tremor in catalog.ended {
-    invariant as_bytes(lines) == listing(catalog.ended[..done], none, timeline.times, plan)
+    invariant as_bytes(lines)
+      == listing(catalog.ended[..done], none, timeline.times, plan, min_length)
 
+    if is_left_out(tremor, timeline, min_length) { continue }
     lines.push(with_owner(ended_row(tremor, timeline), timeline.time_of(tremor.start), plan))
   }
 

@@ -4,6 +4,7 @@ import io
 import system
 import ./blind
 import ./catalog { Catalog }
+import ./detector { Count }
 import ./formats
 import ./options { Cluster, Command, Detection, Making, Reporting }
 import ./printout { as_bytes, printout }
@@ -45,12 +46,19 @@ fn print_made_up_record(making: Making) {
 
 fn single(record: Frozen<Record>, detection: Detection) {
   claim if succeeds {
-    io.printed() == printout(detection.rule(), record, record.size(), none, detection.blind)
+    io.printed() == printout(
+      detection.rule(),
+      record,
+      record.size(),
+      none,
+      detection.min_length,
+      detection.blind,
+    )
   }
 
   var whole = Catalog()
   whole.consider(detection.rule().scan_whole(record))
-  var lines = formats.catalog_lines(whole, record.timeline)
+  var lines = formats.catalog_lines(whole, record.timeline, detection.min_length)
   if detection.blind {
     lines.append(formats.blind_lines(blind.find_runs(detection.rule(), record, record.size())))
   }
@@ -59,24 +67,30 @@ fn single(record: Frozen<Record>, detection: Detection) {
 }
 
 // What a scan has to print if it stops now.
-spec fn printout_so_far(simulation: Simulation, owners: Bool, lists_blind: Bool) -> [u8] {
+spec fn printout_so_far(
+  simulation: Simulation,
+  owners: Bool,
+  min_length: Count,
+  lists_blind: Bool,
+) -> [u8] {
   plan = if owners { some(simulation.post.plan) } else { none }
   printout(
     simulation.config.rule, simulation.record, simulation.post.catalog.frontier.at, plan,
-    lists_blind,
+    min_length, lists_blind,
   )
 }
 
-fn print_catalog(simulation: Simulation, owners: Bool, lists_blind: Bool) {
+fn print_catalog(simulation: Simulation, owners: Bool, min_length: Count, lists_blind: Bool) {
   claim if succeeds {
-    io.printed() == printout_so_far(simulation, owners, lists_blind)
+    io.printed() == printout_so_far(simulation, owners, min_length, lists_blind)
   }
 
   published = simulation.post.catalog
+  timeline = simulation.record.timeline
   var lines = if owners {
-    formats.catalog_lines_with_owners(published, simulation.record.timeline, simulation.post.plan)
+    formats.catalog_lines_with_owners(published, timeline, simulation.post.plan, min_length)
   } else {
-    formats.catalog_lines(published, simulation.record.timeline)
+    formats.catalog_lines(published, timeline, min_length)
   }
 
   if lists_blind {
@@ -96,10 +110,11 @@ fn scan(
   reporting: Reporting,
 ) -> u8 {
   claim if succeeds {
-    any print_catalog(stopped, _, _) returned _ {
+    any print_catalog(stopped, _, _, _) returned _ {
       identical(stopped.record, record)
         and stopped.config.rule == detection.rule()
-        and io.printed() == printout_so_far(stopped, reporting.owners, detection.blind)
+        and io.printed()
+          == printout_so_far(stopped, reporting.owners, detection.min_length, detection.blind)
         and result == if stopped.post.catalog.frontier.at == stopped.record.size() { 0 } else { 1 }
     }
   }
@@ -113,7 +128,7 @@ fn scan(
     simulation.run()
   }
 
-  print_catalog(simulation, reporting.owners, detection.blind)
+  print_catalog(simulation, reporting.owners, detection.min_length, detection.blind)
   io.print_error(formats.summary(simulation, outcome))
 
   if outcome is :complete { 0 } else { 1 }
@@ -129,8 +144,14 @@ fn run(command: Command) -> u8 {
           _, _,
         ) returned record {
           record.intake == detection.intake()
-            and io.printed()
-              == printout(detection.rule(), record, record.size(), none, detection.blind)
+            and io.printed() == printout(
+              detection.rule(),
+              record,
+              record.size(),
+              none,
+              detection.min_length,
+              detection.blind,
+            )
         }
       :scan(_, _, _, _) | :make(_) => true
     }
@@ -140,11 +161,12 @@ fn run(command: Command) -> u8 {
   // far as it got, and exits with 0 only if that's the whole way.
   claim if succeeds and command is :scan(_, detection, _, reporting) {
     any read_record(_, _) returned record {
-      any print_catalog(stopped, _, _) returned _ {
+      any print_catalog(stopped, _, _, _) returned _ {
         identical(stopped.record, record)
           and record.intake == detection.intake()
           and stopped.config.rule == detection.rule()
-          and io.printed() == printout_so_far(stopped, reporting.owners, detection.blind)
+          and io.printed()
+            == printout_so_far(stopped, reporting.owners, detection.min_length, detection.blind)
           and result == if stopped.post.catalog.frontier.at == record.size() { 0 } else { 1 }
       }
     }

@@ -1,4 +1,5 @@
 // These tests run the real main on a simulated machine.
+import random
 import server/scenarios { CommandResult, run_command, start_command }
 import ./model
 import ./record { Reading }
@@ -435,6 +436,125 @@ test "a scan that stops, even in a gap, prints what single does for a record tha
     warning = "# incomplete: this covers only the first {covered} of 21 samples\n"
     expect run.exit_code == 1 and run.stdout == so_far + warning
     expect run.stdout.contains("6,,6,20,interrupted") == (covered >= 12)
+  })
+}
+
+// Reads a record whose lines are written with spaces between them.
+fn readings(lines: Str) -> List<Reading> {
+  lines.words().map(line => line.to_int().map(number => i32(number)))
+}
+
+const single_and_scan: List<Text> = ["single -", "scan - --chunk 3 --block 2 --loss 40"]
+
+test "a tremor that's shorter than --min-length is left out, and one of just that length stays"
+    with scenarios {
+  with_tool(() => {
+    record = readings("1 1 1 90 1 1 1 1 8 -9 1 1 1 1 7 -9 8 1 1 1")
+    expect rows("{each(single_and_scan)} {tiny_rule} --min-length 3", record)
+      == ["14,16,15,-9,finished"]
+  })
+}
+
+test "a lull or a bridged gap counts toward a tremor's length" with scenarios {
+  with_tool(() => {
+    command = "{each("single -", "scan - --chunk 3 --block 3")} --short 1 --long 2"
+    expect rows("{command} --quiet 3 --min-length 4", readings("1 1 9 1 1 -8 1 1 1 1 7 1 8 1 1 1"))
+      == ["2,5,2,9,finished"]
+    expect rows("{command} --quiet 2 --min-length 3", readings("1 1 9 NaN -8 1 1 1 1 7 8 1 1"))
+      == ["2,4,2,9,finished"]
+  })
+}
+
+test "an early peak doesn't count toward a tremor's length, nor a gap in its quiet spell"
+    with scenarios {
+  with_tool(() => {
+    command = "{each(single_and_scan)} --long 2 --quiet 2 --min-length 2"
+    record = readings("1 1 1 1 5 3 0 0 1 1 1 1 5 4 4 0 0 0 1")
+    expect rows("{command} --short 2 --release 200", record) == ["13,14,12,5,finished"]
+    expect rows("{command} --short 1", readings("1 1 9 NaN NaN 1 NaN 1")) == []
+  })
+}
+
+test "a tremor's length is that of all its chunks, and the rows that stay keep their owners"
+    with scenarios {
+  with_tool(() => {
+    command = "scan - {tiny_rule} --min-length 6 --chunk 2 --block 2 --owners --loss 40 --dead 1"
+    expect rows("{command} --seed 7", readings("1 1 1 5 6 -9 6 5 7 1 1 1 1 8 8 8 8 8 1 1 1 1"))
+      == ["3,8,5,-9,finished,2..4"]
+  })
+}
+
+test "a tremor that's left out is still in the background, and hides what it hid" with scenarios {
+  with_tool(() => {
+    command = "{each(single_and_scan)} --short 1 --long 4 --quiet 2 --min-length 2"
+    expect rows(command, readings("1 1 1 1 40 1 1 9 9 9 1 1 1 1 1 1 9 9 9 1 1"))
+      == ["16,18,16,9,finished"]
+  })
+}
+
+test "if every row is left out, the heading and the blind time are still printed" with scenarios {
+  with_tool(() => {
+    run = run_command(
+      "{each("single", "scan")} - {tiny_rule} --bridge 1 --min-length 1000000000 --blind",
+      input: as_input(readings("1 1 9 1 1 NaN NaN 1 1 -7 7 1 1")),
+    )
+    expect run.exit_code == 0
+    expect run.stdout == "start,end,peak_at,peak,status\n# blind: 0..2\n# blind: 5..9\n"
+  })
+}
+
+test "an interrupted or unfinished tremor stays, however little of it was seen" with scenarios {
+  with_tool(() => {
+    command = "{each(single_and_scan)} {tiny_rule} --bridge 0 --min-length {each(2, 1_000_000_000)}"
+    expect rows(command, readings("1 1 9 1 NaN 1 1 8 1 1 1 7 1"))
+      == ["2,,2,9,interrupted", "11,,11,7,unfinished"]
+  })
+}
+
+test "wherever a scan stops, it has left out no tremor that single lists" with scenarios {
+  record = readings("1 1 9 1 1 1 7 -8 7 1 1 1")
+  with_tool(() => {
+    steady = "--workers 1 --block 1 --slowdown 2 --loss 0 --duplicate 0 --delay 1 --crashes 0"
+    covered = each(0..record.size)
+    run = run_command(
+      "scan - {tiny_rule} --min-length 3 {steady} --deadline {9 + 4 * covered}",
+      input: as_input(record),
+    )
+    row = match covered {
+      3 | 4 => "2,,2,9,unfinished\n"
+      7 => "6,,6,7,unfinished\n"
+      8..=10 => "6,,7,-8,unfinished\n"
+      11 => "6,8,7,-8,finished\n"
+      else => ""
+    }
+
+    warning = "# incomplete: this covers only the first {covered} of 12 samples\n"
+    expect run.exit_code == 1 and run.stdout == "start,end,peak_at,peak,status\n{row}{warning}"
+  })
+}
+
+test "single and scan leave out what the model does, under any rule" (seed: Int) with scenarios {
+  (rule, record, intake) = model.random_case(seed)
+  min_length = random.stream(seed, 1).between(1, 30)
+  listed = model.listed(model.events(rule, record, intake), min_length)
+  options = "{model.options(rule)} {model.intake_options(intake)} --min-length {min_length}"
+  with_tool(() => {
+    for command in ["single -", "scan - --chunk 40 --block 7 --seed {seed}"] {
+      run = run_command("{command} {options}", input: as_input(record))
+      expect run.exit_code == 0 and run.stdout == model.csv(listed)
+    }
+  })
+}
+
+test "--min-length is 1 to 1,000,000,000" with scenarios {
+  with_tool(() => {
+    command = each("single -", "scan -")
+    for length in ["0", "-1", "1000000001", "x"] {
+      run = run_command("{command} --min-length {length}", input: "1\n")
+      expect run.exit_code == 2 and run.stdout == "" and run.stderr.contains("--min-length")
+    }
+
+    for length in [1, 1_000_000_000] { expect rows("{command} --min-length {length}", [1]) == [] }
   })
 }
 

@@ -91,6 +91,11 @@ fn events_among(rule: Rule, record: [Int]) -> List<Event> {
   found
 }
 
+// A row with no end has no known length, so it's always listed.
+pub fn listed(found: [Event], min_length: Int) -> List<Event> {
+  found.filter(row => if row.end is some(end) { end - row.start + 1 >= min_length } else { true })
+}
+
 pub fn blind_runs(rule: Rule, readings: [Reading], intake: Intake) -> List<Span> {
   var is_blind = List.filled(readings.size, true)
   for times in parts(readings, intake) {

@@ -18,15 +18,16 @@ Command is cli.Cli
 
 // The defaults suit 100 samples a second.
 pub data Detection {
-  short: Count = 100,    // samples in the short-term window
-  long: Count = 3000,    // samples in the background window
-  floor: Count = 1,      // lowest background level
-  trigger: Count = 300,  // a tremor begins above this percentage of the background
-  release: Count = 150,  // it stays loud above this percentage
-  quiet: Count = 500,    // it ends after this many quiet samples in a row
-  bridge: Bridge = 500,  // a gap of more missing samples than this is a break
-  center: Count?,        // take from each sample the mean of this many before it
-  blind: Bool,           // list the times at which no tremor could have been seen to begin
+  short: Count = 100,     // samples in the short-term window
+  long: Count = 3000,     // samples in the background window
+  floor: Count = 1,       // lowest background level
+  trigger: Count = 300,   // a tremor begins above this percentage of the background
+  release: Count = 150,   // it stays loud above this percentage
+  quiet: Count = 500,     // it ends after this many quiet samples in a row
+  bridge: Bridge = 500,   // a gap of more missing samples than this is a break
+  center: Count?,         // take from each sample the mean of this many before it
+  min_length: Count = 1,  // leave out a finished tremor that lasts fewer samples than this
+  blind: Bool,            // list the times at which no tremor could have been seen to begin
 } where release <= trigger, "--release is above --trigger"
 
 pub fn Detection.rule(self) -> Rule {

@@ -1,7 +1,7 @@
 // What the command should print, byte for byte. Claims are stated in these terms, and none of it
 // runs.
 import ./blind { blind_runs }
-import ./detector { Rule, Tremor }
+import ./detector { Count, Rule, Tremor }
 import ./plan { Plan }
 import ./record { Record, Span }
 import ./single_pass { ended_in, open_after }
@@ -12,21 +12,35 @@ pub spec fn printout(
   record: Record,
   covered: Size,
   plan: Plan?,
+  min_length: Count,
   lists_blind: Bool,
 ) -> [u8] {
   places = record.timeline.places_before(covered)
   ended = ended_in(rule, record.series(), 0, places, none)
   open = open_after(rule, record.series(), 0, places, none)
   blind = if lists_blind { blind_runs(rule, record, covered) } else { [] }
-  listing(ended, open, record.timeline.times, plan)
+  listing(ended, open, record.timeline.times, plan, min_length)
     + blind_listing(blind)
     + warning(covered, record.size())
 }
 
 // `times` has the time of each place.
-pub spec fn listing(ended: [Tremor], open: Tremor?, times: [Size], plan: Plan?) -> [u8] {
+pub spec fn listing(
+  ended: [Tremor],
+  open: Tremor?,
+  times: [Size],
+  plan: Plan?,
+  min_length: Count,
+) -> [u8] {
+  listed = ended.filter(tremor => not is_too_short(tremor, times, min_length))
   last = if open is some(tremor) { endless_line(tremor, "unfinished", times, plan) } else { [] }
-  heading(plan) + ended.flat_map(tremor => ended_line(tremor, times, plan)) + last
+  heading(plan) + listed.flat_map(tremor => ended_line(tremor, times, plan)) + last
+}
+
+// It's finished, and the time from its start to its end, both counted, is under `min_length`.
+pub spec fn is_too_short(tremor: Tremor, times: [Size], min_length: Count) -> Bool {
+  tremor.break_at is none
+    and time_at(times, tremor.last_loud) < time_at(times, tremor.start) + min_length - 1
 }
 
 pub spec fn heading(plan: Plan?) -> [u8] {

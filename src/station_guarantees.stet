@@ -2,7 +2,7 @@
 // places in the series. These speak of the record's own lines, so they check how the series is
 // made.
 import ./blind { blind_runs, is_blind }
-import ./detector { Rule, Tremor }
+import ./detector { Count, Rule, Tremor }
 import ./guarantees { ended_tremors_are_right, unfinished_tremor_is_right }
 import ./plan { Plan }
 import ./printout { printout, time_at }
@@ -151,12 +151,13 @@ pub proof fn an_offset_changes_nothing(
   offset: Int,
   covered: Size,
   plan: Plan?,
+  min_length: Count,
   lists_blind: Bool,
 ) {
   require a.intake == b.intake and a.intake.center is not none
   require is_shifted(a.readings, b.readings, offset)
-  claim printout(rule, a, covered, plan, lists_blind)
-    == printout(rule, b, covered, plan, lists_blind)
+  claim printout(rule, a, covered, plan, min_length, lists_blind)
+    == printout(rule, b, covered, plan, min_length, lists_blind)
 
   shifted_series_agree(a.readings, b.readings, offset, a.intake)
   prove every at in 0..covered + 1 { blind_runs(rule, a, at) == blind_runs(rule, b, at) }
