@@ -9,7 +9,9 @@ import ./formats
 import ./options { Cluster, Command, Detection, Making, Reporting }
 import ./printout { as_bytes, printout }
 import ./record { Intake, Record }
+import ./selection { is_left_out }
 import ./simulation { Simulation }
+import ./timeline { Timeline }
 import ./volcano { Volcano }
 
 type Failure = unreadable(Text) | not_a_sample(line_number: Int) | output_lost(Text)
@@ -44,6 +46,11 @@ fn print_made_up_record(making: Making) {
   }
 }
 
+fn report_left_out(catalog: Catalog, timeline: Timeline, min_length: Count) {
+  count = catalog.ended.count(tremor => is_left_out(tremor, timeline, min_length))
+  if count > 0 { io.print_error("short tremors left out: {count}") }
+}
+
 fn single(record: Frozen<Record>, detection: Detection) {
   claim if succeeds {
     io.printed() == printout(
@@ -64,6 +71,7 @@ fn single(record: Frozen<Record>, detection: Detection) {
   }
 
   print_lines(lines)
+  report_left_out(whole, record.timeline, detection.min_length)
 }
 
 // What a scan has to print if it stops now.
@@ -121,14 +129,19 @@ fn scan(
 
   var simulation = Simulation(record, cluster.config(detection.rule()), cluster.conditions())
   outcome = if reporting.log {
-    simulation.run_and_tell(
-      (now, news) => io.print_error("tick {now}: {news.describe(record.timeline)}")
-    )
+    simulation.run_and_tell((now, news) => {
+      if news is :published(tremor) and is_left_out(tremor, record.timeline, detection.min_length) {
+        return
+      }
+
+      io.print_error("tick {now}: {news.describe(record.timeline)}")
+    })
   } else {
     simulation.run()
   }
 
   print_catalog(simulation, reporting.owners, detection.min_length, detection.blind)
+  report_left_out(simulation.post.catalog, record.timeline, detection.min_length)
   io.print_error(formats.summary(simulation, outcome))
 
   if outcome is :complete { 0 } else { 1 }

@@ -444,6 +444,11 @@ fn readings(lines: Str) -> List<Reading> {
   lines.words().map(line => line.to_int().map(number => i32(number)))
 }
 
+fn expect_left_out(run: CommandResult, count: Int) {
+  told = run.stderr.lines().filter(line => line.contains("left out")).join("\n")
+  expect told == if count == 0 { "" } else { "short tremors left out: {count}" }
+}
+
 const single_and_scan: List<Text> = ["single -", "scan - --chunk 3 --block 2 --loss 40"]
 
 test "a tremor that's shorter than --min-length is left out, and one of just that length stays"
@@ -500,6 +505,7 @@ test "if every row is left out, the heading and the blind time are still printed
     )
     expect run.exit_code == 0
     expect run.stdout == "start,end,peak_at,peak,status\n# blind: 0..2\n# blind: 5..9\n"
+    expect_left_out(run, 2)
   })
 }
 
@@ -530,19 +536,38 @@ test "wherever a scan stops, it has left out no tremor that single lists" with s
 
     warning = "# incomplete: this covers only the first {covered} of 12 samples\n"
     expect run.exit_code == 1 and run.stdout == "start,end,peak_at,peak,status\n{row}{warning}"
+    expect_left_out(run, if covered < 5 { 0 } else { 1 })
   })
 }
 
 test "single and scan leave out what the model does, under any rule" (seed: Int) with scenarios {
   (rule, record, intake) = model.random_case(seed)
   min_length = random.stream(seed, 1).between(1, 30)
-  listed = model.listed(model.events(rule, record, intake), min_length)
+  found = model.events(rule, record, intake)
+  listed = model.listed(found, min_length)
   options = "{model.options(rule)} {model.intake_options(intake)} --min-length {min_length}"
   with_tool(() => {
     for command in ["single -", "scan - --chunk 40 --block 7 --seed {seed}"] {
       run = run_command("{command} {options}", input: as_input(record))
       expect run.exit_code == 0 and run.stdout == model.csv(listed)
+      expect_left_out(run, found.size - listed.size)
     }
+  })
+}
+
+test "the log doesn't publish a tremor that's left out, and the run is otherwise the same"
+    with scenarios {
+  input = as_input(readings("1 1 9 1 1 1 7 -8 7 1 1 1 9 NaN NaN 1"))
+  with_tool(() => {
+    command = "scan - {tiny_rule} --bridge 1 --chunk 3 --loss 40 --seed {each(1..=5)} --log"
+    whole = run_command(command, input: input)
+    run = run_command("{command} --min-length 3", input: input)
+    expect run.stderr.lines().filter_map(line => line.cut_text("publishes the tremor ").1)
+      == ["from 6 to 8", "from 12, interrupted at 14"]
+    expect run.stderr.lines().filter(line => line != "short tremors left out: 1")
+      == whole.stderr.lines().filter(line => not line.ends_with("publishes the tremor from 2 to 2"))
+    expect_left_out(run, 1)
+    expect_left_out(whole, 0)
   })
 }
 
