@@ -43,7 +43,7 @@ spec fn is_genuine(tremor: Tremor, rule: Rule, series: [Entry]) -> Bool {
 }
 
 // The ground was seen to be quiet. A break is no part of a quiet spell.
-spec fn is_quiet_until(tremor: Tremor, rule: Rule, series: [Entry], to: Int) -> Bool {
+pub spec fn is_quiet_until(tremor: Tremor, rule: Rule, series: [Entry], to: Int) -> Bool {
   every at in tremor.last_loud + 1..to {
     not is_break(series, at) and not is_loud(tremor, rule, series, at)
   }

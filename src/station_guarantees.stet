@@ -45,11 +45,11 @@ proof fn gap_is_whole(readings: [Reading]) {
   if readings.size > 0 { gap_is_whole(readings[..readings.size - 1]) }
 }
 
-spec fn ended_by(rule: Rule, record: Record, covered: Size) -> [Tremor] {
+pub spec fn ended_by(rule: Rule, record: Record, covered: Size) -> [Tremor] {
   ended_in(rule, record.series(), 0, record.timeline.places_before(covered), none)
 }
 
-spec fn open_at(rule: Rule, record: Record, covered: Size) -> Tremor? {
+pub spec fn open_at(rule: Rule, record: Record, covered: Size) -> Tremor? {
   open_after(rule, record.series(), 0, record.timeline.places_before(covered), none)
 }
 
