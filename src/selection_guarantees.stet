@@ -41,7 +41,6 @@ pub proof fn leaving_out_changes_no_other_line(
     == heading(plan) + kept_rows + rest
 
   ended_tremors_are_right(rule, record.series(), record.timeline.places_before(covered))
-  prove every tremor in ended { not is_too_short(tremor, times, 1) }
   prove ended.filter(tremor => not is_too_short(tremor, times, 1)) == ended
   rows_are_kept_one_by_one(ended, times, plan, min_length)
 }

@@ -33,7 +33,6 @@ pub proof fn breaks_are_the_long_gaps(readings: [Reading], intake: Intake) {
   gap_is_whole(readings)
   if readings.size > 0 {
     breaks_are_the_long_gaps(readings[..readings.size - 1], intake)
-    missing_samples_are_skipped_or_breaks(readings[..readings.size - 1], intake)
   }
 }
 
