@@ -6,8 +6,10 @@ import ./timeline { Timeline }
 
 // Takes a tremor that has ended. One that was interrupted stays, since it may have gone on unseen.
 pub fn is_left_out(tremor: Tremor, timeline: Timeline, min_length: Count) -> Bool {
+  require tremor.start <= tremor.last_loud < timeline.places
   claim result == is_too_short(tremor, timeline.times, min_length)
 
-  if tremor.break_at is not none { return false }
+  // With the default there's no need to look up times, which adds up in a crowded record.
+  if min_length == 1 or tremor.break_at is not none { return false }
   timeline.time_of(tremor.last_loud) - timeline.time_of(tremor.start) + 1 < min_length
 }
