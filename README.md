@@ -71,12 +71,33 @@ These limits remain, and nothing warns you of them:
 - **Nothing is known of the ground in a bridged gap.** A tremor's true peak may have been there, and
   with a large `--bridge`, two tremors on either side of a gap may be listed as one.
 
+### Glitches
+
+A one-sample glitch from the digitizer is cataloged as a tremor that lasts one short window, so
+**use `--min-length 200`** with `single` or `scan`. It leaves out each finished tremor that lasts
+fewer than 200 samples. That's `end` − `start` + 1, so a lull or a bridged gap inside it counts.
+
+    awk '{ print NR == 200000 ? 30000 : $1 }' tmp/record > tmp/glitchy
+    tmp/main scan tmp/glitchy --min-length 200
+
+This prints the first catalog above, without the false row `199999,200098,199999,30000,finished`,
+and says `short tremors left out: 1` on standard error. The option only chooses which rows are
+listed, and it has these limits:
+
+- **A real tremor that's that short goes too.**
+- **With `--center 1000`, a large glitch stays.** It shifts the mean, and so lasts about 1,100
+  samples.
+- **An `interrupted` or `unfinished` tremor always stays,** since nobody knows how long it lasted.
+  So a glitch just before a break, or just before the samples run out, is still listed.
+- **The glitch is still in the samples.** It can be a real tremor's peak, or raise the background
+  and hide one. Two glitches with no whole quiet spell between them are one longer tremor.
+
 ### Faults, exit codes and costs
 
 `scan` also prints a summary on standard error, and `--log` tells of each crash, each chunk that's
 given out or moved for standing still, each tremor that one worker sends to another, and each that's
-published. The same `--seed` repeats a run exactly. `scan --help` lists the options for the detector
-and the faults.
+published, unless it's left out. The same `--seed` repeats a run exactly. `scan --help` lists the
+options for the detector and the faults.
 
 The exit code is 0 for a catalog of the whole record, 1 if the scan stopped early, 2 for a bad
 option or record, 3 if the output couldn't be written, and 141 if its reader went away.
@@ -131,6 +152,9 @@ have lately been quick, or are untried. Its own worker carries on, and whichever
 first has the chunk from then on. So a worker that's stuck, or never hears the post, usually holds
 up a chunk for about 200 ticks, and one that's only slow keeps it unless another is quicker.
 
+**Short tremors** stay in the post's catalog, and are only left out as it's printed
+(src/selection.stet), so `--min-length` changes nothing that the nodes do.
+
 ## What's proved
 
 For every record, rule, division and run of simulated faults:
@@ -154,9 +178,13 @@ For every record, rule, division and run of simulated faults:
 - Samples are centered as src/series.stet defines, and with `--center`, adding the same number to
   every sample changes nothing in the catalog.
 - `single` and `scan` print exactly that catalog, with its `finished`, `interrupted` and
-  `unfinished` marks (src/printout.stet). So a scan that succeeds prints the same bytes as `single`,
-  apart from `--owners`. One that stops early exits with 1, and ends with the `# incomplete` line,
-  which says how far it got.
+  `unfinished` marks, less the finished tremors that are shorter than `--min-length`
+  (src/printout.stet). So a scan that succeeds prints the same bytes as `single`, apart from
+  `--owners`. One that stops early exits with 1, and ends with the `# incomplete` line, which says
+  how far it got.
+- A `--min-length` of 1 leaves out nothing, and leaving a tremor out changes no other line. One is
+  only left out once its whole quiet spell has been seen, so even a scan that stops early leaves out
+  none that `single` lists (src/selection_guarantees.stet).
 - The chunks have no gaps or overlaps, and `--owners` prints the one that has the tremor's first
   sample, whether or not the tremor is finished.
 - Calling a backup takes no chunk from its worker, and a chunk is only moved for standing still when
@@ -180,13 +208,14 @@ Where the proofs stop:
   without gaps, and count the ticks for a day with one slow worker.
 - The definitions of a trigger, a loud sample and a centered one. Both the catalog after each tick
   and the command's output are compared with a separate plain model.
-- Reading the record, the message that counts its missing samples, that each option reaches the rule
-  or the simulation, and the exit codes.
+- Reading the record, the messages that count its missing samples and the tremors that were left
+  out, that each option reaches the rule or the simulation, and the exit codes.
 - That faults happen as they were asked for, and that a node sends nothing while it's down.
-- When a scan gives up, and what the log and the summary say.
+- When a scan gives up, and what the log and the summary say, including that the log doesn't publish
+  a tremor that's left out.
 - That faults cost only the work that's redone, and a little memory for each message.
 
 ## What's checked at run time
 
-Indexes, overflow, that a worker has the margin for each block that it scans, and, with `--owners`,
-that a published tremor's chunk was handed out.
+Indexes, overflow, that a worker has the margin for each block that it scans, that a tremor doesn't
+end before it starts, and, with `--owners`, that a published tremor's chunk was handed out.
