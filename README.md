@@ -157,48 +157,62 @@ up a chunk for about 200 ticks, and one that's only slow keeps it unless another
 
 ## What's proved
 
-For every record, rule, division and run of simulated faults:
+These hold for every record, choice of options and run of simulated faults.
 
-- After every tick, the post's catalog is exactly what a single pass finds in the samples that it
-  covers, and a run is called finished only if that's all of them. src/single_pass.stet defines the
-  pass.
-- A finished or interrupted tremor is never changed or withdrawn.
-- In that pass, every tremor starts at a trigger and ends at a loud sample, and every trigger is
-  inside a listed tremor or its quiet spell. A whole quiet spell or a break lies between any two
-  tremors, and neither lies inside one. A peak is the first of the strongest samples from the
-  beginning of the trigger's short window to the last loud sample, so it's never weaker than the
-  mean shaking that set the tremor off. A tremor has an end only if its whole quiet spell was seen,
-  is interrupted only if a break came first, and is unfinished only if the samples ran out before
-  either. No other list of starts, ends and peaks meets all of that (src/guarantees.stet).
-- A missing sample is never a start, an end or a peak. It changes no row, except that a gap's first
-  sample past `--bridge` interrupts the open tremor (src/station_guarantees.stet, as are the next
-  two).
-- `--blind` lists the missing samples and those before the windows are full, and no others, in whole
-  runs and in order, as far as the scan got.
-- Samples are centered as src/series.stet defines, and with `--center`, adding the same number to
-  every sample changes nothing in the catalog.
-- `single` and `scan` print exactly that catalog, with its `finished`, `interrupted` and
-  `unfinished` marks, less the finished tremors that are shorter than `--min-length`
-  (src/printout.stet). So a scan that succeeds prints the same bytes as `single`, apart from
-  `--owners`. One that stops early exits with 1, and ends with the `# incomplete` line, which says
-  how far it got.
-- A `--min-length` of 1 leaves out nothing, and leaving a tremor out changes no other line. One is
-  only left out once its whole quiet spell has been seen, so even a scan that stops early leaves out
-  none that `single` lists (src/selection_guarantees.stet).
+**The catalog** (src/single_pass.stet, src/printout.stet)
+
+- After every tick, the post's catalog is exactly what a single pass finds in the samples covered so
+  far. A finished or interrupted tremor is never changed or withdrawn.
+- `single` and `scan` print exactly that catalog, less the finished tremors that are shorter than
+  `--min-length`.
+- A scan exits with 0 only if it covered the whole record, and has then printed the same bytes as
+  `single`, apart from `--owners`. One that stops early exits with 1, and its last line,
+  `# incomplete`, says how far it got.
 - The chunks have no gaps or overlaps, and `--owners` prints the one that has the tremor's first
   sample, whether or not the tremor is finished.
-- Calling a backup takes no chunk from its worker, and a chunk is only moved for standing still when
-  the catalog grows.
-- A node doesn't change while its machine is down, and a restart replaces a worker with a new one.
 
-Where the proofs stop:
+**The tremors,** before any are left out for `--min-length` (src/guarantees.stet)
 
-- They're about runs that don't panic and whose output could be written, and they don't say that a
-  scan ever finishes.
-- They start from the samples, missing or not, and the options as they were read, and end just
+- Every tremor starts at a trigger and ends at a loud sample, and every trigger is inside a tremor
+  or its quiet spell.
+- A whole quiet spell or a break lies between any two tremors, and neither lies inside one.
+- A peak is the first of the strongest samples, from the short window that set the tremor off to its
+  last loud sample. So it's never weaker than that window's mean.
+- A tremor is `finished` only if its whole quiet spell was seen, `interrupted` only if a break came
+  first, and `unfinished` only if the samples ran out before either.
+- No other list of starts, ends and peaks meets these four rules.
+
+**Gaps and offsets** (src/station_guarantees.stet)
+
+- A missing sample is never a start, an end or a peak, and never counts toward a quiet spell. A gap
+  leaves what was found before it as it was, except that a break interrupts the open tremor. It can
+  still hide a peak or a later tremor, as "A station's record" warns.
+- `--blind` lists exactly the missing samples and those before the windows are full, in whole runs
+  and in order, as far as the scan got.
+- With `--center`, adding the same number to every sample changes nothing in the catalog.
+
+**Short tremors** (src/selection_guarantees.stet)
+
+- `--min-length 1` leaves out nothing. A higher one takes out whole rows, and changes no other line.
+  That a scan also makes the same chunks and gets just as far is only tested.
+- A tremor is only left out once its whole quiet spell has been seen. So even a scan that stops
+  early never drops as too short a tremor that `single` lists.
+
+**The nodes** (src/post.stet, src/simulation.stet)
+
+- Calling a backup takes no chunk from its worker, and a backup only wins a chunk when the catalog
+  grows. When else a chunk moves, as from a silent or restarting worker, is only tested.
+- A node doesn't change while its machine is down, and a worker that restarts begins afresh.
+
+**Where the proofs stop**
+
+- They don't say that a scan ever finishes. They're about runs that accept the record, don't panic
+  and can write their output.
+- They begin once the samples have been read and the options handed to the detector, and end just
   before `main` returns the exit code.
-- The guarantees and the pass share one definition of a trigger and of a loud sample.
-- The simulated network never alters a message, and the post loses nothing that it has saved.
+- They take the definitions of a trigger, a loud sample and a centered sample as given. So they
+  don't say that every real tremor is listed, or that every row is a real tremor.
+- The simulated network never alters a message, and the post loses nothing when it crashes.
 
 ## What's only tested
 
