@@ -50,3 +50,55 @@ which start at 41372, 227299 and 247288. Lines count from 1.
    million ticks, while `--workers 100 --slow 0 --dead 99` took a second and 67,162. On one day,
    `--slow 4 --slowdown 10000` took two minutes, and `--chunk 1` took 97 seconds. Their catalogs
    were right.
+
+## 2027-01-09, of 015e188
+
+**No bug found.** The code is the same as in the review above, so this one looked elsewhere.
+
+### What was tried
+
+- About 48,000 scans with random faults and at least one good worker. In those that finished, the
+  catalog was `single`'s, and the log agreed with the summary, the owners and the tremors that were
+  handed on. All 30,000 with up to `--loss 50`, `--delay 30`, `--crashes 100` and `--downtime 150`
+  finished. Of those that could draw harsher faults, 504 gave up with exit code 1. In the 24 of them
+  that were looked at, machines crashed often on a slow or lossy link, as NOTES.md allows.
+- Work being passed around for good, with 1 to 16 workers and up to `--loss 97` or `--delay 20000`.
+  With no crashes, every scan finished.
+- A pipe or a FIFO that stalls for two minutes, a connection that's reset, a file that's replaced or
+  emptied while it's read, signals, a slow reader, closed streams, and odd options and file names.
+  Each gave the right catalog or a failing exit code.
+- A month of samples, times past 2^32, 4.6 million rows, and README.md's costs for three days.
+- Ground motion that `make` doesn't produce, which gave items 1 to 4 below.
+
+### For the owner to decide
+
+These follow from the rule as README.md gives it, and `scan` and `single` agree on items 1 to 4.
+All exit with 0, and the worst come first. Items 1 to 4 give no warning, `--blind` doesn't list the
+time, and `--center 1000 --min-length 200` doesn't help. `record` is as above. `day` is from
+`make --samples 8640000`, and has 106 tremors. Each input is an awk program.
+
+1. **If the noise rises during a tremor, that tremor swallows every later one.** On `day`,
+   `{ print (NR > 100000 ? int($1 * 1.6) : $1) }` leaves one row, `41372,,4858864,-11080,unfinished`.
+   So does noise that doubles over 20 minutes, as it might in a storm. The same step at line 160000,
+   between two tremors, leaves all 106. NOTES.md says that the background is held, but not that it
+   can cost this. Should a tremor that stays open for hours be reported?
+2. **A tremor that grows slowly is never listed, however long it then lasts.** On `record`, this one
+   takes two minutes to reach 20 times the noise and stays there for six, and gets no row:
+   `{ f = (NR - 170000) / 12000; print (f < 0 || NR > 220000) ? $1 : int($1 * (1 + 19 * (f > 1 ? 1 : f))) }`.
+   With 6000 in place of 12000 it's listed. README.md says only that not every real tremor is proved
+   to be listed. Should it give this limit?
+3. **A tremor can hide a stronger one that follows it.** NOTES.md warns only of "a much weaker one".
+   On `record`, this is a one-minute tremor, seven quiet seconds, and seven minutes at twice the
+   strength: `{ print $1 * (NR > 170000 && NR <= 176000 ? 10 : NR > 176700 && NR <= 220000 ? 20 : 1) }`.
+   Only the first is listed, as `170020,176093,172998,-400,finished`. Without the first, the second
+   is `176712,220094,176840,-800,finished`. Should the time just after a tremor count as blind?
+4. **A slow swell hides tremors, even with `--center 1000`.** On `day`, a six-second wave such as
+   the ocean makes, `{ print $1 + int(300 * sin(NR * 6.283185 / 600)) }`, leaves 61 rows. With
+   `--center 20` there are 106 again, though the peaks change. Should README.md say so?
+5. **`--min-length 200` keeps some glitches,** as README.md warns. On `record`, a 30000 on lines
+   200000 and 200500 gives `199999,200598,199999,30000,finished`. The first alone stays as
+   `interrupted` if lines 200551 to 201100 are `NaN`, though 451 quiet samples had followed its last
+   loud one. That's the open question in NOTES.md.
+6. **Dozens of stuck workers can use up memory,** where README.md says hundreds. On three days,
+   `--workers 50 --slow 49 --slowdown 1000000000 --chunk 25920000 --block 25920000 --crashes 0` took
+   9.4 GB. Its catalog was right.
