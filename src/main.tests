@@ -583,6 +583,15 @@ test "--min-length is 1 to 1,000,000,000" with scenarios {
   })
 }
 
+test "a dead sensor doesn't swallow the tremors after it" with scenarios {
+  with_tool(() => {
+    record = readings("10 -10 10") + level(0, 501) + readings("10 -10 10 100 -10 10 -90 10 -10")
+    expect rows("{each("single -", "scan -")} {tiny_rule} --blind", record) == [
+      "507,507,507,100,finished", "510,510,510,-90,finished", "# blind: 0..2", "# blind: 3..506",
+    ]
+  })
+}
+
 test "make prints a record that its seed decides, and that has tremors" with scenarios {
   with_tool(() => {
     made = run_command("make --samples 100000").stdout
