@@ -444,9 +444,19 @@ fn readings(lines: Str) -> List<Reading> {
   lines.words().map(line => line.to_int().map(number => i32(number)))
 }
 
+// Returns the lines of standard error that have these words.
+fn told(run: CommandResult, words: Str) -> List<Text> {
+  run.stderr.lines().filter(line => line.contains(words)).map(line => "{line}")
+}
+
+// A count is said once, unless it's 0.
+fn expect_count(run: CommandResult, label: Str, count: Int) {
+  expect told(run, label).join("\n") == if count == 0 { "" } else { "{label}: {count}" }
+}
+
 fn expect_left_out(run: CommandResult, count: Int) {
-  told = run.stderr.lines().filter(line => line.contains("left out")).join("\n")
-  expect told == if count == 0 { "" } else { "short tremors left out: {count}" }
+  expect told(run, "left out").join("\n")
+    == if count == 0 { "" } else { "short tremors left out: {count}" }
 }
 
 const single_and_scan: List<Text> = ["single -", "scan - --chunk 3 --block 2 --loss 40"]
@@ -589,6 +599,29 @@ test "a dead sensor doesn't swallow the tremors after it" with scenarios {
     expect rows("{each("single -", "scan -")} {tiny_rule} --blind", record) == [
       "507,507,507,100,finished", "510,510,510,-90,finished", "# blind: 0..2", "# blind: 3..506",
     ]
+  })
+}
+
+test "a flat stretch is as many NaN lines, however the record is divided" (seed: Int)
+    with scenarios {
+  (rule, record, intake) = model.random_case(seed)
+  var rng = random.stream(seed, 2)
+  flat = 500
+  lines = model.with_flat_stretches(record, flat, edit rng)
+  with_nans = model.without_flat(lines, flat)
+  blind = model.blind_runs(rule, with_nans, intake).map(run => "# blind: {run.from}..{run.to}\n")
+  expected = model.csv(model.events(rule, with_nans, intake)) + blind.join("")
+  missing = with_nans.count(line => line is none)
+
+  options = "{model.options(rule)} {model.intake_options(intake)} --blind"
+  division = "--chunk {rng.between(10, 600)} --block {rng.between(5, 50)} --seed {seed}"
+  with_tool(() => {
+    for command in ["single -", "scan - {division}"] {
+      run = run_command("{command} {options}", input: as_input(lines))
+      expect run.exit_code == 0 and run.stdout == expected
+      expect_count(run, "missing samples", missing)
+      expect_count(run, "flat samples", missing - lines.count(line => line is none))
+    }
   })
 }
 

@@ -16,6 +16,16 @@ fn is_over(rule: Rule, record: [Int], at: Int, percent: Int, background: i128) -
   shaking * rule.long * 100 > background * rule.short * percent
 }
 
+// Returns the lines with NaN for each run of more than `flat` that are the same.
+pub fn without_flat(lines: [Reading], flat: Int) -> List<Reading> {
+  var readings = List<Reading>()
+  for run in lines.chunks_by(line => line) {
+    readings.grow_by(run.size, if run.size > flat { none } else { run[0] })
+  }
+
+  readings
+}
+
 // Returns the times of the samples that are there, in a list for each part between two breaks.
 fn parts(readings: [Reading], intake: Intake) -> List<List<Int>> {
   var found: List<List<Int>> = [[]], gap_start = 0
@@ -177,6 +187,26 @@ fn with_gaps(unbroken: [Reading], edit rng: random.Rng) -> List<Reading> {
   }
 
   record
+}
+
+// Holds the sensor still a few times, for about `flat` lines or half that. A stretch may be at
+// either end, or beside a gap or another stretch.
+pub fn with_flat_stretches(record: [Reading], flat: Int, edit rng: random.Rng) -> List<Reading> {
+  var lines = copy record, at = rng.between(0, record.size)
+  for _ in 0..rng.below(5) {
+    if rng.chance(0.6) { at = rng.between(-20, lines.size + 20).clamp(0, lines.size) }
+    number: Reading = if rng.chance(0.5) {
+      i32(rng.between(-1, 1))
+    } else {
+      lines.get(at) else none
+    }
+
+    length = (if rng.chance(0.7) { flat } else { flat / 2 }) + rng.between(0, 2)
+    lines = lines[..at] + List.filled(length, number) + lines[at..]
+    if rng.chance(0.2) { lines.insert(at + rng.below(length + 1), none) }
+  }
+
+  lines
 }
 
 // Returns the options that ask for this rule.
