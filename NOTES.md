@@ -28,6 +28,8 @@
 10. Leaving a tremor out for `--min-length` changes no other line of the catalog.
 11. `scan` leaves out the same tremors as `single`, however many chunks they cross and whatever
     fails.
+12. A flat stretch gives the catalog and blind time that as many `NaN` lines would, however the
+    record is divided.
 
 ## Other rules
 
@@ -45,8 +47,10 @@
 - An unfinished or interrupted tremor's peak is the strongest sample up to its last loud one.
 - A blank line in a record is refused, and so is a `NaN` with a sign. Spaces around a sample or a
   `NaN`, and CR LF, are allowed.
-- The count of missing samples is for the whole record, even if the scan stops early. The count of
-  tremors that were left out is only for the part that was scanned.
+- `--flat` compares numbers and not their spelling, so `7`, `+7` and `07` make one run. A flat
+  stretch and a `NaN` beside it, or two flat stretches side by side, are one gap.
+- The counts of missing and flat samples are for the whole record, even if the scan stops early. The
+  count of tremors that were left out is only for the part that was scanned. A count of 0 isn't said.
 - `--log` has no line for publishing a tremor that's left out, but still tells when one is handed
   from worker to worker, since it's open then.
 - A gap at the record's beginning is like any other. `--block` counts missing samples, as `--chunk`

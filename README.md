@@ -58,14 +58,21 @@ from the first number up to but not including the second. That's each gap, and t
 that the windows take to fill at the beginning and after each break. `single` takes the same three
 options.
 
+A dead or stuck sensor makes a gap too. When more than `--flat` lines in a row, 500 by default, have
+the same number before any centering, all of them are missing, exactly as if they read `NaN`. A
+`NaN` ends such a run. With `single` or `scan`, they count in `missing samples`, and standard error
+also says how many they are, as in `flat samples: 4000`. **A sensor that's clipped or truly still for
+that long counts as missing too,** so raise `--flat` if yours can be.
+
 These limits remain, and nothing warns you of them:
 
 - **Centering is off unless you ask for it.** Without it an offset counts as background, and adding
   2,000 to every sample can hide every tremor.
 - **Centering only follows slow drift.** A sudden jump in the offset looks like a tremor, even
   across a gap, unless that's a break. Ground motion much slower than the window is taken for drift.
-- **A gap must be written as `NaN`.** Lines that are left out shift every later time. A run of zeros
-  is taken for real samples, and can begin a false tremor that swallows every later one.
+- **A gap should be written as `NaN`.** Lines that are left out shift every later time. A run of
+  zeros that's no longer than `--flat` is taken for real samples, and so is a dead sensor whose
+  number flickers. Either can begin a false tremor.
 - **A tremor that begins in blind time can be missed,** however long it lasts, or start late. So can
   the rest of an interrupted one, since its own shaking is the background after the break.
 - **Nothing is known of the ground in a bridged gap.** A tremor's true peak may have been there, and
@@ -125,8 +132,9 @@ the tremor before, and the two may share a peak.
 
 **The series** (src/record.stet) is what the detector reads. It's made as the record is read, and
 has each sample that's there, centered if that was asked for, and one mark for each break. Windows
-and quiet spells count *places* in it, while chunks and all that's printed count times. Blind time
-is read from it too (src/blind.stet), so the workers have no part in that.
+and quiet spells count *places* in it, while chunks and all that's printed count times. Flat
+stretches become gaps on the way in (src/recorder.stet), and blind time is read from the series
+(src/blind.stet), so the workers have no part in either.
 
 **The post** (src/post.stet) has the record and the catalog, and gives chunks to idle workers. It
 tells them where each margin starts, which may be many gaps back.

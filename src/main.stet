@@ -9,6 +9,7 @@ import ./formats
 import ./options { Cluster, Command, Detection, Making, Reporting }
 import ./printout { as_bytes, printout }
 import ./record { Intake, Record }
+import ./recorder { Recorder, Recording }
 import ./selection { is_left_out }
 import ./simulation { Simulation }
 import ./timeline { Timeline }
@@ -16,18 +17,20 @@ import ./volcano { Volcano }
 
 type Failure = unreadable(Text) | not_a_sample(line_number: Int) | output_lost(Text)
 
-fn read_record(path: Path?, intake: Intake) -> Frozen<Record> {
+fn read_record(path: Path?, intake: Intake, flat: Count) -> Frozen<Record> {
   claim if succeeds { result.intake == intake }
 
-  var record = Record(intake)
+  var recorder = Recorder(intake, flat)
   io.reader_or_stdin(path).each_line(line => {
-    reading = formats.parse_reading(line) catch _ { fail Failure.not_a_sample(record.size() + 1) }
-    record.push(reading)
+    reading = formats.parse_reading(line) catch _ { fail Failure.not_a_sample(recorder.size() + 1) }
+    recorder.push(reading)
   }) catch io.Error(e) {
     fail Failure.unreadable("{e}")
   }
 
+  Recording { record, flat_samples } = recorder.finish()
   if record.missing > 0 { io.print_error("missing samples: {record.missing}") }
+  if flat_samples > 0 { io.print_error("flat samples: {flat_samples}") }
   Frozen.of(record)
 }
 
@@ -154,7 +157,7 @@ fn run(command: Command) -> u8 {
     match command {
       :single(_, detection)
         | :scan(_, detection, _, Reporting { owners: false, .. }) => any read_record(
-          _, _,
+          _, _, _,
         ) returned record {
           record.intake == detection.intake()
             and io.printed() == printout(
@@ -173,7 +176,7 @@ fn run(command: Command) -> u8 {
   // Any scan, even with `--owners` or cut short, prints the catalog of the record that it read as
   // far as it got, and exits with 0 only if that's the whole way.
   claim if succeeds and command is :scan(_, detection, _, reporting) {
-    any read_record(_, _) returned record {
+    any read_record(_, _, _) returned record {
       any print_catalog(stopped, _, _, _) returned _ {
         identical(stopped.record, record)
           and record.intake == detection.intake()
@@ -186,10 +189,14 @@ fn run(command: Command) -> u8 {
   }
 
   match command {
-    :scan(file, detection, cluster, reporting) =>
-      scan(read_record(file.path(), detection.intake()), detection, cluster, reporting)
+    :scan(file, detection, cluster, reporting) => scan(
+      read_record(file.path(), detection.intake(), detection.flat),
+      detection,
+      cluster,
+      reporting,
+    )
     :single(file, detection) => {
-      single(read_record(file.path(), detection.intake()), detection)
+      single(read_record(file.path(), detection.intake(), detection.flat), detection)
       0
     }
     :make(making) => {

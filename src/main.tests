@@ -120,7 +120,14 @@ test "a spike after the last loud sample isn't printed as the peak" with scenari
 test "a sharp quake's peak is its first swing, which comes before the trigger" with scenarios {
   with_tool(() => {
     record = level(13, 4000) + [1000, -900, 800, -700] + level(13, 1000)
-    expect rows(each("single -", "scan -"), record) == ["4002,4102,4000,1000,finished"]
+    command = each("single -", "scan -")
+    run = run_command("{command} --flat 4000", input: as_input(record))
+    expect run.exit_code == 0 and run.stdout.lines()[1..] == ["4002,4102,4000,1000,finished"]
+
+    // By default, ground that's as still as this is taken for a stuck sensor.
+    by_default = run_command(command, input: as_input(record))
+    expect by_default.exit_code == 0 and by_default.stdout.lines()[1..] == []
+    expect_count(by_default, "flat samples", 5000)
   })
 }
 
@@ -606,14 +613,14 @@ test "a flat stretch is as many NaN lines, however the record is divided" (seed:
     with scenarios {
   (rule, record, intake) = model.random_case(seed)
   var rng = random.stream(seed, 2)
-  flat = 500
+  flat = if rng.chance(0.3) { 500 } else { rng.between(1, 12) }
   lines = model.with_flat_stretches(record, flat, edit rng)
   with_nans = model.without_flat(lines, flat)
   blind = model.blind_runs(rule, with_nans, intake).map(run => "# blind: {run.from}..{run.to}\n")
   expected = model.csv(model.events(rule, with_nans, intake)) + blind.join("")
   missing = with_nans.count(line => line is none)
 
-  options = "{model.options(rule)} {model.intake_options(intake)} --blind"
+  options = "{model.options(rule)} {model.intake_options(intake)} --flat {flat} --blind"
   division = "--chunk {rng.between(10, 600)} --block {rng.between(5, 50)} --seed {seed}"
   with_tool(() => {
     for command in ["single -", "scan - {division}"] {
@@ -622,6 +629,88 @@ test "a flat stretch is as many NaN lines, however the record is divided" (seed:
       expect_count(run, "missing samples", missing)
       expect_count(run, "flat samples", missing - lines.count(line => line is none))
     }
+  })
+}
+
+test "a flat stretch that's longer than --bridge is a break" with scenarios {
+  with_tool(() => {
+    run = run_command(
+      "{each(single_and_scan)} --short 1 --long 4 --quiet 2 --flat 3 --bridge 3 --blind",
+      input: as_input(readings("10 -10 10 -10 10 0 0 0 0 10 -10 10 -10 10 100 -10 10 -10")),
+    )
+    expect run.exit_code == 0
+    expect run.stdout.lines()[1..] == ["14,14,14,100,finished", "# blind: 0..4", "# blind: 5..13"]
+    expect run.stderr.starts_with("missing samples: 4\nflat samples: 4\n")
+  })
+}
+
+test "by default 501 equal lines are flat, even at the record's end, and 500 aren't"
+    with scenarios {
+  with_tool(() => {
+    run = run_command(
+      "{each("single -", "scan -")} --short 1 --long 2 --blind",
+      input: as_input(level(5, 500) + level(-5, 501)),
+    )
+    expect run.exit_code == 0 and run.stdout.lines()[1..] == ["# blind: 0..2", "# blind: 500..1001"]
+    expect_count(run, "flat samples", 501)
+  })
+}
+
+test "a NaN ends a run of equal lines, and so does a change of sign" with scenarios {
+  with_tool(() => {
+    run = run_command(
+      "{each(single_and_scan)} {tiny_rule} --flat 2 --blind",
+      input: as_input(readings("7 7 NaN 7 7 -7 -7 -90 -90 -90 7 -7 50 -7 7")),
+    )
+    expect run.exit_code == 0
+    expect run.stdout.lines()[1..] == ["12,12,12,50,finished", "# blind: 0..3", "# blind: 7..10"]
+    expect run.stderr.starts_with("missing samples: 4\nflat samples: 3\n")
+  })
+}
+
+test "a flat stretch is found before centering, and makes one gap with a NaN beside it"
+    with scenarios {
+  with_tool(() => {
+    run = run_command(
+      "scan - {tiny_rule} --flat 2 --bridge 3 --center 2 --blind --chunk 2 --block 1",
+      input: as_input(
+        readings("5010 4990 5010 4990 5010 5200 5017 5017 5017 NaN 5010 4990 5010 4990 5010")
+      ),
+    )
+    expect run.exit_code == 0
+    expect run.stdout.lines()[1..] == ["5,,5,200,interrupted", "# blind: 0..2", "# blind: 6..12"]
+    expect_count(run, "flat samples", 3)
+  })
+}
+
+test "a number is the same however it's written, and a refusal counts the lines of a run"
+    with scenarios {
+  with_tool(() => {
+    expect_count(run_command("single - --flat 3", input: "7\n+7\n 07\r\n7"), "flat samples", 4)
+    expect run_command("single - --flat {each(2, 3)}", input: "1\n7\n7\n7\nx\n")
+      == refusal("line 5 isn't a 32-bit integer")
+  })
+}
+
+test "flat samples are counted in the whole record, even if the scan stops early" with scenarios {
+  with_tool(() => {
+    run = run_command(
+      "scan - --flat 1 --deadline 0",
+      input: as_input(readings("1 1 -2 3 -4 -4 -4")),
+    )
+    expect run.exit_code == 1 and run.stderr.starts_with("missing samples: 5\nflat samples: 5\n")
+  })
+}
+
+test "--flat is 1 to 1,000,000,000" with scenarios {
+  with_tool(() => {
+    command = each("single -", "scan -")
+    for flat in ["0", "-1", "1000000001", "x"] {
+      run = run_command("{command} --flat {flat}", input: "1\n")
+      expect run.exit_code == 2 and run.stdout == "" and run.stderr.contains("--flat")
+    }
+
+    for flat in [1, 1_000_000_000] { expect rows("{command} --flat {flat}", [1, 1]) == [] }
   })
 }
 

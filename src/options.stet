@@ -25,6 +25,7 @@ pub data Detection {
   release: Count = 150,   // it stays loud above this percentage
   quiet: Count = 500,     // it ends after this many quiet samples in a row
   bridge: Bridge = 500,   // a gap of more missing samples than this is a break
+  flat: Count = 500,      // more lines in a row than this with the same number are missing
   center: Count?,         // take from each sample the mean of this many before it
   min_length: Count = 1,  // leave out a finished tremor that lasts fewer samples than this
   blind: Bool,            // list the times at which no tremor could have been seen to begin
