@@ -714,6 +714,22 @@ test "--flat is 1 to 1,000,000,000" with scenarios {
   })
 }
 
+// Under `tiny_rule`, it has a tremor that starts at 4 and lasts this long.
+fn tremor_lasting(length: Size) -> List<Reading> {
+  readings("10 -10 10 -10 100") + readings("-16 16 ".repeat(length))[..length - 1]
+}
+
+test "a tremor that the noise keeps open is listed, with a warning" with scenarios {
+  with_tool(() => {
+    run = run_command(
+      "{each("single -", "scan - --chunk 50 --block 10")} {tiny_rule}",
+      input: as_input(tremor_lasting(241)),
+    )
+    expect run.exit_code == 0 and run.stdout.lines()[1..] == ["4,,4,100,unfinished"]
+    expect told(run, "long tremor") == ["long tremor at 4: it may hide others"]
+  })
+}
+
 test "make prints a record that its seed decides, and that has tremors" with scenarios {
   with_tool(() => {
     made = run_command("make --samples 100000").stdout
