@@ -730,6 +730,33 @@ test "a tremor that the noise keeps open is listed, with a warning" with scenari
   })
 }
 
+// How many samples the printed catalog covers.
+fn covered_by(run: CommandResult, record_size: Size) -> Int {
+  (_, some(rest)) = run.stdout.cut_text("covers only the first ") else return record_size
+  rest.cut(' ').0.to_int() else panic("no number")
+}
+
+test "just the listed tremors that are long get a warning, wherever a scan stops" (seed: Int)
+    with scenarios {
+  var rng = random.new(seed)
+  (rule, record, intake) = model.lasting_case(edit rng)
+  min_length = if rng.chance(0.6) { 1 } else { 120 * rule.long + rng.between(0, 3) }
+  options = "{model.options(rule)} {model.intake_options(intake)} --min-length {min_length}"
+  scan = "scan - --chunk 40 --block 7 --seed {seed}"
+  commands = ["single -", "{scan} --owners", "{scan} --deadline {rng.between(0, 400)}"]
+  with_tool(() => {
+    for command in commands {
+      run = run_command("{command} {options}", input: as_input(record))
+      covered = covered_by(run, record.size)
+      expect run.exit_code == if covered == record.size { 0 } else { 1 }
+
+      long = model.listed(model.long_events(rule, record[..covered], intake), min_length)
+      expect told(run, "long tremor")
+        == long.map(row => "long tremor at {row.start}: it may hide others")
+    }
+  })
+}
+
 test "make prints a record that its seed decides, and that has tremors" with scenarios {
   with_tool(() => {
     made = run_command("make --samples 100000").stdout

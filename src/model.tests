@@ -7,6 +7,9 @@ import ./record { Intake, Reading, Record, Span }
 // `end` is none if the record stops or breaks before the tremor's quiet spell is over.
 pub data Event { start: Int, end: Int?, peak_at: Int, peak: Int, is_interrupted: Bool = false }
 
+// An event with its last loud sample, which one that has no end has too.
+data Sighting { row: Event, last_loud: Int }
+
 pub const default_intake = Intake { bridge: 500, center: none }
 
 fn total(samples: [Int]) -> i128 { i128(samples.sum(sample => sample.abs())) }
@@ -49,20 +52,33 @@ pub fn centered(samples: [Int], intake: Intake) -> List<Int> {
   })
 }
 
-// Each part is scanned as if it were a whole record.
 pub fn events(rule: Rule, readings: [Reading], intake: Intake = default_intake) -> List<Event> {
-  var found = List<Event>()
+  sightings(rule, readings, intake).map(seen => seen.row)
+}
+
+// The events that last more than 120 long windows.
+pub fn long_events(rule: Rule, readings: [Reading], intake: Intake) -> List<Event> {
+  sightings(rule, readings, intake)
+    .filter(seen => seen.last_loud - seen.row.start >= 120 * rule.long)
+    .map(seen => seen.row)
+}
+
+// Each part is scanned as if it were a whole record.
+fn sightings(rule: Rule, readings: [Reading], intake: Intake) -> List<Sighting> {
+  var found = List<Sighting>()
   all_parts = parts(readings, intake)
   for index, times in all_parts {
     samples = times.filter_map(time => readings[time]).map(sample => Int(sample))
-    for row in events_among(rule, centered(samples, intake)) {
-      found.push(Event {
+    for Sighting { row, last_loud } in sightings_among(rule, centered(samples, intake)) {
+      timed = Event {
         start: times[row.start],
         end: row.end.map(end => times[end]),
         peak_at: times[row.peak_at],
         peak: row.peak,
         is_interrupted: row.end is none and index < all_parts.size - 1,
-      })
+      }
+
+      found.push(Sighting { row: timed, last_loud: times[last_loud] })
     }
   }
 
@@ -70,8 +86,8 @@ pub fn events(rule: Rule, readings: [Reading], intake: Intake = default_intake) 
 }
 
 // The same for samples with no gaps between them.
-fn events_among(rule: Rule, record: [Int]) -> List<Event> {
-  var found = List<Event>(), start = rule.short + rule.long - 1
+fn sightings_among(rule: Rule, record: [Int]) -> List<Sighting> {
+  var found = List<Sighting>(), start = rule.short + rule.long - 1
   while start < record.size {
     before = record[..start + 1 - rule.short].last_items(rule.long)
     background = max(total(before), i128(rule.floor * rule.long))
@@ -88,13 +104,14 @@ fn events_among(rule: Rule, record: [Int]) -> List<Event> {
 
     onset = start - rule.short + 1
     offset = record[onset..end + 1].find_min_by(sample => -sample.abs()) else panic("empty")
-    found.push(Event {
+    row = Event {
       start,
       end: if end + rule.quiet < record.size { end } else { none },
       peak_at: onset + offset,
       peak: record[onset + offset],
-    })
+    }
 
+    found.push(Sighting { row, last_loud: end })
     start = end + rule.quiet + 1
   }
 
@@ -207,6 +224,32 @@ pub fn with_flat_stretches(record: [Reading], flat: Int, edit rng: random.Rng) -
   }
 
   lines
+}
+
+// Returns a rule, a record and a bridge, with tremors that last just about 120 long windows or
+// much less. They have lulls and gaps in them, and are finished, interrupted or unfinished.
+pub fn lasting_case(edit rng: random.Rng) -> (Rule, List<Reading>, Intake) {
+  rule = Rule { ..tiny_rule, short: rng.between(1, 2), long: rng.between(1, 3), quiet: 4 }
+  var record = List<Reading>()
+  for _ in 0..rng.between(1, 4) {
+    record.grow_by(rng.between(8, 12), 1)
+    length = if rng.chance(0.8) { 120 * rule.long + rng.between(-1, 2) } else { rng.between(1, 60) }
+    for at in 0..length {
+      is_inside = 0 < at < length - 1
+      record.push(
+        if is_inside and at % 5 < 2 and rng.chance(0.3) {
+          if rng.chance(0.5) { none } else { 0 }
+        } else {
+          i32(rng.between(20, 40))
+        }
+      )
+    }
+
+    record.grow_by(rng.below(4), 1)
+    record.grow_by(rng.below(5), none)
+  }
+
+  (rule, record, Intake { bridge: 2, center: none })
 }
 
 // Returns the options that ask for this rule.
