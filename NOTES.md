@@ -30,6 +30,8 @@
     fails.
 12. A flat stretch gives the catalog and blind time that as many `NaN` lines would, however the
     record is divided.
+13. Each warning appears exactly when its rule says, and changes neither the catalog nor the exit
+    code.
 
 ## Other rules
 
@@ -51,6 +53,7 @@
   stretch and a `NaN` beside it, or two flat stretches side by side, are one gap.
 - The counts of missing and flat samples are for the whole record, even if the scan stops early. The
   count of tremors that were left out is only for the part that was scanned. A count of 0 isn't said.
+- A scan that stops early warns of a long tremor only if the part that it scanned is long enough.
 - `--log` has no line for publishing a tremor that's left out, but still tells when one is handed
   from worker to worker, since it's open then.
 - A gap at the record's beginning is like any other. `--block` counts missing samples, as `--chunk`

@@ -99,6 +99,17 @@ listed, and it has these limits:
 - **The glitch is still in the samples.** It can be a real tremor's peak, or raise the background
   and hide one. Two glitches with no whole quiet spell between them are one longer tremor.
 
+### Tremors that get lost
+
+The background is held while a tremor lasts, so if the noise rises meanwhile, that tremor may never
+end, and swallows every later one. With the samples after line 100000 multiplied by 1.6, the 106
+rows of the day from `make --samples 8640000` become one. **`--release 200` brought back all 106.**
+
+Real tremor can last that long, so the row stays, with a warning. For each listed tremor, of any
+status, that lasts more than 120 × `--long` samples, an hour by default, `single` and `scan` say
+`long tremor at 41372: it may hide others` on standard error. That gives its start, and it's
+measured from there to its last loud sample, as for `--min-length`.
+
 ### Faults, exit codes and costs
 
 `scan` also prints a summary on standard error, and `--log` tells of each crash, each chunk that's

@@ -10,7 +10,7 @@ import ./options { Cluster, Command, Detection, Making, Reporting }
 import ./printout { as_bytes, printout }
 import ./record { Intake, Record }
 import ./recorder { Recorder, Recording }
-import ./selection { is_left_out }
+import ./selection { is_left_out, long_tremors }
 import ./simulation { Simulation }
 import ./timeline { Timeline }
 import ./volcano { Volcano }
@@ -54,6 +54,12 @@ fn report_left_out(catalog: Catalog, timeline: Timeline, min_length: Count) {
   if count > 0 { io.print_error("short tremors left out: {count}") }
 }
 
+fn warn_of_long_tremors(catalog: Catalog, timeline: Timeline, detection: Detection) {
+  for tremor in long_tremors(catalog, timeline, detection.rule(), detection.min_length) {
+    io.print_error("long tremor at {timeline.time_of(tremor.start)}: it may hide others")
+  }
+}
+
 fn single(record: Frozen<Record>, detection: Detection) {
   claim if succeeds {
     io.printed() == printout(
@@ -75,6 +81,7 @@ fn single(record: Frozen<Record>, detection: Detection) {
 
   print_lines(lines)
   report_left_out(whole, record.timeline, detection.min_length)
+  warn_of_long_tremors(whole, record.timeline, detection)
 }
 
 // What a scan has to print if it stops now.
@@ -145,6 +152,7 @@ fn scan(
 
   print_catalog(simulation, reporting.owners, detection.min_length, detection.blind)
   report_left_out(simulation.post.catalog, record.timeline, detection.min_length)
+  warn_of_long_tremors(simulation.post.catalog, record.timeline, detection)
   io.print_error(formats.summary(simulation, outcome))
 
   if outcome is :complete { 0 } else { 1 }

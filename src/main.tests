@@ -757,6 +757,31 @@ test "just the listed tremors that are long get a warning, wherever a scan stops
   })
 }
 
+test "a tremor of any status is long only past 120 long windows, and its quiet spell doesn't count"
+    with scenarios {
+  with_tool(() => {
+    length = each(240, 241)
+    (ending, status) = each(("1", "unfinished"), ("1 -1", "finished"), ("1 NaN", "interrupted"))
+    run = run_command(
+      "{each("single -", "scan - --chunk 50 --block 10")} {tiny_rule} --bridge 0",
+      input: as_input(tremor_lasting(length) + readings(ending)),
+    )
+    expect run.exit_code == 0 and run.stdout.ends_with(",4,100,{status}\n")
+    expect told(run, "long tremor at 4: it may hide others").size == length - 240
+  })
+}
+
+test "a bridged gap can make a tremor long, and one that's left out gets no warning"
+    with scenarios {
+  with_tool(() => {
+    input = as_input(readings("NaN 1 -1 9") + level(none, 239) + readings("-9 1 -1"))
+    command = "{each("single -", "scan -")} {tiny_rule}"
+    expect told(run_command("{command} --min-length 241", input: input), "long tremor")
+      == ["long tremor at 3: it may hide others"]
+    expect told(run_command("{command} --min-length 242", input: input), "long tremor") == []
+  })
+}
+
 test "make prints a record that its seed decides, and that has tremors" with scenarios {
   with_tool(() => {
     made = run_command("make --samples 100000").stdout
