@@ -782,6 +782,22 @@ test "a bridged gap can make a tremor long, and one that's left out gets no warn
   })
 }
 
+fn expect_off_zero(run: CommandResult, is_said: Bool) {
+  expect told(run, "off zero").join("\n")
+    == if is_said { "the record is far off zero: use --center" } else { "" }
+}
+
+test "an offset that empties the catalog gets a warning" with scenarios {
+  with_tool(() => {
+    run = run_command(
+      "{each("single -", "scan - --chunk 3 --block 1")} {tiny_rule}",
+      input: as_input(readings("-2010 -1990 NaN -2010 -2500 -1990 -2010 -1990 0 1")),
+    )
+    expect run.exit_code == 0 and run.stdout == "start,end,peak_at,peak,status\n"
+    expect_off_zero(run, true)
+  })
+}
+
 test "make prints a record that its seed decides, and that has tremors" with scenarios {
   with_tool(() => {
     made = run_command("make --samples 100000").stdout

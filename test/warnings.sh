@@ -14,3 +14,15 @@ done
 "$PROGRAM" single noisy --release 200 > out 2> err
 [ "$(grep -c ,finished out)" = 106 ]
 [ ! -s err ]
+
+# An offset hides all three of these.
+head -n 300000 day | awk '{ print $1 + 2000 }' > raised
+for command in single scan; do
+  "$PROGRAM" $command raised > out 2> err
+  [ "$(wc -l < out)" = 1 ]
+  grep -qx 'the record is far off zero: use --center' err
+done
+
+"$PROGRAM" single raised --center 1000 > out 2> err
+[ "$(grep -c ,finished out)" = 3 ]
+[ ! -s err ]
