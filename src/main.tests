@@ -798,6 +798,24 @@ test "an offset that empties the catalog gets a warning" with scenarios {
   })
 }
 
+test "just the records that are far off zero get a warning, wherever a scan stops" (seed: Int)
+    with scenarios {
+  var rng = random.new(seed)
+  flat = rng.between(1, 6)
+  record = model.lopsided_record(edit rng)
+  lines = if rng.chance(0.5) { record } else { model.with_flat_stretches(record, flat, edit rng) }
+  is_far_off = model.is_far_off_zero(model.without_flat(lines, flat))
+  options = "{tiny_rule} --flat {flat} --bridge {rng.below(3)}"
+  with_tool(() => {
+    for command in ["single -", "scan -", "scan - --deadline 0"] {
+      run = run_command("{command} {options}", input: as_input(lines))
+      expect run.exit_code == if covered_by(run, lines.size) == lines.size { 0 } else { 1 }
+      expect_off_zero(run, is_far_off)
+      expect_off_zero(run_command("{command} {options} --center 3", input: as_input(lines)), false)
+    }
+  })
+}
+
 test "make prints a record that its seed decides, and that has tremors" with scenarios {
   with_tool(() => {
     made = run_command("make --samples 100000").stdout

@@ -138,6 +138,11 @@ pub fn blind_runs(rule: Rule, readings: [Reading], intake: Intake) -> List<Span>
   runs
 }
 
+pub fn is_far_off_zero(readings: [Reading]) -> Bool {
+  signs = readings.filter_map(reading => reading).map(sample => Int(sample).sign())
+  [-1, 1].any(side => signs.count(sign => sign == side) > 3 * signs.count(sign => sign != side))
+}
+
 fn event(record: Record, tremor: Tremor, end: Size?) -> Event {
   Event {
     start: record.timeline.time_of(tremor.start),
@@ -250,6 +255,18 @@ pub fn lasting_case(edit rng: random.Rng) -> (Rule, List<Reading>, Intake) {
   }
 
   (rule, record, Intake { bridge: 2, center: none })
+}
+
+// Returns a record with about three quarters of its samples on one side of zero. The rest are 0 or
+// on the other side, and it may have gaps.
+pub fn lopsided_record(edit rng: random.Rng) -> List<Reading> {
+  side = if rng.chance(0.5) { 1 } else { -1 }
+  others = rng.below(12)
+  var record = List<Reading>()
+  for _ in 0..3 * others + rng.between(0, 2) { record.push(i32(side * rng.between(1, 1000))) }
+  for _ in 0..others { record.push(i32(-side * rng.below(3))) }
+  rng.shuffle(edit record)
+  if rng.chance(0.3) { record } else { with_gaps(record, edit rng) }
 }
 
 // Returns the options that ask for this rule.
