@@ -53,6 +53,8 @@
   stretch and a `NaN` beside it, or two flat stretches side by side, are one gap.
 - The counts of missing and flat samples are for the whole record, even if the scan stops early. The
   count of tremors that were left out is only for the part that was scanned. A count of 0 isn't said.
+- In judging whether a record is far off zero, a 0 is one of the samples that are there, and a flat
+  sample isn't.
 - A scan that stops early warns of a long tremor only if the part that it scanned is long enough.
 - `--log` has no line for publishing a tremor that's left out, but still tells when one is handed
   from worker to worker, since it's open then.

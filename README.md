@@ -64,10 +64,14 @@ the same number before any centering, all of them are missing, exactly as if the
 also says how many they are, as in `flat samples: 4000`. **A sensor that's clipped or truly still for
 that long counts as missing too,** so raise `--flat` if yours can be.
 
+Without `--center`, an offset counts as background, and adding 2,000 to every sample can hide every
+tremor. So if more than three quarters of the samples that are there lie on the same side of zero,
+standard error says `the record is far off zero: use --center`. A 0 lies on neither side, and the
+whole record is counted, even if a scan stops early.
+
 These limits remain, and nothing warns you of them:
 
-- **Centering is off unless you ask for it.** Without it an offset counts as background, and adding
-  2,000 to every sample can hide every tremor.
+- **A drift through zero can escape that warning,** and still hide tremors.
 - **Centering only follows slow drift.** A sudden jump in the offset looks like a tremor, even
   across a gap, unless that's a break. Ground motion much slower than the window is taken for drift.
 - **A gap should be written as `NaN`.** Lines that are left out shift every later time. A run of

@@ -31,6 +31,7 @@ fn read_record(path: Path?, intake: Intake, flat: Count) -> Frozen<Record> {
   Recording { record, flat_samples } = recorder.finish()
   if record.missing > 0 { io.print_error("missing samples: {record.missing}") }
   if flat_samples > 0 { io.print_error("flat samples: {flat_samples}") }
+  if record.is_far_off_zero() { io.print_error("the record is far off zero: use --center") }
   Frozen.of(record)
 }
 

@@ -123,6 +123,7 @@ test "a sharp quake's peak is its first swing, which comes before the trigger" w
     command = each("single -", "scan -")
     run = run_command("{command} --flat 4000", input: as_input(record))
     expect run.exit_code == 0 and run.stdout.lines()[1..] == ["4002,4102,4000,1000,finished"]
+    expect_off_zero(run, true)
 
     // By default, ground that's as still as this is taken for a stuck sensor.
     by_default = run_command(command, input: as_input(record))
@@ -813,6 +814,26 @@ test "just the records that are far off zero get a warning, wherever a scan stop
       expect_off_zero(run, is_far_off)
       expect_off_zero(run_command("{command} {options} --center 3", input: as_input(lines)), false)
     }
+  })
+}
+
+test "far off zero is over three quarters of the samples that are there, and 0 is on no side"
+    with scenarios {
+  with_tool(() => {
+    (lines, is_said) = each(
+      ("", false),
+      ("NaN NaN", false),
+      ("0", false),
+      ("-1", true),
+      ("1 2 3 -1", false),
+      ("1 2 3 0", false),
+      ("1 2 3 4 0", true),
+      ("1 2 NaN NaN NaN", true),
+      ("5 5 5 -1 1", false),
+      ("0 0 0 1", true),
+    )
+    command = "{each("single -", "scan -")} --flat 2 --bridge 0"
+    expect_off_zero(run_command(command, input: as_input(readings(lines))), is_said)
   })
 }
 

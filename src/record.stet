@@ -96,6 +96,16 @@ pub fn Record.new(intake: Intake) -> Record {
 // How many samples it has, counting the missing ones.
 pub fn Record.size(self) -> Size { @timeline.size }
 
+// More than three quarters of the samples that are there lie on the same side of zero, and nothing
+// centers them.
+pub fn Record.is_far_off_zero(self) -> Bool {
+  if @intake.center is not none { return false }
+
+  // The 0 that stands for a break is on neither side.
+  on_one_side = max(@samples.count(sample => sample > 0), @samples.count(sample => sample < 0))
+  4 * on_one_side > 3 * (@size() - @missing)
+}
+
 pub fn Record.push(edit self, reading: Reading) {
   claim @readings == old @readings + [reading] and @intake == old @intake
 
