@@ -318,6 +318,15 @@ test "a tremor goes on across short gaps, which don't count toward its quiet spe
   })
 }
 
+test "even one missing sample is reported, and nothing is if there's none" with scenarios {
+  with_tool(() => {
+    count = each(0, 1, 2)
+    run = run_command(each("single -", "scan -"), input: "1\n" + "NaN\n".repeat(count) + "-1\n")
+    expect run.exit_code == 0
+    expect_count(run, "missing samples", count)
+  })
+}
+
 test "the log, a chunk and a refusal all count the missing samples" with scenarios {
   with_tool(() => {
     faultless = "--loss 0 --duplicate 0 --delay 1 --crashes 0 --slow 0"
