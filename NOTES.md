@@ -2,9 +2,7 @@
 
 ## Open questions about the spec
 
-- Should `--min-length` leave out an interrupted or unfinished tremor that's short so far? The
-  ticket doesn't say. It's kept, since the rest of it wasn't seen, and calling it short would give
-  it an end, against rules 3 and 7. So a glitch just before a break or the record's end is listed.
+None.
 
 ## Rules that must always hold
 
