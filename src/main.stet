@@ -9,7 +9,7 @@ import ./formats
 import ./options { Cluster, Command, Detection, Making, Reporting }
 import ./printout { as_bytes, printout }
 import ./record { Intake, Record }
-import ./recorder { Recorder, Recording }
+import ./recorder { Recorder, Recording, is_record_of }
 import ./selection { is_left_out, long_tremors }
 import ./simulation { Simulation }
 import ./timeline { Timeline }
@@ -19,6 +19,9 @@ type Failure = unreadable(Text) | not_a_sample(line_number: Int) | output_lost(T
 
 fn read_record(path: Path?, intake: Intake, flat: Count) -> Frozen<Record> {
   claim if succeeds { result.intake == intake }
+  claim if succeeds {
+    any Recorder.finish(given) returned _ { is_record_of(result, given.lines, flat) }
+  }
 
   var recorder = Recorder(intake, flat)
   io.reader_or_stdin(path).each_line(line => {
@@ -166,9 +169,10 @@ fn run(command: Command) -> u8 {
     match command {
       :single(_, detection)
         | :scan(_, detection, _, Reporting { owners: false, .. }) => any read_record(
-          _, _, _,
+          _, _, flat,
         ) returned record {
           record.intake == detection.intake()
+            and flat == detection.flat
             and io.printed() == printout(
               detection.rule(),
               record,
@@ -185,10 +189,11 @@ fn run(command: Command) -> u8 {
   // Any scan, even with `--owners` or cut short, prints the catalog of the record that it read as
   // far as it got, and exits with 0 only if that's the whole way.
   claim if succeeds and command is :scan(_, detection, _, reporting) {
-    any read_record(_, _, _) returned record {
+    any read_record(_, _, flat) returned record {
       any print_catalog(stopped, _, _, _) returned _ {
         identical(stopped.record, record)
           and record.intake == detection.intake()
+          and flat == detection.flat
           and stopped.config.rule == detection.rule()
           and io.printed()
             == printout_so_far(stopped, reporting.owners, detection.min_length, detection.blind)

@@ -3,24 +3,75 @@
 import ./detector { Count }
 import ./record { Intake, Reading, Record, Sample }
 
+// The lines in `from..to` all have the same number.
+pub spec fn is_run(lines: [Reading], from: Int, to: Int) -> Bool {
+  0 <= from < to <= lines.size
+    and lines[from] is not none
+    and every at in from..to { lines[at] == lines[from] }
+}
+
+// The line is one of more than `flat` in a row that have the same number.
+pub spec fn is_flat(lines: [Reading], flat: Count, at: Int) -> Bool {
+  any from in at - flat..at + 1 { is_run(lines, from, from + flat + 1) }
+}
+
+// The readings are the first of these lines, with NaN for just those that are flat.
+spec fn are_read_from(readings: [Reading], lines: [Reading], flat: Count) -> Bool {
+  readings.size <= lines.size and every at in 0..readings.size {
+    readings[at] == if is_flat(lines, flat, at) { none } else { lines[at] }
+  }
+}
+
+pub spec fn is_record_of(record: Record, lines: [Reading], flat: Count) -> Bool {
+  record.size() == lines.size and are_read_from(record.readings, lines, flat)
+}
+
+// The lines from `from` on are all this number, and the one before them isn't.
+spec fn is_last_run(lines: [Reading], from: Int, number: Sample) -> Bool {
+  0 <= from <= lines.size
+    and (every at in from..lines.size { lines[at] == some(number) })
+    and (from == 0
+      or lines[from - 1] is none
+      or (from < lines.size and lines[from - 1] != some(number)))
+}
+
 pub type Recorder {
-  flat: Count,  // A run of one number that's longer than this is flat.
-  record: Record,
+  pub readonly flat: Count,  // A run of one number that's longer than this is flat.
+  pub readonly lines: ProofOnly<List<Reading>>,
+  pub readonly record: Record,
   flat_samples: Size,
   number: Sample,  // The run at the end is held back until its length is known.
   repeats: Size,
 }
+  claim @record.size() + @repeats == @lines.size and is_last_run(@lines, @record.size(), @number)
+  claim are_read_from(@record.readings, @lines, @flat)
+  claim @record.missing == @flat_samples + @lines.count(line => line is none)
 
 pub data Recording { record: Record, flat_samples: Size }
 
 pub fn Recorder.new(intake: Intake, flat: Count) -> Recorder {
-  Recorder { flat, record: Record(intake), flat_samples: 0, number: 0, repeats: 0 }
+  claim result.lines.is_empty() and result.flat == flat and result.record.intake == intake
+
+  Recorder {
+    flat,
+    lines: proof_only([]),
+    record: Record(intake),
+    flat_samples: 0,
+    number: 0,
+    repeats: 0,
+  }
 }
 
 // How many lines it has been given.
 pub fn Recorder.size(self) -> Size { @record.size() + @repeats }
 
 pub fn Recorder.push(edit self, line: Reading) {
+  claim @lines == old @lines + [line] and @flat == old @flat
+  claim @record.intake == old @record.intake
+
+  proof earlier_runs_stay(@lines, @flat, @record.size(), @number, line)
+  proof last_run_is_judged_whole(@lines, @flat, @record.size(), @number)
+  @lines = proof_only(@lines + [line])
   if line is some(sample) and sample == @number {
     @repeats += 1
     return
@@ -37,6 +88,10 @@ pub fn Recorder.push(edit self, line: Reading) {
 }
 
 pub fn Recorder.finish(take self) -> Recording {
+  claim result.record.intake == @record.intake and is_record_of(result.record, @lines, @flat)
+  claim result.record.missing == result.flat_samples + @lines.count(line => line is none)
+
+  proof last_run_is_judged_whole(@lines, @flat, @record.size(), @number)
   var record = take @record
   flat_samples = @flat_samples + record_run(edit record, @number, @repeats, @flat)
   Recording { record, flat_samples }
@@ -44,6 +99,14 @@ pub fn Recorder.finish(take self) -> Recording {
 
 // Adds a whole run of one number, and returns how many of its samples were flat.
 fn record_run(edit record: Record, number: Sample, length: Size, flat: Count) -> Size {
+  claim record.intake == old record.intake and record.size() == old record.size() + length
+  claim every at in 0..old record.size() { record.readings[at] == (old record).readings[at] }
+  claim every at in old record.size()..record.size() {
+    record.readings[at] == if length > flat { none } else { some(number) }
+  }
+
+  claim record.missing == old record.missing + result
+
   if length > flat {
     for _ in 0..length { record.push(none) }
     return length
@@ -51,4 +114,32 @@ fn record_run(edit record: Record, number: Sample, length: Size, flat: Count) ->
 
   for _ in 0..length { record.push(number) }
   0
+}
+
+proof fn last_run_is_judged_whole(lines: [Reading], flat: Count, from: Int, number: Sample) {
+  require is_last_run(lines, from, number)
+  claim every at in from..lines.size { is_flat(lines, flat, at) == (lines.size - from > flat) } by {
+    spec first = max(from, at - flat)
+    prove if lines.size - from > flat { is_run(lines, first, first + flat + 1) }
+  }
+}
+
+// A line can only make the run that it continues flat.
+proof fn earlier_runs_stay(
+  lines: [Reading],
+  flat: Count,
+  from: Int,
+  number: Sample,
+  line: Reading,
+) {
+  require is_last_run(lines, from, number)
+
+  spec settled = if line == some(number) { from } else { lines.size }
+  claim every at in 0..settled {
+    is_flat(lines + [line], flat, at) == is_flat(lines, flat, at)
+  }
+
+  prove every first in -flat..settled {
+    is_run(lines + [line], first, first + flat + 1) == is_run(lines, first, first + flat + 1)
+  }
 }

@@ -1,12 +1,13 @@
-// What a reader can count on when a record has gaps or an offset. src/guarantees.stet speaks of
-// places in the series. These speak of the record's own lines, so they check how the series is
-// made.
+// What a reader can count on when a record has gaps, flat stretches or an offset.
+// src/guarantees.stet speaks of places in the series. These speak of the record's own lines, so
+// they check how the series is made.
 import ./blind { blind_runs, is_blind }
 import ./detector { Count, Rule, Tremor }
 import ./guarantees { ended_tremors_are_right, unfinished_tremor_is_right }
 import ./plan { Plan }
 import ./printout { printout, time_at }
-import ./record { Intake, Reading, Record, Sample }
+import ./record { Intake, Reading, Record, Sample, Span }
+import ./recorder { is_flat, is_record_of, is_run }
 import ./series {
   centered, gap_at_end, level_at, missing_samples_are_skipped_or_breaks, series_of, since_break,
   times_of,
@@ -135,10 +136,87 @@ proof fn last_break_before(readings: [Reading], intake: Intake, at: Int) {
   }
 }
 
+// A stuck sensor never passes for still ground.
+pub proof fn no_record_has_a_flat_stretch(
+  record: Record,
+  lines: [Reading],
+  flat: Count,
+  from: Int,
+) {
+  require is_record_of(record, lines, flat)
+  claim not is_run(record.readings, from, from + flat + 1)
+
+  prove if is_run(record.readings, from, from + flat + 1) { is_run(lines, from, from + flat + 1) }
+}
+
+// `with_nans` is `lines` with NaN for one whole flat stretch.
+spec fn has_nans_for(with_nans: [Reading], lines: [Reading], stretch: Span, flat: Count) -> Bool {
+  is_run(lines, stretch.from, stretch.to)
+    and stretch.to - stretch.from > flat
+    and (stretch.from == 0 or lines[stretch.from - 1] != lines[stretch.from])
+    and (stretch.to == lines.size or lines[stretch.to] != lines[stretch.from])
+    and with_nans.size == lines.size
+    and every at in 0..lines.size {
+      with_nans[at] == if stretch.has(at) { none } else { lines[at] }
+    }
+}
+
+// Writing NaN for a flat stretch changes nothing that's printed.
+pub proof fn a_flat_stretch_is_as_many_nans(
+  rule: Rule,
+  a: Record,
+  b: Record,
+  lines: [Reading],
+  with_nans: [Reading],
+  stretch: Span,
+  flat: Count,
+  covered: Size,
+  plan: Plan?,
+  min_length: Count,
+  lists_blind: Bool,
+) {
+  require has_nans_for(with_nans, lines, stretch, flat)
+  require is_record_of(a, lines, flat) and is_record_of(b, with_nans, flat) and a.intake == b.intake
+  claim printout(rule, a, covered, plan, min_length, lists_blind)
+    == printout(rule, b, covered, plan, min_length, lists_blind)
+
+  prove every at in stretch.from..stretch.to { is_flat(lines, flat, at) } by {
+    spec first = max(stretch.from, at - flat)
+    prove is_run(lines, first, first + flat + 1)
+  }
+
+  prove every first in -flat..lines.size {
+    if first + flat < stretch.from or stretch.to <= first {
+      is_run(lines, first, first + flat + 1) == is_run(with_nans, first, first + flat + 1)
+    }
+  }
+
+  prove a.readings == b.readings
+  prove every at in 0..covered + 1 { blind_runs(rule, a, at) == blind_runs(rule, b, at) }
+}
+
 // The same samples are missing from both, and the rest of `b`'s are `offset` above `a`'s.
 spec fn is_shifted(a: [Reading], b: [Reading], offset: Int) -> Bool {
   a.size == b.size and every at in 0..a.size {
     if a[at] is some(low) { b[at] is some(high) and high == low + offset } else { b[at] is none }
+  }
+}
+
+// An offset leaves the same lines flat, so the next claim holds of the lines as they were written.
+pub proof fn shifted_lines_give_shifted_records(
+  a: Record,
+  b: Record,
+  low_lines: [Reading],
+  high_lines: [Reading],
+  offset: Int,
+  flat: Count,
+) {
+  require is_shifted(low_lines, high_lines, offset)
+  require is_record_of(a, low_lines, flat) and is_record_of(b, high_lines, flat)
+  claim is_shifted(a.readings, b.readings, offset)
+
+  prove every first in -flat..low_lines.size {
+    is_run(low_lines, first, first + flat + 1) == is_run(high_lines, first, first + flat + 1)
   }
 }
 
