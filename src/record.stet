@@ -64,6 +64,16 @@ pub type Record {
     @levels.is_empty()
   }
   claim @gap == gap_at_end(@readings) and @missing == @readings.count(reading => reading is none)
+  claim @samples.count(sample => sample > 0) == above_zero(@readings)
+  claim @samples.count(sample => sample < 0) == below_zero(@readings)
+
+spec fn above_zero(readings: [Reading]) -> Int {
+  readings.count(reading => reading is some(sample) and sample > 0)
+}
+
+spec fn below_zero(readings: [Reading]) -> Int {
+  readings.count(reading => reading is some(sample) and sample < 0)
+}
 
 // Tests compare whole workers and packets, which a proof-only field would otherwise rule out.
 Record is Equal {
@@ -99,6 +109,11 @@ pub fn Record.size(self) -> Size { @timeline.size }
 // More than three quarters of the samples that are there lie on the same side of zero, and nothing
 // centers them.
 pub fn Record.is_far_off_zero(self) -> Bool {
+  spec there = @readings.count(reading => reading is not none)
+  claim result
+    == (@intake.center is none
+      and (above_zero(@readings) * 4 > there * 3 or below_zero(@readings) * 4 > there * 3))
+
   if @intake.center is not none { return false }
 
   // The 0 that stands for a break is on neither side.

@@ -2,7 +2,7 @@
 // so it has no part in finding them, and the post and the workers know nothing of it.
 import ./catalog { Catalog }
 import ./detector { Count, Rule, Tremor }
-import ./printout { is_too_short }
+import ./printout { is_too_short, time_at }
 import ./timeline { Timeline }
 
 // A tremor is long if it lasts more than this many background windows.
@@ -34,6 +34,14 @@ pub fn long_tremors(
   rule: Rule,
   min_length: Count,
 ) -> List<Tremor> {
+  claim every tremor: Tremor {
+    times = timeline.times
+    is_listed = catalog.frontier.open == tremor
+      or (catalog.ended.has(tremor) and not is_too_short(tremor, times, min_length))
+    long_from = time_at(times, tremor.start) + 120 * rule.long
+    result.has(tremor) == (is_listed and long_from <= time_at(times, tremor.last_loud))
+  }
+
   var found = catalog.ended.filter(
     tremor => is_long(tremor, timeline, rule) and not is_left_out(tremor, timeline, min_length)
   )
