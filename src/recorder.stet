@@ -118,10 +118,7 @@ fn record_run(edit record: Record, number: Sample, length: Size, flat: Count) ->
 
 proof fn last_run_is_judged_whole(lines: [Reading], flat: Count, from: Int, number: Sample) {
   require is_last_run(lines, from, number)
-  claim every at in from..lines.size { is_flat(lines, flat, at) == (lines.size - from > flat) } by {
-    spec first = max(from, at - flat)
-    prove if lines.size - from > flat { is_run(lines, first, first + flat + 1) }
-  }
+  claim every at in from..lines.size { is_flat(lines, flat, at) == (lines.size - from > flat) }
 }
 
 // A line can only make the run that it continues flat.
@@ -137,9 +134,5 @@ proof fn earlier_runs_stay(
   spec settled = if line == some(number) { from } else { lines.size }
   claim every at in 0..settled {
     is_flat(lines + [line], flat, at) == is_flat(lines, flat, at)
-  }
-
-  prove every first in -flat..settled {
-    is_run(lines + [line], first, first + flat + 1) == is_run(lines, first, first + flat + 1)
   }
 }

@@ -180,10 +180,7 @@ pub proof fn a_flat_stretch_is_as_many_nans(
   claim printout(rule, a, covered, plan, min_length, lists_blind)
     == printout(rule, b, covered, plan, min_length, lists_blind)
 
-  prove every at in stretch.from..stretch.to { is_flat(lines, flat, at) } by {
-    spec first = max(stretch.from, at - flat)
-    prove is_run(lines, first, first + flat + 1)
-  }
+  prove every at in stretch.from..stretch.to { is_flat(lines, flat, at) }
 
   prove every first in -flat..lines.size {
     if first + flat < stretch.from or stretch.to <= first {
@@ -192,7 +189,6 @@ pub proof fn a_flat_stretch_is_as_many_nans(
   }
 
   prove a.readings == b.readings
-  prove every at in 0..covered + 1 { blind_runs(rule, a, at) == blind_runs(rule, b, at) }
 }
 
 // The same samples are missing from both, and the rest of `b`'s are `offset` above `a`'s.
