@@ -43,7 +43,8 @@ None.
 - The simulated network has no option for a link that fails for good.
 - Shaking that exactly equals a threshold doesn't pass it. The background is never taken as less
   than `--floor`.
-- Just after a tremor, the background window still holds it, so a much weaker one can be hidden.
+- Just after a tremor, the background window still holds it, so the next can be hidden, even if it's
+  stronger.
 - An unfinished or interrupted tremor's peak is the strongest sample up to its last loud one.
 - A blank line in a record is refused, and so is a `NaN` with a sign. Spaces around a sample or a
   `NaN`, and CR LF, are allowed.

@@ -100,8 +100,9 @@ listed, and it has these limits:
   samples.
 - **An `interrupted` or `unfinished` tremor always stays,** since nobody knows how long it lasted.
   So a glitch just before a break, or just before the samples run out, is still listed.
-- **The glitch is still in the samples.** It can be a real tremor's peak, or raise the background
-  and hide one. Two glitches with no whole quiet spell between them are one longer tremor.
+- **The glitch is still in the samples.** Near a real tremor it moves the start or the end, and it
+  can be the peak. It can also raise the background and hide a tremor. Two glitches with no whole
+  quiet spell between them are one longer tremor.
 
 ### Tremors that get lost
 
@@ -113,6 +114,15 @@ Real tremor can last that long, so the row stays, with a warning. For each liste
 status, that lasts more than 120 × `--long` samples, an hour by default, `single` and `scan` say
 `long tremor at 41372: it may hide others` on standard error. That gives its start, and it's
 measured from there to its last loud sample, as for `--min-length`.
+
+Tremors are also missed in these ways, and nothing warns you of them:
+
+- **A tremor can hide the next, even a stronger one,** since it's in that one's background. One hid
+  a tremor twice as strong that began seven seconds after it. `--quiet 3000` joins them in one row.
+- **A tremor that grows slowly becomes its own background.** One that took two minutes to reach 20
+  times the noise got no row. `--long 12000` lists it, but cuts short some others.
+- **A slow swell counts as background.** A six-second ocean swell left 61 of the day's 106, even
+  with `--center 1000`. `--center 20` restores the count, but changes peaks.
 
 ### Faults, exit codes and costs
 
