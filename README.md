@@ -138,11 +138,17 @@ Three days at 100 samples a second take about a second and 110 MB to `scan`, or 
 With gaps and all three options they take about two seconds, and `--center` adds 100 MB. If every
 second sample is missing, `--blind` takes five seconds and 1.3 GB to list them.
 
-`--workers` allows 1 to 1,000, but the simulation is meant for a few. With 100 it takes several
-seconds, and with 1,000 it can take minutes if many are slow or dead. A worker takes in the whole
-margin for each chunk, and again after each restart, so a `--long` of a day takes 20 seconds, or
-minutes on a slow link. Each worker on a chunk keeps its own totals, at 8 bytes a sample, so
-hundreds of stuck workers with a chunk or a margin of many millions can run out of memory.
+`--workers` allows 1 to 1,000, but the simulation is meant for a few. On three days, 100 workers
+take about 3 seconds and 1,000 about 11, with the default faults. Stuck workers cost far more:
+
+- **Time.** `--workers 100 --slow 90 --slowdown 100000` took 104 seconds on three days. With 1,000
+  workers it can also take minutes if many are slow or dead.
+- **Memory.** Each worker on a chunk keeps its own totals, at 8 bytes a sample of the chunk and its
+  margin. That's 200 MB each for one three-day chunk, and 49 that were stuck on one took over 9 GB.
+  So a few dozen can run out of memory.
+
+A worker takes in the whole margin for each chunk, and again after each restart, so a `--long` of a
+day takes 20 seconds, or minutes on a slow link.
 
 ## How it works
 
