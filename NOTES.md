@@ -51,7 +51,8 @@ None.
 - `--flat` compares numbers and not their spelling, so `7`, `+7` and `07` make one run. A flat
   stretch and a `NaN` beside it, or two flat stretches side by side, are one gap.
 - The counts of missing and flat samples are for the whole record, even if the scan stops early. The
-  count of tremors that were left out is only for the part that was scanned. A count of 0 isn't said.
+  count of tremors that were left out is only for the part that was scanned. A count of 0 isn't
+  said.
 - In judging whether a record is far off zero, a 0 is one of the samples that are there, and a flat
   sample isn't.
 - A scan that stops early warns of a long tremor only if the part that it scanned is long enough.

@@ -61,8 +61,8 @@ options.
 A dead or stuck sensor makes a gap too. When more than `--flat` lines in a row, 500 by default, have
 the same number before any centering, all of them are missing, exactly as if they read `NaN`. A
 `NaN` ends such a run. With `single` or `scan`, they count in `missing samples`, and standard error
-also says how many they are, as in `flat samples: 4000`. **A sensor that's clipped or truly still for
-that long counts as missing too,** so raise `--flat` if yours can be.
+also says how many they are, as in `flat samples: 4000`. **A sensor that's clipped or truly still
+for that long counts as missing too,** so raise `--flat` if yours can be.
 
 Without `--center`, an offset counts as background, and adding 2,000 to every sample can hide every
 tremor. So if more than three quarters of the samples that are there lie on the same side of zero,
@@ -76,7 +76,7 @@ These limits remain, and nothing warns you of them:
   across a gap, unless that's a break. Ground motion much slower than the window is taken for drift.
 - **A gap should be written as `NaN`.** Lines that are left out shift every later time. A run of
   zeros that's no longer than `--flat` is taken for real samples, and so is a dead sensor whose
-  number flickers. Either can begin a false tremor.
+  number flickers. Either can begin a false tremor that swallows every later one.
 - **A tremor that begins in blind time can be missed,** however long it lasts, or start late. So can
   the rest of an interrupted one, since its own shaking is the background after the break.
 - **Nothing is known of the ground in a bridged gap.** A tremor's true peak may have been there, and
@@ -221,8 +221,10 @@ These hold for every record, choice of options and run of simulated faults.
   first, and `unfinished` only if the samples ran out before either.
 - No other list of starts, ends and peaks meets these four rules.
 
-**Gaps and offsets** (src/station_guarantees.stet)
+**Gaps and offsets** (src/station_guarantees.stet, src/recorder.stet)
 
+- A sample is taken as missing exactly if it's one of more than `--flat` in a row with the same
+  number. Writing `NaN` for such a stretch changes nothing in the catalog or the blind time.
 - A missing sample is never a start, an end or a peak, and never counts toward a quiet spell. A gap
   leaves what was found before it as it was, except that a break interrupts the open tremor. It can
   still hide a peak or a later tremor, as "A station's record" warns.
@@ -237,6 +239,13 @@ These hold for every record, choice of options and run of simulated faults.
 - A tremor is only left out once its whole quiet spell has been seen. So even a scan that stops
   early never drops as too short a tremor that `single` lists.
 
+**The warnings** (src/selection.stet, src/record.stet)
+
+- A tremor is picked as long exactly if it's listed and lasts more than 120 × `--long` samples. A
+  record is judged far off zero exactly if it isn't centered, and more than three quarters of the
+  samples that are there lie on one side. That standard error then says so is only tested.
+- No warning changes the catalog, or a scan's exit code.
+
 **The nodes** (src/post.stet, src/simulation.stet)
 
 - Calling a backup takes no chunk from its worker, and a backup only wins a chunk when the catalog
@@ -247,8 +256,8 @@ These hold for every record, choice of options and run of simulated faults.
 
 - They don't say that a scan ever finishes. They're about runs that accept the record, don't panic
   and can write their output.
-- They begin once the samples have been read and the options handed to the detector, and end just
-  before `main` returns the exit code.
+- They begin once the lines have been read and handed to the recorder, and the options to the
+  detector. They end just before `main` returns the exit code.
 - They take the definitions of a trigger, a loud sample and a centered sample as given. So they
   don't say that every real tremor is listed, or that every row is a real tremor.
 - The simulated network never alters a message, and the post loses nothing when it crashes.
@@ -261,8 +270,9 @@ These hold for every record, choice of options and run of simulated faults.
   without gaps, and count the ticks for a day with one slow worker.
 - The definitions of a trigger, a loud sample and a centered one. Both the catalog after each tick
   and the command's output are compared with a separate plain model.
-- Reading the record, the messages that count its missing samples and the tremors that were left
-  out, that each option reaches the rule or the simulation, and the exit codes.
+- Reading the record, the messages that count its missing and flat samples and the tremors that were
+  left out, that each option reaches the rule or the simulation, and the exit codes.
+- That each warning is printed once, and a long tremor's with its start, even if a scan stops early.
 - That faults happen as they were asked for, and that a node sends nothing while it's down.
 - When a scan gives up, and what the log and the summary say, including that the log doesn't publish
   a tremor that's left out.
