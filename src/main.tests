@@ -1,6 +1,6 @@
 // These tests run the real main on a simulated machine.
 import random
-import server/scenarios { CommandResult, run_command, start_command }
+import server/scenarios { CommandResult, run_command, start_command, write_file }
 import ./model
 import ./record { Reading }
 
@@ -843,6 +843,121 @@ test "far off zero is over three quarters of the samples that are there, and 0 i
     )
     command = "{each("single -", "scan -")} --flat 2 --bridge 0"
     expect_off_zero(run_command(command, input: as_input(readings(lines))), is_said)
+  })
+}
+
+test "--floor, --trigger and --release decide which shaking is a tremor" with scenarios {
+  with_tool(() => {
+    write_file("faint", as_input([0, 0, 10, 0, 0, -11, 6, -7, 6, 0]))
+    expect run_command("single faint {tiny_rule} --floor 5 --trigger 200 --release 120")
+      == CommandResult { stdout: "start,end,peak_at,peak,status\n5,7,5,-11,finished\n" }
+  })
+}
+
+// Under `eventful_rule`, it has a flat stretch and every kind of row.
+const eventful_record: List<Reading> = [
+  1, -1, 9, 1, -1, 1, 8, -9, 1, -1, 1, 7, 0, 0, 0, 0, 1, -1, -20,
+]
+
+const eventful_rule = "{tiny_rule} --bridge 1 --flat 3"
+
+test "--min-length, --blind and --owners can be used together" with scenarios {
+  with_tool(() => {
+    run = run_command(
+      "scan - {eventful_rule} --min-length 2 --blind --owners --chunk 4 --block 4",
+      input: as_input(eventful_record),
+    )
+    expect run.exit_code == 0 and run.stdout == """
+      start,end,peak_at,peak,status,chunk
+      6,7,7,-9,finished,4..8
+      11,,11,7,interrupted,8..12
+      18,,18,-20,unfinished,16..19
+      # blind: 0..2
+      # blind: 12..18
+
+      """
+    expect_left_out(run, 1)
+  })
+}
+
+test "a scan that stops early prints its rows, then its blind time, and then how far it got"
+    with scenarios {
+  with_tool(() => {
+    steady = "--workers 1 --block 1 --slowdown 2 --loss 0 --duplicate 0 --delay 1 --crashes 0"
+    run = run_command(
+      "scan - {eventful_rule} --min-length 2 --blind --owners {steady} --deadline 65",
+      input: as_input(eventful_record),
+    )
+    expect run.exit_code == 1 and run.stdout == """
+      start,end,peak_at,peak,status,chunk
+      6,7,7,-9,finished,0..19
+      11,,11,7,interrupted,0..19
+      # blind: 0..2
+      # blind: 12..14
+      # incomplete: this covers only the first 14 of 19 samples
+
+      """
+    expect run.stderr.lines()[..4] == [
+      "missing samples: 4",
+      "flat samples: 4",
+      "short tremors left out: 1",
+      "reached the deadline at tick 65",
+    ]
+  })
+}
+
+test "a scan that gets nowhere lists no blind time" with scenarios {
+  with_tool(() => {
+    run = run_command(
+      "scan - {tiny_rule} --blind --loss 100 --give-up 50",
+      input: as_input(eventful_record),
+    )
+    expect run.exit_code == 1 and run.stderr.starts_with("gave up at tick 50\n")
+    expect run.stdout == """
+      start,end,peak_at,peak,status
+      # incomplete: this covers only the first 0 of 19 samples
+
+      """
+  })
+}
+
+test "the log tells where a flat stretch interrupted a tremor" with scenarios {
+  with_tool(() => {
+    run = run_command("scan - {eventful_rule} --chunk 3 --log", input: as_input(eventful_record))
+    expect run.exit_code == 0 and run.stdout == """
+      start,end,peak_at,peak,status
+      2,2,2,9,finished
+      6,7,7,-9,finished
+      11,,11,7,interrupted
+      18,,18,-20,unfinished
+
+      """
+    expect run.stderr.starts_with("missing samples: 4\nflat samples: 4\ntick ")
+    expect run.stderr.contains("the post publishes the tremor from 11, interrupted at 13\n")
+  })
+}
+
+test "a flat stretch is blind however its lines are spelled and ended" with scenarios {
+  with_tool(() => {
+    input = "1\r\n-1\r\n7\n+7\n07\n 7 \r\n-9"
+    expect run_command("single - {tiny_rule} --flat 3 --blind", input: input) == CommandResult {
+      stdout: "start,end,peak_at,peak,status\n6,,6,-9,unfinished\n# blind: 0..6\n",
+      stderr: "missing samples: 4\nflat samples: 4\n",
+    }
+  })
+}
+
+test "a NaN with a sign is refused, with no word of the flat stretch before it" with scenarios {
+  with_tool(() => {
+    expect run_command("scan - --flat 2", input: "1\n7\n7\n7\n-NaN\n1\n")
+      == refusal("line 5 isn't a 32-bit integer")
+  })
+}
+
+test "make prints the same samples for a seed as it always has" with scenarios {
+  with_tool(() => {
+    expect run_command("make --samples 6 --seed 2")
+      == CommandResult { stdout: as_input([18, -6, 16, -12, 36, -2]) }
   })
 }
 
