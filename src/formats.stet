@@ -1,9 +1,10 @@
 // The text that the command reads and writes.
+import ./blind
 import ./catalog { Catalog }
-import ./detector { Count, Tremor }
+import ./detector { Count, Rule, Tremor }
 import ./plan { Plan }
-import ./printout { as_bytes, blind_listing, chunk_column, listing, warning }
-import ./record { Reading, Sample, Span }
+import ./printout { as_bytes, blind_listing, chunk_column, listing, printout, time_at, warning }
+import ./record { Reading, Record, Sample, Span }
 import ./selection { is_left_out }
 import ./simulation { Outcome, Simulation }
 import ./timeline { Timeline }
@@ -38,75 +39,76 @@ fn ended_row(tremor: Tremor, timeline: Timeline) -> Text {
   }
 }
 
-// Returns the lines of a catalog in CSV.
-pub fn catalog_lines(catalog: Catalog, timeline: Timeline, min_length: Count) -> List<Text> {
-  claim as_bytes(result)
-    == listing(catalog.ended, catalog.frontier.open, timeline.times, none, min_length)
+// Given a plan, adds the tremor's chunk, which alone depends on how the work was divided.
+fn with_owner(take row: Text, tremor: Tremor, timeline: Timeline, owners: read Plan?) -> Text {
+  claim result.bytes == row.bytes + chunk_column(time_at(timeline.times, tremor.start), owners)
 
-  var lines: List<Text> = [header]
-  for done, tremor in catalog.ended {
-    invariant as_bytes(lines)
-      == listing(catalog.ended[..done], none, timeline.times, none, min_length)
-
-    if is_left_out(tremor, timeline, min_length) { continue }
-    lines.push(ended_row(tremor, timeline))
-  }
-
-  if catalog.frontier.open is some(tremor) {
-    lines.push(endless_row(tremor, "unfinished", timeline))
-  }
-
-  lines
-}
-
-fn with_owner(row: Str, start: Size, plan: Plan) -> Text {
-  claim result.bytes == row.bytes + chunk_column(start, plan)
-
+  plan = owners else return row
+  start = timeline.time_of(tremor.start)
   chunk = plan.owner(start) else panic("only chunks that were handed out get scanned")
   "{row},{chunk}"
 }
 
-// The same with a column for each tremor's chunk, which alone depends on how the work was divided.
-pub fn catalog_lines_with_owners(
+fn csv_lines(
   catalog: Catalog,
   timeline: Timeline,
-  plan: Plan,
+  owners: read Plan?,
   min_length: Count,
 ) -> List<Text> {
   claim as_bytes(result)
-    == listing(catalog.ended, catalog.frontier.open, timeline.times, plan, min_length)
+    == listing(catalog.ended, catalog.frontier.open, timeline.times, owners, min_length)
 
-  var lines: List<Text> = ["{header},chunk"]
+  var lines: List<Text> = [if owners is none { header } else { "{header},chunk" }]
   for done, tremor in catalog.ended {
     invariant as_bytes(lines)
-      == listing(catalog.ended[..done], none, timeline.times, plan, min_length)
+      == listing(catalog.ended[..done], none, timeline.times, owners, min_length)
 
     if is_left_out(tremor, timeline, min_length) { continue }
-    lines.push(with_owner(ended_row(tremor, timeline), timeline.time_of(tremor.start), plan))
+    lines.push(with_owner(ended_row(tremor, timeline), tremor, timeline, owners))
   }
 
   if catalog.frontier.open is some(tremor) {
-    lines.push(
-      with_owner(endless_row(tremor, "unfinished", timeline), timeline.time_of(tremor.start), plan)
-    )
+    lines.push(with_owner(endless_row(tremor, "unfinished", timeline), tremor, timeline, owners))
   }
 
   lines
 }
 
-pub fn blind_lines(runs: [Span]) -> List<Text> {
+fn blind_lines(runs: [Span]) -> List<Text> {
   claim as_bytes(result) == blind_listing(runs)
 
   runs.map(run => "# blind: {run}")
 }
 
 // Returns the last line of a catalog that doesn't cover the whole record.
-pub fn shortfall_line(catalog: Catalog, record_size: Size) -> Text? {
+fn shortfall_line(catalog: Catalog, record_size: Size) -> Text? {
   claim warning(catalog.frontier.at, record_size)
     == if result is some(line) { "{line}\n".bytes } else { [] }
 
   if catalog.frontier.at == record_size { return none }
   "# incomplete: this covers only the first {catalog.frontier.at} of {record_size} samples"
+}
+
+// Returns all that `single` or `scan` prints on standard output.
+pub fn catalog_lines(
+  rule: Rule,
+  record: Record,
+  catalog: Catalog,
+  owners: read Plan?,
+  min_length: Count,
+  lists_blind: Bool,
+) -> List<Text> {
+  proved require catalog.matches_single_pass(rule, record)
+  claim as_bytes(result)
+    == printout(rule, record, catalog.frontier.at, owners, min_length, lists_blind)
+
+  var lines = csv_lines(catalog, record.timeline, owners, min_length)
+  if lists_blind {
+    lines.append(blind_lines(blind.find_runs(rule, record, catalog.frontier.at)))
+  }
+
+  if shortfall_line(catalog, record.size()) is some(line) { lines.push(line) }
+  lines
 }
 
 table verdict(outcome: Outcome) -> Str {

@@ -2,16 +2,16 @@
 import cli
 import io
 import system
-import ./blind
 import ./catalog { Catalog }
 import ./detector { Count }
 import ./formats
 import ./options { Cluster, Command, Detection, Making, Reporting }
+import ./plan { Plan }
 import ./printout { as_bytes, printout }
 import ./record { Intake, Record }
 import ./recorder { Recorder, Recording, is_record_of }
 import ./selection { is_left_out, long_tremors }
-import ./simulation { Simulation }
+import ./simulation { Outcome, Simulation }
 import ./timeline { Timeline }
 import ./volcano { Volcano }
 
@@ -64,6 +64,34 @@ fn warn_of_long_tremors(catalog: Catalog, timeline: Timeline, detection: Detecti
   }
 }
 
+// Prints a catalog, and then says on standard error what it leaves out and may hide.
+fn print_catalog(record: Record, catalog: Catalog, detection: Detection, owners: read Plan?) {
+  proved require catalog.matches_single_pass(detection.rule(), record)
+  claim if succeeds {
+    io.printed() == printout(
+      detection.rule(),
+      record,
+      catalog.frontier.at,
+      owners,
+      detection.min_length,
+      detection.blind,
+    )
+  }
+
+  print_lines(
+    formats.catalog_lines(
+      detection.rule(),
+      record,
+      catalog,
+      owners,
+      detection.min_length,
+      detection.blind,
+    )
+  )
+  report_left_out(catalog, record.timeline, detection.min_length)
+  warn_of_long_tremors(catalog, record.timeline, detection)
+}
+
 fn single(record: Frozen<Record>, detection: Detection) {
   claim if succeeds {
     io.printed() == printout(
@@ -78,14 +106,7 @@ fn single(record: Frozen<Record>, detection: Detection) {
 
   var whole = Catalog()
   whole.consider(detection.rule().scan_whole(record))
-  var lines = formats.catalog_lines(whole, record.timeline, detection.min_length)
-  if detection.blind {
-    lines.append(formats.blind_lines(blind.find_runs(detection.rule(), record, record.size())))
-  }
-
-  print_lines(lines)
-  report_left_out(whole, record.timeline, detection.min_length)
-  warn_of_long_tremors(whole, record.timeline, detection)
+  print_catalog(record, whole, detection, none)
 }
 
 // What a scan has to print if it stops now.
@@ -102,45 +123,13 @@ spec fn printout_so_far(
   )
 }
 
-fn print_catalog(simulation: Simulation, owners: Bool, min_length: Count, lists_blind: Bool) {
-  claim if succeeds {
-    io.printed() == printout_so_far(simulation, owners, min_length, lists_blind)
-  }
-
-  published = simulation.post.catalog
-  timeline = simulation.record.timeline
-  var lines = if owners {
-    formats.catalog_lines_with_owners(published, timeline, simulation.post.plan, min_length)
-  } else {
-    formats.catalog_lines(published, timeline, min_length)
-  }
-
-  if lists_blind {
-    runs = blind.find_runs(simulation.config.rule, simulation.record, published.frontier.at)
-    lines.append(formats.blind_lines(runs))
-  }
-
-  if formats.shortfall_line(published, simulation.record.size()) is some(line) { lines.push(line) }
-  print_lines(lines)
-}
-
-// Returns the exit code.
-fn scan(
+// Returns the simulation as it was when it stopped, and why it did.
+fn run_workers(
   record: Frozen<Record>,
   detection: Detection,
   cluster: Cluster,
   reporting: Reporting,
-) -> u8 {
-  claim if succeeds {
-    any print_catalog(stopped, _, _, _) returned _ {
-      identical(stopped.record, record)
-        and stopped.config.rule == detection.rule()
-        and io.printed()
-          == printout_so_far(stopped, reporting.owners, detection.min_length, detection.blind)
-        and result == if stopped.post.catalog.frontier.at == stopped.record.size() { 0 } else { 1 }
-    }
-  }
-
+) -> (Simulation, Outcome) {
   var simulation = Simulation(record, cluster.config(detection.rule()), cluster.conditions())
   outcome = if reporting.log {
     simulation.run_and_tell((now, news) => {
@@ -154,9 +143,29 @@ fn scan(
     simulation.run()
   }
 
-  print_catalog(simulation, reporting.owners, detection.min_length, detection.blind)
-  report_left_out(simulation.post.catalog, record.timeline, detection.min_length)
-  warn_of_long_tremors(simulation.post.catalog, record.timeline, detection)
+  (simulation, outcome)
+}
+
+// Returns the exit code.
+fn scan(
+  record: Frozen<Record>,
+  detection: Detection,
+  cluster: Cluster,
+  reporting: Reporting,
+) -> u8 {
+  claim if succeeds {
+    any run_workers returned (stopped, _) {
+      identical(stopped.record, record)
+        and stopped.config.rule == detection.rule()
+        and io.printed()
+          == printout_so_far(stopped, reporting.owners, detection.min_length, detection.blind)
+        and result == if stopped.post.catalog.frontier.at == stopped.record.size() { 0 } else { 1 }
+    }
+  }
+
+  (simulation, outcome) = run_workers(record, detection, cluster, reporting)
+  owners: read Plan? = if reporting.owners { simulation.post.plan } else { none }
+  print_catalog(record, simulation.post.catalog, detection, owners)
   io.print_error(formats.summary(simulation, outcome))
 
   if outcome is :complete { 0 } else { 1 }
@@ -190,7 +199,7 @@ fn run(command: Command) -> u8 {
   // far as it got, and exits with 0 only if that's the whole way.
   claim if succeeds and command is :scan(_, detection, _, reporting) {
     any read_record(_, _, flat) returned record {
-      any print_catalog(stopped, _, _, _) returned _ {
+      any run_workers returned (stopped, _) {
         identical(stopped.record, record)
           and record.intake == detection.intake()
           and flat == detection.flat
