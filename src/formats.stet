@@ -1,11 +1,11 @@
 // The text that the command reads and writes.
 import ./blind
 import ./catalog { Catalog }
-import ./detector { Count, Rule, Tremor }
+import ./detector { Rule, Tremor }
 import ./plan { Plan }
 import ./printout { as_bytes, blind_listing, chunk_column, listing, printout, time_at, warning }
 import ./record { Reading, Record, Sample, Span }
-import ./selection { is_left_out }
+import ./selection { Selection, is_left_out }
 import ./simulation { Outcome, Simulation }
 import ./timeline { Timeline }
 
@@ -49,21 +49,15 @@ fn with_owner(take row: Text, tremor: Tremor, timeline: Timeline, owners: read P
   "{row},{chunk}"
 }
 
-fn csv_lines(
-  catalog: Catalog,
-  timeline: Timeline,
-  owners: read Plan?,
-  min_length: Count,
-) -> List<Text> {
-  claim as_bytes(result)
-    == listing(catalog.ended, catalog.frontier.open, timeline.times, owners, min_length)
+fn csv_lines(catalog: Catalog, timeline: Timeline, selection: Selection) -> List<Text> {
+  claim as_bytes(result) == listing(catalog.ended, catalog.frontier.open, timeline.times, selection)
 
+  owners = selection.owners
   var lines: List<Text> = [if owners is none { header } else { "{header},chunk" }]
   for done, tremor in catalog.ended {
-    invariant as_bytes(lines)
-      == listing(catalog.ended[..done], none, timeline.times, owners, min_length)
+    invariant as_bytes(lines) == listing(catalog.ended[..done], none, timeline.times, selection)
 
-    if is_left_out(tremor, timeline, min_length) { continue }
+    if is_left_out(tremor, timeline, selection.min_length) { continue }
     lines.push(with_owner(ended_row(tremor, timeline), tremor, timeline, owners))
   }
 
@@ -94,16 +88,13 @@ pub fn catalog_lines(
   rule: Rule,
   record: Record,
   catalog: Catalog,
-  owners: read Plan?,
-  min_length: Count,
-  lists_blind: Bool,
+  selection: Selection,
 ) -> List<Text> {
   proved require catalog.matches_single_pass(rule, record)
-  claim as_bytes(result)
-    == printout(rule, record, catalog.frontier.at, owners, min_length, lists_blind)
+  claim as_bytes(result) == printout(rule, record, catalog.frontier.at, selection)
 
-  var lines = csv_lines(catalog, record.timeline, owners, min_length)
-  if lists_blind {
+  var lines = csv_lines(catalog, record.timeline, selection)
+  if selection.lists_blind {
     lines.append(blind_lines(blind.find_runs(rule, record, catalog.frontier.at)))
   }
 

@@ -3,14 +3,14 @@ import cli
 import io
 import system
 import ./catalog { Catalog }
-import ./detector { Count }
+import ./detector { Count, Rule }
 import ./formats
 import ./options { Cluster, Command, Detection, Making, Reporting }
 import ./plan { Plan }
 import ./printout { as_bytes, printout }
 import ./record { Intake, Record }
 import ./recorder { Recorder, Recording, is_record_of }
-import ./selection { is_left_out, long_tremors }
+import ./selection { Selection, is_left_out, long_tremors }
 import ./simulation { Outcome, Simulation }
 import ./timeline { Timeline }
 import ./volcano { Volcano }
@@ -58,69 +58,56 @@ fn report_left_out(catalog: Catalog, timeline: Timeline, min_length: Count) {
   if count > 0 { io.print_error("short tremors left out: {count}") }
 }
 
-fn warn_of_long_tremors(catalog: Catalog, timeline: Timeline, detection: Detection) {
-  for tremor in long_tremors(catalog, timeline, detection.rule(), detection.min_length) {
+fn warn_of_long_tremors(catalog: Catalog, timeline: Timeline, rule: Rule, min_length: Count) {
+  for tremor in long_tremors(catalog, timeline, rule, min_length) {
     io.print_error("long tremor at {timeline.time_of(tremor.start)}: it may hide others")
   }
 }
 
 // Prints a catalog, and then says on standard error what it leaves out and may hide.
-fn print_catalog(record: Record, catalog: Catalog, detection: Detection, owners: read Plan?) {
-  proved require catalog.matches_single_pass(detection.rule(), record)
+fn print_catalog(rule: Rule, record: Record, catalog: Catalog, selection: Selection) {
+  proved require catalog.matches_single_pass(rule, record)
   claim if succeeds {
-    io.printed() == printout(
-      detection.rule(),
-      record,
-      catalog.frontier.at,
-      owners,
-      detection.min_length,
-      detection.blind,
-    )
+    io.printed() == printout(rule, record, catalog.frontier.at, selection)
   }
 
-  print_lines(
-    formats.catalog_lines(
-      detection.rule(),
-      record,
-      catalog,
-      owners,
-      detection.min_length,
-      detection.blind,
-    )
-  )
-  report_left_out(catalog, record.timeline, detection.min_length)
-  warn_of_long_tremors(catalog, record.timeline, detection)
+  print_lines(formats.catalog_lines(rule, record, catalog, selection))
+  report_left_out(catalog, record.timeline, selection.min_length)
+  warn_of_long_tremors(catalog, record.timeline, rule, selection.min_length)
+}
+
+// What `single` has to print.
+spec fn whole_printout(record: Record, detection: Detection) -> [u8] {
+  selection = Selection {
+    min_length: detection.min_length,
+    lists_blind: detection.blind,
+    owners: none,
+  }
+
+  printout(detection.rule(), record, record.size(), selection)
 }
 
 fn single(record: Frozen<Record>, detection: Detection) {
-  claim if succeeds {
-    io.printed() == printout(
-      detection.rule(),
-      record,
-      record.size(),
-      none,
-      detection.min_length,
-      detection.blind,
-    )
-  }
+  claim if succeeds { io.printed() == whole_printout(record, detection) }
 
   var whole = Catalog()
   whole.consider(detection.rule().scan_whole(record))
-  print_catalog(record, whole, detection, none)
+  print_catalog(detection.rule(), record, whole, detection.selection())
 }
 
 // What a scan has to print if it stops now.
 spec fn printout_so_far(
   simulation: Simulation,
-  owners: Bool,
-  min_length: Count,
-  lists_blind: Bool,
+  detection: Detection,
+  reporting: Reporting,
 ) -> [u8] {
-  plan = if owners { some(simulation.post.plan) } else { none }
-  printout(
-    simulation.config.rule, simulation.record, simulation.post.catalog.frontier.at, plan,
-    min_length, lists_blind,
-  )
+  selection = Selection {
+    min_length: detection.min_length,
+    lists_blind: detection.blind,
+    owners: if reporting.owners { simulation.post.plan } else { none },
+  }
+
+  printout(detection.rule(), simulation.record, simulation.post.catalog.frontier.at, selection)
 }
 
 // Returns the simulation as it was when it stopped, and why it did.
@@ -157,15 +144,14 @@ fn scan(
     any run_workers returned (stopped, _) {
       identical(stopped.record, record)
         and stopped.config.rule == detection.rule()
-        and io.printed()
-          == printout_so_far(stopped, reporting.owners, detection.min_length, detection.blind)
+        and io.printed() == printout_so_far(stopped, detection, reporting)
         and result == if stopped.post.catalog.frontier.at == stopped.record.size() { 0 } else { 1 }
     }
   }
 
   (simulation, outcome) = run_workers(record, detection, cluster, reporting)
   owners: read Plan? = if reporting.owners { simulation.post.plan } else { none }
-  print_catalog(record, simulation.post.catalog, detection, owners)
+  print_catalog(detection.rule(), record, simulation.post.catalog, detection.selection(owners))
   io.print_error(formats.summary(simulation, outcome))
 
   if outcome is :complete { 0 } else { 1 }
@@ -182,14 +168,7 @@ fn run(command: Command) -> u8 {
         ) returned record {
           record.intake == detection.intake()
             and flat == detection.flat
-            and io.printed() == printout(
-              detection.rule(),
-              record,
-              record.size(),
-              none,
-              detection.min_length,
-              detection.blind,
-            )
+            and io.printed() == whole_printout(record, detection)
         }
       :scan(_, _, _, _) | :make(_) => true
     }
@@ -204,8 +183,7 @@ fn run(command: Command) -> u8 {
           and record.intake == detection.intake()
           and flat == detection.flat
           and stopped.config.rule == detection.rule()
-          and io.printed()
-            == printout_so_far(stopped, reporting.owners, detection.min_length, detection.blind)
+          and io.printed() == printout_so_far(stopped, detection, reporting)
           and result == if stopped.post.catalog.frontier.at == record.size() { 0 } else { 1 }
       }
     }

@@ -3,8 +3,10 @@ import cli
 import ./detector { Count, Rule }
 import ./machine { CrashRate, Reliability }
 import ./network { Link, Percent }
+import ./plan { Plan }
 import ./protocol { Config, WorkerCount }
 import ./record { Bridge, Intake }
+import ./selection { Selection }
 import ./simulation { Conditions }
 
 // Catalogs the tremors in a ground-motion record, which has one integer or NaN on each line.
@@ -43,6 +45,10 @@ pub fn Detection.rule(self) -> Rule {
 }
 
 pub fn Detection.intake(self) -> Intake { Intake { bridge: @bridge, center: @center } }
+
+pub fn Detection.selection(self, owners: read Plan? = none) -> Selection {
+  Selection { min_length: @min_length, lists_blind: @blind, owners }
+}
 
 pub data Cluster {
   workers: WorkerCount = 4,  // how many workers

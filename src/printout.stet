@@ -4,35 +4,24 @@ import ./blind { blind_runs }
 import ./detector { Count, Rule, Tremor }
 import ./plan { Plan }
 import ./record { Record, Span }
+import ./selection { Selection }
 import ./single_pass { ended_in, open_after }
 
-// The catalog of the record's first `covered` samples. With a plan, each row names its chunk.
-pub spec fn printout(
-  rule: Rule,
-  record: Record,
-  covered: Size,
-  plan: Plan?,
-  min_length: Count,
-  lists_blind: Bool,
-) -> [u8] {
+// The catalog of the record's first `covered` samples.
+pub spec fn printout(rule: Rule, record: Record, covered: Size, selection: Selection) -> [u8] {
   places = record.timeline.places_before(covered)
   ended = ended_in(rule, record.series(), 0, places, none)
   open = open_after(rule, record.series(), 0, places, none)
-  blind = if lists_blind { blind_runs(rule, record, covered) } else { [] }
-  listing(ended, open, record.timeline.times, plan, min_length)
+  blind = if selection.lists_blind { blind_runs(rule, record, covered) } else { [] }
+  listing(ended, open, record.timeline.times, selection)
     + blind_listing(blind)
     + warning(covered, record.size())
 }
 
 // `times` has the time of each place.
-pub spec fn listing(
-  ended: [Tremor],
-  open: Tremor?,
-  times: [Size],
-  plan: Plan?,
-  min_length: Count,
-) -> [u8] {
-  listed = ended.filter(tremor => not is_too_short(tremor, times, min_length))
+pub spec fn listing(ended: [Tremor], open: Tremor?, times: [Size], selection: Selection) -> [u8] {
+  plan = selection.owners
+  listed = ended.filter(tremor => not is_too_short(tremor, times, selection.min_length))
   last = if open is some(tremor) { endless_line(tremor, "unfinished", times, plan) } else { [] }
   heading(plan) + listed.flat_map(tremor => ended_line(tremor, times, plan)) + last
 }

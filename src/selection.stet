@@ -2,8 +2,16 @@
 // so it has no part in finding them, and the post and the workers know nothing of it.
 import ./catalog { Catalog }
 import ./detector { Count, Rule, Tremor }
+import ./plan { Plan }
 import ./printout { is_too_short, time_at }
 import ./timeline { Timeline }
+
+// What to list in a printed catalog.
+pub data Selection {
+  min_length: Count,  // A finished tremor that's shorter than this is left out.
+  lists_blind: Bool,
+  owners: read Plan?,  // With a plan, each row names its chunk. It's borrowed, as it can be large.
+}
 
 // A tremor is long if it lasts more than this many background windows.
 const long_after = 120

@@ -7,6 +7,7 @@ import ./printout {
   blind_listing, ended_line, endless_line, heading, is_too_short, printout, warning,
 }
 import ./record { Record }
+import ./selection { Selection }
 import ./single_pass { scans_join }
 import ./station_guarantees { ended_by, open_at }
 
@@ -20,10 +21,10 @@ pub proof fn leaving_out_changes_no_other_line(
   rule: Rule,
   record: Record,
   covered: Size,
-  plan: Plan?,
-  min_length: Count,
-  lists_blind: Bool,
+  selection: Selection,
 ) {
+  spec plan = selection.owners
+  spec min_length = selection.min_length
   spec times = record.timeline.times
   spec ended = ended_by(rule, record, covered)
   spec all_rows = ended.flat_map(tremor => ended_line(tremor, times, plan))
@@ -34,11 +35,11 @@ pub proof fn leaving_out_changes_no_other_line(
     []
   }
 
-  spec blind = if lists_blind { blind_runs(rule, record, covered) } else { [] }
+  spec blind = if selection.lists_blind { blind_runs(rule, record, covered) } else { [] }
   spec rest = last_row + blind_listing(blind) + warning(covered, record.size())
-  claim printout(rule, record, covered, plan, 1, lists_blind) == heading(plan) + all_rows + rest
-  claim printout(rule, record, covered, plan, min_length, lists_blind)
-    == heading(plan) + kept_rows + rest
+  claim printout(rule, record, covered, Selection { ..selection, min_length: 1 })
+    == heading(plan) + all_rows + rest
+  claim printout(rule, record, covered, selection) == heading(plan) + kept_rows + rest
 
   ended_tremors_are_right(rule, record.series(), record.timeline.places_before(covered))
   prove ended.filter(tremor => not is_too_short(tremor, times, 1)) == ended

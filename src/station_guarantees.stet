@@ -4,10 +4,10 @@
 import ./blind { blind_runs, is_blind }
 import ./detector { Count, Rule, Tremor }
 import ./guarantees { ended_tremors_are_right, unfinished_tremor_is_right }
-import ./plan { Plan }
 import ./printout { printout, time_at }
 import ./record { Intake, Reading, Record, Sample, Span }
 import ./recorder { is_flat, is_record_of, is_run }
+import ./selection { Selection }
 import ./series {
   centered, gap_at_end, level_at, missing_samples_are_skipped_or_breaks, series_of, since_break,
   times_of,
@@ -171,14 +171,11 @@ pub proof fn a_flat_stretch_is_as_many_nans(
   stretch: Span,
   flat: Count,
   covered: Size,
-  plan: Plan?,
-  min_length: Count,
-  lists_blind: Bool,
+  selection: Selection,
 ) {
   require has_nans_for(with_nans, lines, stretch, flat)
   require is_record_of(a, lines, flat) and is_record_of(b, with_nans, flat) and a.intake == b.intake
-  claim printout(rule, a, covered, plan, min_length, lists_blind)
-    == printout(rule, b, covered, plan, min_length, lists_blind)
+  claim printout(rule, a, covered, selection) == printout(rule, b, covered, selection)
 
   prove every at in stretch.from..stretch.to { is_flat(lines, flat, at) }
 
@@ -223,14 +220,11 @@ pub proof fn an_offset_changes_nothing(
   b: Record,
   offset: Int,
   covered: Size,
-  plan: Plan?,
-  min_length: Count,
-  lists_blind: Bool,
+  selection: Selection,
 ) {
   require a.intake == b.intake and a.intake.center is not none
   require is_shifted(a.readings, b.readings, offset)
-  claim printout(rule, a, covered, plan, min_length, lists_blind)
-    == printout(rule, b, covered, plan, min_length, lists_blind)
+  claim printout(rule, a, covered, selection) == printout(rule, b, covered, selection)
 
   shifted_series_agree(a.readings, b.readings, offset, a.intake)
   prove every at in 0..covered + 1 { blind_runs(rule, a, at) == blind_runs(rule, b, at) }
