@@ -1,11 +1,13 @@
-// The text that the command reads and writes.
+// The text that the command reads and writes. src/news.stet words the log's sentences, and
+// src/main.stet words each failure beside its exit code.
 import ./blind
 import ./catalog { Catalog }
-import ./detector { Rule, Tremor }
+import ./detector { Count, Rule, Tremor }
+import ./news { News }
 import ./plan { Plan }
 import ./printout { as_bytes, blind_listing, chunk_column, listing, printout, time_at, warning }
 import ./record { Reading, Record, Sample, Span }
-import ./selection { Selection, is_left_out }
+import ./selection { Selection, is_left_out, long_tremors }
 import ./simulation { Outcome, Simulation }
 import ./timeline { Timeline }
 
@@ -100,6 +102,39 @@ pub fn catalog_lines(
 
   if shortfall_line(catalog, record.size()) is some(line) { lines.push(line) }
   lines
+}
+
+// Returns what standard error says of a record, once it has been read.
+pub fn record_notices(record: Record, flat_samples: Size) -> List<Text> {
+  var notices = List<Text>()
+  if record.missing > 0 { notices.push("missing samples: {record.missing}") }
+  if flat_samples > 0 { notices.push("flat samples: {flat_samples}") }
+  if record.is_far_off_zero() { notices.push("the record is far off zero: use --center") }
+  notices
+}
+
+// Returns what standard error says of the tremors that a catalog leaves out or may hide.
+pub fn catalog_notices(
+  rule: Rule,
+  timeline: Timeline,
+  catalog: Catalog,
+  min_length: Count,
+) -> List<Text> {
+  var notices = List<Text>()
+  left_out = catalog.ended.count(tremor => is_left_out(tremor, timeline, min_length))
+  if left_out > 0 { notices.push("short tremors left out: {left_out}") }
+
+  for tremor in long_tremors(catalog, timeline, rule, min_length) {
+    notices.push("long tremor at {timeline.time_of(tremor.start)}: it may hide others")
+  }
+
+  notices
+}
+
+// Returns none for publishing a tremor that's left out, which the log doesn't tell of.
+pub fn log_line(now: Int, news: News, timeline: Timeline, min_length: Count) -> Text? {
+  if news is :published(tremor) and is_left_out(tremor, timeline, min_length) { return none }
+  "tick {now}: {news.describe(timeline)}"
 }
 
 table verdict(outcome: Outcome) -> Str {

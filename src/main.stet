@@ -10,9 +10,8 @@ import ./plan { Plan }
 import ./printout { as_bytes, printout }
 import ./record { Intake, Record }
 import ./recorder { Recorder, Recording, is_record_of }
-import ./selection { Selection, is_left_out, long_tremors }
+import ./selection { Selection }
 import ./simulation { Outcome, Simulation }
-import ./timeline { Timeline }
 import ./volcano { Volcano }
 
 type Failure = unreadable(Text) | not_a_sample(line_number: Int) | output_lost(Text)
@@ -32,9 +31,7 @@ fn read_record(path: Path?, intake: Intake, flat: Count) -> Frozen<Record> {
   }
 
   Recording { record, flat_samples } = recorder.finish()
-  if record.missing > 0 { io.print_error("missing samples: {record.missing}") }
-  if flat_samples > 0 { io.print_error("flat samples: {flat_samples}") }
-  if record.is_far_off_zero() { io.print_error("the record is far off zero: use --center") }
+  print_notices(formats.record_notices(record, flat_samples))
   Frozen.of(record)
 }
 
@@ -53,15 +50,8 @@ fn print_made_up_record(making: Making) {
   }
 }
 
-fn report_left_out(catalog: Catalog, timeline: Timeline, min_length: Count) {
-  count = catalog.ended.count(tremor => is_left_out(tremor, timeline, min_length))
-  if count > 0 { io.print_error("short tremors left out: {count}") }
-}
-
-fn warn_of_long_tremors(catalog: Catalog, timeline: Timeline, rule: Rule, min_length: Count) {
-  for tremor in long_tremors(catalog, timeline, rule, min_length) {
-    io.print_error("long tremor at {timeline.time_of(tremor.start)}: it may hide others")
-  }
+fn print_notices(notices: [Text]) {
+  for notice in notices { io.print_error(notice) }
 }
 
 // Prints a catalog, and then says on standard error what it leaves out and may hide.
@@ -72,8 +62,7 @@ fn print_catalog(rule: Rule, record: Record, catalog: Catalog, selection: Select
   }
 
   print_lines(formats.catalog_lines(rule, record, catalog, selection))
-  report_left_out(catalog, record.timeline, selection.min_length)
-  warn_of_long_tremors(catalog, record.timeline, rule, selection.min_length)
+  print_notices(formats.catalog_notices(rule, record.timeline, catalog, selection.min_length))
 }
 
 // What `single` has to print.
@@ -120,11 +109,8 @@ fn run_workers(
   var simulation = Simulation(record, cluster.config(detection.rule()), cluster.conditions())
   outcome = if reporting.log {
     simulation.run_and_tell((now, news) => {
-      if news is :published(tremor) and is_left_out(tremor, record.timeline, detection.min_length) {
-        return
-      }
-
-      io.print_error("tick {now}: {news.describe(record.timeline)}")
+      line = formats.log_line(now, news, record.timeline, detection.min_length) else return
+      io.print_error(line)
     })
   } else {
     simulation.run()
