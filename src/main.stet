@@ -84,21 +84,6 @@ fn single(record: Frozen<Record>, detection: Detection) {
   print_catalog(detection.rule(), record, whole, detection.selection())
 }
 
-// What a scan has to print if it stops now.
-spec fn printout_so_far(
-  simulation: Simulation,
-  detection: Detection,
-  reporting: Reporting,
-) -> [u8] {
-  selection = Selection {
-    min_length: detection.min_length,
-    lists_blind: detection.blind,
-    owners: if reporting.owners { simulation.post.plan } else { none },
-  }
-
-  printout(detection.rule(), simulation.record, simulation.post.catalog.frontier.at, selection)
-}
-
 // Returns the simulation as it was when it stopped, and why it did.
 fn run_workers(
   record: Frozen<Record>,
@@ -119,6 +104,29 @@ fn run_workers(
   (simulation, outcome)
 }
 
+// The workers were run on this record, and what's printed is its catalog as far as they got. The
+// exit code is 0 only if that's the whole way.
+spec fn has_scanned(
+  record: Record,
+  detection: Detection,
+  reporting: Reporting,
+  exit_code: u8,
+) -> Bool {
+  any run_workers returned (stopped, _) {
+    covered = stopped.post.catalog.frontier.at
+    selection = Selection {
+      min_length: detection.min_length,
+      lists_blind: detection.blind,
+      owners: if reporting.owners { stopped.post.plan } else { none },
+    }
+
+    identical(stopped.record, record)
+      and stopped.config.rule == detection.rule()
+      and io.printed() == printout(detection.rule(), record, covered, selection)
+      and exit_code == if covered == record.size() { 0 } else { 1 }
+  }
+}
+
 // Returns the exit code.
 fn scan(
   record: Frozen<Record>,
@@ -126,14 +134,7 @@ fn scan(
   cluster: Cluster,
   reporting: Reporting,
 ) -> u8 {
-  claim if succeeds {
-    any run_workers returned (stopped, _) {
-      identical(stopped.record, record)
-        and stopped.config.rule == detection.rule()
-        and io.printed() == printout_so_far(stopped, detection, reporting)
-        and result == if stopped.post.catalog.frontier.at == stopped.record.size() { 0 } else { 1 }
-    }
-  }
+  claim if succeeds { has_scanned(record, detection, reporting, result) }
 
   (simulation, outcome) = run_workers(record, detection, cluster, reporting)
   owners: read Plan? = if reporting.owners { simulation.post.plan } else { none }
@@ -160,18 +161,12 @@ fn run(command: Command) -> u8 {
     }
   }
 
-  // Any scan, even with `--owners` or cut short, prints the catalog of the record that it read as
-  // far as it got, and exits with 0 only if that's the whole way.
+  // Any scan, even with `--owners` or cut short, is of the record that was read.
   claim if succeeds and command is :scan(_, detection, _, reporting) {
     any read_record(_, _, flat) returned record {
-      any run_workers returned (stopped, _) {
-        identical(stopped.record, record)
-          and record.intake == detection.intake()
-          and flat == detection.flat
-          and stopped.config.rule == detection.rule()
-          and io.printed() == printout_so_far(stopped, detection, reporting)
-          and result == if stopped.post.catalog.frontier.at == record.size() { 0 } else { 1 }
-      }
+      record.intake == detection.intake()
+        and flat == detection.flat
+        and has_scanned(record, detection, reporting, result)
     }
   }
 
