@@ -1,9 +1,9 @@
 import ./fixtures { recorded, span }
-import ./model { default_intake, random_case, tiny_rule }
+import ./model { plain_intake, random_case, tiny_rule }
 import ./record { Intake, Reading }
 
 fn runs(readings: [Reading]) -> List<Span> {
-  find_runs(tiny_rule, recorded(readings, Intake { ..default_intake, bridge: 1 }), readings.size)
+  find_runs(tiny_rule, recorded(readings, Intake { ..plain_intake, bridge: 1 }), readings.size)
 }
 
 test "the samples before the windows are full are blind, however few there are" {

@@ -1,9 +1,9 @@
 import random
 import ./fixtures { recorded }
-import ./model { Event, as_events, default_intake, random_case, tiny_rule }
+import ./model { Event, as_events, plain_intake, random_case, tiny_rule }
 import ./record { Bridge, Intake, Reading }
 
-fn events(rule: Rule, readings: [Reading], intake: Intake = default_intake) -> List<Event> {
+fn events(rule: Rule, readings: [Reading], intake: Intake = plain_intake) -> List<Event> {
   record = recorded(readings, intake)
   leg = rule.scan_whole(record)
   as_events(record, leg.ended, leg.open_after)
@@ -58,7 +58,9 @@ test "one pass agrees with the model" (
   drawn: Intake,
   seed: Int,
 ) {
-  expect events(rule, record, drawn) == model.events(rule, record, drawn)
+  for intake in [drawn, Intake { ..drawn, flat: plain_intake.flat }] {
+    expect events(rule, record, intake) == model.events(rule, record, intake)
+  }
 
   (small_rule, crowded, intake) = random_case(seed)
   expect events(small_rule, crowded, intake) == model.events(small_rule, crowded, intake)
@@ -88,7 +90,7 @@ test "a scan can resume anywhere from its margin and the open tremor" (seed: Int
   }
 }
 
-fn bridging(bridge: Bridge) -> Intake { Intake { ..default_intake, bridge } }
+fn bridging(bridge: Bridge) -> Intake { Intake { ..plain_intake, bridge } }
 
 test "a break interrupts a tremor at the gap's first sample too many, even in its quiet spell" {
   record: List<Reading> = [1, 1, 9, 1, none, none, none, 1]

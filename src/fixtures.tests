@@ -1,9 +1,10 @@
 // A record that's small enough to follow by hand.
 import ./detector { Leg, Tremor }
 import ./excerpt { Excerpt, Piece }
-import ./model { default_intake, tiny_rule }
+import ./model { plain_intake, tiny_rule }
 import ./protocol { Assignment, Config, WorkerId }
 import ./record { Intake, Reading, Record, Span }
+import ./recorder { Recorder }
 
 // Under `tiny_rule`, it has a tremor from 3 to 5, which is known to have ended at 7, and one at 13.
 pub const tiny_record: List<Reading> = [1, 1, 1, 9, -12, 8, 1, 1, 1, 1, 1, 1, 1, 7, 1, 1]
@@ -16,10 +17,10 @@ pub const tiny_config = Config {
   patience: 20,
 }
 
-pub fn recorded(readings: [Reading], intake: Intake = default_intake) -> Frozen<Record> {
-  var record = Record(intake)
-  for reading in readings { record.push(reading) }
-  Frozen.of(record)
+pub fn recorded(lines: [Reading], intake: Intake = plain_intake) -> Frozen<Record> {
+  var recorder = Recorder(intake)
+  for line in lines { recorder.push(line) }
+  Frozen.of(recorder.finish())
 }
 
 pub fn span(from: Size, to: Size) -> Span { Span { from, to } }

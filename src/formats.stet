@@ -105,10 +105,10 @@ pub fn catalog_lines(
 }
 
 // Returns what standard error says of a record, once it has been read.
-pub fn record_notices(record: Record, flat_samples: Size) -> List<Text> {
+pub fn record_notices(record: Record) -> List<Text> {
   var notices = List<Text>()
   if record.missing > 0 { notices.push("missing samples: {record.missing}") }
-  if flat_samples > 0 { notices.push("flat samples: {flat_samples}") }
+  if record.flat_samples > 0 { notices.push("flat samples: {record.flat_samples}") }
   if record.is_far_off_zero() { notices.push("the record is far off zero: use --center") }
   notices
 }

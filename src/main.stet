@@ -3,26 +3,26 @@ import cli
 import io
 import system
 import ./catalog { Catalog }
-import ./detector { Count, Rule }
+import ./detector { Rule }
 import ./formats
 import ./options { Cluster, Command, Detection, Making, Reporting }
 import ./plan { Plan }
 import ./printout { as_bytes, printout }
 import ./record { Intake, Record }
-import ./recorder { Recorder, Recording, is_record_of }
+import ./recorder { Recorder, is_record_of }
 import ./selection { Selection }
 import ./simulation { Outcome, Simulation }
 import ./volcano { Volcano }
 
 type Failure = unreadable(Text) | not_a_sample(line_number: Int) | output_lost(Text)
 
-fn read_record(path: Path?, intake: Intake, flat: Count) -> Frozen<Record> {
+fn read_record(path: Path?, intake: Intake) -> Frozen<Record> {
   claim if succeeds { result.intake == intake }
   claim if succeeds {
-    any Recorder.finish(given) returned _ { is_record_of(result, given.lines, flat) }
+    any Recorder.finish(given) returned _ { is_record_of(result, given.lines) }
   }
 
-  var recorder = Recorder(intake, flat)
+  var recorder = Recorder(intake)
   io.reader_or_stdin(path).each_line(line => {
     reading = formats.parse_reading(line) catch _ { fail Failure.not_a_sample(recorder.size() + 1) }
     recorder.push(reading)
@@ -30,9 +30,7 @@ fn read_record(path: Path?, intake: Intake, flat: Count) -> Frozen<Record> {
     fail Failure.unreadable("{e}")
   }
 
-  Recording { record, flat_samples } = recorder.finish()
-  print_notices(formats.record_notices(record, flat_samples))
-  Frozen.of(record)
+  Frozen.of(recorder.finish())
 }
 
 fn print_lines(lines: [Text]) {
@@ -79,6 +77,7 @@ spec fn whole_printout(record: Record, detection: Detection) -> [u8] {
 fn single(record: Frozen<Record>, detection: Detection) {
   claim if succeeds { io.printed() == whole_printout(record, detection) }
 
+  print_notices(formats.record_notices(record))
   var whole = Catalog()
   whole.consider(detection.rule().scan_whole(record))
   print_catalog(detection.rule(), record, whole, detection.selection())
@@ -136,6 +135,7 @@ fn scan(
 ) -> u8 {
   claim if succeeds { has_scanned(record, detection, reporting, result) }
 
+  print_notices(formats.record_notices(record))
   (simulation, outcome) = run_workers(record, detection, cluster, reporting)
   owners: read Plan? = if reporting.owners { simulation.post.plan } else { none }
   print_catalog(detection.rule(), record, simulation.post.catalog, detection.selection(owners))
@@ -150,12 +150,11 @@ fn run(command: Command) -> u8 {
   claim if succeeds and result == 0 {
     match command {
       :single(_, detection)
-        | :scan(_, detection, _, Reporting { owners: false, .. }) => any read_record(
-          _, _, flat,
-        ) returned record {
-          record.intake == detection.intake()
-            and flat == detection.flat
-            and io.printed() == whole_printout(record, detection)
+        | :scan(_, detection, _, Reporting {
+          owners: false,
+          ..,
+        }) => any read_record returned record {
+          record.intake == detection.intake() and io.printed() == whole_printout(record, detection)
         }
       :scan(_, _, _, _) | :make(_) => true
     }
@@ -163,22 +162,16 @@ fn run(command: Command) -> u8 {
 
   // Any scan, even with `--owners` or cut short, is of the record that was read.
   claim if succeeds and command is :scan(_, detection, _, reporting) {
-    any read_record(_, _, flat) returned record {
-      record.intake == detection.intake()
-        and flat == detection.flat
-        and has_scanned(record, detection, reporting, result)
+    any read_record returned record {
+      record.intake == detection.intake() and has_scanned(record, detection, reporting, result)
     }
   }
 
   match command {
-    :scan(file, detection, cluster, reporting) => scan(
-      read_record(file.path(), detection.intake(), detection.flat),
-      detection,
-      cluster,
-      reporting,
-    )
+    :scan(file, detection, cluster, reporting) =>
+      scan(read_record(file.path(), detection.intake()), detection, cluster, reporting)
     :single(file, detection) => {
-      single(read_record(file.path(), detection.intake(), detection.flat), detection)
+      single(read_record(file.path(), detection.intake()), detection)
       0
     }
     :make(making) => {

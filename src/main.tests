@@ -621,16 +621,17 @@ test "a dead sensor doesn't swallow the tremors after it" with scenarios {
 
 test "a flat stretch is as many NaN lines, however the record is divided" (seed: Int)
     with scenarios {
-  (rule, record, intake) = model.random_case(seed)
+  (rule, record, drawn) = model.random_case(seed)
   var rng = random.stream(seed, 2)
   flat = if rng.chance(0.3) { 500 } else { rng.between(1, 12) }
+  intake = Intake { ..drawn, flat }
   lines = model.with_flat_stretches(record, flat, edit rng)
   with_nans = model.without_flat(lines, flat)
   blind = model.blind_runs(rule, with_nans, intake).map(run => "# blind: {run.from}..{run.to}\n")
   expected = model.csv(model.events(rule, with_nans, intake)) + blind.join("")
   missing = with_nans.count(line => line is none)
 
-  options = "{model.options(rule)} {model.intake_options(intake)} --flat {flat} --blind"
+  options = "{model.options(rule)} {model.intake_options(intake)} --blind"
   division = "--chunk {rng.between(10, 600)} --block {rng.between(5, 50)} --seed {seed}"
   with_tool(() => {
     for command in ["single -", "scan - {division}"] {

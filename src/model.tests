@@ -10,7 +10,8 @@ pub data Event { start: Int, end: Int?, peak_at: Int, peak: Int, is_interrupted:
 // An event with its last loud sample, which one that has no end has too.
 data Sighting { row: Event, last_loud: Int }
 
-pub const default_intake = Intake { bridge: 500, center: none }
+// It bridges short gaps, and takes every sample as it's written, however often that's repeated.
+pub const plain_intake = Intake { flat: 1_000_000_000, bridge: 500, center: none }
 
 fn total(samples: [Int]) -> i128 { i128(samples.sum(sample => sample.abs())) }
 
@@ -52,19 +53,20 @@ pub fn centered(samples: [Int], intake: Intake) -> List<Int> {
   })
 }
 
-pub fn events(rule: Rule, readings: [Reading], intake: Intake = default_intake) -> List<Event> {
-  sightings(rule, readings, intake).map(seen => seen.row)
+pub fn events(rule: Rule, lines: [Reading], intake: Intake = plain_intake) -> List<Event> {
+  sightings(rule, lines, intake).map(seen => seen.row)
 }
 
 // The events that last more than 120 long windows.
-pub fn long_events(rule: Rule, readings: [Reading], intake: Intake) -> List<Event> {
-  sightings(rule, readings, intake)
+pub fn long_events(rule: Rule, lines: [Reading], intake: Intake) -> List<Event> {
+  sightings(rule, lines, intake)
     .filter(seen => seen.last_loud - seen.row.start >= 120 * rule.long)
     .map(seen => seen.row)
 }
 
 // Each part is scanned as if it were a whole record.
-fn sightings(rule: Rule, readings: [Reading], intake: Intake) -> List<Sighting> {
+fn sightings(rule: Rule, lines: [Reading], intake: Intake) -> List<Sighting> {
+  readings = without_flat(lines, intake.flat)
   var found = List<Sighting>()
   all_parts = parts(readings, intake)
   for index, times in all_parts {
@@ -123,7 +125,8 @@ pub fn listed(found: [Event], min_length: Int) -> List<Event> {
   found.filter(row => if row.end is some(end) { end - row.start + 1 >= min_length } else { true })
 }
 
-pub fn blind_runs(rule: Rule, readings: [Reading], intake: Intake) -> List<Span> {
+pub fn blind_runs(rule: Rule, lines: [Reading], intake: Intake) -> List<Span> {
+  readings = without_flat(lines, intake.flat)
   var is_blind = List.filled(readings.size, true)
   for times in parts(readings, intake) {
     for index in rule.short + rule.long - 1..times.size { is_blind[times[index]] = false }
@@ -192,7 +195,7 @@ pub fn random_case(seed: Int) -> (Rule, List<Reading>, Intake) {
     for _ in 0..rng.between(1, 40) { record.push(i32(offset + rng.between(-height, height))) }
   }
 
-  intake = Intake { bridge: rng.below(if rng.chance(0.6) { 4 } else { 50 }), center }
+  intake = Intake { flat: 500, bridge: rng.below(if rng.chance(0.6) { 4 } else { 50 }), center }
   (rule, if rng.chance(0.3) { record } else { with_gaps(record, edit rng) }, intake)
 }
 
@@ -254,7 +257,7 @@ pub fn lasting_case(edit rng: random.Rng) -> (Rule, List<Reading>, Intake) {
     record.grow_by(rng.below(5), none)
   }
 
-  (rule, record, Intake { bridge: 2, center: none })
+  (rule, record, Intake { flat: 500, bridge: 2, center: none })
 }
 
 // Returns a record with about three quarters of its samples on one side of zero. The rest are 0 or
@@ -277,7 +280,7 @@ pub fn options(rule: Rule) -> Text {
 
 pub fn intake_options(intake: Intake) -> Text {
   center = if intake.center is some(size) { " --center {size}" } else { "" }
-  "--bridge {intake.bridge}{center}"
+  "--flat {intake.flat} --bridge {intake.bridge}{center}"
 }
 
 // Returns what the command should print for these events.

@@ -44,7 +44,12 @@ pub fn Detection.rule(self) -> Rule {
   }
 }
 
-pub fn Detection.intake(self) -> Intake { Intake { bridge: @bridge, center: @center } }
+pub fn Detection.intake(self) -> Intake {
+  // The claims on `run` call this, so they'd share a slip in it.
+  claim result.flat == @flat and result.bridge == @bridge and result.center == @center
+
+  Intake { flat: @flat, bridge: @bridge, center: @center }
+}
 
 pub fn Detection.selection(self, owners: read Plan? = none) -> Selection {
   Selection { min_length: @min_length, lists_blind: @blind, owners }

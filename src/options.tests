@@ -53,7 +53,7 @@ test "every fault that's asked for reaches the simulation" (drawn: Conditions) {
 test "the default rule is the one that README.md describes" {
   expect detection("").rule()
     == Rule { short: 100, long: 3000, floor: 1, trigger: 300, release: 150, quiet: 500 }
-  expect detection("").intake() == Intake { bridge: 500, center: none }
+  expect detection("").intake() == Intake { flat: 500, bridge: 500, center: none }
 }
 
 test "an option may equal the one that limits it" {

@@ -18,8 +18,9 @@ pub type Entry = Centered?
 
 pub type Bridge = Int where 0 <= it <= 1_000_000_000
 
-// How the series is made.
+// How a record's lines become its series.
 pub data Intake {
+  flat: Count,     // A run of one number that's longer than this is a gap.
   bridge: Bridge,  // A gap that's longer than this is a break.
   center: Count?,  // The sensor's level is the mean of this many samples.
 }
@@ -46,6 +47,7 @@ pub type Record {
   gap: Size,              // How many samples in a row are missing at the end.
   window_total: Int,      // That of the samples whose mean is the next level.
   pub readonly missing: Size,
+  pub readonly flat_samples: Size,  // These count as missing too.
 }
   claim @timeline.size == @readings.size and @timeline.times == times_of(@readings, @intake)
   claim @samples.size == @series().size == @timeline.places
@@ -82,13 +84,14 @@ Record is Equal {
       and @samples == other.samples
       and @breaks == other.breaks
       and @intake == other.intake
+      and @flat_samples == other.flat_samples
   }
 }
 
 pub spec fn Record.series(self) -> [Entry] { series_of(@readings, @intake) }
 
 pub fn Record.new(intake: Intake) -> Record {
-  claim result.readings.is_empty() and result.intake == intake
+  claim result.readings.is_empty() and result.intake == intake and result.flat_samples == 0
 
   Record {
     intake,
@@ -100,6 +103,7 @@ pub fn Record.new(intake: Intake) -> Record {
     gap: 0,
     window_total: 0,
     missing: 0,
+    flat_samples: 0,
   }
 }
 
@@ -121,8 +125,28 @@ pub fn Record.is_far_off_zero(self) -> Bool {
   4 * on_one_side > 3 * (@size() - @missing)
 }
 
+// Adds a whole run of one number, which becomes a gap if it's flat. A Recorder finds the runs.
+pub fn Record.push_run(edit self, number: Sample, length: Size) {
+  claim @intake == old @intake and @size() == old @size() + length
+  claim every at in 0..old @size() { @readings[at] == (old @readings)[at] }
+  claim every at in old @size()..@size() {
+    @readings[at] == if length > @intake.flat { none } else { some(number) }
+  }
+
+  claim @missing - @flat_samples == old @missing - old @flat_samples
+
+  if length > @intake.flat {
+    for _ in 0..length { @push(none) }
+    @flat_samples += length
+  } else {
+    for _ in 0..length { @push(number) }
+  }
+}
+
+// Adds one reading as it is, with no test of whether it's flat.
 pub fn Record.push(edit self, reading: Reading) {
   claim @readings == old @readings + [reading] and @intake == old @intake
+  claim @flat_samples == old @flat_samples
 
   @readings = proof_only(@readings + [reading])
   if reading is some(sample) {

@@ -1,8 +1,9 @@
 import ./fixtures { recorded }
+import ./model { plain_intake }
 
 test "a missing sample has a time, but no place" {
   readings: List<Reading> = [none, 5, none, none, -7, 8, none]
-  var record = Record(Intake { bridge: 2, center: none })
+  var record = Record(Intake { ..plain_intake, bridge: 2 })
   for reading in readings { record.push(reading) }
 
   expect record.size() == 7 and record.missing == 4 and record.timeline.places == 3
@@ -11,7 +12,7 @@ test "a missing sample has a time, but no place" {
 }
 
 fn centered_by(window_size: Count, readings: [Reading]) -> List<Int> {
-  record = recorded(readings, Intake { bridge: 1, center: window_size })
+  record = recorded(readings, Intake { ..plain_intake, bridge: 1, center: window_size })
   List.filled_by(record.timeline.places, place => Int(record.sample(place)))
 }
 

@@ -1,5 +1,5 @@
 // Makes a record from its lines. A sensor that gives one number for too long is dead or stuck, so
-// such a flat stretch goes into the record as a gap, and no later code can tell it from one.
+// such a flat stretch goes into the record as a gap, and only its count tells it from one.
 import ./detector { Count }
 import ./record { Intake, Reading, Record, Sample }
 
@@ -22,8 +22,8 @@ spec fn are_read_from(readings: [Reading], lines: [Reading], flat: Count) -> Boo
   }
 }
 
-pub spec fn is_record_of(record: Record, lines: [Reading], flat: Count) -> Bool {
-  record.size() == lines.size and are_read_from(record.readings, lines, flat)
+pub spec fn is_record_of(record: Record, lines: [Reading]) -> Bool {
+  record.size() == lines.size and are_read_from(record.readings, lines, record.intake.flat)
 }
 
 // The lines from `from` on are all this number, and the one before them isn't.
@@ -36,48 +36,36 @@ spec fn is_last_run(lines: [Reading], from: Int, number: Sample) -> Bool {
 }
 
 pub type Recorder {
-  pub readonly flat: Count,  // A run of one number that's longer than this is flat.
   pub readonly lines: ProofOnly<List<Reading>>,
   pub readonly record: Record,
-  flat_samples: Size,
   number: Sample,  // The run at the end is held back until its length is known.
   repeats: Size,
 }
   claim @record.size() + @repeats == @lines.size and is_last_run(@lines, @record.size(), @number)
-  claim are_read_from(@record.readings, @lines, @flat)
-  claim @record.missing == @flat_samples + @lines.count(line => line is none)
+  claim are_read_from(@record.readings, @lines, @record.intake.flat)
+  claim @record.missing == @record.flat_samples + @lines.count(line => line is none)
 
-pub data Recording { record: Record, flat_samples: Size }
+pub fn Recorder.new(intake: Intake) -> Recorder {
+  claim result.lines.is_empty() and result.record.intake == intake
 
-pub fn Recorder.new(intake: Intake, flat: Count) -> Recorder {
-  claim result.lines.is_empty() and result.flat == flat and result.record.intake == intake
-
-  Recorder {
-    flat,
-    lines: proof_only([]),
-    record: Record(intake),
-    flat_samples: 0,
-    number: 0,
-    repeats: 0,
-  }
+  Recorder { lines: proof_only([]), record: Record(intake), number: 0, repeats: 0 }
 }
 
 // How many lines it has been given.
 pub fn Recorder.size(self) -> Size { @record.size() + @repeats }
 
 pub fn Recorder.push(edit self, line: Reading) {
-  claim @lines == old @lines + [line] and @flat == old @flat
-  claim @record.intake == old @record.intake
+  claim @lines == old @lines + [line] and @record.intake == old @record.intake
 
-  proof earlier_runs_stay(@lines, @flat, @record.size(), @number, line)
-  proof last_run_is_judged_whole(@lines, @flat, @record.size(), @number)
+  proof earlier_runs_stay(@lines, @record.intake.flat, @record.size(), @number, line)
+  proof last_run_is_judged_whole(@lines, @record.intake.flat, @record.size(), @number)
   @lines = proof_only(@lines + [line])
   if line is some(sample) and sample == @number {
     @repeats += 1
     return
   }
 
-  @flat_samples += record_run(edit @record, @number, @repeats, @flat)
+  @record.push_run(@number, @repeats)
   if line is some(sample) {
     @number = sample
     @repeats = 1
@@ -87,33 +75,14 @@ pub fn Recorder.push(edit self, line: Reading) {
   }
 }
 
-pub fn Recorder.finish(take self) -> Recording {
-  claim result.record.intake == @record.intake and is_record_of(result.record, @lines, @flat)
-  claim result.record.missing == result.flat_samples + @lines.count(line => line is none)
+pub fn Recorder.finish(take self) -> Record {
+  claim result.intake == @record.intake and is_record_of(result, @lines)
+  claim result.missing == result.flat_samples + @lines.count(line => line is none)
 
-  proof last_run_is_judged_whole(@lines, @flat, @record.size(), @number)
+  proof last_run_is_judged_whole(@lines, @record.intake.flat, @record.size(), @number)
   var record = take @record
-  flat_samples = @flat_samples + record_run(edit record, @number, @repeats, @flat)
-  Recording { record, flat_samples }
-}
-
-// Adds a whole run of one number, and returns how many of its samples were flat.
-fn record_run(edit record: Record, number: Sample, length: Size, flat: Count) -> Size {
-  claim record.intake == old record.intake and record.size() == old record.size() + length
-  claim every at in 0..old record.size() { record.readings[at] == (old record).readings[at] }
-  claim every at in old record.size()..record.size() {
-    record.readings[at] == if length > flat { none } else { some(number) }
-  }
-
-  claim record.missing == old record.missing + result
-
-  if length > flat {
-    for _ in 0..length { record.push(none) }
-    return length
-  }
-
-  for _ in 0..length { record.push(number) }
-  0
+  record.push_run(@number, @repeats)
+  record
 }
 
 proof fn last_run_is_judged_whole(lines: [Reading], flat: Count, from: Int, number: Sample) {

@@ -137,13 +137,10 @@ proof fn last_break_before(readings: [Reading], intake: Intake, at: Int) {
 }
 
 // A stuck sensor never passes for still ground.
-pub proof fn no_record_has_a_flat_stretch(
-  record: Record,
-  lines: [Reading],
-  flat: Count,
-  from: Int,
-) {
-  require is_record_of(record, lines, flat)
+pub proof fn no_record_has_a_flat_stretch(record: Record, lines: [Reading], from: Int) {
+  require is_record_of(record, lines)
+
+  spec flat = record.intake.flat
   claim not is_run(record.readings, from, from + flat + 1)
 
   prove if is_run(record.readings, from, from + flat + 1) { is_run(lines, from, from + flat + 1) }
@@ -169,14 +166,14 @@ pub proof fn a_flat_stretch_is_as_many_nans(
   lines: [Reading],
   with_nans: [Reading],
   stretch: Span,
-  flat: Count,
   covered: Size,
   selection: Selection,
 ) {
-  require has_nans_for(with_nans, lines, stretch, flat)
-  require is_record_of(a, lines, flat) and is_record_of(b, with_nans, flat) and a.intake == b.intake
+  require is_record_of(a, lines) and is_record_of(b, with_nans) and a.intake == b.intake
+  require has_nans_for(with_nans, lines, stretch, a.intake.flat)
   claim printout(rule, a, covered, selection) == printout(rule, b, covered, selection)
 
+  spec flat = a.intake.flat
   prove every at in stretch.from..stretch.to { is_flat(lines, flat, at) }
 
   prove every first in -flat..lines.size {
@@ -202,12 +199,12 @@ pub proof fn shifted_lines_give_shifted_records(
   low_lines: [Reading],
   high_lines: [Reading],
   offset: Int,
-  flat: Count,
 ) {
-  require is_shifted(low_lines, high_lines, offset)
-  require is_record_of(a, low_lines, flat) and is_record_of(b, high_lines, flat)
+  require is_shifted(low_lines, high_lines, offset) and a.intake.flat == b.intake.flat
+  require is_record_of(a, low_lines) and is_record_of(b, high_lines)
   claim is_shifted(a.readings, b.readings, offset)
 
+  spec flat = a.intake.flat
   prove every first in -flat..low_lines.size {
     is_run(low_lines, first, first + flat + 1) == is_run(high_lines, first, first + flat + 1)
   }
