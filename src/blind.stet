@@ -1,7 +1,7 @@
 // Finds the times at which the ground wasn't watched. That depends on the record and the rule, and
 // not on any tremor, so the workers have no part in it.
 import ./detector { Rule }
-import ./record { Record, Span, is_stretch }
+import ./record { Record, Span, is_segment }
 import ./series { missing_samples_are_skipped_or_breaks }
 import ./single_pass { windows_are_full }
 
@@ -30,20 +30,20 @@ pub fn find_runs(rule: Rule, record: Record, covered: Size) -> List<Span> {
   claim result == blind_runs(rule, record, covered)
 
   places = Span { from: 0, to: record.timeline.places }
-  var runs = List<Span>(), place: Size = 0, stretch = record.stretch(0, places)
+  var runs = List<Span>(), place: Size = 0, segment = record.segment(0, places)
   for at in 0..covered {
     invariant runs == blind_runs(rule, record, at)
     invariant place == record.timeline.places_before(at)
-      and stretch.from <= place <= stretch.to <= places.to
-    invariant is_stretch(stretch, record.series(), places)
+      and segment.from <= place <= segment.to <= places.to
+    invariant is_segment(segment, record.series(), places)
 
     next_place = record.timeline.place_at(at + 1)
-    is_watched = place < next_place <= stretch.to and rule.has_full_windows(stretch, place)
+    is_watched = place < next_place <= segment.to and rule.has_full_windows(segment, place)
     prove is_watched == not is_blind(rule, record, at) by {
       missing_samples_are_skipped_or_breaks(record.readings, record.intake)
     }
 
-    if next_place > stretch.to { stretch = record.stretch(next_place, places) }
+    if next_place > segment.to { segment = record.segment(next_place, places) }
     place = next_place
     if is_watched { continue }
 

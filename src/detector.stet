@@ -1,7 +1,7 @@
-// Finds tremors in any stretch of a record. All that it needs from the past is a margin of earlier
-// samples, and the tremor that was open when the stretch began.
+// Finds tremors in any span of a record. All that it needs from the past is a margin of earlier
+// samples, and the tremor that was open when the span began.
 import ./excerpt { Excerpt, Piece }
-import ./record { Centered, Record, Span, is_stretch, strength }
+import ./record { Centered, Record, Span, is_segment, strength }
 import ./single_pass { ended_in, is_break, is_faithful, open_after, tremor_at, windows_are_full }
 
 // The upper limit keeps a window's total within 64 bits, and a comparison of two within 128.
@@ -32,18 +32,18 @@ pub data Tremor {
 // What a scan found in one span of time, given the tremor that was open on the way in.
 pub data Leg { span: Span, open_before: Tremor?, ended: List<Tremor>, open_after: Tremor? }
 
-// The first place that's needed to scan from `at`.
-fn Rule.windows_start(self, at: Size) -> Size { max(at + 1 - @short - @long, 0) }
+// The first place that's needed to scan from this one.
+fn Rule.windows_start(self, place: Size) -> Size { max(place + 1 - @short - @long, 0) }
 
-// The first time that's needed to scan from the time `at`, which may be many gaps earlier.
-pub fn Rule.margin_start(self, record: Record, at: Size) -> Size {
-  first = @windows_start(record.timeline.place_at(at))
+// The first time that's needed to scan from this one, which may be many gaps earlier.
+pub fn Rule.margin_start(self, record: Record, time: Size) -> Size {
+  first = @windows_start(record.timeline.place_at(time))
   if first == 0 { 0 } else { record.timeline.time_of(first) }
 }
 
-// `stretch` is the places around `at` that have no break among them.
-pub fn Rule.has_full_windows(self, stretch: Span, at: Size) -> Bool {
-  at + 1 - stretch.from >= @short + @long
+// `segment` is the places around this one that have no break among them.
+pub fn Rule.has_full_windows(self, segment: Span, place: Size) -> Bool {
+  place + 1 - segment.from >= @short + @long
 }
 
 // Compares the means of two windows from their totals, with no rounding.
@@ -52,15 +52,15 @@ fn Rule.exceeds(self, shaking: Int, percent: Count, background: Int) -> Bool {
 }
 
 // Returns the tremor that begins at this sample, if one does. None can until both windows are full.
-fn Rule.begin(self, excerpt: Excerpt, stretch: Span, at: Size) -> Tremor? {
+fn Rule.begin(self, excerpt: Excerpt, segment: Span, at: Size) -> Tremor? {
   claim every record: Record {
     if excerpt.is_from(record)
-        and @has_full_windows(stretch, at) == windows_are_full(self, record.series(), at) {
+        and @has_full_windows(segment, at) == windows_are_full(self, record.series(), at) {
       result == tremor_at(self, record.series(), at, none)
     }
   }
 
-  if not @has_full_windows(stretch, at) { return none }
+  if not @has_full_windows(segment, at) { return none }
 
   short_start = at + 1 - @short
   background = max(excerpt.shaking(short_start - @long, short_start), @floor * @long)
@@ -101,7 +101,7 @@ pub fn Rule.scan(self, excerpt: Excerpt, span: Span, open_before: Tremor?) -> Le
   places = excerpt.places(span)
   if excerpt.from > @windows_start(places.from) { panic("the post gives a whole margin") }
 
-  var open = open_before, ended = List<Tremor>(), stretch = excerpt.stretch(places.from)
+  var open = open_before, ended = List<Tremor>(), segment = excerpt.segment(places.from)
   for at in places.from..places.to {
     invariant every record: Record {
       if excerpt.is_from(record) {
@@ -110,24 +110,24 @@ pub fn Rule.scan(self, excerpt: Excerpt, span: Span, open_before: Tremor?) -> Le
       }
     }
 
-    invariant excerpt.from <= stretch.from <= at <= stretch.to <= excerpt.to()
+    invariant excerpt.from <= segment.from <= at <= segment.to <= excerpt.to()
     invariant every record: Record {
       if excerpt.is_from(record) {
-        is_stretch(stretch, record.series(), Span { from: excerpt.from, to: excerpt.to() })
+        is_segment(segment, record.series(), Span { from: excerpt.from, to: excerpt.to() })
       }
     }
 
-    if at == stretch.to {
+    if at == segment.to {
       if open is some(tremor) { ended.push(Tremor { ..tremor, break_at: at }) }
       open = none
-      stretch = excerpt.stretch(at + 1)
+      segment = excerpt.segment(at + 1)
       continue
     }
 
     open = if open is some(tremor) {
       @follow(excerpt, at, tremor)
     } else {
-      @begin(excerpt, stretch, at)
+      @begin(excerpt, segment, at)
     }
 
     if open is some(tremor) and at - tremor.last_loud >= @quiet {

@@ -34,7 +34,7 @@ test "a steady tremor doesn't become its own background" {
     == [Event { start: 2, end: 7, peak_at: 2, peak: 9 }]
 }
 
-test "the floor keeps noise after a gap from being a tremor" {
+test "the floor keeps noise after a run of zeros from being a tremor" {
   record: List<Reading> = [0, 0, 5, -5, 5, -5]
   expect events(tiny_rule, record) == [Event { start: 2, end: none, peak_at: 2, peak: 5 }]
   expect events(Rule { ..tiny_rule, floor: 5 }, record) == []

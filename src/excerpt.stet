@@ -1,5 +1,5 @@
 // The part of a record that a worker has been sent, and what it has worked out from that.
-import ./record { Centered, Entry, Record, Span, is_stretch, strength }
+import ./record { Centered, Entry, Record, Span, is_segment, strength }
 import ./single_pass { magnitude, sample_at, strongest, total }
 
 // Some of the record, which is all that its holder can read. A piece can be long, and many repeats
@@ -114,15 +114,15 @@ pub fn Excerpt.places(self, span: Span) -> Span {
 }
 
 // Returns the places around `at` that have no break among them. If `at` is one, they end there.
-pub fn Excerpt.stretch(self, at: Size) -> Span {
+pub fn Excerpt.segment(self, at: Size) -> Span {
   claim @from <= result.from <= at <= result.to <= @to()
   claim every record: Record {
     if @is_from(record) {
-      is_stretch(result, record.series(), Span { from: @from, to: @to() })
+      is_segment(result, record.series(), Span { from: @from, to: @to() })
     }
   }
 
-  @record.stretch(at, Span { from: @from, to: @to() })
+  @record.segment(at, Span { from: @from, to: @to() })
 }
 
 pub fn Excerpt.sample(self, at: Size) -> Centered {

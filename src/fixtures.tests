@@ -27,7 +27,7 @@ pub fn span(from: Size, to: Size) -> Span { Span { from, to } }
 
 pub fn piece(wanted: Span) -> Piece { Piece(recorded(tiny_record), wanted) }
 
-pub fn tiny_margin(at: Size) -> Size { tiny_rule.margin_start(recorded(tiny_record), at) }
+pub fn tiny_margin(time: Size) -> Size { tiny_rule.margin_start(recorded(tiny_record), time) }
 
 pub fn assignment(chunk: Span, next: WorkerId? = none) -> Assignment {
   Assignment { chunk, margin_start: tiny_margin(chunk.from), next }

@@ -5,7 +5,7 @@ import ./catalog { Catalog }
 import ./detector { Count, Rule, Tremor }
 import ./news { News }
 import ./plan { Plan }
-import ./printout { as_bytes, blind_listing, chunk_column, listing, printout, time_at, warning }
+import ./printout { as_bytes, blind_listing, chunk_column, listing, printout, time_at, shortfall }
 import ./record { Reading, Record, Sample, Span }
 import ./selection { Selection, is_left_out, long_tremors }
 import ./simulation { Outcome, Simulation }
@@ -78,7 +78,7 @@ fn blind_lines(runs: [Span]) -> List<Text> {
 
 // Returns the last line of a catalog that doesn't cover the whole record.
 fn shortfall_line(catalog: Catalog, record_size: Size) -> Text? {
-  claim warning(catalog.frontier.at, record_size)
+  claim shortfall(catalog.frontier.at, record_size)
     == if result is some(line) { "{line}\n".bytes } else { [] }
 
   if catalog.frontier.at == record_size { return none }

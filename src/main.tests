@@ -261,8 +261,8 @@ test "wherever a scan stops, it prints the catalog so far, and says how far that
     if covered == record.size {
       expect run.exit_code == 0 and run.stdout == so_far
     } else {
-      warning = "# incomplete: this covers only the first {covered} of 11 samples\n"
-      expect run.exit_code == 1 and run.stdout == so_far + warning
+      shortfall = "# incomplete: this covers only the first {covered} of 11 samples\n"
+      expect run.exit_code == 1 and run.stdout == so_far + shortfall
     }
   })
 }
@@ -450,8 +450,8 @@ test "a scan that stops, even in a gap, prints what single does for a record tha
       input: as_input(record),
     )
     so_far = run_command("single - {options}", input: as_input(record[..covered])).stdout
-    warning = "# incomplete: this covers only the first {covered} of 21 samples\n"
-    expect run.exit_code == 1 and run.stdout == so_far + warning
+    shortfall = "# incomplete: this covers only the first {covered} of 21 samples\n"
+    expect run.exit_code == 1 and run.stdout == so_far + shortfall
     expect run.stdout.contains("6,,6,20,interrupted") == (covered >= 12)
   })
 }
@@ -561,8 +561,8 @@ test "wherever a scan stops, it has left out no tremor that single lists" with s
       else => ""
     }
 
-    warning = "# incomplete: this covers only the first {covered} of 12 samples\n"
-    expect run.exit_code == 1 and run.stdout == "start,end,peak_at,peak,status\n{row}{warning}"
+    shortfall = "# incomplete: this covers only the first {covered} of 12 samples\n"
+    expect run.exit_code == 1 and run.stdout == "start,end,peak_at,peak,status\n{row}{shortfall}"
     expect_left_out(run, if covered < 5 { 0 } else { 1 })
   })
 }

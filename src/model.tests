@@ -30,8 +30,8 @@ pub fn without_flat(lines: [Reading], flat: Int) -> List<Reading> {
   readings
 }
 
-// Returns the times of the samples that are there, in a list for each part between two breaks.
-fn parts(readings: [Reading], intake: Intake) -> List<List<Int>> {
+// Returns the times of the samples that are there, in a list for each segment between two breaks.
+fn segments(readings: [Reading], intake: Intake) -> List<List<Int>> {
   var found: List<List<Int>> = [[]], gap_start = 0
   for time, reading in readings {
     if reading is not none {
@@ -64,12 +64,12 @@ pub fn long_events(rule: Rule, lines: [Reading], intake: Intake) -> List<Event> 
     .map(seen => seen.row)
 }
 
-// Each part is scanned as if it were a whole record.
+// Each segment is scanned as if it were a whole record.
 fn sightings(rule: Rule, lines: [Reading], intake: Intake) -> List<Sighting> {
   readings = without_flat(lines, intake.flat)
   var found = List<Sighting>()
-  all_parts = parts(readings, intake)
-  for index, times in all_parts {
+  all_segments = segments(readings, intake)
+  for index, times in all_segments {
     samples = times.filter_map(time => readings[time]).map(sample => Int(sample))
     for Sighting { row, last_loud } in sightings_among(rule, centered(samples, intake)) {
       timed = Event {
@@ -77,7 +77,7 @@ fn sightings(rule: Rule, lines: [Reading], intake: Intake) -> List<Sighting> {
         end: row.end.map(end => times[end]),
         peak_at: times[row.peak_at],
         peak: row.peak,
-        is_interrupted: row.end is none and index < all_parts.size - 1,
+        is_interrupted: row.end is none and index < all_segments.size - 1,
       }
 
       found.push(Sighting { row: timed, last_loud: times[last_loud] })
@@ -128,7 +128,7 @@ pub fn listed(found: [Event], min_length: Int) -> List<Event> {
 pub fn blind_runs(rule: Rule, lines: [Reading], intake: Intake) -> List<Span> {
   readings = without_flat(lines, intake.flat)
   var is_blind = List.filled(readings.size, true)
-  for times in parts(readings, intake) {
+  for times in segments(readings, intake) {
     for index in rule.short + rule.long - 1..times.size { is_blind[times[index]] = false }
   }
 

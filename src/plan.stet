@@ -55,9 +55,10 @@ pub fn Plan.reassign(edit self, index: Size, lease: Lease) {
 pub fn Plan.split(edit self, index: Size, cut: Size, lease: Lease) {
   require index < @active().size and @active()[index].span.from < cut < @active()[index].span.to
 
-  place = @first_active + index
-  @chunks.insert(place + 1, Chunk { span: Span { from: cut, to: @chunks[place].span.to }, lease })
-  @chunks[place].span.to = cut
+  plan_index = @first_active + index
+  later = Chunk { span: Span { from: cut, to: @chunks[plan_index].span.to }, lease }
+  @chunks.insert(plan_index + 1, later)
+  @chunks[plan_index].span.to = cut
 }
 
 pub fn Plan.retire_before(edit self, frontier: Size) {

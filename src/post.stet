@@ -115,7 +115,7 @@ fn Post.answer_status(edit self, record: Record, worker: WorkerId, status: Statu
     assignments: @plan.assignments(
       worker,
       @backups.has(worker),
-      at => @config.rule.margin_start(record, at),
+      time => @config.rule.margin_start(record, time),
     ),
   }
 

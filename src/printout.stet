@@ -5,17 +5,16 @@ import ./detector { Count, Rule, Tremor }
 import ./plan { Plan }
 import ./record { Record, Span }
 import ./selection { Selection }
-import ./single_pass { ended_in, open_after }
+import ./single_pass { ended_by, open_at }
 
 // The catalog of the record's first `covered` samples.
 pub spec fn printout(rule: Rule, record: Record, covered: Size, selection: Selection) -> [u8] {
-  places = record.timeline.places_before(covered)
-  ended = ended_in(rule, record.series(), 0, places, none)
-  open = open_after(rule, record.series(), 0, places, none)
+  ended = ended_by(rule, record, covered)
+  open = open_at(rule, record, covered)
   blind = if selection.lists_blind { blind_runs(rule, record, covered) } else { [] }
   listing(ended, open, record.timeline.times, selection)
     + blind_listing(blind)
-    + warning(covered, record.size())
+    + shortfall(covered, record.size())
 }
 
 // `times` has the time of each place.
@@ -71,7 +70,7 @@ pub spec fn blind_listing(runs: [Span]) -> [u8] {
   runs.flat_map(run => "# blind: {run.from}..{run.to}\n".bytes)
 }
 
-pub spec fn warning(covered: Int, size: Int) -> [u8] {
+pub spec fn shortfall(covered: Int, size: Int) -> [u8] {
   if covered == size { return [] }
   "# incomplete: this covers only the first {covered} of {size} samples\n".bytes
 }

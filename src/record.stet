@@ -58,7 +58,7 @@ pub type Record {
   claim every j, at in @breaks {
     at < @samples.size and every i in 0..j { @breaks[i] < at }
   }
-  claim @samples[stretch_start(@breaks)..] == since_break(@readings, @intake)
+  claim @samples[segment_start(@breaks)..] == since_break(@readings, @intake)
   claim if @intake.center is some(window_size) {
     @levels.size == @samples.size
       and @window_total == since_break(@readings, @intake).last_items(window_size).sum()
@@ -153,7 +153,7 @@ pub fn Record.push(edit self, reading: Reading) {
     @gap = 0
     if @intake.center is some(window_size) {
       @levels.push(
-        next_level(@samples[stretch_start(@breaks)..], sample, window_size, edit @window_total)
+        next_level(@samples[segment_start(@breaks)..], sample, window_size, edit @window_total)
       )
     }
 
@@ -175,7 +175,7 @@ pub fn Record.push(edit self, reading: Reading) {
   }
 }
 
-fn stretch_start(breaks: [Size]) -> Int {
+fn segment_start(breaks: [Size]) -> Int {
   if breaks.last() is some(at) { at + 1 } else { 0 }
 }
 
@@ -199,18 +199,19 @@ pub fn Record.sample(self, place: Size) -> Centered {
   Int(@samples[place]) - (@levels.get(place) else 0)
 }
 
-// No break is in the span, which reaches each way to a break or to the end of `limits`.
-pub spec fn is_stretch(span: Span, series: [Entry], limits: Span) -> Bool {
+// A segment is a span with no break in it, which reaches each way to a break or to the end of
+// `limits`.
+pub spec fn is_segment(span: Span, series: [Entry], limits: Span) -> Bool {
   (every at in span.from..span.to { not is_break(series, at) })
     and (span.from == limits.from or is_break(series, span.from - 1))
     and (span.to == limits.to or is_break(series, span.to))
 }
 
 // Returns the places after the last break before `place`, and up to the next from there on.
-pub fn Record.stretch(self, place: Size, limits: Span) -> Span {
+pub fn Record.segment(self, place: Size, limits: Span) -> Span {
   require limits.from <= place <= limits.to
   claim limits.from <= result.from <= place <= result.to <= limits.to
-  claim is_stretch(result, @series(), limits)
+  claim is_segment(result, @series(), limits)
 
   next = @breaks.partition_point(at => at < place)
   Span {

@@ -4,12 +4,11 @@ import ./detector { Count, Rule, Tremor }
 import ./guarantees { ended_tremors_are_right, is_quiet_until }
 import ./plan { Plan }
 import ./printout {
-  blind_listing, ended_line, endless_line, heading, is_too_short, printout, warning,
+  blind_listing, ended_line, endless_line, heading, is_too_short, printout, shortfall,
 }
 import ./record { Record }
 import ./selection { Selection }
-import ./single_pass { scans_join }
-import ./station_guarantees { ended_by, open_at }
+import ./single_pass { ended_by, open_at, scans_join }
 
 spec fn line_if_kept(tremor: Tremor, times: [Size], plan: Plan?, min_length: Count) -> [u8] {
   if is_too_short(tremor, times, min_length) { [] } else { ended_line(tremor, times, plan) }
@@ -36,7 +35,7 @@ pub proof fn leaving_out_changes_no_other_line(
   }
 
   spec blind = if selection.lists_blind { blind_runs(rule, record, covered) } else { [] }
-  spec rest = last_row + blind_listing(blind) + warning(covered, record.size())
+  spec rest = last_row + blind_listing(blind) + shortfall(covered, record.size())
   claim printout(rule, record, covered, Selection { ..selection, min_length: 1 })
     == heading(plan) + all_rows + rest
   claim printout(rule, record, covered, selection) == heading(plan) + kept_rows + rest

@@ -166,7 +166,7 @@ fn Simulation.tell_post(edit self, sender: WorkerId, message: ToPost) {
 
 fn Simulation.run_worker(edit self, id: Size) {
   is_slow = @workers.size - id <= @conditions.slow_workers
-  pace = if is_slow { ticks_per_block * @conditions.slowdown } else { ticks_per_block }
-  if @now % pace == 0 { _ = @workers[id].work() }
+  step_ticks = if is_slow { ticks_per_block * @conditions.slowdown } else { ticks_per_block }
+  if @now % step_ticks == 0 { _ = @workers[id].work() }
   for packet in @workers[id].poll(@now) { @network.send(packet, @now) }
 }

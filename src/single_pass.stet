@@ -1,5 +1,5 @@
-// What one pass over the whole record finds. It reads the series, so its positions are places and
-// not times. Claims are stated in these terms, and none of it runs.
+// What one pass over the whole record finds. It reads the series, so its positions are places
+// unless they're said to be times. Claims are stated in these terms, and none of it runs.
 import ./detector { Leg, Peak, Rule, Tremor }
 import ./record { Centered, Entry, Record }
 
@@ -132,6 +132,15 @@ pub spec fn ended_in(rule: Rule, series: [Entry], from: Size, to: Size, open: Tr
   } else {
     earlier
   }
+}
+
+// The tremors that have ended by the time `covered`, and the one that's open then.
+pub spec fn ended_by(rule: Rule, record: Record, covered: Size) -> [Tremor] {
+  ended_in(rule, record.series(), 0, record.timeline.places_before(covered), none)
+}
+
+pub spec fn open_at(rule: Rule, record: Record, covered: Size) -> Tremor? {
+  open_after(rule, record.series(), 0, record.timeline.places_before(covered), none)
 }
 
 // The leg says what the pass would find in its span, if it came in with the leg's open tremor.

@@ -12,7 +12,7 @@ import ./series {
   centered, gap_at_end, level_at, missing_samples_are_skipped_or_breaks, series_of, since_break,
   times_of,
 }
-import ./single_pass { ended_in, is_break, open_after, windows_are_full }
+import ./single_pass { ended_by, is_break, open_at, windows_are_full }
 
 spec fn is_missing(readings: [Reading], at: Int) -> Bool { readings.get(at) is some(none) }
 
@@ -43,14 +43,6 @@ proof fn gap_is_whole(readings: [Reading]) {
   claim every time in first..readings.size { is_missing(readings, time) }
 
   if readings.size > 0 { gap_is_whole(readings[..readings.size - 1]) }
-}
-
-pub spec fn ended_by(rule: Rule, record: Record, covered: Size) -> [Tremor] {
-  ended_in(rule, record.series(), 0, record.timeline.places_before(covered), none)
-}
-
-pub spec fn open_at(rule: Rule, record: Record, covered: Size) -> Tremor? {
-  open_after(rule, record.series(), 0, record.timeline.places_before(covered), none)
 }
 
 // A gap never passes for quiet ground. A missing sample leaves the catalog as it was, unless it's

@@ -5,7 +5,7 @@ import ./record { Sample }
 
 const noise = 40
 
-// A stretch whose shaking goes evenly from one height to another, on top of the noise.
+// A time whose shaking goes evenly from one height to another, on top of the noise.
 type Phase { length: Int, first_height: Int, last_height: Int }
 
 pub type Volcano { rng: random.Rng, phases: Deque<Phase>, elapsed: Int }
