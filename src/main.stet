@@ -146,24 +146,21 @@ fn scan(
 
 // Returns the exit code.
 fn run(command: Command) -> u8 {
-  // A scan that exits with 0 has printed the same bytes as `single` would.
-  claim if succeeds and result == 0 {
-    match command {
-      :single(_, detection)
-        | :scan(_, detection, _, Reporting {
-          owners: false,
-          ..,
-        }) => any read_record returned record {
-          record.intake == detection.intake() and io.printed() == whole_printout(record, detection)
-        }
-      :scan(_, _, _, _) | :make(_) => true
+  claim if succeeds and command is :single(_, detection) {
+    any read_record returned record {
+      record.intake == detection.intake() and io.printed() == whole_printout(record, detection)
     }
   }
 
-  // Any scan, even with `--owners` or cut short, is of the record that was read.
+  // Any scan is of the record that was read. Without `--owners`, one that exits with 0 has printed
+  // the same bytes as `single` would.
   claim if succeeds and command is :scan(_, detection, _, reporting) {
     any read_record returned record {
-      record.intake == detection.intake() and has_scanned(record, detection, reporting, result)
+      record.intake == detection.intake()
+        and has_scanned(record, detection, reporting, result)
+        and if result == 0 and not reporting.owners {
+          io.printed() == whole_printout(record, detection)
+        }
     }
   }
 
