@@ -1,5 +1,6 @@
-import ./fixtures { recorded, span }
-import ./model { plain_intake, random_case, tiny_rule }
+import ./fixtures { plain_intake, recorded, span, tiny_rule }
+import ./generators { random_case }
+import ./model
 import ./record { Intake, Reading }
 
 fn runs(readings: [Reading]) -> List<Span> {

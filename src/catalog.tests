@@ -1,5 +1,5 @@
-import ./fixtures { recorded, tiny_leg, tiny_record }
-import ./model { Event, as_events }
+import ./fixtures { as_events, recorded, tiny_leg, tiny_record }
+import ./model { Event }
 
 test "legs are published in order, once, and only if they began in the right state" {
   first = tiny_leg(0, 4, none)

@@ -1,6 +1,7 @@
 import random
-import ./fixtures { recorded }
-import ./model { Event, as_events, plain_intake, random_case, tiny_rule }
+import ./fixtures { as_events, plain_intake, recorded, tiny_rule }
+import ./generators { random_case }
+import ./model { Event }
 import ./record { Bridge, Intake, Reading }
 
 fn events(rule: Rule, readings: [Reading], intake: Intake = plain_intake) -> List<Event> {
@@ -118,7 +119,7 @@ test "a peak is found in a short window of any length, wherever the margin start
   excerpt = fetched(rule, recorded(record), cut, rng.between(1, 200))
   second = rule.scan(excerpt, Span { from: cut, to: record.size }, first.open_after)
   expect as_events(recorded(record), first.ended + second.ended, second.open_after)
-    == model.events(rule, record)
+    == model.events(rule, record, plain_intake)
 }
 
 test "with centering, adding the same number to every sample changes nothing" (

@@ -1,7 +1,10 @@
 // These tests run the real main on a simulated machine.
 import random
 import server/scenarios { CommandResult, run_command, start_command, write_file }
+import ./fixtures
+import ./generators
 import ./model
+import ./options { intake_options, rule_options }
 import ./record { Reading }
 
 const tiny_rule = "--short 1 --long 2 --quiet 2"
@@ -55,10 +58,10 @@ test "scan prints the same catalog as single, and the same run for the same seed
 }
 
 test "single and scan print what the model finds, under any rule" (seed: Int) with scenarios {
-  (rule, record, intake) = model.random_case(seed)
+  (rule, record, intake) = generators.random_case(seed)
   expected = model.csv(model.events(rule, record, intake))
   blind_lines = model.blind_runs(rule, record, intake).map(run => "# blind: {run.from}..{run.to}\n")
-  options = "{model.options(rule)} {model.intake_options(intake)}"
+  options = "{rule_options(rule)} {intake_options(intake)}"
   with_tool(() => {
     for command in ["single -", "scan - --chunk 40 --block 7 --seed {seed}"] {
       run = run_command("{command} {options}", input: as_input(record))
@@ -257,7 +260,7 @@ test "wherever a scan stops, it prints the catalog so far, and says how far that
       "scan - {tiny_rule} {steady} --deadline {9 + 4 * covered}",
       input: as_input(record),
     )
-    so_far = model.csv(model.events(model.tiny_rule, record[..covered]))
+    so_far = model.csv(model.events(fixtures.tiny_rule, record[..covered], fixtures.plain_intake))
     if covered == record.size {
       expect run.exit_code == 0 and run.stdout == so_far
     } else {
@@ -568,11 +571,11 @@ test "wherever a scan stops, it has left out no tremor that single lists" with s
 }
 
 test "single and scan leave out what the model does, under any rule" (seed: Int) with scenarios {
-  (rule, record, intake) = model.random_case(seed)
+  (rule, record, intake) = generators.random_case(seed)
   min_length = random.stream(seed, 1).between(1, 30)
   found = model.events(rule, record, intake)
   listed = model.listed(found, min_length)
-  options = "{model.options(rule)} {model.intake_options(intake)} --min-length {min_length}"
+  options = "{rule_options(rule)} {intake_options(intake)} --min-length {min_length}"
   with_tool(() => {
     for command in ["single -", "scan - --chunk 40 --block 7 --seed {seed}"] {
       run = run_command("{command} {options}", input: as_input(record))
@@ -621,17 +624,17 @@ test "a dead sensor doesn't swallow the tremors after it" with scenarios {
 
 test "a flat stretch is as many NaN lines, however the record is divided" (seed: Int)
     with scenarios {
-  (rule, record, drawn) = model.random_case(seed)
+  (rule, record, drawn) = generators.random_case(seed)
   var rng = random.stream(seed, 2)
   flat = if rng.chance(0.3) { 500 } else { rng.between(1, 12) }
   intake = Intake { ..drawn, flat }
-  lines = model.with_flat_stretches(record, flat, edit rng)
+  lines = generators.with_flat_stretches(record, flat, edit rng)
   with_nans = model.without_flat(lines, flat)
   blind = model.blind_runs(rule, with_nans, intake).map(run => "# blind: {run.from}..{run.to}\n")
   expected = model.csv(model.events(rule, with_nans, intake)) + blind.join("")
   missing = with_nans.count(line => line is none)
 
-  options = "{model.options(rule)} {model.intake_options(intake)} --blind"
+  options = "{rule_options(rule)} {intake_options(intake)} --blind"
   division = "--chunk {rng.between(10, 600)} --block {rng.between(5, 50)} --seed {seed}"
   with_tool(() => {
     for command in ["single -", "scan - {division}"] {
@@ -750,9 +753,9 @@ fn covered_by(run: CommandResult, record_size: Size) -> Int {
 test "just the listed tremors that are long get a warning, wherever a scan stops" (seed: Int)
     with scenarios {
   var rng = random.new(seed)
-  (rule, record, intake) = model.lasting_case(edit rng)
+  (rule, record, intake) = generators.lasting_case(edit rng)
   min_length = if rng.chance(0.6) { 1 } else { 120 * rule.long + rng.between(0, 3) }
-  options = "{model.options(rule)} {model.intake_options(intake)} --min-length {min_length}"
+  options = "{rule_options(rule)} {intake_options(intake)} --min-length {min_length}"
   scan = "scan - --chunk 40 --block 7 --seed {seed}"
   commands = ["single -", "{scan} --owners", "{scan} --deadline {rng.between(0, 400)}"]
   with_tool(() => {
@@ -813,8 +816,13 @@ test "just the records that are far off zero get a warning, wherever a scan stop
     with scenarios {
   var rng = random.new(seed)
   flat = rng.between(1, 6)
-  record = model.lopsided_record(edit rng)
-  lines = if rng.chance(0.5) { record } else { model.with_flat_stretches(record, flat, edit rng) }
+  record = generators.lopsided_record(edit rng)
+  lines = if rng.chance(0.5) {
+    record
+  } else {
+    generators.with_flat_stretches(record, flat, edit rng)
+  }
+
   is_far_off = model.is_far_off_zero(model.without_flat(lines, flat))
   options = "{tiny_rule} --flat {flat} --bridge {rng.below(3)}"
   with_tool(() => {

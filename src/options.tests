@@ -1,4 +1,13 @@
-import ./model
+// Returns the options that ask for this rule. The end-to-end tests use this and the next too.
+pub fn rule_options(rule: Rule) -> Text {
+  windows = "--short {rule.short} --long {rule.long} --floor {rule.floor}"
+  "{windows} --trigger {rule.trigger} --release {rule.release} --quiet {rule.quiet}"
+}
+
+pub fn intake_options(intake: Intake) -> Text {
+  center = if intake.center is some(size) { " --center {size}" } else { "" }
+  "--flat {intake.flat} --bridge {intake.bridge}{center}"
+}
 
 // The scan command without its file, which only the real command line can name.
 type Scan = scan(Detection, Cluster)
@@ -6,8 +15,8 @@ type Scan = scan(Detection, Cluster)
 Scan is cli.Cli
 
 fn parse(line: Str) -> (Detection, Cluster) {
-  :scan(rule_options, cluster_options) = cli.parse<Scan>("tremors", "scan {line}".words().list())
-  (rule_options, cluster_options)
+  :scan(parsed_detection, parsed_cluster) = cli.parse<Scan>("tremors", "scan {line}".words().list())
+  (parsed_detection, parsed_cluster)
 }
 
 fn detection(line: Str) -> Detection { parse(line).0 }
@@ -15,11 +24,11 @@ fn detection(line: Str) -> Detection { parse(line).0 }
 fn cluster(line: Str) -> Cluster { parse(line).1 }
 
 test "every option of the detector reaches the rule" (rule: Rule) {
-  expect detection(model.options(rule)).rule() == rule
+  expect detection(rule_options(rule)).rule() == rule
 }
 
 test "every option for the series reaches the record" (intake: Intake) {
-  expect detection(model.intake_options(intake)).intake() == intake
+  expect detection(intake_options(intake)).intake() == intake
 }
 
 test "every option of the cluster reaches the nodes" (config: Config) {

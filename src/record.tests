@@ -1,5 +1,4 @@
-import ./fixtures { recorded }
-import ./model { plain_intake }
+import ./fixtures { plain_intake, recorded }
 
 test "a missing sample has a time, but no place" {
   readings: List<Reading> = [none, 5, none, none, -7, 8, none]

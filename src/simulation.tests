@@ -1,7 +1,8 @@
 import sim
 import ./detector { Rule }
-import ./fixtures { recorded, tiny_config, tiny_record }
-import ./model { Event, as_events, random_case, tiny_rule }
+import ./fixtures { as_events, plain_intake, recorded, tiny_config, tiny_record, tiny_rule }
+import ./generators { random_case }
+import ./model { Event }
 import ./record { Reading }
 
 const calm = Conditions {
@@ -117,7 +118,7 @@ test "splitting keeps a slow worker from holding up the rest" {
     var simulation =
       Simulation(recorded(record), config, Conditions { ..calm, slow_workers: 1, slowdown: 30 })
     expect simulation.run() == :complete and (simulation.post.splits > 0) == (patience == 20)
-    expect simulation.events() == model.events(tiny_rule, record)
+    expect simulation.events() == model.events(tiny_rule, record, plain_intake)
     simulation.now
   })
 
@@ -130,7 +131,7 @@ test "one chunk that outlasts many restarts is still finished" {
   reliability = Reliability { crash_rate: 300, max_downtime: 20 }
   var simulation = Simulation(recorded(record), config, Conditions { ..calm, reliability })
   expect simulation.run() == :complete and simulation.restarts() > 50
-  expect simulation.events() == model.events(tiny_rule, record)
+  expect simulation.events() == model.events(tiny_rule, record, plain_intake)
 }
 
 test "the last worker takes over from the dead, even if the post keeps crashing" {
@@ -140,7 +141,7 @@ test "the last worker takes over from the dead, even if the post keeps crashing"
   var simulation =
     Simulation(recorded(record), config, Conditions { ..calm, reliability, dead_workers: 3 })
   expect simulation.run() == :complete and simulation.post.reassigned > 0
-  expect simulation.events() == model.events(tiny_rule, record)
+  expect simulation.events() == model.events(tiny_rule, record, plain_intake)
 }
 
 test "machines that seldom outlive a round trip are slow, but not stuck" {
@@ -153,7 +154,7 @@ test "machines that seldom outlive a round trip are slow, but not stuck" {
 
   var simulation = Simulation(recorded(tiny_record), tiny_config, harsh)
   expect simulation.run() == :complete and simulation.now > calm.give_up
-  expect simulation.events() == model.events(tiny_rule, tiny_record)
+  expect simulation.events() == model.events(tiny_rule, tiny_record, plain_intake)
 }
 
 test "a run stops at its deadline, or when nothing gets through" {
@@ -229,7 +230,7 @@ test "a worker that does nothing but restart can't hold up one that keeps runnin
   simulation.tick()
   simulation.machines[restless] = Machine(reliability, random.new(1), is_doomed: false)
   expect simulation.run() == :complete
-  expect simulation.events() == model.events(tiny_rule, tiny_record)
+  expect simulation.events() == model.events(tiny_rule, tiny_record, plain_intake)
 }
 
 test "one worker that keeps running is enough, however often the rest restart" (seed: Int) {
@@ -274,7 +275,7 @@ fn Simulation.run_with_deaf(edit self, deaf_from: [(WorkerId, Int)]) -> Outcome 
 test "a worker that's heard but never hears the post doesn't stop the scan" {
   var simulation = Simulation(recorded(tiny_record), tiny_config, calm)
   expect simulation.run_with_deaf([(each(0, 1), each(0, 3, 6))]) == :complete
-  expect simulation.events() == model.events(tiny_rule, tiny_record)
+  expect simulation.events() == model.events(tiny_rule, tiny_record, plain_intake)
 }
 
 test "one worker that makes headway is enough, however the rest fail to" (seed: Int) {
@@ -320,7 +321,7 @@ test "workers that are all slow never lose a block's work by passing it around" 
   })
 
   expect simulation.run() == :complete
-  expect simulation.events() == model.events(tiny_rule, tiny_record)
+  expect simulation.events() == model.events(tiny_rule, tiny_record, plain_intake)
 }
 
 test "slow workers, and those on a slow link, still share the load" {
