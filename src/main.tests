@@ -1,13 +1,14 @@
 // These tests run the real main on a simulated machine.
 import random
 import server/scenarios { CommandResult, run_command, start_command, write_file }
-import ./fixtures
+import ./fixtures { plain_intake, tiny_rule }
 import ./generators
 import ./model
 import ./options { intake_options, rule_options }
 import ./record { Reading }
 
-const tiny_rule = "--short 1 --long 2 --quiet 2"
+// With the other defaults, these ask for `tiny_rule`.
+const tiny_options = "--short 1 --long 2 --quiet 2"
 const two_tremors = "2\n-2\n7\n-9\n4\n3\n3\n1\n1\n20\n-30\n"
 const their_catalog = """
   start,end,peak_at,peak,status
@@ -33,6 +34,22 @@ fn rows(command: Str, record: [Reading]) -> List<Text> {
   run.stdout.lines()[1..].map(row => "{row}")
 }
 
+// Returns both commands, reading standard input. `division` is options that only a scan takes.
+fn single_and_scan(division: Str = "") -> List<Text> { ["single -", "scan - {division}".trim()] }
+
+const lossy_division = "--chunk 3 --block 2 --loss 40"
+const faultless = "--loss 0 --duplicate 0 --delay 1 --crashes 0"
+
+// Returns the options for a scan that stops when it has covered just this many samples. After nine
+// ticks to get started, its catalog grows by a sample on every fourth.
+fn stopping_after(covered: Size) -> Text {
+  "--workers 1 --block 1 --slowdown 2 {faultless} --deadline {9 + 4 * covered}"
+}
+
+fn incomplete_line(covered: Size, record_size: Size) -> Text {
+  "# incomplete: this covers only the first {covered} of {record_size} samples\n"
+}
+
 fn refusal(message: Str) -> CommandResult {
   CommandResult { exit_code: 2, stderr: "tremors: {message}\n" }
 }
@@ -40,15 +57,16 @@ fn refusal(message: Str) -> CommandResult {
 test "single catalogs a file or standard input" with scenarios {
   with_tool(() => {
     expected = CommandResult { stdout: their_catalog }
-    expect run_command("single record {tiny_rule}") == expected
-    expect run_command("single - {tiny_rule}", input: two_tremors.replace("\n", "\r\n")) == expected
+    expect run_command("single record {tiny_options}") == expected
+    expect run_command("single - {tiny_options}", input: two_tremors.replace("\n", "\r\n"))
+      == expected
     expect run_command("single -") == CommandResult { stdout: "start,end,peak_at,peak,status\n" }
   })
 }
 
 test "scan prints the same catalog as single, and the same run for the same seed" with scenarios {
   with_tool(() => {
-    command = "scan record {tiny_rule} --chunk 3 --block 2 --loss 40"
+    command = "scan record {tiny_options} --chunk 3 --block 2 --loss 40"
     run = run_command(command)
     expect run.exit_code == 0 and run.stdout == their_catalog
     expect run.stderr.starts_with("finished at tick ")
@@ -63,7 +81,7 @@ test "single and scan print what the model finds, under any rule" (seed: Int) wi
   blind_lines = model.blind_runs(rule, record, intake).map(run => "# blind: {run.from}..{run.to}\n")
   options = "{rule_options(rule)} {intake_options(intake)}"
   with_tool(() => {
-    for command in ["single -", "scan - --chunk 40 --block 7 --seed {seed}"] {
+    for command in single_and_scan("--chunk 40 --block 7 --seed {seed}") {
       run = run_command("{command} {options}", input: as_input(record))
       expect run.exit_code == 0 and run.stdout == expected
 
@@ -75,7 +93,7 @@ test "single and scan print what the model finds, under any rule" (seed: Int) wi
 
 test "the workers that are asked to die do, and with none left the scan gives up" with scenarios {
   with_tool(() => {
-    command = "scan record {tiny_rule} --workers 3 --slow 3 --slowdown 100 --give-up 5000 --log"
+    command = "scan record {tiny_options} --workers 3 --slow 3 --slowdown 100 --give-up 5000 --log"
     dead = each(0..=3)
     run = run_command("{command} --dead {dead}")
     for id in 0..3 {
@@ -93,7 +111,7 @@ test "the workers that are asked to die do, and with none left the scan gives up
 test "a tremor belongs to the chunk where it starts, and not where it peaks or ends"
     with scenarios {
   with_tool(() => {
-    expect run_command("scan record {tiny_rule} --chunk 3 --owners").stdout.lines() == [
+    expect run_command("scan record {tiny_options} --chunk 3 --owners").stdout.lines() == [
       "start,end,peak_at,peak,status,chunk",
       "2,4,3,-9,finished,0..3",
       "9,,10,-30,unfinished,9..11",
@@ -103,7 +121,7 @@ test "a tremor belongs to the chunk where it starts, and not where it peaks or e
 
 test "an unfinished tremor belongs to the chunk where it starts too" with scenarios {
   with_tool(() => {
-    run = run_command("scan - {tiny_rule} --chunk 3 --owners", input: as_input([
+    run = run_command("scan - {tiny_options} --chunk 3 --owners", input: as_input([
       1, 1, 7, 9, 8, 8, 8,
     ]))
     expect run.stdout == "start,end,peak_at,peak,status,chunk\n2,,3,9,unfinished,0..3\n"
@@ -123,7 +141,7 @@ test "a spike after the last loud sample isn't printed as the peak" with scenari
 test "a sharp quake's peak is its first swing, which comes before the trigger" with scenarios {
   with_tool(() => {
     record = level(13, 4000) + [1000, -900, 800, -700] + level(13, 1000)
-    command = each("single -", "scan -")
+    command = each(single_and_scan())
     run = run_command("{command} --flat 4000", input: as_input(record))
     expect run.exit_code == 0 and run.stdout.lines()[1..] == ["4002,4102,4000,1000,finished"]
     expect_off_zero(run, true)
@@ -135,12 +153,12 @@ test "a sharp quake's peak is its first swing, which comes before the trigger" w
   })
 }
 
-const short_rule = "--short 4 --long 4 --quiet 3"
+const short_options = "--short 4 --long 4 --quiet 3"
 
 test "a peak may be in an earlier chunk than the one that owns the tremor" with scenarios {
   with_tool(() => {
     record = level(10, 11) + [70, -60, 30] + level(10, 10)
-    expect rows("scan - {short_rule} --chunk 12 --block 12 --owners", record)
+    expect rows("scan - {short_options} --chunk 12 --block 12 --owners", record)
       == ["12,15,11,70,finished,12..24"]
   })
 }
@@ -148,14 +166,14 @@ test "a peak may be in an earlier chunk than the one that owns the tremor" with 
 test "a swing before the trigger is the peak if a later one only equals it" with scenarios {
   with_tool(() => {
     record = level(10, 10) + [-50, 20, 50] + level(10, 10)
-    expect rows("single - {short_rule}", record) == ["12,15,10,-50,finished"]
+    expect rows("single - {short_options}", record) == ["12,15,10,-50,finished"]
   })
 }
 
 test "an unfinished tremor's peak may be the first sample of its short window" with scenarios {
   with_tool(() => {
     record = level(10, 14) + [-75, 5, 5, 40]
-    expect rows("scan - {short_rule} --chunk 3 --block 1", record) == ["17,,14,-75,unfinished"]
+    expect rows("scan - {short_options} --chunk 3 --block 1", record) == ["17,,14,-75,unfinished"]
   })
 }
 
@@ -172,7 +190,7 @@ fn two_quakes() -> List<Reading> {
 }
 
 const their_rows: List<Text> = ["12,15,11,70,finished", "31,35,31,-200,finished"]
-const small_chunks = "scan - {short_rule} --chunk 4 --block 2 --crashes 0"
+const small_chunks = "scan - {short_options} --chunk 4 --block 2 --crashes 0"
 
 test "a stuck worker doesn't stop the scan" with scenarios {
   with_tool(() => {
@@ -182,9 +200,8 @@ test "a stuck worker doesn't stop the scan" with scenarios {
 
 test "the log tells of each chunk that's moved for standing still" with scenarios {
   with_tool(() => {
-    faultless = "--loss 0 --duplicate 0 --delay 1 --crashes 0"
     run = run_command(
-      "scan record {tiny_rule} {faultless} --workers 2 --chunk 6 --slowdown 100000 --log"
+      "scan record {tiny_options} {faultless} --workers 2 --chunk 6 --slowdown 100000 --log"
     )
     expect run.stdout == their_catalog
     expect run.stderr.lines().filter(line => line.contains("still") and not line.contains("handed"))
@@ -207,8 +224,7 @@ test "a scan finishes even if every worker is slow, or there's only one" with sc
 
 test "the log follows a tremor from worker to worker" with scenarios {
   with_tool(() => {
-    faultless = "--loss 0 --duplicate 0 --delay 1 --crashes 0 --slow 0"
-    run = run_command("scan record {tiny_rule} {faultless} --workers 2 --chunk 6 --log")
+    run = run_command("scan record {tiny_options} {faultless} --slow 0 --workers 2 --chunk 6 --log")
     expect run.stdout == their_catalog
     expect run.stderr.lines()[..4] == [
       "tick 2: worker 0 is given 0..6",
@@ -219,11 +235,11 @@ test "the log follows a tremor from worker to worker" with scenarios {
   })
 }
 
+const one_chunk_only = "--chunk 4 --workers 1 --slow 0 --loss 0 --delay 1 --deadline 12"
+
 test "a scan that stops early says so in the catalog" with scenarios {
   with_tool(() => {
-    run = run_command(
-      "scan record {tiny_rule} --chunk 4 --workers 1 --slow 0 --loss 0 --delay 1 --deadline 12"
-    )
+    run = run_command("scan record {tiny_options} {one_chunk_only}")
     expect run.exit_code == 1 and run.stderr.starts_with("reached the deadline at tick 12\n")
     expect run.stdout.lines() == [
       "start,end,peak_at,peak,status",
@@ -238,8 +254,7 @@ test "a scan that stops early says so in the catalog" with scenarios {
 
 test "a scan that stops early says so with --owners too" with scenarios {
   with_tool(() => {
-    steady = "--chunk 4 --workers 1 --slow 0 --loss 0 --delay 1"
-    run = run_command("scan record {tiny_rule} {steady} --deadline 12 --owners")
+    run = run_command("scan record {tiny_options} {one_chunk_only} --owners")
     expect run.exit_code == 1
     expect run.stdout.lines() == [
       "start,end,peak_at,peak,status,chunk",
@@ -253,19 +268,13 @@ test "wherever a scan stops, it prints the catalog so far, and says how far that
     with scenarios {
   record: List<Reading> = [2, -2, 7, -9, 4, 3, 3, 1, 1, 20, -30]
   with_tool(() => {
-    // After nine ticks to get started, the catalog grows by a sample on every fourth.
-    steady = "--workers 1 --block 1 --slowdown 2 --loss 0 --duplicate 0 --delay 1 --crashes 0"
     covered = each(0..=record.size)
-    run = run_command(
-      "scan - {tiny_rule} {steady} --deadline {9 + 4 * covered}",
-      input: as_input(record),
-    )
-    so_far = model.csv(model.events(fixtures.tiny_rule, record[..covered], fixtures.plain_intake))
+    run = run_command("scan - {tiny_options} {stopping_after(covered)}", input: as_input(record))
+    so_far = model.csv(model.events(tiny_rule, record[..covered], plain_intake))
     if covered == record.size {
       expect run.exit_code == 0 and run.stdout == so_far
     } else {
-      shortfall = "# incomplete: this covers only the first {covered} of 11 samples\n"
-      expect run.exit_code == 1 and run.stdout == so_far + shortfall
+      expect run.exit_code == 1 and run.stdout == so_far + incomplete_line(covered, 11)
     }
   })
 }
@@ -299,23 +308,42 @@ test "bad input is refused, with no catalog" with scenarios {
   })
 }
 
+fn expect_refused(command: Str, option: Str, value: Str) {
+  run = run_command("{command} {option} {value}", input: "1\n")
+  expect run.exit_code == 2 and run.stdout == "" and run.stderr.contains(option)
+}
+
+// The option takes both ends of its range, and nothing beyond them.
+fn expect_range(command: Str, option: Str, low: Int, high: Int) {
+  for value in ["-1", "{low - 1}", "{high + 1}", "x"] { expect_refused(command, option, value) }
+
+  records: List<List<Reading>> = [[1], [1, 1], [1, 2], [1, none]]
+  for record in records {
+    for value in [low, high] { expect rows("{command} {option} {value}", record) == [] }
+  }
+}
+
 test "a scan has 1 to 1,000 workers" with scenarios {
   with_tool(() => {
-    for workers in [0, 1001, 1_000_000_000] {
-      run = run_command("scan - --workers {workers}", input: "1\n")
-      expect run.exit_code == 2 and run.stdout == "" and run.stderr.contains("--workers")
-    }
-
-    for workers in [1, 1000] { expect rows("scan - --workers {workers}", [1]) == [] }
+    expect_range("scan -", "--workers", 1, 1000)
+    expect_refused("scan -", "--workers", "1000000000")
   })
 }
 
-const gap_rule = "--short 2 --long 4 --quiet 3"
+test "--bridge is 0 to 1,000,000,000, and --center, --min-length and --flat are 1 to that"
+    with scenarios {
+  with_tool(() => {
+    (option, low) = each(("--bridge", 0), ("--center", 1), ("--min-length", 1), ("--flat", 1))
+    expect_range(each(single_and_scan()), option, low, 1_000_000_000)
+  })
+}
+
+const gap_options = "--short 2 --long 4 --quiet 3"
 
 test "a tremor goes on across short gaps, which don't count toward its quiet spell" with scenarios {
   with_tool(() => {
     input = "2\n2\n2\n2\n2\n2\n9\nnan\n-8\n NAN \r\nNaN\n7\n2\n2\nNaN\nNaN\nNaN\n2\n6\n0\n2\n2\n"
-    run = run_command("{each("single -", "scan - --chunk 2")} {gap_rule}", input: input)
+    run = run_command("{each(single_and_scan("--chunk 2"))} {gap_options}", input: input)
     expect run.exit_code == 0 and run.stdout.lines()[1..] == ["8,18,6,9,finished"]
     expect run.stderr.starts_with("missing samples: 6\n")
   })
@@ -324,7 +352,7 @@ test "a tremor goes on across short gaps, which don't count toward its quiet spe
 test "even one missing sample is reported, and nothing is if there's none" with scenarios {
   with_tool(() => {
     count = each(0, 1, 2)
-    run = run_command(each("single -", "scan -"), input: "1\n" + "NaN\n".repeat(count) + "-1\n")
+    run = run_command(each(single_and_scan()), input: "1\n" + "NaN\n".repeat(count) + "-1\n")
     expect run.exit_code == 0
     expect_count(run, "missing samples", count)
   })
@@ -332,9 +360,8 @@ test "even one missing sample is reported, and nothing is if there's none" with 
 
 test "the log, a chunk and a refusal all count the missing samples" with scenarios {
   with_tool(() => {
-    faultless = "--loss 0 --duplicate 0 --delay 1 --crashes 0 --slow 0"
     run = run_command(
-      "scan - {tiny_rule} {faultless} --chunk 7 --owners --log",
+      "scan - {tiny_options} {faultless} --slow 0 --chunk 7 --owners --log",
       input: "NaN\n".repeat(10) + two_tremors,
     )
     expect run.stdout.lines()[1..] == ["12,14,13,-9,finished,7..14", "19,,20,-30,unfinished,14..21"]
@@ -350,7 +377,7 @@ fn broken_record() -> List<Reading> {
 
 test "a gap that's longer than --bridge interrupts a tremor" with scenarios {
   with_tool(() => {
-    command = "{each("single -", "scan - --chunk 2 --block 1")} {gap_rule}"
+    command = "{each(single_and_scan("--chunk 2 --block 1"))} {gap_options}"
     expect rows("{command} --bridge 2", broken_record())
       == ["6,,6,20,interrupted", "17,17,16,30,finished"]
     expect rows("{command} --bridge 3", broken_record())
@@ -361,7 +388,7 @@ test "a gap that's longer than --bridge interrupts a tremor" with scenarios {
 test "an interrupted tremor has a chunk, and the log tells where it broke off" with scenarios {
   with_tool(() => {
     run = run_command(
-      "scan - {gap_rule} --bridge 2 --chunk 4 --block 4 --owners --log",
+      "scan - {gap_options} --bridge 2 --chunk 4 --block 4 --owners --log",
       input: as_input(broken_record()),
     )
     expect run.stdout.lines()[1] == "6,,6,20,interrupted,4..8"
@@ -369,23 +396,11 @@ test "an interrupted tremor has a chunk, and the log tells where it broke off" w
   })
 }
 
-test "--bridge is 0 to 1,000,000,000" with scenarios {
-  with_tool(() => {
-    command = each("single -", "scan -")
-    for bridge in ["-1", "1000000001", "x"] {
-      run = run_command("{command} --bridge {bridge}", input: "1\n")
-      expect run.exit_code == 2 and run.stdout == "" and run.stderr.contains("--bridge")
-    }
-
-    for bridge in [0, 1_000_000_000] { expect rows("{command} --bridge {bridge}", [1, none]) == [] }
-  })
-}
-
 test "--center finds a tremor on an offset, and none in a jump across a break" with scenarios {
   with_tool(() => {
     noise: List<Reading> = [-1000, -1001, -1000, -1001, -1000, -1001]
     record = noise + [-980, -1001] + noise[..5] + level(none, 1) + level(7000, 8)
-    command = "{each("single -", "scan - --chunk 3 --block 2")} {gap_rule} --bridge 0"
+    command = "{each(single_and_scan("--chunk 3 --block 2"))} {gap_options} --bridge 0"
     expect rows("{command} --center 2", record) == ["6,9,6,21,finished"]
     expect rows(command, record) == []
   })
@@ -393,7 +408,7 @@ test "--center finds a tremor on an offset, and none in a jump across a break" w
 
 test "a centered peak may need more than 32 bits" with scenarios {
   with_tool(() => {
-    command = "{each("single -", "scan -")} {gap_rule} --center 1000"
+    command = "{each(single_and_scan())} {gap_options} --center 1000"
     lowest: Reading = -2_147_483_648
     highest: Reading = 2_147_483_647
     expect rows(command, level(lowest, 6) + [none, highest]) == ["7,,7,4294967295,unfinished"]
@@ -401,22 +416,10 @@ test "a centered peak may need more than 32 bits" with scenarios {
   })
 }
 
-test "--center is 1 to 1,000,000,000" with scenarios {
-  with_tool(() => {
-    command = each("single -", "scan -")
-    for center in ["0", "1000000001", "x"] {
-      run = run_command("{command} --center {center}", input: "1\n")
-      expect run.exit_code == 2 and run.stdout == "" and run.stderr.contains("--center")
-    }
-
-    for center in [1, 1_000_000_000] { expect rows("{command} --center {center}", [1, 2]) == [] }
-  })
-}
-
 test "--blind lists a gap, and after a break the time that the windows take to fill"
     with scenarios {
   with_tool(() => {
-    command = "{each("single -", "scan - --chunk 2 --block 1")} {gap_rule} --blind"
+    command = "{each(single_and_scan("--chunk 2 --block 1"))} {gap_options} --blind"
     expect rows("{command} --bridge 2", broken_record())
       == ["6,,6,20,interrupted", "17,17,16,30,finished", "# blind: 0..5", "# blind: 9..17"]
     expect rows("{command} --bridge 3", broken_record())
@@ -427,14 +430,14 @@ test "--blind lists a gap, and after a break the time that the windows take to f
 test "a record that ends in a gap that's no break yet leaves its tremor unfinished" with scenarios {
   with_tool(() => {
     record: List<Reading> = [none, 2, 2, none, none, 2, 2, 2, 2, 2, -20, 25, none, none]
-    expect rows("scan - {gap_rule} --bridge 2 --blind --owners --chunk 5 --block 5", record)
+    expect rows("scan - {gap_options} --bridge 2 --blind --owners --chunk 5 --block 5", record)
       == ["10,,11,25,unfinished,10..14", "# blind: 0..8", "# blind: 12..14"]
   })
 }
 
 test "a record that's all one gap is scanned, and is all blind" with scenarios {
   with_tool(() => {
-    command = "{each("single -", "scan - --chunk 3")} --bridge {each(0, 5, 40)} --blind --center 10"
+    command = "{each(single_and_scan("--chunk 3"))} --bridge {each(0, 5, 40)} --blind --center 10"
     run = run_command(command, input: "NaN\n".repeat(40))
     expect run.exit_code == 0 and run.stdout == "start,end,peak_at,peak,status\n# blind: 0..40\n"
     expect run.stderr.starts_with("missing samples: 40\n")
@@ -445,16 +448,11 @@ test "a scan that stops, even in a gap, prints what single does for a record tha
     with scenarios {
   record = broken_record()
   with_tool(() => {
-    steady = "--workers 1 --block 1 --slowdown 2 --loss 0 --duplicate 0 --delay 1 --crashes 0"
-    options = "{gap_rule} --bridge 2 --blind"
+    options = "{gap_options} --bridge 2 --blind"
     covered = each(0..record.size)
-    run = run_command(
-      "scan - {options} {steady} --deadline {9 + 4 * covered}",
-      input: as_input(record),
-    )
+    run = run_command("scan - {options} {stopping_after(covered)}", input: as_input(record))
     so_far = run_command("single - {options}", input: as_input(record[..covered])).stdout
-    shortfall = "# incomplete: this covers only the first {covered} of 21 samples\n"
-    expect run.exit_code == 1 and run.stdout == so_far + shortfall
+    expect run.exit_code == 1 and run.stdout == so_far + incomplete_line(covered, 21)
     expect run.stdout.contains("6,,6,20,interrupted") == (covered >= 12)
   })
 }
@@ -474,25 +472,18 @@ fn expect_count(run: CommandResult, label: Str, count: Int) {
   expect told(run, label).join("\n") == if count == 0 { "" } else { "{label}: {count}" }
 }
 
-fn expect_left_out(run: CommandResult, count: Int) {
-  expect told(run, "left out").join("\n")
-    == if count == 0 { "" } else { "short tremors left out: {count}" }
-}
-
-const single_and_scan: List<Text> = ["single -", "scan - --chunk 3 --block 2 --loss 40"]
-
 test "a tremor that's shorter than --min-length is left out, and one of just that length stays"
     with scenarios {
   with_tool(() => {
     record = readings("1 1 1 90 1 1 1 1 8 -9 1 1 1 1 7 -9 8 1 1 1")
-    expect rows("{each(single_and_scan)} {tiny_rule} --min-length 3", record)
+    expect rows("{each(single_and_scan(lossy_division))} {tiny_options} --min-length 3", record)
       == ["14,16,15,-9,finished"]
   })
 }
 
 test "a lull or a bridged gap counts toward a tremor's length" with scenarios {
   with_tool(() => {
-    command = "{each("single -", "scan - --chunk 3 --block 3")} --short 1 --long 2"
+    command = "{each(single_and_scan("--chunk 3 --block 3"))} --short 1 --long 2"
     expect rows("{command} --quiet 3 --min-length 4", readings("1 1 9 1 1 -8 1 1 1 1 7 1 8 1 1 1"))
       == ["2,5,2,9,finished"]
     expect rows("{command} --quiet 2 --min-length 3", readings("1 1 9 NaN -8 1 1 1 1 7 8 1 1"))
@@ -503,7 +494,7 @@ test "a lull or a bridged gap counts toward a tremor's length" with scenarios {
 test "an early peak doesn't count toward a tremor's length, nor a gap in its quiet spell"
     with scenarios {
   with_tool(() => {
-    command = "{each(single_and_scan)} --long 2 --quiet 2 --min-length 2"
+    command = "{each(single_and_scan(lossy_division))} --long 2 --quiet 2 --min-length 2"
     record = readings("1 1 1 1 5 3 0 0 1 1 1 1 5 4 4 0 0 0 1")
     expect rows("{command} --short 2 --release 200", record) == ["13,14,12,5,finished"]
     expect rows("{command} --short 1", readings("1 1 9 NaN NaN 1 NaN 1")) == []
@@ -513,7 +504,7 @@ test "an early peak doesn't count toward a tremor's length, nor a gap in its qui
 test "a tremor's length is that of all its chunks, and the rows that stay keep their owners"
     with scenarios {
   with_tool(() => {
-    command = "scan - {tiny_rule} --min-length 6 --chunk 2 --block 2 --owners --loss 40 --dead 1"
+    command = "scan - {tiny_options} --min-length 6 --chunk 2 --block 2 --owners --loss 40 --dead 1"
     expect rows("{command} --seed 7", readings("1 1 1 5 6 -9 6 5 7 1 1 1 1 8 8 8 8 8 1 1 1 1"))
       == ["3,8,5,-9,finished,2..4"]
   })
@@ -521,7 +512,7 @@ test "a tremor's length is that of all its chunks, and the rows that stay keep t
 
 test "a tremor that's left out is still in the background, and hides what it hid" with scenarios {
   with_tool(() => {
-    command = "{each(single_and_scan)} --short 1 --long 4 --quiet 2 --min-length 2"
+    command = "{each(single_and_scan(lossy_division))} --short 1 --long 4 --quiet 2 --min-length 2"
     expect rows(command, readings("1 1 1 1 40 1 1 9 9 9 1 1 1 1 1 1 9 9 9 1 1"))
       == ["16,18,16,9,finished"]
   })
@@ -530,18 +521,18 @@ test "a tremor that's left out is still in the background, and hides what it hid
 test "if every row is left out, the heading and the blind time are still printed" with scenarios {
   with_tool(() => {
     run = run_command(
-      "{each("single", "scan")} - {tiny_rule} --bridge 1 --min-length 1000000000 --blind",
+      "{each(single_and_scan())} {tiny_options} --bridge 1 --min-length 1000000000 --blind",
       input: as_input(readings("1 1 9 1 1 NaN NaN 1 1 -7 7 1 1")),
     )
     expect run.exit_code == 0
     expect run.stdout == "start,end,peak_at,peak,status\n# blind: 0..2\n# blind: 5..9\n"
-    expect_left_out(run, 2)
+    expect_count(run, "short tremors left out", 2)
   })
 }
 
 test "an interrupted or unfinished tremor stays, however little of it was seen" with scenarios {
   with_tool(() => {
-    command = "{each(single_and_scan)} {tiny_rule} --bridge 0 --min-length {each(2, 1_000_000_000)}"
+    command = "{each(single_and_scan(lossy_division))} {tiny_options} --bridge 0 --min-length {each(2, 1_000_000_000)}"
     expect rows(command, readings("1 1 9 1 NaN 1 1 8 1 1 1 7 1"))
       == ["2,,2,9,interrupted", "11,,11,7,unfinished"]
   })
@@ -550,10 +541,9 @@ test "an interrupted or unfinished tremor stays, however little of it was seen" 
 test "wherever a scan stops, it has left out no tremor that single lists" with scenarios {
   record = readings("1 1 9 1 1 1 7 -8 7 1 1 1")
   with_tool(() => {
-    steady = "--workers 1 --block 1 --slowdown 2 --loss 0 --duplicate 0 --delay 1 --crashes 0"
     covered = each(0..record.size)
     run = run_command(
-      "scan - {tiny_rule} --min-length 3 {steady} --deadline {9 + 4 * covered}",
+      "scan - {tiny_options} --min-length 3 {stopping_after(covered)}",
       input: as_input(record),
     )
     row = match covered {
@@ -564,9 +554,9 @@ test "wherever a scan stops, it has left out no tremor that single lists" with s
       else => ""
     }
 
-    shortfall = "# incomplete: this covers only the first {covered} of 12 samples\n"
-    expect run.exit_code == 1 and run.stdout == "start,end,peak_at,peak,status\n{row}{shortfall}"
-    expect_left_out(run, if covered < 5 { 0 } else { 1 })
+    expect run.exit_code == 1
+      and run.stdout == "start,end,peak_at,peak,status\n{row}" + incomplete_line(covered, 12)
+    expect_count(run, "short tremors left out", if covered < 5 { 0 } else { 1 })
   })
 }
 
@@ -577,10 +567,10 @@ test "single and scan leave out what the model does, under any rule" (seed: Int)
   listed = model.listed(found, min_length)
   options = "{rule_options(rule)} {intake_options(intake)} --min-length {min_length}"
   with_tool(() => {
-    for command in ["single -", "scan - --chunk 40 --block 7 --seed {seed}"] {
+    for command in single_and_scan("--chunk 40 --block 7 --seed {seed}") {
       run = run_command("{command} {options}", input: as_input(record))
       expect run.exit_code == 0 and run.stdout == model.csv(listed)
-      expect_left_out(run, found.size - listed.size)
+      expect_count(run, "short tremors left out", found.size - listed.size)
     }
   })
 }
@@ -589,34 +579,22 @@ test "the log doesn't publish a tremor that's left out, and the run is otherwise
     with scenarios {
   input = as_input(readings("1 1 9 1 1 1 7 -8 7 1 1 1 9 NaN NaN 1"))
   with_tool(() => {
-    command = "scan - {tiny_rule} --bridge 1 --chunk 3 --loss 40 --seed {each(1..=5)} --log"
+    command = "scan - {tiny_options} --bridge 1 --chunk 3 --loss 40 --seed {each(1..=5)} --log"
     whole = run_command(command, input: input)
     run = run_command("{command} --min-length 3", input: input)
     expect run.stderr.lines().filter_map(line => line.cut_text("publishes the tremor ").1)
       == ["from 6 to 8", "from 12, interrupted at 14"]
     expect run.stderr.lines().filter(line => line != "short tremors left out: 1")
       == whole.stderr.lines().filter(line => not line.ends_with("publishes the tremor from 2 to 2"))
-    expect_left_out(run, 1)
-    expect_left_out(whole, 0)
-  })
-}
-
-test "--min-length is 1 to 1,000,000,000" with scenarios {
-  with_tool(() => {
-    command = each("single -", "scan -")
-    for length in ["0", "-1", "1000000001", "x"] {
-      run = run_command("{command} --min-length {length}", input: "1\n")
-      expect run.exit_code == 2 and run.stdout == "" and run.stderr.contains("--min-length")
-    }
-
-    for length in [1, 1_000_000_000] { expect rows("{command} --min-length {length}", [1]) == [] }
+    expect_count(run, "short tremors left out", 1)
+    expect_count(whole, "short tremors left out", 0)
   })
 }
 
 test "a dead sensor doesn't swallow the tremors after it" with scenarios {
   with_tool(() => {
     record = readings("10 -10 10") + level(0, 501) + readings("10 -10 10 100 -10 10 -90 10 -10")
-    expect rows("{each("single -", "scan -")} {tiny_rule} --blind", record) == [
+    expect rows("{each(single_and_scan())} {tiny_options} --blind", record) == [
       "507,507,507,100,finished", "510,510,510,-90,finished", "# blind: 0..2", "# blind: 3..506",
     ]
   })
@@ -637,7 +615,7 @@ test "a flat stretch is as many NaN lines, however the record is divided" (seed:
   options = "{rule_options(rule)} {intake_options(intake)} --blind"
   division = "--chunk {rng.between(10, 600)} --block {rng.between(5, 50)} --seed {seed}"
   with_tool(() => {
-    for command in ["single -", "scan - {division}"] {
+    for command in single_and_scan(division) {
       run = run_command("{command} {options}", input: as_input(lines))
       expect run.exit_code == 0 and run.stdout == expected
       expect_count(run, "missing samples", missing)
@@ -649,7 +627,7 @@ test "a flat stretch is as many NaN lines, however the record is divided" (seed:
 test "a flat stretch that's longer than --bridge is a break" with scenarios {
   with_tool(() => {
     run = run_command(
-      "{each(single_and_scan)} --short 1 --long 4 --quiet 2 --flat 3 --bridge 3 --blind",
+      "{each(single_and_scan(lossy_division))} --short 1 --long 4 --quiet 2 --flat 3 --bridge 3 --blind",
       input: as_input(readings("10 -10 10 -10 10 0 0 0 0 10 -10 10 -10 10 100 -10 10 -10")),
     )
     expect run.exit_code == 0
@@ -662,7 +640,7 @@ test "by default 501 equal lines are flat, even at the record's end, and 500 are
     with scenarios {
   with_tool(() => {
     run = run_command(
-      "{each("single -", "scan -")} --short 1 --long 2 --blind",
+      "{each(single_and_scan())} --short 1 --long 2 --blind",
       input: as_input(level(5, 500) + level(-5, 501)),
     )
     expect run.exit_code == 0 and run.stdout.lines()[1..] == ["# blind: 0..2", "# blind: 500..1001"]
@@ -673,7 +651,7 @@ test "by default 501 equal lines are flat, even at the record's end, and 500 are
 test "a NaN ends a run of equal lines, and so does a change of sign" with scenarios {
   with_tool(() => {
     run = run_command(
-      "{each(single_and_scan)} {tiny_rule} --flat 2 --blind",
+      "{each(single_and_scan(lossy_division))} {tiny_options} --flat 2 --blind",
       input: as_input(readings("7 7 NaN 7 7 -7 -7 -90 -90 -90 7 -7 50 -7 7")),
     )
     expect run.exit_code == 0
@@ -686,7 +664,7 @@ test "a flat stretch is found before centering, and makes one gap with a NaN bes
     with scenarios {
   with_tool(() => {
     run = run_command(
-      "scan - {tiny_rule} --flat 2 --bridge 3 --center 2 --blind --chunk 2 --block 1",
+      "scan - {tiny_options} --flat 2 --bridge 3 --center 2 --blind --chunk 2 --block 1",
       input: as_input(
         readings("5010 4990 5010 4990 5010 5200 5017 5017 5017 NaN 5010 4990 5010 4990 5010")
       ),
@@ -716,19 +694,7 @@ test "flat samples are counted in the whole record, even if the scan stops early
   })
 }
 
-test "--flat is 1 to 1,000,000,000" with scenarios {
-  with_tool(() => {
-    command = each("single -", "scan -")
-    for flat in ["0", "-1", "1000000001", "x"] {
-      run = run_command("{command} --flat {flat}", input: "1\n")
-      expect run.exit_code == 2 and run.stdout == "" and run.stderr.contains("--flat")
-    }
-
-    for flat in [1, 1_000_000_000] { expect rows("{command} --flat {flat}", [1, 1]) == [] }
-  })
-}
-
-// Under `tiny_rule`, it has a tremor that starts at 4 and lasts this long.
+// Under `tiny_options`, it has a tremor that starts at 4 and lasts this long.
 fn tremor_lasting(length: Size) -> List<Reading> {
   readings("10 -10 10 -10 100") + readings("-16 16 ".repeat(length))[..length - 1]
 }
@@ -736,7 +702,7 @@ fn tremor_lasting(length: Size) -> List<Reading> {
 test "a tremor that the noise keeps open is listed, with a warning" with scenarios {
   with_tool(() => {
     run = run_command(
-      "{each("single -", "scan - --chunk 50 --block 10")} {tiny_rule}",
+      "{each(single_and_scan("--chunk 50 --block 10"))} {tiny_options}",
       input: as_input(tremor_lasting(241)),
     )
     expect run.exit_code == 0 and run.stdout.lines()[1..] == ["4,,4,100,unfinished"]
@@ -777,7 +743,7 @@ test "a tremor of any status is long only past 120 long windows, and its quiet s
     length = each(240, 241)
     (ending, status) = each(("1", "unfinished"), ("1 -1", "finished"), ("1 NaN", "interrupted"))
     run = run_command(
-      "{each("single -", "scan - --chunk 50 --block 10")} {tiny_rule} --bridge 0",
+      "{each(single_and_scan("--chunk 50 --block 10"))} {tiny_options} --bridge 0",
       input: as_input(tremor_lasting(length) + readings(ending)),
     )
     expect run.exit_code == 0 and run.stdout.ends_with(",4,100,{status}\n")
@@ -789,7 +755,7 @@ test "a bridged gap can make a tremor long, and one that's left out gets no warn
     with scenarios {
   with_tool(() => {
     input = as_input(readings("NaN 1 -1 9") + level(none, 239) + readings("-9 1 -1"))
-    command = "{each("single -", "scan -")} {tiny_rule}"
+    command = "{each(single_and_scan())} {tiny_options}"
     expect told(run_command("{command} --min-length 241", input: input), "long tremor")
       == ["long tremor at 3: it may hide others"]
     expect told(run_command("{command} --min-length 242", input: input), "long tremor") == []
@@ -804,7 +770,7 @@ fn expect_off_zero(run: CommandResult, is_said: Bool) {
 test "an offset that empties the catalog gets a warning" with scenarios {
   with_tool(() => {
     run = run_command(
-      "{each("single -", "scan - --chunk 3 --block 1")} {tiny_rule}",
+      "{each(single_and_scan("--chunk 3 --block 1"))} {tiny_options}",
       input: as_input(readings("-2010 -1990 NaN -2010 -2500 -1990 -2010 -1990 0 1")),
     )
     expect run.exit_code == 0 and run.stdout == "start,end,peak_at,peak,status\n"
@@ -824,9 +790,9 @@ test "just the records that are far off zero get a warning, wherever a scan stop
   }
 
   is_far_off = model.is_far_off_zero(model.without_flat(lines, flat))
-  options = "{tiny_rule} --flat {flat} --bridge {rng.below(3)}"
+  options = "{tiny_options} --flat {flat} --bridge {rng.below(3)}"
   with_tool(() => {
-    for command in ["single -", "scan -", "scan - --deadline 0"] {
+    for command in single_and_scan() + ["scan - --deadline 0"] {
       run = run_command("{command} {options}", input: as_input(lines))
       expect run.exit_code == if covered_by(run, lines.size) == lines.size { 0 } else { 1 }
       expect_off_zero(run, is_far_off)
@@ -850,7 +816,7 @@ test "far off zero is over three quarters of the samples that are there, and 0 i
       ("5 5 5 -1 1", false),
       ("0 0 0 1", true),
     )
-    command = "{each("single -", "scan -")} --flat 2 --bridge 0"
+    command = "{each(single_and_scan())} --flat 2 --bridge 0"
     expect_off_zero(run_command(command, input: as_input(readings(lines))), is_said)
   })
 }
@@ -858,22 +824,22 @@ test "far off zero is over three quarters of the samples that are there, and 0 i
 test "--floor, --trigger and --release decide which shaking is a tremor" with scenarios {
   with_tool(() => {
     write_file("faint", as_input([0, 0, 10, 0, 0, -11, 6, -7, 6, 0]))
-    expect run_command("single faint {tiny_rule} --floor 5 --trigger 200 --release 120")
+    expect run_command("single faint {tiny_options} --floor 5 --trigger 200 --release 120")
       == CommandResult { stdout: "start,end,peak_at,peak,status\n5,7,5,-11,finished\n" }
   })
 }
 
-// Under `eventful_rule`, it has a flat stretch and every kind of row.
+// Under `eventful_options`, it has a flat stretch and every kind of row.
 const eventful_record: List<Reading> = [
   1, -1, 9, 1, -1, 1, 8, -9, 1, -1, 1, 7, 0, 0, 0, 0, 1, -1, -20,
 ]
 
-const eventful_rule = "{tiny_rule} --bridge 1 --flat 3"
+const eventful_options = "{tiny_options} --bridge 1 --flat 3"
 
 test "--min-length, --blind and --owners can be used together" with scenarios {
   with_tool(() => {
     run = run_command(
-      "scan - {eventful_rule} --min-length 2 --blind --owners --chunk 4 --block 4",
+      "scan - {eventful_options} --min-length 2 --blind --owners --chunk 4 --block 4",
       input: as_input(eventful_record),
     )
     expect run.exit_code == 0 and run.stdout == """
@@ -885,16 +851,15 @@ test "--min-length, --blind and --owners can be used together" with scenarios {
       # blind: 12..18
 
       """
-    expect_left_out(run, 1)
+    expect_count(run, "short tremors left out", 1)
   })
 }
 
 test "a scan that stops early prints its rows, then its blind time, and then how far it got"
     with scenarios {
   with_tool(() => {
-    steady = "--workers 1 --block 1 --slowdown 2 --loss 0 --duplicate 0 --delay 1 --crashes 0"
     run = run_command(
-      "scan - {eventful_rule} --min-length 2 --blind --owners {steady} --deadline 65",
+      "scan - {eventful_options} --min-length 2 --blind --owners {stopping_after(14)}",
       input: as_input(eventful_record),
     )
     expect run.exit_code == 1 and run.stdout == """
@@ -918,7 +883,7 @@ test "a scan that stops early prints its rows, then its blind time, and then how
 test "a scan that gets nowhere lists no blind time" with scenarios {
   with_tool(() => {
     run = run_command(
-      "scan - {tiny_rule} --blind --loss 100 --give-up 50",
+      "scan - {tiny_options} --blind --loss 100 --give-up 50",
       input: as_input(eventful_record),
     )
     expect run.exit_code == 1 and run.stderr.starts_with("gave up at tick 50\n")
@@ -932,7 +897,7 @@ test "a scan that gets nowhere lists no blind time" with scenarios {
 
 test "the log tells where a flat stretch interrupted a tremor" with scenarios {
   with_tool(() => {
-    run = run_command("scan - {eventful_rule} --chunk 3 --log", input: as_input(eventful_record))
+    run = run_command("scan - {eventful_options} --chunk 3 --log", input: as_input(eventful_record))
     expect run.exit_code == 0 and run.stdout == """
       start,end,peak_at,peak,status
       2,2,2,9,finished
@@ -949,7 +914,7 @@ test "the log tells where a flat stretch interrupted a tremor" with scenarios {
 test "a flat stretch is blind however its lines are spelled and ended" with scenarios {
   with_tool(() => {
     input = "1\r\n-1\r\n7\n+7\n07\n 7 \r\n-9"
-    expect run_command("single - {tiny_rule} --flat 3 --blind", input: input) == CommandResult {
+    expect run_command("single - {tiny_options} --flat 3 --blind", input: input) == CommandResult {
       stdout: "start,end,peak_at,peak,status\n6,,6,-9,unfinished\n# blind: 0..6\n",
       stderr: "missing samples: 4\nflat samples: 4\n",
     }
