@@ -9,8 +9,8 @@ import ./record { Reading }
 
 // With the other defaults, these ask for `tiny_rule`.
 const tiny_options = "--short 1 --long 2 --quiet 2"
-const two_tremors = "2\n-2\n7\n-9\n4\n3\n3\n1\n1\n20\n-30\n"
-const their_catalog = """
+const two_tremors: List<Reading> = [2, -2, 7, -9, 4, 3, 3, 1, 1, 20, -30]
+const two_tremors_catalog = """
   start,end,peak_at,peak,status
   2,4,3,-9,finished
   9,,10,-30,unfinished
@@ -18,18 +18,23 @@ const their_catalog = """
   """
 
 fn with_tool(scene: fn()) {
-  scenarios.run(main, autostart: false, files: [("record", two_tremors)], scene)
+  scenarios.run(main, autostart: false, files: [("record", as_input(two_tremors))], scene)
 }
 
 fn as_input(record: [Reading]) -> Text {
   record.map(reading => if reading is some(sample) { "{sample}\n" } else { "NaN\n" }).join("")
 }
 
+// A record is a list of readings. A test only writes it as text if its spelling is the point.
+fn run_on(command: Str, record: [Reading]) -> CommandResult {
+  run_command(command, input: as_input(record))
+}
+
 fn level(sample: Reading, count: Size) -> List<Reading> { List.filled(count, sample) }
 
 // Returns the rows that the command prints for this record, after the heading.
 fn rows(command: Str, record: [Reading]) -> List<Text> {
-  run = run_command(command, input: as_input(record))
+  run = run_on(command, record)
   expect run.exit_code == 0
   run.stdout.lines()[1..].map(row => "{row}")
 }
@@ -56,19 +61,19 @@ fn refusal(message: Str) -> CommandResult {
 
 test "single catalogs a file or standard input" with scenarios {
   with_tool(() => {
-    expected = CommandResult { stdout: their_catalog }
+    expected = CommandResult { stdout: two_tremors_catalog }
     expect run_command("single record {tiny_options}") == expected
-    expect run_command("single - {tiny_options}", input: two_tremors.replace("\n", "\r\n"))
-      == expected
+    with_cr_lf = as_input(two_tremors).replace("\n", "\r\n")
+    expect run_command("single - {tiny_options}", input: with_cr_lf) == expected
     expect run_command("single -") == CommandResult { stdout: "start,end,peak_at,peak,status\n" }
   })
 }
 
 test "scan prints the same catalog as single, and the same run for the same seed" with scenarios {
   with_tool(() => {
-    command = "scan record {tiny_options} --chunk 3 --block 2 --loss 40"
+    command = "scan record {tiny_options} {lossy_division}"
     run = run_command(command)
-    expect run.exit_code == 0 and run.stdout == their_catalog
+    expect run.exit_code == 0 and run.stdout == two_tremors_catalog
     expect run.stderr.starts_with("finished at tick ")
     expect run_command(command) == run and run_command("{command} --seed 2").stderr != run.stderr
     expect run_command("scan -").stdout == run_command("single -").stdout
@@ -82,10 +87,10 @@ test "single and scan print what the model finds, under any rule" (seed: Int) wi
   options = "{rule_options(rule)} {intake_options(intake)}"
   with_tool(() => {
     for command in single_and_scan("--chunk 40 --block 7 --seed {seed}") {
-      run = run_command("{command} {options}", input: as_input(record))
+      run = run_on("{command} {options}", record)
       expect run.exit_code == 0 and run.stdout == expected
 
-      blind_run = run_command("{command} {options} --blind", input: as_input(record))
+      blind_run = run_on("{command} {options} --blind", record)
       expect blind_run.exit_code == 0 and blind_run.stdout == expected + blind_lines.join("")
     }
   })
@@ -101,7 +106,7 @@ test "the workers that are asked to die do, and with none left the scan gives up
     }
 
     if dead < 3 {
-      expect run.exit_code == 0 and run.stdout == their_catalog
+      expect run.exit_code == 0 and run.stdout == two_tremors_catalog
     } else {
       expect run.exit_code == 1 and run.stderr.contains("gave up at tick 5000\n")
     }
@@ -121,9 +126,7 @@ test "a tremor belongs to the chunk where it starts, and not where it peaks or e
 
 test "an unfinished tremor belongs to the chunk where it starts too" with scenarios {
   with_tool(() => {
-    run = run_command("scan - {tiny_options} --chunk 3 --owners", input: as_input([
-      1, 1, 7, 9, 8, 8, 8,
-    ]))
+    run = run_on("scan - {tiny_options} --chunk 3 --owners", [1, 1, 7, 9, 8, 8, 8])
     expect run.stdout == "start,end,peak_at,peak,status,chunk\n2,,3,9,unfinished,0..3\n"
   })
 }
@@ -132,9 +135,8 @@ test "a spike after the last loud sample isn't printed as the peak" with scenari
   with_tool(() => {
     command = "single - --short 2 --long 2 --trigger 400 --release 400 --quiet 3"
     record: List<Reading> = [1, 1, 4, 5, 0, 7, 0]
-    expect run_command(command, input: as_input(record)).stdout.ends_with("\n3,3,3,5,finished\n")
-    expect run_command(command, input: as_input(record[..6])).stdout
-      .ends_with("\n3,,3,5,unfinished\n")
+    expect run_on(command, record).stdout.ends_with("\n3,3,3,5,finished\n")
+    expect run_on(command, record[..6]).stdout.ends_with("\n3,,3,5,unfinished\n")
   })
 }
 
@@ -142,12 +144,12 @@ test "a sharp quake's peak is its first swing, which comes before the trigger" w
   with_tool(() => {
     record = level(13, 4000) + [1000, -900, 800, -700] + level(13, 1000)
     command = each(single_and_scan())
-    run = run_command("{command} --flat 4000", input: as_input(record))
+    run = run_on("{command} --flat 4000", record)
     expect run.exit_code == 0 and run.stdout.lines()[1..] == ["4002,4102,4000,1000,finished"]
     expect_off_zero(run, true)
 
     // By default, ground that's as still as this is taken for a stuck sensor.
-    by_default = run_command(command, input: as_input(record))
+    by_default = run_on(command, record)
     expect by_default.exit_code == 0 and by_default.stdout.lines()[1..] == []
     expect_count(by_default, "flat samples", 5000)
   })
@@ -189,12 +191,12 @@ fn two_quakes() -> List<Reading> {
   level(10, 11) + [70, -60, 30] + level(10, 16) + [20, -200, 90] + level(10, 15)
 }
 
-const their_rows: List<Text> = ["12,15,11,70,finished", "31,35,31,-200,finished"]
+const two_quakes_rows: List<Text> = ["12,15,11,70,finished", "31,35,31,-200,finished"]
 const small_chunks = "scan - {short_options} --chunk 4 --block 2 --crashes 0"
 
 test "a stuck worker doesn't stop the scan" with scenarios {
   with_tool(() => {
-    expect rows("{small_chunks} --slowdown 1000000000", two_quakes()) == their_rows
+    expect rows("{small_chunks} --slowdown 1000000000", two_quakes()) == two_quakes_rows
   })
 }
 
@@ -203,7 +205,7 @@ test "the log tells of each chunk that's moved for standing still" with scenario
     run = run_command(
       "scan record {tiny_options} {faultless} --workers 2 --chunk 6 --slowdown 100000 --log"
     )
-    expect run.stdout == their_catalog
+    expect run.stdout == two_tremors_catalog
     expect run.stderr.lines().filter(line => line.contains("still") and not line.contains("handed"))
       == [
         "tick 214: worker 0 also tries 6..11, which is standing still",
@@ -218,14 +220,14 @@ test "a scan finishes even if every worker is slow, or there's only one" with sc
   with_tool(() => {
     workers = each(1, 3)
     expect rows("{small_chunks} --workers {workers} --slow {workers} --slowdown 5000", two_quakes())
-      == their_rows
+      == two_quakes_rows
   })
 }
 
 test "the log follows a tremor from worker to worker" with scenarios {
   with_tool(() => {
     run = run_command("scan record {tiny_options} {faultless} --slow 0 --workers 2 --chunk 6 --log")
-    expect run.stdout == their_catalog
+    expect run.stdout == two_tremors_catalog
     expect run.stderr.lines()[..4] == [
       "tick 2: worker 0 is given 0..6",
       "tick 2: worker 1 is given 6..11",
@@ -266,10 +268,10 @@ test "a scan that stops early says so with --owners too" with scenarios {
 
 test "wherever a scan stops, it prints the catalog so far, and says how far that is"
     with scenarios {
-  record: List<Reading> = [2, -2, 7, -9, 4, 3, 3, 1, 1, 20, -30]
+  record = two_tremors
   with_tool(() => {
     covered = each(0..=record.size)
-    run = run_command("scan - {tiny_options} {stopping_after(covered)}", input: as_input(record))
+    run = run_on("scan - {tiny_options} {stopping_after(covered)}", record)
     so_far = model.csv(model.events(tiny_rule, record[..covered], plain_intake))
     if covered == record.size {
       expect run.exit_code == 0 and run.stdout == so_far
@@ -309,7 +311,7 @@ test "bad input is refused, with no catalog" with scenarios {
 }
 
 fn expect_refused(command: Str, option: Str, value: Str) {
-  run = run_command("{command} {option} {value}", input: "1\n")
+  run = run_on("{command} {option} {value}", [1])
   expect run.exit_code == 2 and run.stdout == "" and run.stderr.contains(option)
 }
 
@@ -352,7 +354,7 @@ test "a tremor goes on across short gaps, which don't count toward its quiet spe
 test "even one missing sample is reported, and nothing is if there's none" with scenarios {
   with_tool(() => {
     count = each(0, 1, 2)
-    run = run_command(each(single_and_scan()), input: "1\n" + "NaN\n".repeat(count) + "-1\n")
+    run = run_on(each(single_and_scan()), [1] + level(none, count) + [-1])
     expect run.exit_code == 0
     expect_count(run, "missing samples", count)
   })
@@ -360,9 +362,9 @@ test "even one missing sample is reported, and nothing is if there's none" with 
 
 test "the log, a chunk and a refusal all count the missing samples" with scenarios {
   with_tool(() => {
-    run = run_command(
+    run = run_on(
       "scan - {tiny_options} {faultless} --slow 0 --chunk 7 --owners --log",
-      input: "NaN\n".repeat(10) + two_tremors,
+      level(none, 10) + two_tremors,
     )
     expect run.stdout.lines()[1..] == ["12,14,13,-9,finished,7..14", "19,,20,-30,unfinished,14..21"]
     expect run.stderr.contains("the tremor from 12, still open at 14\n")
@@ -387,9 +389,9 @@ test "a gap that's longer than --bridge interrupts a tremor" with scenarios {
 
 test "an interrupted tremor has a chunk, and the log tells where it broke off" with scenarios {
   with_tool(() => {
-    run = run_command(
+    run = run_on(
       "scan - {gap_options} --bridge 2 --chunk 4 --block 4 --owners --log",
-      input: as_input(broken_record()),
+      broken_record(),
     )
     expect run.stdout.lines()[1] == "6,,6,20,interrupted,4..8"
     expect run.stderr.contains("publishes the tremor from 6, interrupted at 11\n")
@@ -438,7 +440,7 @@ test "a record that ends in a gap that's no break yet leaves its tremor unfinish
 test "a record that's all one gap is scanned, and is all blind" with scenarios {
   with_tool(() => {
     command = "{each(single_and_scan("--chunk 3"))} --bridge {each(0, 5, 40)} --blind --center 10"
-    run = run_command(command, input: "NaN\n".repeat(40))
+    run = run_on(command, level(none, 40))
     expect run.exit_code == 0 and run.stdout == "start,end,peak_at,peak,status\n# blind: 0..40\n"
     expect run.stderr.starts_with("missing samples: 40\n")
   })
@@ -450,16 +452,11 @@ test "a scan that stops, even in a gap, prints what single does for a record tha
   with_tool(() => {
     options = "{gap_options} --bridge 2 --blind"
     covered = each(0..record.size)
-    run = run_command("scan - {options} {stopping_after(covered)}", input: as_input(record))
-    so_far = run_command("single - {options}", input: as_input(record[..covered])).stdout
+    run = run_on("scan - {options} {stopping_after(covered)}", record)
+    so_far = run_on("single - {options}", record[..covered]).stdout
     expect run.exit_code == 1 and run.stdout == so_far + incomplete_line(covered, 21)
     expect run.stdout.contains("6,,6,20,interrupted") == (covered >= 12)
   })
-}
-
-// Reads a record whose lines are written with spaces between them.
-fn readings(lines: Str) -> List<Reading> {
-  lines.words().map(line => line.to_int().map(number => i32(number)))
 }
 
 // Returns the lines of standard error that have these words.
@@ -475,7 +472,7 @@ fn expect_count(run: CommandResult, label: Str, count: Int) {
 test "a tremor that's shorter than --min-length is left out, and one of just that length stays"
     with scenarios {
   with_tool(() => {
-    record = readings("1 1 1 90 1 1 1 1 8 -9 1 1 1 1 7 -9 8 1 1 1")
+    record: List<Reading> = [1, 1, 1, 90, 1, 1, 1, 1, 8, -9, 1, 1, 1, 1, 7, -9, 8, 1, 1, 1]
     expect rows("{each(single_and_scan(lossy_division))} {tiny_options} --min-length 3", record)
       == ["14,16,15,-9,finished"]
   })
@@ -484,9 +481,9 @@ test "a tremor that's shorter than --min-length is left out, and one of just tha
 test "a lull or a bridged gap counts toward a tremor's length" with scenarios {
   with_tool(() => {
     command = "{each(single_and_scan("--chunk 3 --block 3"))} --short 1 --long 2"
-    expect rows("{command} --quiet 3 --min-length 4", readings("1 1 9 1 1 -8 1 1 1 1 7 1 8 1 1 1"))
-      == ["2,5,2,9,finished"]
-    expect rows("{command} --quiet 2 --min-length 3", readings("1 1 9 NaN -8 1 1 1 1 7 8 1 1"))
+    with_lulls: List<Reading> = [1, 1, 9, 1, 1, -8, 1, 1, 1, 1, 7, 1, 8, 1, 1, 1]
+    expect rows("{command} --quiet 3 --min-length 4", with_lulls) == ["2,5,2,9,finished"]
+    expect rows("{command} --quiet 2 --min-length 3", [1, 1, 9, none, -8, 1, 1, 1, 1, 7, 8, 1, 1])
       == ["2,4,2,9,finished"]
   })
 }
@@ -495,9 +492,9 @@ test "an early peak doesn't count toward a tremor's length, nor a gap in its qui
     with scenarios {
   with_tool(() => {
     command = "{each(single_and_scan(lossy_division))} --long 2 --quiet 2 --min-length 2"
-    record = readings("1 1 1 1 5 3 0 0 1 1 1 1 5 4 4 0 0 0 1")
+    record: List<Reading> = [1, 1, 1, 1, 5, 3, 0, 0, 1, 1, 1, 1, 5, 4, 4, 0, 0, 0, 1]
     expect rows("{command} --short 2 --release 200", record) == ["13,14,12,5,finished"]
-    expect rows("{command} --short 1", readings("1 1 9 NaN NaN 1 NaN 1")) == []
+    expect rows("{command} --short 1", [1, 1, 9, none, none, 1, none, 1]) == []
   })
 }
 
@@ -505,24 +502,24 @@ test "a tremor's length is that of all its chunks, and the rows that stay keep t
     with scenarios {
   with_tool(() => {
     command = "scan - {tiny_options} --min-length 6 --chunk 2 --block 2 --owners --loss 40 --dead 1"
-    expect rows("{command} --seed 7", readings("1 1 1 5 6 -9 6 5 7 1 1 1 1 8 8 8 8 8 1 1 1 1"))
-      == ["3,8,5,-9,finished,2..4"]
+    record: List<Reading> = [1, 1, 1, 5, 6, -9, 6, 5, 7, 1, 1, 1, 1, 8, 8, 8, 8, 8, 1, 1, 1, 1]
+    expect rows("{command} --seed 7", record) == ["3,8,5,-9,finished,2..4"]
   })
 }
 
 test "a tremor that's left out is still in the background, and hides what it hid" with scenarios {
   with_tool(() => {
     command = "{each(single_and_scan(lossy_division))} --short 1 --long 4 --quiet 2 --min-length 2"
-    expect rows(command, readings("1 1 1 1 40 1 1 9 9 9 1 1 1 1 1 1 9 9 9 1 1"))
+    expect rows(command, [1, 1, 1, 1, 40, 1, 1, 9, 9, 9, 1, 1, 1, 1, 1, 1, 9, 9, 9, 1, 1])
       == ["16,18,16,9,finished"]
   })
 }
 
 test "if every row is left out, the heading and the blind time are still printed" with scenarios {
   with_tool(() => {
-    run = run_command(
+    run = run_on(
       "{each(single_and_scan())} {tiny_options} --bridge 1 --min-length 1000000000 --blind",
-      input: as_input(readings("1 1 9 1 1 NaN NaN 1 1 -7 7 1 1")),
+      [1, 1, 9, 1, 1, none, none, 1, 1, -7, 7, 1, 1],
     )
     expect run.exit_code == 0
     expect run.stdout == "start,end,peak_at,peak,status\n# blind: 0..2\n# blind: 5..9\n"
@@ -532,20 +529,18 @@ test "if every row is left out, the heading and the blind time are still printed
 
 test "an interrupted or unfinished tremor stays, however little of it was seen" with scenarios {
   with_tool(() => {
-    command = "{each(single_and_scan(lossy_division))} {tiny_options} --bridge 0 --min-length {each(2, 1_000_000_000)}"
-    expect rows(command, readings("1 1 9 1 NaN 1 1 8 1 1 1 7 1"))
+    command = "{each(single_and_scan(lossy_division))} {tiny_options} --bridge 0"
+    record: List<Reading> = [1, 1, 9, 1, none, 1, 1, 8, 1, 1, 1, 7, 1]
+    expect rows("{command} --min-length {each(2, 1_000_000_000)}", record)
       == ["2,,2,9,interrupted", "11,,11,7,unfinished"]
   })
 }
 
 test "wherever a scan stops, it has left out no tremor that single lists" with scenarios {
-  record = readings("1 1 9 1 1 1 7 -8 7 1 1 1")
+  record: List<Reading> = [1, 1, 9, 1, 1, 1, 7, -8, 7, 1, 1, 1]
   with_tool(() => {
     covered = each(0..record.size)
-    run = run_command(
-      "scan - {tiny_options} --min-length 3 {stopping_after(covered)}",
-      input: as_input(record),
-    )
+    run = run_on("scan - {tiny_options} --min-length 3 {stopping_after(covered)}", record)
     row = match covered {
       3 | 4 => "2,,2,9,unfinished\n"
       7 => "6,,6,7,unfinished\n"
@@ -568,7 +563,7 @@ test "single and scan leave out what the model does, under any rule" (seed: Int)
   options = "{rule_options(rule)} {intake_options(intake)} --min-length {min_length}"
   with_tool(() => {
     for command in single_and_scan("--chunk 40 --block 7 --seed {seed}") {
-      run = run_command("{command} {options}", input: as_input(record))
+      run = run_on("{command} {options}", record)
       expect run.exit_code == 0 and run.stdout == model.csv(listed)
       expect_count(run, "short tremors left out", found.size - listed.size)
     }
@@ -577,11 +572,11 @@ test "single and scan leave out what the model does, under any rule" (seed: Int)
 
 test "the log doesn't publish a tremor that's left out, and the run is otherwise the same"
     with scenarios {
-  input = as_input(readings("1 1 9 1 1 1 7 -8 7 1 1 1 9 NaN NaN 1"))
+  record: List<Reading> = [1, 1, 9, 1, 1, 1, 7, -8, 7, 1, 1, 1, 9, none, none, 1]
   with_tool(() => {
     command = "scan - {tiny_options} --bridge 1 --chunk 3 --loss 40 --seed {each(1..=5)} --log"
-    whole = run_command(command, input: input)
-    run = run_command("{command} --min-length 3", input: input)
+    whole = run_on(command, record)
+    run = run_on("{command} --min-length 3", record)
     expect run.stderr.lines().filter_map(line => line.cut_text("publishes the tremor ").1)
       == ["from 6 to 8", "from 12, interrupted at 14"]
     expect run.stderr.lines().filter(line => line != "short tremors left out: 1")
@@ -593,7 +588,8 @@ test "the log doesn't publish a tremor that's left out, and the run is otherwise
 
 test "a dead sensor doesn't swallow the tremors after it" with scenarios {
   with_tool(() => {
-    record = readings("10 -10 10") + level(0, 501) + readings("10 -10 10 100 -10 10 -90 10 -10")
+    record: List<Reading> =
+      [10, -10, 10] + level(0, 501) + [10, -10, 10, 100, -10, 10, -90, 10, -10]
     expect rows("{each(single_and_scan())} {tiny_options} --blind", record) == [
       "507,507,507,100,finished", "510,510,510,-90,finished", "# blind: 0..2", "# blind: 3..506",
     ]
@@ -616,7 +612,7 @@ test "a flat stretch is as many NaN lines, however the record is divided" (seed:
   division = "--chunk {rng.between(10, 600)} --block {rng.between(5, 50)} --seed {seed}"
   with_tool(() => {
     for command in single_and_scan(division) {
-      run = run_command("{command} {options}", input: as_input(lines))
+      run = run_on("{command} {options}", lines)
       expect run.exit_code == 0 and run.stdout == expected
       expect_count(run, "missing samples", missing)
       expect_count(run, "flat samples", missing - lines.count(line => line is none))
@@ -626,10 +622,11 @@ test "a flat stretch is as many NaN lines, however the record is divided" (seed:
 
 test "a flat stretch that's longer than --bridge is a break" with scenarios {
   with_tool(() => {
-    run = run_command(
-      "{each(single_and_scan(lossy_division))} --short 1 --long 4 --quiet 2 --flat 3 --bridge 3 --blind",
-      input: as_input(readings("10 -10 10 -10 10 0 0 0 0 10 -10 10 -10 10 100 -10 10 -10")),
-    )
+    options = "--short 1 --long 4 --quiet 2 --flat 3 --bridge 3 --blind"
+    record: List<Reading> = [
+      10, -10, 10, -10, 10, 0, 0, 0, 0, 10, -10, 10, -10, 10, 100, -10, 10, -10,
+    ]
+    run = run_on("{each(single_and_scan(lossy_division))} {options}", record)
     expect run.exit_code == 0
     expect run.stdout.lines()[1..] == ["14,14,14,100,finished", "# blind: 0..4", "# blind: 5..13"]
     expect run.stderr.starts_with("missing samples: 4\nflat samples: 4\n")
@@ -639,9 +636,9 @@ test "a flat stretch that's longer than --bridge is a break" with scenarios {
 test "by default 501 equal lines are flat, even at the record's end, and 500 aren't"
     with scenarios {
   with_tool(() => {
-    run = run_command(
+    run = run_on(
       "{each(single_and_scan())} --short 1 --long 2 --blind",
-      input: as_input(level(5, 500) + level(-5, 501)),
+      level(5, 500) + level(-5, 501),
     )
     expect run.exit_code == 0 and run.stdout.lines()[1..] == ["# blind: 0..2", "# blind: 500..1001"]
     expect_count(run, "flat samples", 501)
@@ -650,10 +647,8 @@ test "by default 501 equal lines are flat, even at the record's end, and 500 are
 
 test "a NaN ends a run of equal lines, and so does a change of sign" with scenarios {
   with_tool(() => {
-    run = run_command(
-      "{each(single_and_scan(lossy_division))} {tiny_options} --flat 2 --blind",
-      input: as_input(readings("7 7 NaN 7 7 -7 -7 -90 -90 -90 7 -7 50 -7 7")),
-    )
+    record: List<Reading> = [7, 7, none, 7, 7, -7, -7, -90, -90, -90, 7, -7, 50, -7, 7]
+    run = run_on("{each(single_and_scan(lossy_division))} {tiny_options} --flat 2 --blind", record)
     expect run.exit_code == 0
     expect run.stdout.lines()[1..] == ["12,12,12,50,finished", "# blind: 0..3", "# blind: 7..10"]
     expect run.stderr.starts_with("missing samples: 4\nflat samples: 3\n")
@@ -663,11 +658,9 @@ test "a NaN ends a run of equal lines, and so does a change of sign" with scenar
 test "a flat stretch is found before centering, and makes one gap with a NaN beside it"
     with scenarios {
   with_tool(() => {
-    run = run_command(
+    run = run_on(
       "scan - {tiny_options} --flat 2 --bridge 3 --center 2 --blind --chunk 2 --block 1",
-      input: as_input(
-        readings("5010 4990 5010 4990 5010 5200 5017 5017 5017 NaN 5010 4990 5010 4990 5010")
-      ),
+      [5010, 4990, 5010, 4990, 5010, 5200, 5017, 5017, 5017, none, 5010, 4990, 5010, 4990, 5010],
     )
     expect run.exit_code == 0
     expect run.stdout.lines()[1..] == ["5,,5,200,interrupted", "# blind: 0..2", "# blind: 6..12"]
@@ -686,24 +679,22 @@ test "a number is the same however it's written, and a refusal counts the lines 
 
 test "flat samples are counted in the whole record, even if the scan stops early" with scenarios {
   with_tool(() => {
-    run = run_command(
-      "scan - --flat 1 --deadline 0",
-      input: as_input(readings("1 1 -2 3 -4 -4 -4")),
-    )
+    run = run_on("scan - --flat 1 --deadline 0", [1, 1, -2, 3, -4, -4, -4])
     expect run.exit_code == 1 and run.stderr.starts_with("missing samples: 5\nflat samples: 5\n")
   })
 }
 
 // Under `tiny_options`, it has a tremor that starts at 4 and lasts this long.
 fn tremor_lasting(length: Size) -> List<Reading> {
-  readings("10 -10 10 -10 100") + readings("-16 16 ".repeat(length))[..length - 1]
+  onset: List<Reading> = [10, -10, 10, -10, 100]
+  onset + List.filled_by(length - 1, at => some(i32(if at % 2 == 0 { -16 } else { 16 })))
 }
 
 test "a tremor that the noise keeps open is listed, with a warning" with scenarios {
   with_tool(() => {
-    run = run_command(
+    run = run_on(
       "{each(single_and_scan("--chunk 50 --block 10"))} {tiny_options}",
-      input: as_input(tremor_lasting(241)),
+      tremor_lasting(241),
     )
     expect run.exit_code == 0 and run.stdout.lines()[1..] == ["4,,4,100,unfinished"]
     expect told(run, "long tremor") == ["long tremor at 4: it may hide others"]
@@ -722,11 +713,11 @@ test "just the listed tremors that are long get a warning, wherever a scan stops
   (rule, record, intake) = generators.lasting_case(edit rng)
   min_length = if rng.chance(0.6) { 1 } else { 120 * rule.long + rng.between(0, 3) }
   options = "{rule_options(rule)} {intake_options(intake)} --min-length {min_length}"
-  scan = "scan - --chunk 40 --block 7 --seed {seed}"
-  commands = ["single -", "{scan} --owners", "{scan} --deadline {rng.between(0, 400)}"]
+  division = "--chunk 40 --block 7 --seed {seed}"
+  cut_short = "scan - {division} --deadline {rng.between(0, 400)}"
   with_tool(() => {
-    for command in commands {
-      run = run_command("{command} {options}", input: as_input(record))
+    for command in single_and_scan("{division} --owners") + [cut_short] {
+      run = run_on("{command} {options}", record)
       covered = covered_by(run, record.size)
       expect run.exit_code == if covered == record.size { 0 } else { 1 }
 
@@ -741,10 +732,15 @@ test "a tremor of any status is long only past 120 long windows, and its quiet s
     with scenarios {
   with_tool(() => {
     length = each(240, 241)
-    (ending, status) = each(("1", "unfinished"), ("1 -1", "finished"), ("1 NaN", "interrupted"))
-    run = run_command(
+    endings: List<(List<Reading>, Text)> = [
+      ([1], "unfinished"),
+      ([1, -1], "finished"),
+      ([1, none], "interrupted"),
+    ]
+    (ending, status) = each(endings)
+    run = run_on(
       "{each(single_and_scan("--chunk 50 --block 10"))} {tiny_options} --bridge 0",
-      input: as_input(tremor_lasting(length) + readings(ending)),
+      tremor_lasting(length) + ending,
     )
     expect run.exit_code == 0 and run.stdout.ends_with(",4,100,{status}\n")
     expect told(run, "long tremor at 4: it may hide others").size == length - 240
@@ -754,11 +750,11 @@ test "a tremor of any status is long only past 120 long windows, and its quiet s
 test "a bridged gap can make a tremor long, and one that's left out gets no warning"
     with scenarios {
   with_tool(() => {
-    input = as_input(readings("NaN 1 -1 9") + level(none, 239) + readings("-9 1 -1"))
+    record: List<Reading> = [none, 1, -1, 9] + level(none, 239) + [-9, 1, -1]
     command = "{each(single_and_scan())} {tiny_options}"
-    expect told(run_command("{command} --min-length 241", input: input), "long tremor")
+    expect told(run_on("{command} --min-length 241", record), "long tremor")
       == ["long tremor at 3: it may hide others"]
-    expect told(run_command("{command} --min-length 242", input: input), "long tremor") == []
+    expect told(run_on("{command} --min-length 242", record), "long tremor") == []
   })
 }
 
@@ -769,10 +765,8 @@ fn expect_off_zero(run: CommandResult, is_said: Bool) {
 
 test "an offset that empties the catalog gets a warning" with scenarios {
   with_tool(() => {
-    run = run_command(
-      "{each(single_and_scan("--chunk 3 --block 1"))} {tiny_options}",
-      input: as_input(readings("-2010 -1990 NaN -2010 -2500 -1990 -2010 -1990 0 1")),
-    )
+    record: List<Reading> = [-2010, -1990, none, -2010, -2500, -1990, -2010, -1990, 0, 1]
+    run = run_on("{each(single_and_scan("--chunk 3 --block 1"))} {tiny_options}", record)
     expect run.exit_code == 0 and run.stdout == "start,end,peak_at,peak,status\n"
     expect_off_zero(run, true)
   })
@@ -793,10 +787,10 @@ test "just the records that are far off zero get a warning, wherever a scan stop
   options = "{tiny_options} --flat {flat} --bridge {rng.below(3)}"
   with_tool(() => {
     for command in single_and_scan() + ["scan - --deadline 0"] {
-      run = run_command("{command} {options}", input: as_input(lines))
+      run = run_on("{command} {options}", lines)
       expect run.exit_code == if covered_by(run, lines.size) == lines.size { 0 } else { 1 }
       expect_off_zero(run, is_far_off)
-      expect_off_zero(run_command("{command} {options} --center 3", input: as_input(lines)), false)
+      expect_off_zero(run_on("{command} {options} --center 3", lines), false)
     }
   })
 }
@@ -804,20 +798,22 @@ test "just the records that are far off zero get a warning, wherever a scan stop
 test "far off zero is over three quarters of the samples that are there, and 0 is on no side"
     with scenarios {
   with_tool(() => {
-    (lines, is_said) = each(
-      ("", false),
-      ("NaN NaN", false),
-      ("0", false),
-      ("-1", true),
-      ("1 2 3 -1", false),
-      ("1 2 3 0", false),
-      ("1 2 3 4 0", true),
-      ("1 2 NaN NaN NaN", true),
-      ("5 5 5 -1 1", false),
-      ("0 0 0 1", true),
-    )
+    cases: List<(List<Reading>, Bool)> = [
+      ([], false),
+      ([none, none], false),
+      ([0], false),
+      ([-1], true),
+      ([1, 2, 3, -1], false),
+      ([1, 2, 3, 0], false),
+      ([1, 2, 3, 4, 0], true),
+      ([1, 2, none, none, none], true),
+      ([5, 5, 5, -1, 1], false),
+      ([0, 0, 0, 1], true),
+    ]
+
+    (record, is_said) = each(cases)
     command = "{each(single_and_scan())} --flat 2 --bridge 0"
-    expect_off_zero(run_command(command, input: as_input(readings(lines))), is_said)
+    expect_off_zero(run_on(command, record), is_said)
   })
 }
 
@@ -838,9 +834,9 @@ const eventful_options = "{tiny_options} --bridge 1 --flat 3"
 
 test "--min-length, --blind and --owners can be used together" with scenarios {
   with_tool(() => {
-    run = run_command(
+    run = run_on(
       "scan - {eventful_options} --min-length 2 --blind --owners --chunk 4 --block 4",
-      input: as_input(eventful_record),
+      eventful_record,
     )
     expect run.exit_code == 0 and run.stdout == """
       start,end,peak_at,peak,status,chunk
@@ -858,9 +854,9 @@ test "--min-length, --blind and --owners can be used together" with scenarios {
 test "a scan that stops early prints its rows, then its blind time, and then how far it got"
     with scenarios {
   with_tool(() => {
-    run = run_command(
+    run = run_on(
       "scan - {eventful_options} --min-length 2 --blind --owners {stopping_after(14)}",
-      input: as_input(eventful_record),
+      eventful_record,
     )
     expect run.exit_code == 1 and run.stdout == """
       start,end,peak_at,peak,status,chunk
@@ -882,10 +878,7 @@ test "a scan that stops early prints its rows, then its blind time, and then how
 
 test "a scan that gets nowhere lists no blind time" with scenarios {
   with_tool(() => {
-    run = run_command(
-      "scan - {tiny_options} --blind --loss 100 --give-up 50",
-      input: as_input(eventful_record),
-    )
+    run = run_on("scan - {tiny_options} --blind --loss 100 --give-up 50", eventful_record)
     expect run.exit_code == 1 and run.stderr.starts_with("gave up at tick 50\n")
     expect run.stdout == """
       start,end,peak_at,peak,status
@@ -897,7 +890,7 @@ test "a scan that gets nowhere lists no blind time" with scenarios {
 
 test "the log tells where a flat stretch interrupted a tremor" with scenarios {
   with_tool(() => {
-    run = run_command("scan - {eventful_options} --chunk 3 --log", input: as_input(eventful_record))
+    run = run_on("scan - {eventful_options} --chunk 3 --log", eventful_record)
     expect run.exit_code == 0 and run.stdout == """
       start,end,peak_at,peak,status
       2,2,2,9,finished
