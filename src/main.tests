@@ -1,49 +1,85 @@
-// These tests run the real main on a simulated machine.
+// What the end-to-end tests share: ways to run the real main on a simulated machine, then options,
+// records, and checks of standard error. The tests are in src/end_to_end/, a file for each subject.
 import random
-import server/scenarios { CommandResult, run_command, start_command, write_file }
+import server/scenarios { CommandResult, run_command }
 import ./fixtures { plain_intake, tiny_rule }
 import ./generators
 import ./model
 import ./options { intake_options, rule_options }
-import ./record { Reading }
+import ./record { Intake, Reading }
 
-// With the other defaults, these ask for `tiny_rule`.
-const tiny_options = "--short 1 --long 2 --quiet 2"
-const two_tremors: List<Reading> = [2, -2, 7, -9, 4, 3, 3, 1, 1, 20, -30]
-const two_tremors_catalog = """
-  start,end,peak_at,peak,status
-  2,4,3,-9,finished
-  9,,10,-30,unfinished
-
-  """
-
-fn with_tool(scene: fn()) {
+pub fn with_tool(scene: fn()) {
   scenarios.run(main, autostart: false, files: [("record", as_input(two_tremors))], scene)
 }
 
-fn as_input(record: [Reading]) -> Text {
+pub fn as_input(record: [Reading]) -> Text {
   record.map(reading => if reading is some(sample) { "{sample}\n" } else { "NaN\n" }).join("")
 }
 
 // A record is a list of readings. A test only writes it as text if its spelling is the point.
-fn run_on(command: Str, record: [Reading]) -> CommandResult {
+pub fn run_on(command: Str, record: [Reading]) -> CommandResult {
   run_command(command, input: as_input(record))
 }
 
-fn level(sample: Reading, count: Size) -> List<Reading> { List.filled(count, sample) }
-
 // Returns the rows that the command prints for this record, after the heading.
-fn rows(command: Str, record: [Reading]) -> List<Text> {
+pub fn rows(command: Str, record: [Reading]) -> List<Text> {
   run = run_on(command, record)
   expect run.exit_code == 0
   run.stdout.lines()[1..].map(row => "{row}")
 }
 
 // Returns both commands, reading standard input. `division` is options that only a scan takes.
-fn single_and_scan(division: Str = "") -> List<Text> { ["single -", "scan - {division}".trim()] }
+pub fn single_and_scan(division: Str = "") -> List<Text> {
+  ["single -", "scan - {division}".trim()]
+}
 
-const lossy_division = "--chunk 3 --block 2 --loss 40"
-const faultless = "--loss 0 --duplicate 0 --delay 1 --crashes 0"
+pub const lossy_division = "--chunk 3 --block 2 --loss 40"
+pub const faultless = "--loss 0 --duplicate 0 --delay 1 --crashes 0"
+
+// With the other defaults, these ask for `tiny_rule`.
+pub const tiny_options = "--short 1 --long 2 --quiet 2"
+pub const short_options = "--short 4 --long 4 --quiet 3"
+pub const gap_options = "--short 2 --long 4 --quiet 3"
+pub const eventful_options = "{tiny_options} --bridge 1 --flat 3"
+
+pub fn level(sample: Reading, count: Size) -> List<Reading> { List.filled(count, sample) }
+
+pub const two_tremors: List<Reading> = [2, -2, 7, -9, 4, 3, 3, 1, 1, 20, -30]
+
+pub const two_tremors_catalog = """
+  start,end,peak_at,peak,status
+  2,4,3,-9,finished
+  9,,10,-30,unfinished
+
+  """
+
+pub fn broken_record() -> List<Reading> {
+  level(2, 6) + [20, 2, 2] + level(none, 3) + level(2, 4) + [30] + level(2, 4)
+}
+
+// Under `eventful_options`, it has a flat stretch and every kind of row.
+pub const eventful_record: List<Reading> = [
+  1, -1, 9, 1, -1, 1, 8, -9, 1, -1, 1, 7, 0, 0, 0, 0, 1, -1, -20,
+]
+
+pub fn refusal(message: Str) -> CommandResult {
+  CommandResult { exit_code: 2, stderr: "tremors: {message}\n" }
+}
+
+// Returns the lines of standard error that have these words.
+pub fn told(run: CommandResult, words: Str) -> List<Text> {
+  run.stderr.lines().filter(line => line.contains(words)).map(line => "{line}")
+}
+
+// A count is said once, unless it's 0.
+pub fn expect_count(run: CommandResult, label: Str, count: Int) {
+  expect told(run, label).join("\n") == if count == 0 { "" } else { "{label}: {count}" }
+}
+
+pub fn expect_off_zero(run: CommandResult, is_said: Bool) {
+  expect told(run, "off zero").join("\n")
+    == if is_said { "the record is far off zero: use --center" } else { "" }
+}
 
 // Returns the options for a scan that stops when it has covered just this many samples. After nine
 // ticks to get started, its catalog grows by a sample on every fourth.
@@ -53,188 +89,6 @@ fn stopping_after(covered: Size) -> Text {
 
 fn incomplete_line(covered: Size, record_size: Size) -> Text {
   "# incomplete: this covers only the first {covered} of {record_size} samples\n"
-}
-
-fn refusal(message: Str) -> CommandResult {
-  CommandResult { exit_code: 2, stderr: "tremors: {message}\n" }
-}
-
-test "single catalogs a file or standard input" with scenarios {
-  with_tool(() => {
-    expected = CommandResult { stdout: two_tremors_catalog }
-    expect run_command("single record {tiny_options}") == expected
-    with_cr_lf = as_input(two_tremors).replace("\n", "\r\n")
-    expect run_command("single - {tiny_options}", input: with_cr_lf) == expected
-    expect run_command("single -") == CommandResult { stdout: "start,end,peak_at,peak,status\n" }
-  })
-}
-
-test "scan prints the same catalog as single, and the same run for the same seed" with scenarios {
-  with_tool(() => {
-    command = "scan record {tiny_options} {lossy_division}"
-    run = run_command(command)
-    expect run.exit_code == 0 and run.stdout == two_tremors_catalog
-    expect run.stderr.starts_with("finished at tick ")
-    expect run_command(command) == run and run_command("{command} --seed 2").stderr != run.stderr
-    expect run_command("scan -").stdout == run_command("single -").stdout
-  })
-}
-
-test "single and scan print what the model finds, under any rule" (seed: Int) with scenarios {
-  (rule, record, intake) = generators.random_case(seed)
-  expected = model.csv(model.events(rule, record, intake))
-  blind_lines = model.blind_runs(rule, record, intake).map(run => "# blind: {run.from}..{run.to}\n")
-  options = "{rule_options(rule)} {intake_options(intake)}"
-  with_tool(() => {
-    for command in single_and_scan("--chunk 40 --block 7 --seed {seed}") {
-      run = run_on("{command} {options}", record)
-      expect run.exit_code == 0 and run.stdout == expected
-
-      blind_run = run_on("{command} {options} --blind", record)
-      expect blind_run.exit_code == 0 and blind_run.stdout == expected + blind_lines.join("")
-    }
-  })
-}
-
-test "the workers that are asked to die do, and with none left the scan gives up" with scenarios {
-  with_tool(() => {
-    command = "scan record {tiny_options} --workers 3 --slow 3 --slowdown 100 --give-up 5000 --log"
-    dead = each(0..=3)
-    run = run_command("{command} --dead {dead}")
-    for id in 0..3 {
-      expect run.stderr.contains(": worker {id} died\n") == (id < dead)
-    }
-
-    if dead < 3 {
-      expect run.exit_code == 0 and run.stdout == two_tremors_catalog
-    } else {
-      expect run.exit_code == 1 and run.stderr.contains("gave up at tick 5000\n")
-    }
-  })
-}
-
-test "a tremor belongs to the chunk where it starts, and not where it peaks or ends"
-    with scenarios {
-  with_tool(() => {
-    expect run_command("scan record {tiny_options} --chunk 3 --owners").stdout.lines() == [
-      "start,end,peak_at,peak,status,chunk",
-      "2,4,3,-9,finished,0..3",
-      "9,,10,-30,unfinished,9..11",
-    ]
-  })
-}
-
-test "an unfinished tremor belongs to the chunk where it starts too" with scenarios {
-  with_tool(() => {
-    run = run_on("scan - {tiny_options} --chunk 3 --owners", [1, 1, 7, 9, 8, 8, 8])
-    expect run.stdout == "start,end,peak_at,peak,status,chunk\n2,,3,9,unfinished,0..3\n"
-  })
-}
-
-test "a spike after the last loud sample isn't printed as the peak" with scenarios {
-  with_tool(() => {
-    command = "single - --short 2 --long 2 --trigger 400 --release 400 --quiet 3"
-    record: List<Reading> = [1, 1, 4, 5, 0, 7, 0]
-    expect run_on(command, record).stdout.ends_with("\n3,3,3,5,finished\n")
-    expect run_on(command, record[..6]).stdout.ends_with("\n3,,3,5,unfinished\n")
-  })
-}
-
-test "a sharp quake's peak is its first swing, which comes before the trigger" with scenarios {
-  with_tool(() => {
-    record = level(13, 4000) + [1000, -900, 800, -700] + level(13, 1000)
-    command = each(single_and_scan())
-    run = run_on("{command} --flat 4000", record)
-    expect run.exit_code == 0 and run.stdout.lines()[1..] == ["4002,4102,4000,1000,finished"]
-    expect_off_zero(run, true)
-
-    // By default, ground that's as still as this is taken for a stuck sensor.
-    by_default = run_on(command, record)
-    expect by_default.exit_code == 0 and by_default.stdout.lines()[1..] == []
-    expect_count(by_default, "flat samples", 5000)
-  })
-}
-
-const short_options = "--short 4 --long 4 --quiet 3"
-
-test "a peak may be in an earlier chunk than the one that owns the tremor" with scenarios {
-  with_tool(() => {
-    record = level(10, 11) + [70, -60, 30] + level(10, 10)
-    expect rows("scan - {short_options} --chunk 12 --block 12 --owners", record)
-      == ["12,15,11,70,finished,12..24"]
-  })
-}
-
-test "a swing before the trigger is the peak if a later one only equals it" with scenarios {
-  with_tool(() => {
-    record = level(10, 10) + [-50, 20, 50] + level(10, 10)
-    expect rows("single - {short_options}", record) == ["12,15,10,-50,finished"]
-  })
-}
-
-test "an unfinished tremor's peak may be the first sample of its short window" with scenarios {
-  with_tool(() => {
-    record = level(10, 14) + [-75, 5, 5, 40]
-    expect rows("scan - {short_options} --chunk 3 --block 1", record) == ["17,,14,-75,unfinished"]
-  })
-}
-
-test "two tremors may share a peak if --quiet is shorter than --short" with scenarios {
-  with_tool(() => {
-    record = level(10, 40) + [30, 20, -50, 30, 20, 35] + level(10, 6)
-    expect rows("single - --short 4 --long 40 --release 300 --quiet 1", record)
-      == ["43,43,42,-50,finished", "45,45,42,-50,finished"]
-  })
-}
-
-fn two_quakes() -> List<Reading> {
-  level(10, 11) + [70, -60, 30] + level(10, 16) + [20, -200, 90] + level(10, 15)
-}
-
-const two_quakes_rows: List<Text> = ["12,15,11,70,finished", "31,35,31,-200,finished"]
-const small_chunks = "scan - {short_options} --chunk 4 --block 2 --crashes 0"
-
-test "a stuck worker doesn't stop the scan" with scenarios {
-  with_tool(() => {
-    expect rows("{small_chunks} --slowdown 1000000000", two_quakes()) == two_quakes_rows
-  })
-}
-
-test "the log tells of each chunk that's moved for standing still" with scenarios {
-  with_tool(() => {
-    run = run_command(
-      "scan record {tiny_options} {faultless} --workers 2 --chunk 6 --slowdown 100000 --log"
-    )
-    expect run.stdout == two_tremors_catalog
-    expect run.stderr.lines().filter(line => line.contains("still") and not line.contains("handed"))
-      == [
-        "tick 214: worker 0 also tries 6..11, which is standing still",
-        "tick 222: worker 0 takes over 6..11 from a worker that stood still",
-      ]
-
-    expect run.stderr.contains(" 1 reassigned\n")
-  })
-}
-
-test "a scan finishes even if every worker is slow, or there's only one" with scenarios {
-  with_tool(() => {
-    workers = each(1, 3)
-    expect rows("{small_chunks} --workers {workers} --slow {workers} --slowdown 5000", two_quakes())
-      == two_quakes_rows
-  })
-}
-
-test "the log follows a tremor from worker to worker" with scenarios {
-  with_tool(() => {
-    run = run_command("scan record {tiny_options} {faultless} --slow 0 --workers 2 --chunk 6 --log")
-    expect run.stdout == two_tremors_catalog
-    expect run.stderr.lines()[..4] == [
-      "tick 2: worker 0 is given 0..6",
-      "tick 2: worker 1 is given 6..11",
-      "tick 10: worker 1 is handed the tremor from 2, still open at 6",
-      "tick 14: the post publishes the tremor from 2 to 4",
-    ]
-  })
 }
 
 const one_chunk_only = "--chunk 4 --workers 1 --slow 0 --loss 0 --delay 1 --deadline 12"
@@ -281,67 +135,6 @@ test "wherever a scan stops, it prints the catalog so far, and says how far that
   })
 }
 
-test "the summary counts what happened" with scenarios {
-  with_tool(() => {
-    // Each of the two workers asks for work at ticks 1, 5 and 9, and the post answers every copy.
-    command = "scan record --workers 2 --chunk 4 --delay 1 --crashes 0"
-    expect run_command("{command} --loss 100 --deadline 9").stderr.lines() == [
-      "reached the deadline at tick 9",
-      "chunks: 0 in all, 0 split off, 0 reassigned",
-      "messages: 6 sent, 6 lost, 0 repeated",
-      "restarts: 0",
-    ]
-
-    expect run_command("{command} --loss 0 --duplicate 100 --deadline 2").stderr.lines()[1..3]
-      == ["chunks: 2 in all, 0 split off, 0 reassigned", "messages: 6 sent, 0 lost, 6 repeated"]
-  })
-}
-
-test "bad input is refused, with no catalog" with scenarios {
-  with_tool(() => {
-    expect run_command("single x") == refusal("\"x\": no such file or folder")
-    expect run_command("single -", input: "1\n\n2\n") == refusal("line 2 isn't a 32-bit integer")
-    expect run_command("single record --short 0").exit_code == 2
-    expect run_command("scan record --dead 5").stderr.contains("--dead is above --workers")
-    expect run_command("scan record --slow 5").stderr.contains("--slow is above --workers")
-
-    backward = run_command("single record --release 301")
-    expect backward.exit_code == 2 and backward.stderr.contains("--release is above --trigger")
-  })
-}
-
-fn expect_refused(command: Str, option: Str, value: Str) {
-  run = run_on("{command} {option} {value}", [1])
-  expect run.exit_code == 2 and run.stdout == "" and run.stderr.contains(option)
-}
-
-// The option takes both ends of its range, and nothing beyond them.
-fn expect_range(command: Str, option: Str, low: Int, high: Int) {
-  for value in ["-1", "{low - 1}", "{high + 1}", "x"] { expect_refused(command, option, value) }
-
-  records: List<List<Reading>> = [[1], [1, 1], [1, 2], [1, none]]
-  for record in records {
-    for value in [low, high] { expect rows("{command} {option} {value}", record) == [] }
-  }
-}
-
-test "a scan has 1 to 1,000 workers" with scenarios {
-  with_tool(() => {
-    expect_range("scan -", "--workers", 1, 1000)
-    expect_refused("scan -", "--workers", "1000000000")
-  })
-}
-
-test "--bridge is 0 to 1,000,000,000, and --center, --min-length and --flat are 1 to that"
-    with scenarios {
-  with_tool(() => {
-    (option, low) = each(("--bridge", 0), ("--center", 1), ("--min-length", 1), ("--flat", 1))
-    expect_range(each(single_and_scan()), option, low, 1_000_000_000)
-  })
-}
-
-const gap_options = "--short 2 --long 4 --quiet 3"
-
 test "a tremor goes on across short gaps, which don't count toward its quiet spell" with scenarios {
   with_tool(() => {
     input = "2\n2\n2\n2\n2\n2\n9\nnan\n-8\n NAN \r\nNaN\n7\n2\n2\nNaN\nNaN\nNaN\n2\n6\n0\n2\n2\n"
@@ -371,10 +164,6 @@ test "the log, a chunk and a refusal all count the missing samples" with scenari
     expect run.stderr.contains("publishes the tremor from 12 to 14\n")
     expect run_command("single -", input: "NaN\n\n") == refusal("line 2 isn't a 32-bit integer")
   })
-}
-
-fn broken_record() -> List<Reading> {
-  level(2, 6) + [20, 2, 2] + level(none, 3) + level(2, 4) + [30] + level(2, 4)
 }
 
 test "a gap that's longer than --bridge interrupts a tremor" with scenarios {
@@ -457,16 +246,6 @@ test "a scan that stops, even in a gap, prints what single does for a record tha
     expect run.exit_code == 1 and run.stdout == so_far + incomplete_line(covered, 21)
     expect run.stdout.contains("6,,6,20,interrupted") == (covered >= 12)
   })
-}
-
-// Returns the lines of standard error that have these words.
-fn told(run: CommandResult, words: Str) -> List<Text> {
-  run.stderr.lines().filter(line => line.contains(words)).map(line => "{line}")
-}
-
-// A count is said once, unless it's 0.
-fn expect_count(run: CommandResult, label: Str, count: Int) {
-  expect told(run, label).join("\n") == if count == 0 { "" } else { "{label}: {count}" }
 }
 
 test "a tremor that's shorter than --min-length is left out, and one of just that length stays"
@@ -758,11 +537,6 @@ test "a bridged gap can make a tremor long, and one that's left out gets no warn
   })
 }
 
-fn expect_off_zero(run: CommandResult, is_said: Bool) {
-  expect told(run, "off zero").join("\n")
-    == if is_said { "the record is far off zero: use --center" } else { "" }
-}
-
 test "an offset that empties the catalog gets a warning" with scenarios {
   with_tool(() => {
     record: List<Reading> = [-2010, -1990, none, -2010, -2500, -1990, -2010, -1990, 0, 1]
@@ -816,21 +590,6 @@ test "far off zero is over three quarters of the samples that are there, and 0 i
     expect_off_zero(run_on(command, record), is_said)
   })
 }
-
-test "--floor, --trigger and --release decide which shaking is a tremor" with scenarios {
-  with_tool(() => {
-    write_file("faint", as_input([0, 0, 10, 0, 0, -11, 6, -7, 6, 0]))
-    expect run_command("single faint {tiny_options} --floor 5 --trigger 200 --release 120")
-      == CommandResult { stdout: "start,end,peak_at,peak,status\n5,7,5,-11,finished\n" }
-  })
-}
-
-// Under `eventful_options`, it has a flat stretch and every kind of row.
-const eventful_record: List<Reading> = [
-  1, -1, 9, 1, -1, 1, 8, -9, 1, -1, 1, 7, 0, 0, 0, 0, 1, -1, -20,
-]
-
-const eventful_options = "{tiny_options} --bridge 1 --flat 3"
 
 test "--min-length, --blind and --owners can be used together" with scenarios {
   with_tool(() => {
@@ -911,37 +670,5 @@ test "a flat stretch is blind however its lines are spelled and ended" with scen
       stdout: "start,end,peak_at,peak,status\n6,,6,-9,unfinished\n# blind: 0..6\n",
       stderr: "missing samples: 4\nflat samples: 4\n",
     }
-  })
-}
-
-test "a NaN with a sign is refused, with no word of the flat stretch before it" with scenarios {
-  with_tool(() => {
-    expect run_command("scan - --flat 2", input: "1\n7\n7\n7\n-NaN\n1\n")
-      == refusal("line 5 isn't a 32-bit integer")
-  })
-}
-
-test "make prints the same samples for a seed as it always has" with scenarios {
-  with_tool(() => {
-    expect run_command("make --samples 6 --seed 2")
-      == CommandResult { stdout: as_input([18, -6, 16, -12, 36, -2]) }
-  })
-}
-
-test "make prints a record that its seed decides, and that has tremors" with scenarios {
-  with_tool(() => {
-    made = run_command("make --samples 100000").stdout
-    expect made.lines().size == 100_000
-    expect made.starts_with(run_command("make --samples 50 --seed 1").stdout)
-    expect not made.starts_with(run_command("make --samples 50 --seed 2").stdout)
-    expect run_command("single -", input: made).stdout.contains("finished")
-  })
-}
-
-test "a reader that goes away ends the tool with 141" with scenarios {
-  with_tool(() => {
-    process = start_command("single record")
-    process.close_output()
-    expect process.wait_for_exit(1m) == 141
   })
 }
