@@ -2,7 +2,6 @@
 // records, and checks of standard error. The tests are in src/end_to_end/, a file for each subject.
 import random
 import server/scenarios { CommandResult, run_command }
-import ./fixtures { plain_intake, tiny_rule }
 import ./generators
 import ./model
 import ./options { intake_options, rule_options }
@@ -81,173 +80,6 @@ pub fn expect_off_zero(run: CommandResult, is_said: Bool) {
     == if is_said { "the record is far off zero: use --center" } else { "" }
 }
 
-// Returns the options for a scan that stops when it has covered just this many samples. After nine
-// ticks to get started, its catalog grows by a sample on every fourth.
-fn stopping_after(covered: Size) -> Text {
-  "--workers 1 --block 1 --slowdown 2 {faultless} --deadline {9 + 4 * covered}"
-}
-
-fn incomplete_line(covered: Size, record_size: Size) -> Text {
-  "# incomplete: this covers only the first {covered} of {record_size} samples\n"
-}
-
-const one_chunk_only = "--chunk 4 --workers 1 --slow 0 --loss 0 --delay 1 --deadline 12"
-
-test "a scan that stops early says so in the catalog" with scenarios {
-  with_tool(() => {
-    run = run_command("scan record {tiny_options} {one_chunk_only}")
-    expect run.exit_code == 1 and run.stderr.starts_with("reached the deadline at tick 12\n")
-    expect run.stdout.lines() == [
-      "start,end,peak_at,peak,status",
-      "2,,3,-9,unfinished",
-      "# incomplete: this covers only the first 4 of 11 samples",
-    ]
-
-    cut_off = run_command("scan record --loss 100 --give-up 50")
-    expect cut_off.exit_code == 1 and cut_off.stderr.starts_with("gave up at tick 50\n")
-  })
-}
-
-test "a scan that stops early says so with --owners too" with scenarios {
-  with_tool(() => {
-    run = run_command("scan record {tiny_options} {one_chunk_only} --owners")
-    expect run.exit_code == 1
-    expect run.stdout.lines() == [
-      "start,end,peak_at,peak,status,chunk",
-      "2,,3,-9,unfinished,0..4",
-      "# incomplete: this covers only the first 4 of 11 samples",
-    ]
-  })
-}
-
-test "wherever a scan stops, it prints the catalog so far, and says how far that is"
-    with scenarios {
-  record = two_tremors
-  with_tool(() => {
-    covered = each(0..=record.size)
-    run = run_on("scan - {tiny_options} {stopping_after(covered)}", record)
-    so_far = model.csv(model.events(tiny_rule, record[..covered], plain_intake))
-    if covered == record.size {
-      expect run.exit_code == 0 and run.stdout == so_far
-    } else {
-      expect run.exit_code == 1 and run.stdout == so_far + incomplete_line(covered, 11)
-    }
-  })
-}
-
-test "a tremor goes on across short gaps, which don't count toward its quiet spell" with scenarios {
-  with_tool(() => {
-    input = "2\n2\n2\n2\n2\n2\n9\nnan\n-8\n NAN \r\nNaN\n7\n2\n2\nNaN\nNaN\nNaN\n2\n6\n0\n2\n2\n"
-    run = run_command("{each(single_and_scan("--chunk 2"))} {gap_options}", input: input)
-    expect run.exit_code == 0 and run.stdout.lines()[1..] == ["8,18,6,9,finished"]
-    expect run.stderr.starts_with("missing samples: 6\n")
-  })
-}
-
-test "even one missing sample is reported, and nothing is if there's none" with scenarios {
-  with_tool(() => {
-    count = each(0, 1, 2)
-    run = run_on(each(single_and_scan()), [1] + level(none, count) + [-1])
-    expect run.exit_code == 0
-    expect_count(run, "missing samples", count)
-  })
-}
-
-test "the log, a chunk and a refusal all count the missing samples" with scenarios {
-  with_tool(() => {
-    run = run_on(
-      "scan - {tiny_options} {faultless} --slow 0 --chunk 7 --owners --log",
-      level(none, 10) + two_tremors,
-    )
-    expect run.stdout.lines()[1..] == ["12,14,13,-9,finished,7..14", "19,,20,-30,unfinished,14..21"]
-    expect run.stderr.contains("the tremor from 12, still open at 14\n")
-    expect run.stderr.contains("publishes the tremor from 12 to 14\n")
-    expect run_command("single -", input: "NaN\n\n") == refusal("line 2 isn't a 32-bit integer")
-  })
-}
-
-test "a gap that's longer than --bridge interrupts a tremor" with scenarios {
-  with_tool(() => {
-    command = "{each(single_and_scan("--chunk 2 --block 1"))} {gap_options}"
-    expect rows("{command} --bridge 2", broken_record())
-      == ["6,,6,20,interrupted", "17,17,16,30,finished"]
-    expect rows("{command} --bridge 3", broken_record())
-      == ["6,7,6,20,finished", "16,17,16,30,finished"]
-  })
-}
-
-test "an interrupted tremor has a chunk, and the log tells where it broke off" with scenarios {
-  with_tool(() => {
-    run = run_on(
-      "scan - {gap_options} --bridge 2 --chunk 4 --block 4 --owners --log",
-      broken_record(),
-    )
-    expect run.stdout.lines()[1] == "6,,6,20,interrupted,4..8"
-    expect run.stderr.contains("publishes the tremor from 6, interrupted at 11\n")
-  })
-}
-
-test "--center finds a tremor on an offset, and none in a jump across a break" with scenarios {
-  with_tool(() => {
-    noise: List<Reading> = [-1000, -1001, -1000, -1001, -1000, -1001]
-    record = noise + [-980, -1001] + noise[..5] + level(none, 1) + level(7000, 8)
-    command = "{each(single_and_scan("--chunk 3 --block 2"))} {gap_options} --bridge 0"
-    expect rows("{command} --center 2", record) == ["6,9,6,21,finished"]
-    expect rows(command, record) == []
-  })
-}
-
-test "a centered peak may need more than 32 bits" with scenarios {
-  with_tool(() => {
-    command = "{each(single_and_scan())} {gap_options} --center 1000"
-    lowest: Reading = -2_147_483_648
-    highest: Reading = 2_147_483_647
-    expect rows(command, level(lowest, 6) + [none, highest]) == ["7,,7,4294967295,unfinished"]
-    expect rows(command, level(highest, 6) + [none, lowest]) == ["7,,7,-4294967295,unfinished"]
-  })
-}
-
-test "--blind lists a gap, and after a break the time that the windows take to fill"
-    with scenarios {
-  with_tool(() => {
-    command = "{each(single_and_scan("--chunk 2 --block 1"))} {gap_options} --blind"
-    expect rows("{command} --bridge 2", broken_record())
-      == ["6,,6,20,interrupted", "17,17,16,30,finished", "# blind: 0..5", "# blind: 9..17"]
-    expect rows("{command} --bridge 3", broken_record())
-      == ["6,7,6,20,finished", "16,17,16,30,finished", "# blind: 0..5", "# blind: 9..12"]
-  })
-}
-
-test "a record that ends in a gap that's no break yet leaves its tremor unfinished" with scenarios {
-  with_tool(() => {
-    record: List<Reading> = [none, 2, 2, none, none, 2, 2, 2, 2, 2, -20, 25, none, none]
-    expect rows("scan - {gap_options} --bridge 2 --blind --owners --chunk 5 --block 5", record)
-      == ["10,,11,25,unfinished,10..14", "# blind: 0..8", "# blind: 12..14"]
-  })
-}
-
-test "a record that's all one gap is scanned, and is all blind" with scenarios {
-  with_tool(() => {
-    command = "{each(single_and_scan("--chunk 3"))} --bridge {each(0, 5, 40)} --blind --center 10"
-    run = run_on(command, level(none, 40))
-    expect run.exit_code == 0 and run.stdout == "start,end,peak_at,peak,status\n# blind: 0..40\n"
-    expect run.stderr.starts_with("missing samples: 40\n")
-  })
-}
-
-test "a scan that stops, even in a gap, prints what single does for a record that ends there"
-    with scenarios {
-  record = broken_record()
-  with_tool(() => {
-    options = "{gap_options} --bridge 2 --blind"
-    covered = each(0..record.size)
-    run = run_on("scan - {options} {stopping_after(covered)}", record)
-    so_far = run_on("single - {options}", record[..covered]).stdout
-    expect run.exit_code == 1 and run.stdout == so_far + incomplete_line(covered, 21)
-    expect run.stdout.contains("6,,6,20,interrupted") == (covered >= 12)
-  })
-}
-
 test "a tremor that's shorter than --min-length is left out, and one of just that length stays"
     with scenarios {
   with_tool(() => {
@@ -312,25 +144,6 @@ test "an interrupted or unfinished tremor stays, however little of it was seen" 
     record: List<Reading> = [1, 1, 9, 1, none, 1, 1, 8, 1, 1, 1, 7, 1]
     expect rows("{command} --min-length {each(2, 1_000_000_000)}", record)
       == ["2,,2,9,interrupted", "11,,11,7,unfinished"]
-  })
-}
-
-test "wherever a scan stops, it has left out no tremor that single lists" with scenarios {
-  record: List<Reading> = [1, 1, 9, 1, 1, 1, 7, -8, 7, 1, 1, 1]
-  with_tool(() => {
-    covered = each(0..record.size)
-    run = run_on("scan - {tiny_options} --min-length 3 {stopping_after(covered)}", record)
-    row = match covered {
-      3 | 4 => "2,,2,9,unfinished\n"
-      7 => "6,,6,7,unfinished\n"
-      8..=10 => "6,,7,-8,unfinished\n"
-      11 => "6,8,7,-8,finished\n"
-      else => ""
-    }
-
-    expect run.exit_code == 1
-      and run.stdout == "start,end,peak_at,peak,status\n{row}" + incomplete_line(covered, 12)
-    expect_count(run, "short tremors left out", if covered < 5 { 0 } else { 1 })
   })
 }
 
@@ -453,13 +266,6 @@ test "a number is the same however it's written, and a refusal counts the lines 
     expect_count(run_command("single - --flat 3", input: "7\n+7\n 07\r\n7"), "flat samples", 4)
     expect run_command("single - --flat {each(2, 3)}", input: "1\n7\n7\n7\nx\n")
       == refusal("line 5 isn't a 32-bit integer")
-  })
-}
-
-test "flat samples are counted in the whole record, even if the scan stops early" with scenarios {
-  with_tool(() => {
-    run = run_on("scan - --flat 1 --deadline 0", [1, 1, -2, 3, -4, -4, -4])
-    expect run.exit_code == 1 and run.stderr.starts_with("missing samples: 5\nflat samples: 5\n")
   })
 }
 
@@ -607,43 +413,6 @@ test "--min-length, --blind and --owners can be used together" with scenarios {
 
       """
     expect_count(run, "short tremors left out", 1)
-  })
-}
-
-test "a scan that stops early prints its rows, then its blind time, and then how far it got"
-    with scenarios {
-  with_tool(() => {
-    run = run_on(
-      "scan - {eventful_options} --min-length 2 --blind --owners {stopping_after(14)}",
-      eventful_record,
-    )
-    expect run.exit_code == 1 and run.stdout == """
-      start,end,peak_at,peak,status,chunk
-      6,7,7,-9,finished,0..19
-      11,,11,7,interrupted,0..19
-      # blind: 0..2
-      # blind: 12..14
-      # incomplete: this covers only the first 14 of 19 samples
-
-      """
-    expect run.stderr.lines()[..4] == [
-      "missing samples: 4",
-      "flat samples: 4",
-      "short tremors left out: 1",
-      "reached the deadline at tick 65",
-    ]
-  })
-}
-
-test "a scan that gets nowhere lists no blind time" with scenarios {
-  with_tool(() => {
-    run = run_on("scan - {tiny_options} --blind --loss 100 --give-up 50", eventful_record)
-    expect run.exit_code == 1 and run.stderr.starts_with("gave up at tick 50\n")
-    expect run.stdout == """
-      start,end,peak_at,peak,status
-      # incomplete: this covers only the first 0 of 19 samples
-
-      """
   })
 }
 
