@@ -4,7 +4,7 @@ const chunk = Span { from: 4, to: 8 }
 
 fn describe(news: News) -> Text { news.describe(Timeline()) }
 
-// main.tests has the other kinds, in a run with no faults.
+// src/end_to_end/faults.tests has the other kinds.
 test describe {
   :post_power(:crashed)           => "the post crashed"
   :worker_power(2, :restarted)    => "worker 2 restarted"
