@@ -39,16 +39,17 @@ None.
 
 **Tremors**
 
-- Shaking that exactly equals a threshold doesn't pass it. The background is never taken as less
-  than `--floor`.
+- The arithmetic is exact, and shaking that equals a threshold doesn't pass it. The background is
+  never taken as less than `--floor`.
 
 **Notices and the log**
 
 - The counts of missing and flat samples are for the whole record, even if the scan stops early. The
   count of tremors that were left out is only for the part that was scanned. A count of 0 isn't
   said.
-- In judging whether a record is far off zero, a 0 is one of the samples that are there, and a flat
-  sample isn't.
+- In judging whether a record is far off zero, a 0 is one of the samples that are there, but on
+  neither side, and a flat sample isn't there. The whole record counts, even if the scan stops
+  early.
 - A scan that stops early warns of a long tremor only if the part that it scanned is long enough.
 - `--log` tells when a tremor that's left out is handed from worker to worker, since it's open then.
 - The summary counts a chunk that a backup takes over as reassigned.
