@@ -134,8 +134,6 @@ pub proof fn no_record_has_a_flat_stretch(record: Record, lines: [Reading], from
 
   spec flat = record.intake.flat
   claim not is_run(record.readings, from, from + flat + 1)
-
-  prove if is_run(record.readings, from, from + flat + 1) { is_run(lines, from, from + flat + 1) }
 }
 
 // `with_nans` is `lines` with NaN for one whole flat stretch.
